@@ -1,0 +1,69 @@
+type Small = Int where 0 <= it <= 8
+type Length = Int where 1 <= it <= 8
+data Rectangle { x: Small, y: Small, width: Length, height: Length }
+
+fn polygon(corners: [(Int, Int)]) -> List<Point> { corners.map(((x, y)) => Point(x, y)) }
+
+fn Rectangle.corners(self) -> List<Point> {
+  polygon([(@x, @y), (@x + @width, @y), (@x + @width, @y + @height), (@x, @y + @height)])
+}
+
+const everywhere = polygon([(-4000, -4000), (4000, -4000), (4000, 4000), (-4000, 4000)])
+
+test "rectangles share a point when their ranges do" (a: Rectangle, b: Rectangle, c: Rectangle) {
+  all = [a, b, c]
+  expected = all.all(p => all.all(q => p.x <= q.x + q.width and p.y <= q.y + q.height))
+  expect share_a_point(a.corners(), b.corners(), c.corners()) == expected
+}
+
+fn turn(a: Point, b: Point, c: Point) -> Int {
+  (b.x - a.x) * (c.y - a.y) - (b.y - a.y) * (c.x - a.x)
+}
+
+fn has_separating_side(triangle: [Point], other: [Point]) -> Bool {
+  [0, 1, 2].any(i => {
+    (a, b, c) = (triangle[i], triangle[(i + 1) % 3], triangle[(i + 2) % 3])
+    other.all(point => turn(a, b, point) * turn(a, b, c) < 0)
+  })
+}
+
+test "triangles meet unless a side separates them" (corners: [(Small, Small); 6]) {
+  points = corners.map(((x, y)) => Point(x, y))
+  (a, b) = (points[..3], points[3..])
+  if turn(a[0], a[1], a[2]) == 0 or turn(b[0], b[1], b[2]) == 0 { return }
+  are_apart = has_separating_side(a, b) or has_separating_side(b, a)
+  expect share_a_point(a, b, everywhere) != are_apart
+}
+
+test "slivers that cross between grid points meet, at the largest size too" {
+  rising = polygon([(-4000, -4000), (4000, 3999), (4000, 3998)])
+  falling = polygon([(-4000, 4000), (4000, -3999), (4000, -3998)])
+  expect share_a_point(rising, falling, everywhere)
+}
+
+test "a shape in the hollow of another doesn't meet it" {
+  cup = polygon([(0, 0), (2, 0), (2, 8), (8, 8), (8, 0), (10, 0), (10, 10), (0, 10)])
+  expect not share_a_point(cup, polygon([(3, 0), (7, 0), (5, 7)]), everywhere)
+  expect share_a_point(cup, polygon([(3, 0), (7, 0), (5, 8)]), everywhere)
+}
+
+test "clipping leaves the shared area" (a: Rectangle, b: Rectangle) {
+  width = min(a.x + a.width, b.x + b.width) - max(a.x, b.x)
+  height = min(a.y + a.height, b.y + b.height) - max(a.y, b.y)
+  expect area(clip(a.corners(), b.corners())) == max(width, 0) * max(height, 0)
+}
+
+test "a simple polygon has an inside and doesn't cross itself" {
+  expect is_simple(polygon([(0, 0), (4, 0), (8, 0), (4, 4)]))
+  expect not is_simple(polygon([(0, 0), (8, 8), (8, 0), (0, 4)]))
+  expect not is_simple(polygon([(0, 0), (8, 0), (4, 0), (4, 4)]))
+  expect not is_simple(polygon([(0, 0), (4, 4), (8, 8)]))
+  expect not is_simple([])
+}
+
+test "closeness ignores where a border starts and which way it runs" {
+  notch = polygon([(0, 0), (40, 80), (80, 0)])
+  expect are_close(notch, polygon([(40, 80), (20, 40), (0, 0), (80, 0)]), 1.0)
+  expect are_close(notch, polygon([(0, 0), (40, 90), (80, 0)]), 10.0)
+  expect not are_close(notch, polygon([(0, 0), (40, 91), (80, 0)]), 10.0)
+}
