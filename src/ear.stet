@@ -1,0 +1,92 @@
+// One ear, and where cuts fall on it, in tenths of a millimeter. x runs from the head to the tip,
+// and y from the front edge to the back. The left and right ears only differ once they're drawn.
+import ./geometry { Point }
+import ./outlines { Outline }
+import ./places { Place, Station }
+
+pub const length = 1200
+pub const width = 560
+
+// Half the ear's width, at each step from the head. The ear has to stay convex, for
+// `geometry.clip`.
+const step = 50
+
+const half_widths = [
+  120, 150, 177, 200, 220, 237, 251, 262, 270, 276, 279, 280, 278, 273, 266, 256, 243, 227, 208,
+  185, 158, 127, 91, 50, 0,
+]
+
+pub const border = trace_border()
+
+fn trace_border() -> List<Point> {
+  var points = List<Point>()
+  for i, half in half_widths { points.push(Point(i * step, -half)) }
+  for i, half in reverse half_widths { points.push(Point(i * step, half)) }
+  points.dedup()
+  points
+}
+
+fn station_x(station: Station) -> Int { 1050 - 150 * station }
+
+fn half_width(x: Int) -> Int { half_widths[x / step] }
+
+// The point on the ear where an outline's 0,0 goes.
+pub fn anchor(place: Place) -> Point {
+  match place {
+    :tip => Point(length, 0)
+    :front(station) => Point(station_x(station), -half_width(station_x(station)))
+    :back(station) => Point(station_x(station), half_width(station_x(station)))
+    :middle(station) => Point(station_x(station), 0)
+  }
+}
+
+// Turns a point of an outline so that it follows the slope of the front edge.
+fn along_front(point: Point, station: Station) -> Point {
+  x = station_x(station)
+  angle = F64(half_width(x - step) - half_width(x + step)).atan2(F64(2 * step))
+  Point.nearest(
+    F64(point.x) * angle.cos() - F64(point.y) * angle.sin(),
+    F64(point.x) * angle.sin() + F64(point.y) * angle.cos(),
+  )
+}
+
+// The polygon that a cut takes away at this place. It may reach outside the ear.
+pub fn cut_out(outline: Outline, place: Place) -> List<Point> {
+  origin = anchor(place)
+  outline.polygon.map(point => {
+    offset = match place {
+      :tip => Point(-point.y, -point.x)
+      :front(station) => along_front(point, station)
+      :back(station) => front_to_back(along_front(point, station))
+      :middle(_) => front_to_back(point)
+    }
+
+    Point(origin.x + offset.x, origin.y + offset.y)
+  })
+}
+
+fn front_to_back(point: Point) -> Point { Point(point.x, -point.y) }
+
+// The piece of skin that a cut takes away at this place.
+pub fn piece(outline: Outline, place: Place) -> List<Point> {
+  geometry.clip(cut_out(outline, place), border)
+}
+
+// How easy a cut is to see: the area that it takes away, in whole square millimeters, since
+// clipping rounds corners. It's measured at one place for each kind, so that a cut ranks the same
+// wherever a mark has it.
+pub fn visibility(outline: Outline) -> Int {
+  place: Place = match outline.kind {
+    :tip => :tip
+    :edge => :front(3)
+    :hole => :middle(3)
+  }
+
+  geometry.area(piece(outline, place)) / 100
+}
+
+// Two cuts overlap if they leave no skin between them somewhere. Meeting outside the ear is
+// harmless.
+pub fn overlap(first: [Point], second: [Point]) -> Bool {
+  geometry.share_a_point(first, second, border)
+}

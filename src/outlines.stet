@@ -1,0 +1,58 @@
+// The shape of a cut, as a family draws it. Lengths are kept in tenths of a millimeter.
+import unicode
+import ./geometry { Point }
+import ./places { Kind }
+
+// The length of the ear. No point of a cut can be farther than this from its place.
+const max_millimeters = 120.0
+
+// A cut at an edge or at the tip is closed this far outside the ear, so that its mouth is open.
+const overhang = 30
+
+// Outlines that are within 1.5 mm of each other can't be told apart on a living ear.
+const look_tolerance = 15.0
+
+// For a hole, x runs toward the tip and y toward the front edge. For other cuts y is the depth, and
+// x runs toward the tip along an edge, or toward the front edge across the tip.
+pub type Outline { pub readonly kind: Kind, pub readonly polygon: List<Point> }
+
+pub table Flaw  | message: Str {
+  not_a_point   | "write each point as two numbers with a comma and no space, such as -4,0"
+  too_far       | "an outline's numbers are millimeters from -120 to 120"
+  too_few       | "an outline needs at least three points"
+  not_from_edge | "the outline has to start and end at depth 0, and no depth can be negative"
+  not_simple    | "the outline crosses itself, or cuts nothing away"
+}
+
+fn parse_length(text: Str) -> F64 {
+  millimeters = text.to_float() else fail Flaw.not_a_point
+  if millimeters.is_nan() or millimeters.abs() > max_millimeters { fail Flaw.too_far }
+  millimeters * 10.0
+}
+
+fn parse_point(text: Str) -> Point {
+  (x, some(y)) = text.cut(',') else fail Flaw.not_a_point
+  Point.nearest(parse_length(x), parse_length(y))
+}
+
+// Reads the path of the knife, such as "-4,0 0,8 4,0".
+pub fn Outline.parse(kind: Kind, text: Str) -> Outline {
+  var polygon = unicode.words(text).map(parse_point)
+  polygon.dedup()
+  if kind is :hole and polygon.first() == polygon.last() { _ = polygon.pop() }
+  if polygon.size < 3 { fail Flaw.too_few }
+
+  if kind is not :hole {
+    (start, end) = (polygon[0], polygon[polygon.size - 1])
+    if start.y != 0 or end.y != 0 or polygon.any(point => point.y < 0) { fail Flaw.not_from_edge }
+    if polygon.all(point => point.y == 0) { fail Flaw.not_simple }
+    polygon.extend([Point(end.x, -overhang), Point(start.x, -overhang)])
+  }
+
+  if not geometry.is_simple(polygon) { fail Flaw.not_simple }
+  Outline { kind, polygon }
+}
+
+pub fn Outline.looks_like(self, other: Outline) -> Bool {
+  @kind == other.kind and geometry.are_close(@polygon, other.polygon, look_tolerance)
+}

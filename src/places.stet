@@ -1,0 +1,80 @@
+// The places on a reindeer's ears where a cut can go.
+import unicode
+
+// The animal's own left and right.
+pub type Side = left | right
+
+// Places along the ear are counted from the tip toward the head.
+pub type Station = Int where 1 <= it <= 5
+pub type Place = tip | front(Station) | back(Station) | middle(Station)
+pub data Spot { side: Side, place: Place }
+
+pub table Kind | noun: Str {
+  tip          | "a tip cut"
+  edge         | "an edge cut"
+  hole         | "a hole"
+}
+
+pub fn Side.other(self) -> Side {
+  if self is :left { :right } else { :left }
+}
+
+// The kind of cut that fits here.
+pub fn Place.kind(self) -> Kind {
+  match self {
+    :tip => :tip
+    :front(_) | :back(_) => :edge
+    :middle(_) => :hole
+  }
+}
+
+// An ear is read out from its tip, then along its front, its back and its middle.
+pub fn Place.reading_order(self) -> Int {
+  match self {
+    :tip => 0
+    :front(station) => station
+    :back(station) => 5 + station
+    :middle(station) => 10 + station
+  }
+}
+
+pub fn Place.words(self) -> List<Text> {
+  match self {
+    :tip => ["tip"]
+    :front(station) => ["front", "{station}"]
+    :back(station) => ["back", "{station}"]
+    :middle(station) => ["middle", "{station}"]
+  }
+}
+
+pub fn Spot.words(self) -> List<Text> {
+  var words: List<Text> = [@side.name]
+  words.append(@place.words())
+  words
+}
+
+pub Spot is Shown {
+  fn text(self) -> Text { @words().join(" ") }
+}
+
+pub const all_spots = list_spots()
+
+fn list_spots() -> List<Spot> {
+  var spots = List<Spot>()
+  for side in Side.all {
+    spots.push(Spot { side, place: :tip })
+    for station in 1..=5 {
+      for place in [Place.front(station), :back(station), :middle(station)] {
+        spots.push(Spot { side, place })
+      }
+    }
+  }
+
+  spots
+}
+
+// Reads text such as "left tip" or "right front 2".
+pub fn Spot.parse(text: Str) -> Spot? {
+  wanted = unicode.words(text).join(" ").lower_ascii()
+  all_spots.first_where(spot => "{spot}" == wanted)
+}
