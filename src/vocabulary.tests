@@ -1,0 +1,43 @@
+fn terms_in(text: Str) -> List<Term> {
+  Vocabulary(descriptions.read([descriptions.Source { file: "f", text }])).terms
+}
+
+fn mistakes_in(text: Str) -> List<Text> {
+  _ = terms_in(text) catch mistakes { return mistakes.problems.map(problem => "{problem}") }
+  []
+}
+
+test "a look goes by the outline and not the name, and the largest comes first" {
+  terms = terms_in("""
+    edge cut: small
+    outline: -4,0 0,8 4,0
+    tip cut: large
+    outline: -20,0 0,30 20,0
+    family: A
+    cut: third name
+    same as: second name
+    cut: second name
+    same as: small
+    edge cut: drawn again
+    outline: 4,0 0,9 -4,0
+    edge cut: large
+    outline: -2,0 0,3 2,0
+    """)
+
+  expect terms.map(term => term.look) == [1, 0, 1, 1, 1, 2]
+  expect terms[2].outline == terms[0].outline
+  expect terms[4].outline != terms[0].outline
+}
+
+test "cuts of one size keep the order that they were written in" {
+  terms = terms_in("hole: a\noutline: 0,0 8,0 0,8\nhole: b\noutline: 0,0 -8,0 0,8")
+  expect terms.map(term => term.look) == [0, 1]
+}
+
+test mistakes_in {
+  "hole: a\ncut: b"       => ["f:1: this cut needs an `outline:` line", "f:2: this cut needs a `same as:` line"]
+  "hole: a\noutline: 0,0" => ["f:2: an outline needs at least three points"]
+  "cut: a\nsame as: b"    => [`f:2: there's no cut named "b"`]
+  "cut: a\nsame as: a"    => ["f:1: `same as:` leads round in a circle"]
+  "hole: a\nhole: A"      => [`f:2: there's already a cut named "A", at f:1`]
+}
