@@ -1,0 +1,178 @@
+// Works out the cuts of each mark, including one that's described as a relative's with changes.
+import ./descriptions { Description, MarkEntry, Source, Step }
+import ./directory { Directory }
+import ./ear
+import ./geometry
+import ./lineage
+import ./places { Side, Spot }
+import ./problems { Location, Problem }
+import ./vocabulary { Look, Term, Vocabulary }
+
+// A cut as it's seen on the animal. Marks are ordered and compared by these.
+pub data Cut { look: Look, spot: Spot }
+
+// A cut with the term that was used for it, as a position in the vocabulary's terms.
+pub data NamedCut { cut: Cut, term: Int }
+
+// The mark that another is described from, as a position in `Register.marks`.
+pub data Relative { mark: Int, is_mirrored: Bool }
+
+pub data Mark {
+  owner: Text,
+  at: Location,
+  family: Int,
+  relative: Relative?,
+  cuts: List<NamedCut>,
+  notes: List<Text>,
+}
+
+// All the marks, in the order that they were written.
+pub data Register { title: Text, families: List<Text>, vocabulary: Vocabulary, marks: List<Mark> }
+
+pub fn Cut.mirrored(self) -> Cut {
+  Cut { look: @look, spot: Spot { side: @spot.side.other(), place: @spot.place } }
+}
+
+pub fn Mark.pattern(self) -> List<Cut> { @cuts.map(named => named.cut) }
+
+// The cuts in one ear, in the order that they're read out.
+pub fn in_ear(cuts: [NamedCut], side: Side) -> List<NamedCut> {
+  claim every named in result { named.cut.spot.side == side }
+  claim is_permutation(result, cuts.filter(named => named.cut.spot.side == side))
+
+  cuts
+    .filter(named => named.cut.spot.side == side)
+    .sorted_by(named => named.cut.spot.place.reading_order())
+}
+
+// The cuts that a mark starts from, given its relative's.
+pub fn inherit(cuts: [NamedCut], is_mirrored: Bool) -> List<NamedCut> {
+  // A cut only changes ears where the family asked for that.
+  claim if not is_mirrored { result == cuts }
+
+  if not is_mirrored { return cuts }
+  cuts.map(named => NamedCut { cut: named.cut.mirrored(), term: named.term })
+}
+
+pub fn Register.term(self, named: NamedCut) -> read Term { @vocabulary.terms[named.term] }
+
+// Such as "biehkki at left front 2".
+pub fn Register.describe(self, named: NamedCut) -> Text {
+  "{@term(named).name} at {named.cut.spot}"
+}
+
+pub fn Register.full_name(self, mark: Mark) -> Text { "{mark.owner} ({@families[mark.family]})" }
+
+pub fn Register.read(sources: [Source]) -> Register {
+  description = descriptions.read(sources)
+  terms = Vocabulary(description)
+  relatives = find_relatives(description)
+  cuts = work_out_cuts(description.marks, relatives, terms)
+  marks = List.filled_by(description.marks.size, i => {
+    MarkEntry { owner, family, notes, .. } = description.marks[i]
+    Mark { owner: owner.text, at: owner.at, family, relative: relatives[i], cuts: cuts[i], notes }
+  })
+
+  Register {
+    title: description.title else "Reindeer earmarks",
+    families: description.families,
+    vocabulary: terms,
+    marks,
+  }
+}
+
+fn find_relatives(description: Description) -> List<Relative?> {
+  var owners = Directory("mark", description.families), found = List<Problem>()
+  for i, entry in description.marks {
+    owners.add(entry.owner, entry.family, i) catch problem { found.push(problem) }
+  }
+
+  var relatives: List<Relative?> = List.filled(description.marks.size, none)
+  for i, entry in description.marks {
+    basis = entry.basis else continue
+    mark = owners.find(basis.owner, entry.family) catch problem {
+      found.push(problem)
+      continue
+    }
+
+    relatives[i] = Relative { mark, is_mirrored: basis.is_mirrored }
+  }
+
+  problems.stop_if_any(found)
+  relatives
+}
+
+fn work_out_cuts(
+  entries: [MarkEntry],
+  relatives: [Relative?],
+  terms: Vocabulary,
+) -> Map<Int, List<NamedCut>> {
+  var done = Map<Int, List<NamedCut>>(), found = List<Problem>()
+  for i in lineage.parents_first(relatives.map(relative => relative?.mark)) {
+    var cuts = List<NamedCut>()
+    if relatives[i] is some(relative) { cuts = inherit(done[relative.mark], relative.is_mirrored) }
+    for step in entries[i].steps {
+      apply(edit cuts, step, name_cut(step, entries[i].family, terms)) catch problem {
+        found.push(problem)
+      }
+    }
+
+    done[i] = cuts
+  }
+
+  problems.stop_if_any(found)
+  for i, entry in entries {
+    if not done.has(i) {
+      found.push(entry.owner.at.problem("this mark's relatives lead round in a circle"))
+    } else if done[i].is_empty() {
+      found.push(entry.owner.at.problem("this mark has no cuts"))
+    }
+  }
+
+  problems.stop_if_any(found)
+  done
+}
+
+fn name_cut(step: Step, family: Int, terms: Vocabulary) -> NamedCut {
+  claim if succeeds { result.cut.spot == step.spot }
+
+  index = terms.find(step.term, family)
+  term = terms.terms[index]
+  if term.outline.kind != step.spot.place.kind() {
+    fail step.term.at.problem(
+      "\"{term.name}\" is {term.outline.kind.noun}, so it can't go at {step.spot}"
+    )
+  }
+
+  if geometry.area(ear.piece(term.outline, step.spot.place)) == 0 {
+    fail step.term.at.problem("\"{term.name}\" misses the ear at {step.spot}")
+  }
+
+  NamedCut { cut: Cut { look: term.look, spot: step.spot }, term: index }
+}
+
+fn apply(edit cuts: List<NamedCut>, step: Step, named: NamedCut) {
+  // A step leaves the cuts at every other spot alone, so it never touches the other ear.
+  claim every other: NamedCut {
+    if other.cut.spot != named.cut.spot { cuts.has(other) == (old cuts).has(other) }
+  }
+
+  (at, spot) = (step.term.at, named.cut.spot)
+  match step.verb {
+    :add => cuts.push(named)
+    :remove => {
+      index = cuts.find_where(had => had.cut == named.cut)
+        else fail at.problem("there's no \"{step.term.text}\" at {spot} to remove")
+      _ = cuts.remove(index)
+    }
+    :change => {
+      index = cuts.find_where(had => had.cut.spot == spot)
+        else fail at.problem("there's no cut at {spot} to change")
+      if cuts.count(had => had.cut.spot == spot) > 1 {
+        fail at.problem("there are several cuts at {spot}, so use `remove` and `add`")
+      }
+
+      cuts[index] = named
+    }
+  }
+}
