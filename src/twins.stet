@@ -1,0 +1,56 @@
+// Finds the marks that are easily confused.
+import ./marks { Cut }
+
+pub type Likeness = same | one_cut | mirrored
+
+// How many cuts of `mark` aren't in `other`.
+spec fn extra(mark: [Cut], other: [Cut]) -> Int { mark.count(cut => not other.has(cut)) }
+
+pub spec fn within_one_cut(first: [Cut], second: [Cut]) -> Bool {
+  extra(first, second) <= 1 and extra(second, first) <= 1
+}
+
+// However the knife slips on one cut, by leaving it out, adding it, or making another in its place,
+// the rule above catches it.
+pub proof fn one_slip_is_caught(before: [Cut], cut: Cut, other: Cut, after: [Cut]) {
+  claim within_one_cut(before + [cut] + after, before + after)
+  claim within_one_cut(before + [cut] + after, before + [other] + after)
+}
+
+fn mirrors(first: [Cut], second: [Cut]) -> Bool { first.all(cut => second.has(cut.mirrored())) }
+
+// Why two marks could be confused, or none if they wouldn't be.
+pub fn likeness(first: [Cut], second: [Cut]) -> Likeness? {
+  claim (result is some(:same | :one_cut)) == within_one_cut(first, second)
+
+  match max(first.count(cut => not second.has(cut)), second.count(cut => not first.has(cut))) {
+    0 => :same
+    1 => :one_cut
+    else => if mirrors(first, second) and mirrors(second, first) { :mirrored } else { none }
+  }
+}
+
+// For each pattern, the positions of the others that it could be confused with.
+pub fn find(patterns: [List<Cut>]) -> List<List<Int>> {
+  claim result.size == patterns.size
+  claim every i in 0..patterns.size {
+    every j in 0..patterns.size {
+      if i != j and within_one_cut(patterns[i], patterns[j]) { result[i].has(j) }
+    }
+  }
+
+  List.filled_by(patterns.size, i => twins_of(patterns, i))
+}
+
+fn twins_of(patterns: [List<Cut>], own: Int) -> List<Int> {
+  claim every j in 0..patterns.size {
+    if j != own and within_one_cut(patterns[own], patterns[j]) { result.has(j) }
+  }
+
+  var found = List<Int>()
+  for j, other in patterns {
+    if j != own and likeness(patterns[own], other) is not none { found.push(j) }
+  }
+
+  found
+}
