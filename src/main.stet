@@ -1,24 +1,27 @@
 // The command: reads the descriptions, and writes what's asked for. Only this module uses files.
 import cli
 import io
+import ./catalog { Catalog }
 import ./descriptions { Source }
+import ./listing
 import ./marks { Register }
-import ./overlaps
 import ./problems { Mistakes, Problem }
 
 const warned: u8 = 1
-const bad_input: u8 = 2
+const failed: u8 = 2
 
 type Files = List<cli.File> where it.size > 0
 
 // Draws a pocketbook of reindeer earmarks from written descriptions.
 type Command =
   | check(files: Files)  // report mistakes and overlapping cuts
+  | list(files: Files)   // print the main sequence as text
 
 Command is cli.Cli
 
-fn read_register(files: Files) -> Register {
-  Register.read(files.map(file => Source { file: file.text(), text: io.read_text(file.path()) }))
+fn read_catalog(files: Files) -> Catalog {
+  sources = files.map(file => Source { file: file.text(), text: io.read_text(file.path()) })
+  Catalog(Register.read(sources))
 }
 
 fn print_problems(found: [Problem]) {
@@ -26,13 +29,14 @@ fn print_problems(found: [Problem]) {
 }
 
 fn run(command: Command) -> u8 {
-  :check(files) = command
-  register = read_register(files)
-  warnings = register.marks.flat_map(mark => {
-    overlaps.describe(register, mark)
-      .map(overlap => mark.at.problem("{register.full_name(mark)}: {overlap}"))
-  })
+  :check(files) | :list(files) = command
+  catalog = read_catalog(files)
+  match command {
+    :check(_) => {}
+    :list(_) => io.with_stdout(add => add(listing.of(catalog, catalog.positions())))
+  }
 
+  warnings = catalog.warnings()
   print_problems(warnings)
   if warnings.is_empty() { 0 } else { warned }
 }
@@ -45,6 +49,6 @@ fn main() -> u8 {
       io.Error(error) => io.print_error("earmarks: {error}")
     }
 
-    bad_input
+    failed
   }
 }

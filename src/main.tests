@@ -60,3 +60,25 @@ test "input that can't be used exits with 2" with scenarios {
     expect run_command("check").exit_code == 2
   })
 }
+
+test "list prints the main sequence" with scenarios {
+  with_tool(() => {
+    expect run_command("list cuts herd") == CommandResult {
+      stdout: """
+        1 Ánte (Giron)
+          left tip: fork
+          left front 4: notch
+          right back 3: notch
+          One cut from 2 Máret (Giron)
+        2 Máret (Giron)
+          left tip: fork
+          right back 3: notch
+          One cut from 1 Ánte (Giron)
+        3 Elle (Njukča)
+          left back 2: bihttá
+          right tip: slit
+
+        """,
+    }
+  })
+}

@@ -1,7 +1,11 @@
 // Finds the marks that are easily confused.
 import ./marks { Cut }
 
-pub type Likeness = same | one_cut | mirrored
+pub table Likeness | pointer: Str {
+  same             | "Looks the same as"
+  one_cut          | "One cut from"
+  mirrored         | "Mirror image of"
+}
 
 // How many cuts of `mark` aren't in `other`.
 spec fn extra(mark: [Cut], other: [Cut]) -> Int { mark.count(cut => not other.has(cut)) }

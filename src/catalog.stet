@@ -1,0 +1,82 @@
+// The main sequence: every mark, numbered in the order of its most visible cuts, with its twins.
+import ./marks { Cut, Mark, Register }
+import ./overlaps
+import ./problems { Problem }
+import ./twins { Likeness }
+
+// Methods take and return a mark's position in `order`. Its printed number is one more.
+pub type Catalog {
+  pub readonly register: Register,
+  pub readonly order: List<Int>,  // positions in the register
+  pub readonly twins: List<List<Int>>,
+}
+  // Every mark appears exactly once, and nothing else does.
+  claim is_permutation(@order, range_list(0, @register.marks.size))
+  claim every index in @order { 0 <= index < @register.marks.size }
+
+  // Marks that differ by a single cut point to each other.
+  claim @twins.size == @order.size
+  claim every a in 0..@order.size {
+    every b in 0..@order.size {
+      if a != b
+          and twins.within_one_cut(
+            @register.marks[@order[a]].pattern(),
+            @register.marks[@order[b]].pattern(),
+          ) {
+        @twins[a].has(b) and @twins[b].has(a)
+      }
+    }
+  }
+
+// The most visible cut comes first, and then the left ear before the right.
+fn precedence(cut: Cut) -> (Int, Int, Int) {
+  (cut.look, Int(cut.spot.side), cut.spot.place.reading_order())
+}
+
+// Marks are sorted as words are, with their cuts as the letters.
+fn sort_key(mark: Mark) -> List<(Int, Int, Int)> { mark.pattern().map(precedence).sorted() }
+
+fn lookup_order(all: [Mark]) -> List<Int> {
+  claim is_permutation(result, range_list(0, all.size))
+
+  List.filled_by(all.size, i => i).sorted_by(i => sort_key(all[i]))
+}
+
+pub fn Catalog.new(take register: Register) -> Catalog {
+  claim identical(result.register, old register)
+
+  order = lookup_order(register.marks)
+  found = twins.find(order.map(i => register.marks[i].pattern()))
+  Catalog { register, order, twins: found }
+}
+
+pub fn Catalog.positions(self) -> List<Int> { List.filled_by(@order.size, position => position) }
+
+pub fn Catalog.mark(self, position: Int) -> read Mark { @register.marks[@order[position]] }
+
+// Such as "12 Máret (Giron)".
+pub fn Catalog.label(self, position: Int) -> Text {
+  "{position + 1} {@register.full_name(@mark(position))}"
+}
+
+pub fn Catalog.likeness(self, position: Int, twin: Int) -> Likeness {
+  twins.likeness(@mark(position).pattern(), @mark(twin).pattern()) else panic("these aren't twins")
+}
+
+// What the families should settle before anyone cuts. The book can be drawn all the same.
+pub fn Catalog.warnings(self) -> List<Problem> {
+  var found = List<Problem>()
+  for position in @positions().sorted_by(position => @order[position]) {
+    mark = @mark(position)
+    var messages = overlaps.describe(@register, mark)
+    for twin in @twins[position] {
+      if @order[twin] < @order[position] and @likeness(position, twin) is :same {
+        messages.push("this mark looks the same as {@register.full_name(@mark(twin))}")
+      }
+    }
+
+    found += messages.map(message => mark.at.problem("{@register.full_name(mark)}: {message}"))
+  }
+
+  found
+}
