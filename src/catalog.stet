@@ -63,6 +63,33 @@ pub fn Catalog.likeness(self, position: Int, twin: Int) -> Likeness {
   twins.likeness(@mark(position).pattern(), @mark(twin).pattern()) else panic("these aren't twins")
 }
 
+// A line for each way that the mark could be confused with others, naming those others.
+pub fn Catalog.pointers(self, position: Int) -> List<Text> {
+  @twins[position].group_by(twin => @likeness(position, twin)).map((likeness, others) => {
+    "{likeness.pointer} {others.map(twin => @label(twin)).join(", ")}"
+  })
+}
+
+fn Catalog.leading_cut(self, position: Int) -> Cut {
+  @mark(position).pattern().min_by(precedence) else panic("a mark has a cut")
+}
+
+// Splits the sequence into runs of marks that have the same most visible cut in the same ear.
+pub fn Catalog.runs(self) -> List<List<Int>> {
+  @positions()
+    .group_by(position => {
+      cut = @leading_cut(position)
+      (cut.look, cut.spot.side)
+    })
+    .values()
+}
+
+// The title of the run that a mark is in, such as "Left ear: gieška".
+pub fn Catalog.run_title(self, position: Int) -> Text {
+  cut = @leading_cut(position)
+  "{cut.spot.side.title}: {@register.vocabulary.names_of(cut.look)}"
+}
+
 // What the families should settle before anyone cuts. The book can be drawn all the same.
 pub fn Catalog.warnings(self) -> List<Problem> {
   var found = List<Problem>()

@@ -27,6 +27,10 @@ pub table Style | size: Int | weight: Int | color: Literal {
 pub type Anchor = start | middle | end
 pub data Column { x: Int = 0, width: Int = width, anchor: Anchor = :start }
 
+pub const left_half = Column { width: 435, anchor: :middle }
+pub const right_half = Column { x: 465, width: 435, anchor: :middle }
+pub const picture_column = Column { x: 50, width: 800 }
+
 // In hundredths of the font's size. The reader's browser chooses the font, so these suit a wide
 // one.
 table char_width(char: Char) -> Int {
@@ -75,6 +79,10 @@ pub fn line(text: Str, style: Style, column: Column = Column {}) -> Row {
 
 pub fn paragraph(text: Str, style: Style, column: Column = Column {}) -> List<Row> {
   wrap(text, style, column.width).map(part => line(part, style, column))
+}
+
+pub fn numbers(first: Int, last: Int) -> Text {
+  if first == last { "No. {first}" } else { "No. {first}–{last}" }
 }
 
 pub fn space(size: Int) -> List<Row> { [Row { height: size }] }

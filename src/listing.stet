@@ -13,9 +13,7 @@ pub fn of(catalog: Catalog, positions: [Int]) -> Text {
       }
     }
 
-    for twin in catalog.twins[position] {
-      text += "  {catalog.likeness(position, twin).pointer} {catalog.label(twin)}\n"
-    }
+    for pointer in catalog.pointers(position) { text += "  {pointer}\n" }
   }
 
   text

@@ -1,6 +1,8 @@
 // The command: reads the descriptions, and writes what's asked for. Only this module uses files.
 import cli
 import io
+import markup
+import ./book
 import ./catalog { Catalog }
 import ./descriptions { Source }
 import ./listing
@@ -14,14 +16,30 @@ type Files = List<cli.File> where it.size > 0
 
 // Draws a pocketbook of reindeer earmarks from written descriptions.
 type Command =
-  | check(files: Files)  // report mistakes and overlapping cuts
-  | list(files: Files)   // print the main sequence as text
+  | check(files: Files)              // report mistakes and overlapping cuts
+  | list(files: Files)               // print the main sequence as text
+  | book(files: Files, BookOptions)  // draw the pocketbook, as HTML to print on A6
+
+data BookOptions {
+  out: cli.File?,  // where to write, in place of standard output
+}
 
 Command is cli.Cli
+BookOptions is cli.Cli { out as "-o --out" }
+
+type OutputIsInput {}
 
 fn read_catalog(files: Files) -> Catalog {
   sources = files.map(file => Source { file: file.text(), text: io.read_text(file.path()) })
   Catalog(Register.read(sources))
+}
+
+fn write_pages(pages: Html, out: cli.File?, inputs: Files) {
+  if out is some(target) and inputs.any(input => io.is_same_file(input.path(), target.path())) {
+    fail OutputIsInput {}
+  }
+
+  io.save_or_print(out?.path(), add => add(pages.text()))
 }
 
 fn print_problems(found: [Problem]) {
@@ -29,11 +47,12 @@ fn print_problems(found: [Problem]) {
 }
 
 fn run(command: Command) -> u8 {
-  :check(files) | :list(files) = command
+  :check(files) | :list(files) | :book(files, _) = command
   catalog = read_catalog(files)
   match command {
     :check(_) => {}
     :list(_) => io.with_stdout(add => add(listing.of(catalog, catalog.positions())))
+    :book(_, options) => write_pages(book.draw(catalog), options.out, files)
   }
 
   warnings = catalog.warnings()
@@ -46,6 +65,7 @@ fn main() -> u8 {
   run(command) catch failure {
     match failure {
       Mistakes(mistakes) => print_problems(mistakes.problems)
+      OutputIsInput(_) => io.print_error("earmarks: --out is one of the descriptions")
       io.Error(error) => io.print_error("earmarks: {error}")
     }
 

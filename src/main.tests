@@ -1,5 +1,7 @@
 // These tests run the real main on a simulated machine.
-import server/scenarios { CommandResult, run_command, write_file }
+import server/scenarios {
+  CommandResult, check_all_or_nothing, check_concurrent, read_file, run_command, write_file,
+}
 import ./samples
 
 const herd = """
@@ -81,4 +83,34 @@ test "list prints the main sequence" with scenarios {
         """,
     }
   })
+}
+
+test "the book is drawn in spite of an overlap, but not of a mistake" with scenarios {
+  with_tool(() => {
+    expect run_command("book cuts herd crowded -o book.html")
+      == CommandResult { exit_code: 1, stderr: overlap_warning }
+    drawn = run_command("book cuts herd crowded").stdout
+    expect drawn.contains(">fork at left tip overlaps hole at left middle 1<")
+    expect run_command("book herd -o book.html").exit_code == 2
+    expect read_file("book.html") == drawn
+  })
+}
+
+test "a description is never overwritten" with scenarios {
+  with_tool(() => {
+    expect run_command("book cuts herd -o ./herd")
+      == CommandResult { exit_code: 2, stderr: "earmarks: --out is one of the descriptions\n" }
+    expect read_file("herd") == herd
+  })
+}
+
+test "whatever fails, the book is the old one or the new one" with scenarios {
+  with_tool(() => {
+    write_file("book.html", "last year's")
+    check_all_or_nothing("book cuts herd -o book.html")
+  })
+}
+
+test "two runs at once leave one whole book" with scenarios {
+  with_tool(() => check_concurrent("book cuts herd -o book.html", "book cuts -o book.html"))
 }

@@ -2,7 +2,10 @@
 import unicode
 
 // The animal's own left and right.
-pub type Side = left | right
+pub table Side | title: Str {
+  left         | "Left ear"
+  right        | "Right ear"
+}
 
 // Places along the ear are counted from the tip toward the head.
 pub type Station = Int where 1 <= it <= 5
@@ -38,23 +41,19 @@ pub fn Place.reading_order(self) -> Int {
   }
 }
 
-pub fn Place.words(self) -> List<Text> {
-  match self {
-    :tip => ["tip"]
-    :front(station) => ["front", "{station}"]
-    :back(station) => ["back", "{station}"]
-    :middle(station) => ["middle", "{station}"]
+pub Place is Shown {
+  fn text(self) -> Text {
+    match self {
+      :tip => "tip"
+      :front(station) => "front {station}"
+      :back(station) => "back {station}"
+      :middle(station) => "middle {station}"
+    }
   }
 }
 
-pub fn Spot.words(self) -> List<Text> {
-  var words: List<Text> = [@side.name]
-  words.append(@place.words())
-  words
-}
-
 pub Spot is Shown {
-  fn text(self) -> Text { @words().join(" ") }
+  fn text(self) -> Text { "{@side.name} {@place}" }
 }
 
 pub const all_spots = list_spots()

@@ -1,5 +1,7 @@
 // Small registers for the tests of other modules.
+import ./catalog { Catalog }
 import ./descriptions { Source }
+import ./layout { Page }
 import ./marks { Register }
 
 // From the most visible to the least.
@@ -19,4 +21,17 @@ pub const shared_cuts = """
 // The text is read as the file f, after the shared cuts.
 pub fn register(text: Str) -> Register {
   Register.read([Source { file: "cuts", text: shared_cuts }, Source { file: "f", text }])
+}
+
+pub fn catalog(text: Str) -> Catalog { Catalog(register(text)) }
+
+// The text in each row that has any, with a bar between columns. A pair of ears shows as "L | R".
+pub fn lines(pages: [Page]) -> List<Text> {
+  pages
+    .flat_map(page => page.rows)
+    .map(row => {
+      texts = row.svg.text().split('<').filter_map(tag => tag.cut('>').1)
+      texts.filter(text => not text.is_blank()).join(" | ")
+    })
+    .filter(line => not line.is_empty())
 }

@@ -39,6 +39,11 @@ pub fn Vocabulary.new(description: Description) -> Vocabulary {
 // Returns the position in `terms` of what a family means by this name.
 pub fn Vocabulary.find(self, name: Written, family: Int?) -> Int { @names.find(name, family) }
 
+// All the names that a cut goes by, such as "biehkki / bihttá".
+pub fn Vocabulary.names_of(self, look: Look) -> Text {
+  Set.of(@terms.filter(term => term.look == look).map(term => term.name)).keys().join(" / ")
+}
+
 fn resolve_outlines(entries: [CutEntry], names: Directory) -> List<Outline> {
   var shapes = Map<Int, Outline>(), found = List<Problem>()
   var originals: List<Int?> = List.filled(entries.size, none)

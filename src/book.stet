@@ -1,0 +1,9 @@
+// Puts the parts of the pocketbook in order.
+import markup
+import ./catalog { Catalog }
+import ./document
+import ./pages/pocket
+
+pub fn draw(catalog: Catalog) -> Html {
+  document.bind(catalog.register.title, pocket.pages(catalog))
+}

@@ -1,0 +1,65 @@
+// Draws a pair of ears as they're seen from behind the animal: its left ear on the left, the tips
+// outward and the front edges up.
+import markup
+import ./ear
+import ./geometry { Point }
+import ./layout { Column, Row }
+import ./marks { NamedCut, Register }
+import ./places { Side }
+
+// In the ear's units: the room between each ear and the middle of the picture, and around each ear.
+const gap = 170
+const margin = 30
+
+const picture_width = 2 * (gap + ear.length + margin)
+const picture_height = ear.width + 4 * margin
+
+// A document holds the ear's shape once, and every picture refers to it.
+pub fn shared_shapes() -> Html {
+  "<svg class='shapes' width='0' height='0'><defs><polygon id='ear' points='{points(ear.border)}'/></defs></svg>"
+}
+
+fn points(polygon: [Point]) -> Text { polygon.map(point => "{point.x},{point.y}").join(" ") }
+
+// Which way from the middle of the picture an ear points.
+table direction(side: Side) -> Int {
+  :left  => -1
+  :right => 1
+}
+
+table initial(side: Side) -> Str {
+  :left  => "L"
+  :right => "R"
+}
+
+// Cuts are painted in the paper's color. The inner svg keeps that paint close to this ear.
+fn one_ear(register: Register, cuts: [NamedCut]) -> Html {
+  shapes: List<Html> = cuts.map(named => {
+    polygon = ear.cut_out(register.term(named).outline, named.cut.spot.place)
+    "<polygon points='{points(polygon)}' fill='#fff'/>"
+  })
+
+  (x, y) = (-margin, -margin - ear.width / 2)
+  (width, height) = (ear.length + 2 * margin, ear.width + 2 * margin)
+  """
+    <svg x='{x}' y='{y}' width='{width}' height='{height}' viewBox='{x} {y} {width} {height}'>
+    <use href='#ear' fill='#2b2521'/>{shapes}
+    <use href='#ear' fill='none' stroke='#2b2521' stroke-width='4' stroke-dasharray='6 20'/></svg>
+    """
+}
+
+pub fn ears(register: Register, cuts: [NamedCut], column: Column) -> List<Row> {
+  sides: List<Html> = Side.all.map(side => """
+    <g transform='translate({direction(side) * gap} 0) scale({direction(side)} 1)'>{one_ear(register, marks.in_ear(cuts, side))}</g>
+    <text x='{direction(side) * 90}' y='45' font-size='125' fill='#555' text-anchor='middle'>{initial(side)}</text>
+    """)
+
+  scale = F64(column.width) / F64(picture_width)
+  height = (picture_height * column.width).ceil_div(picture_width)
+  [
+    Row {
+      height,
+      svg: "<g class='ears' transform='translate({column.x + column.width / 2} {height / 2}) scale({scale.to_fixed(4)})'>{sides}</g>",
+    },
+  ]
+}
