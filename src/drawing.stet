@@ -12,7 +12,7 @@ const gap = 170
 const margin = 30
 
 const picture_width = 2 * (gap + ear.length + margin)
-const picture_height = ear.width + 4 * margin
+const picture_height = ear.width + 6 * margin
 
 // A document holds the ear's shape once, and every picture refers to it.
 pub fn shared_shapes() -> Html {
@@ -48,12 +48,46 @@ fn one_ear(register: Register, cuts: [NamedCut]) -> Html {
     """
 }
 
-pub fn ears(register: Register, cuts: [NamedCut], column: Column) -> List<Row> {
-  sides: List<Html> = Side.all.map(side => """
-    <g transform='translate({direction(side) * gap} 0) scale({direction(side)} 1)'>{one_ear(register, marks.in_ear(cuts, side))}</g>
-    <text x='{direction(side) * 90}' y='45' font-size='125' fill='#555' text-anchor='middle'>{initial(side)}</text>
-    """)
+// A circle that goes round the piece that a cut takes away.
+fn ring(register: Register, named: NamedCut) -> Html {
+  piece = ear.piece(register.term(named).outline, named.cut.spot.place)
+  (x, y) = (middle(piece.map(point => Int(point.x))), middle(piece.map(point => Int(point.y))))
+  var radius = 0
+  for point in piece {
+    radius = max(radius, ((point.x - x).pow(2) + (point.y - y).pow(2)).isqrt())
+  }
 
+  "<circle cx='{x}' cy='{y}' r='{radius + 35}' fill='none' stroke='#f0452e' stroke-width='20'/>"
+}
+
+fn middle(values: [Int]) -> Int {
+  (some(low), some(high)) = (values.min(), values.max()) else panic("a cut is on the ear")
+  (low + high) / 2
+}
+
+// Turns what's drawn in one ear's own units into the left or the right ear.
+fn on_side(side: Side, content: Html) -> Html {
+  """
+    <g transform='translate({direction(side) * gap} 0) scale({direction(side)} 1)'>{content}</g>
+    <text x='{direction(side) * 90}' y='45' font-size='125' fill='#555' text-anchor='middle'>{initial(side)}</text>
+    """
+}
+
+pub fn ears(
+  register: Register,
+  cuts: [NamedCut],
+  column: Column,
+  ringed: [NamedCut] = [],
+) -> List<Row> {
+  sides = Side.all.map(side => {
+    rings = marks.in_ear(ringed, side).map(named => ring(register, named))
+    on_side(side, "{one_ear(register, marks.in_ear(cuts, side))}{rings}")
+  })
+
+  picture(column, sides)
+}
+
+fn picture(column: Column, sides: [Html]) -> List<Row> {
   scale = F64(column.width) / F64(picture_width)
   height = (picture_height * column.width).ceil_div(picture_width)
   [

@@ -18,6 +18,7 @@ pub table Style | size: Int | weight: Int | color: Literal {
   heading       | 46        | 700         | "#111"
   band          | 31        | 700         | "#fff"
   name          | 33        | 700         | "#111"
+  label         | 27        | 700         | "#111"
   body          | 27        | 400         | "#111"
   quiet         | 25        | 400         | "#555"
   pointer       | 25        | 400         | "#a31515"
@@ -149,4 +150,11 @@ pub fn paginate(heading: Str, blocks: [Block]) -> List<Page> {
 
   if not rows.is_empty() { pages.push(Page { heading, rows }) }
   pages
+}
+
+// Pages that open with a heading and a few words on how to use them. Without blocks there are none.
+pub fn chapter(heading: Str, introduction: Str, take blocks: List<Block>) -> List<Page> {
+  if blocks.is_empty() { return [] }
+  blocks[0] = paragraph(heading, :heading) + paragraph(introduction, :quiet) + space(20) + blocks[0]
+  paginate(heading, blocks)
 }

@@ -45,6 +45,11 @@ pub fn in_ear(cuts: [NamedCut], side: Side) -> List<NamedCut> {
     .sorted_by(named => named.cut.spot.place.reading_order())
 }
 
+// Those of `cuts` that `others` doesn't have, under any name.
+pub fn missing_from(cuts: [NamedCut], others: [NamedCut]) -> List<NamedCut> {
+  cuts.filter(named => not others.any(other => other.cut == named.cut))
+}
+
 // The cuts that a mark starts from, given its relative's.
 pub fn inherit(cuts: [NamedCut], is_mirrored: Bool) -> List<NamedCut> {
   // A cut only changes ears where the family asked for that.

@@ -1,0 +1,50 @@
+// Each pair of marks that are easily confused, side by side.
+import ../catalog { Catalog }
+import ../drawing
+import ../layout { Block, Column, Page, Row }
+import ../marks { NamedCut }
+
+pub const title = "Near twins"
+
+data Half { name: List<Row>, picture: List<Row>, caption: List<Row> }
+
+fn half(catalog: Catalog, position: Int, twin: Int, column: Column) -> Half {
+  cuts = catalog.mark(position).cuts
+  extra = marks.missing_from(cuts, catalog.mark(twin).cuts)
+  likeness = catalog.likeness(position, twin)
+  caption: Text = match likeness {
+    :same => "looks the same"
+    :mirrored => "mirror image"
+    :one_cut => if extra.first() is some(named) {
+      catalog.register.describe(named)
+    } else {
+      "without that cut"
+    }
+  }
+
+  ringed: List<NamedCut> = if likeness is :one_cut { extra } else { [] }
+  Half {
+    name: layout.paragraph(catalog.label(position), :label, column),
+    picture: drawing.ears(catalog.register, cuts, column, ringed),
+    caption: layout.paragraph(caption, :pointer, column),
+  }
+}
+
+fn pair(catalog: Catalog, position: Int, twin: Int) -> Block {
+  first = half(catalog, position, twin, layout.left_half)
+  second = half(catalog, twin, position, layout.right_half)
+  layout.beside(first.name, second.name)
+    + layout.beside(first.picture, second.picture)
+    + layout.beside(first.caption, second.caption)
+    + layout.rule()
+}
+
+pub fn pages(catalog: Catalog) -> List<Page> {
+  pairs = catalog.positions().flat_map(position => {
+    catalog.twins[position]
+      .filter(twin => twin > position)
+      .map(twin => pair(catalog, position, twin))
+  })
+
+  layout.chapter(title, "A ring shows the cut that tells two marks apart.", pairs)
+}

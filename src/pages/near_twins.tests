@@ -1,0 +1,19 @@
+import ../samples
+
+const mother = "family: A\nmark: M\nleft tip: fork\nright back 3: notch\nmark: C\n"
+
+fn pair_lines(child: Text) -> List<Text> {
+  copy samples.lines(pages(samples.catalog(mother + child)))[2..]
+}
+
+test "a pair is shown once, with what tells it apart" {
+  expect pair_lines("like: M\nleft middle 4: hole")
+    == ["1 M (A) | 2 C (A)", "L | R | L | R", "without that cut | hole at left middle 4"]
+  expect pair_lines("like: M\nchange left tip: slit")[2] == "fork at left tip | slit at left tip"
+  expect pair_lines("mirror of: M")[2] == "mirror image | mirror image"
+  expect pair_lines("like: M")[2] == "looks the same | looks the same"
+}
+
+test "there are no pages if there are no twins" {
+  expect pages(samples.catalog(mother + "right tip: slit")).is_empty()
+}
