@@ -54,6 +54,10 @@ pub fn Catalog.positions(self) -> List<Int> { List.filled_by(@order.size, positi
 
 pub fn Catalog.mark(self, position: Int) -> read Mark { @register.marks[@order[position]] }
 
+pub fn Catalog.position_of(self, index_in_register: Int) -> Int {
+  @order.find(index_in_register) else panic("every mark is in the sequence")
+}
+
 // Such as "12 Máret (Giron)".
 pub fn Catalog.label(self, position: Int) -> Text {
   "{position + 1} {@register.full_name(@mark(position))}"

@@ -155,6 +155,8 @@ pub fn paginate(heading: Str, blocks: [Block]) -> List<Page> {
 // Pages that open with a heading and a few words on how to use them. Without blocks there are none.
 pub fn chapter(heading: Str, introduction: Str, take blocks: List<Block>) -> List<Page> {
   if blocks.is_empty() { return [] }
-  blocks[0] = paragraph(heading, :heading) + paragraph(introduction, :quiet) + space(20) + blocks[0]
+  opening = paragraph(heading, :heading) + paragraph(introduction, :quiet) + space(20)
+  first = blocks.remove(0)
+  blocks.insert(0, opening + first)
   paginate(heading, blocks)
 }

@@ -8,7 +8,6 @@ import ../places { Side }
 
 pub const title = "Pocket pages"
 
-// Each ear's cuts are listed below that ear.
 fn cut_list(register: Register, mark: Mark, side: Side) -> List<Row> {
   column = if side is :left { layout.left_half } else { layout.right_half }
   cuts = marks.in_ear(mark.cuts, side)
@@ -19,13 +18,17 @@ fn cut_list(register: Register, mark: Mark, side: Side) -> List<Row> {
   })
 }
 
+// Each ear's cuts, to go below that ear.
+pub fn cut_lists(register: Register, mark: Mark) -> List<Row> {
+  layout.beside(cut_list(register, mark, :left), cut_list(register, mark, :right)) + layout.space(4)
+}
+
 pub fn entry(catalog: Catalog, position: Int) -> Block {
   register = catalog.register
   mark = catalog.mark(position)
   rows = layout.paragraph(catalog.label(position), :name)
     + drawing.ears(register, mark.cuts, layout.picture_column)
-    + layout.beside(cut_list(register, mark, :left), cut_list(register, mark, :right))
-    + layout.space(4)
+    + cut_lists(register, mark)
     + overlaps.describe(register, mark).flat_map(overlap => layout.paragraph(overlap, :alert))
     + catalog.pointers(position).flat_map(pointer => layout.paragraph(pointer, :pointer))
     + layout.rule()
