@@ -1,5 +1,5 @@
 // The main sequence: every mark, numbered in the order of its most visible cuts, with its twins.
-import ./marks { Cut, Mark, Register }
+import ./marks { Cut, Mark, NamedCut, Register }
 import ./overlaps
 import ./problems { Problem }
 import ./twins { Likeness }
@@ -34,12 +34,16 @@ fn precedence(cut: Cut) -> (Int, Int, Int) {
 }
 
 // Marks are sorted as words are, with their cuts as the letters.
-fn sort_key(mark: Mark) -> List<(Int, Int, Int)> { mark.pattern().map(precedence).sorted() }
+pub fn sort_key(cuts: [NamedCut]) -> List<(Int, Int, Int)> {
+  var key = cuts.map(named => precedence(named.cut)).sorted()
+  key.dedup()
+  key
+}
 
 fn lookup_order(all: [Mark]) -> List<Int> {
   claim is_permutation(result, range_list(0, all.size))
 
-  List.filled_by(all.size, i => i).sorted_by(i => sort_key(all[i]))
+  List.filled_by(all.size, i => i).sorted_by(i => sort_key(all[i].cuts))
 }
 
 pub fn Catalog.new(take register: Register) -> Catalog {

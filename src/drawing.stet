@@ -5,7 +5,8 @@ import ./ear
 import ./geometry { Point }
 import ./layout { Column, Row }
 import ./marks { NamedCut, Register }
-import ./places { Side }
+import ./places { Extent, Side }
+import ./views { View }
 
 // In the ear's units: the room between each ear and the middle of the picture, and around each ear.
 const gap = 170
@@ -85,6 +86,23 @@ pub fn ears(
   })
 
   picture(column, sides)
+}
+
+// Shows only what can be read in this view, and fades the rest of each ear.
+pub fn as_seen(register: Register, cuts: [NamedCut], view: View, column: Column) -> List<Row> {
+  visible = view.visible(cuts)
+  sides = Side.all.map(side => {
+    on_side(side, "{one_ear(register, marks.in_ear(visible, side))}{veil(view.of(side))}")
+  })
+
+  picture(column, sides)
+}
+
+fn veil(seen: Extent) -> Html {
+  if seen is :whole { return "" }
+  start = if seen is :nothing { -margin } else { ear.reach(seen) }
+  (width, height) = (ear.length + margin - start, ear.width + 2 * margin)
+  "<rect x='{start}' y='{-height / 2}' width='{width}' height='{height}' fill='#fff' fill-opacity='0.88'/>"
 }
 
 fn picture(column: Column, sides: [Html]) -> List<Row> {

@@ -2,7 +2,7 @@
 // and y from the front edge to the back. The left and right ears only differ once they're drawn.
 import ./geometry { Point }
 import ./outlines { Outline }
-import ./places { Place, Station }
+import ./places { Extent, Place, Station }
 
 pub const length = 1200
 pub const width = 560
@@ -27,6 +27,15 @@ fn trace_border() -> List<Point> {
 }
 
 fn station_x(station: Station) -> Int { 1050 - 150 * station }
+
+// How far from the head this part of the ear reaches.
+pub fn reach(extent: Extent) -> Int {
+  match extent {
+    :whole => length
+    :inner => (station_x(places.last_outer_station) + station_x(places.last_outer_station + 1)) / 2
+    :nothing => 0
+  }
+}
 
 fn half_width(x: Int) -> Int { half_widths[x / step] }
 

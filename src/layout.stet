@@ -28,9 +28,9 @@ pub table Style | size: Int | weight: Int | color: Literal {
 pub type Anchor = start | middle | end
 pub data Column { x: Int = 0, width: Int = width, anchor: Anchor = :start }
 
-pub const left_half = Column { width: 435, anchor: :middle }
-pub const right_half = Column { x: 465, width: 435, anchor: :middle }
-pub const picture_column = Column { x: 50, width: 800 }
+pub const left_half = Column { width: 425, anchor: :middle }
+pub const right_half = Column { x: 475, width: 425, anchor: :middle }
+pub const picture_column = Column { x: 90, width: 720 }
 
 // In hundredths of the font's size. The reader's browser chooses the font, so these suit a wide
 // one.
@@ -112,6 +112,15 @@ pub fn beside(take first: List<Row>, second: [Row]) -> List<Row> {
   }
 
   first
+}
+
+// Rules a line between the two halves, so that ears of different marks aren't read as a pair.
+pub fn divided(take rows: List<Row>) -> List<Row> {
+  for edit row in rows {
+    row.svg.add("<rect x='{width / 2 - 1}' width='2' height='{row.height + 1}' fill='#888'/>")
+  }
+
+  rows
 }
 
 spec fn rows_of(pages: [Page]) -> [Row] { pages.flat_map(page => page.rows) }

@@ -18,6 +18,24 @@ pub table Kind | noun: Str {
   hole         | "a hole"
 }
 
+// A part of an ear. The outer part, which is the one that tears off, runs from the tip to this
+// station.
+pub type Extent = whole | inner | nothing
+pub const last_outer_station = 2
+
+pub fn Extent.has(self, place: Place) -> Bool {
+  is_outer = match place {
+    :tip => true
+    :front(station) | :back(station) | :middle(station) => station <= last_outer_station
+  }
+
+  match self {
+    :whole => true
+    :inner => not is_outer
+    :nothing => false
+  }
+}
+
 pub fn Side.other(self) -> Side {
   if self is :left { :right } else { :left }
 }

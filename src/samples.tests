@@ -3,6 +3,7 @@ import ./catalog { Catalog }
 import ./descriptions { Source }
 import ./layout { Page }
 import ./marks { Register }
+import ./places { Kind, Spot }
 
 // From the most visible to the least.
 pub const shared_cuts = """
@@ -24,6 +25,23 @@ pub fn register(text: Str) -> Register {
 }
 
 pub fn catalog(text: Str) -> Catalog { Catalog(register(text)) }
+
+pub table usual_term(kind: Kind) -> Str {
+  :tip  => "fork"
+  :edge => "notch"
+  :hole => "hole"
+}
+
+// Describes a mark for each list of spots.
+pub fn with_cuts_at(herd: [List<Spot>]) -> Text {
+  var text = "family: A\n"
+  for i, spots in herd {
+    text += "mark: M{i}\n"
+    for spot in spots { text += "{spot}: {usual_term(spot.place.kind())}\n" }
+  }
+
+  text
+}
 
 // The text in each row that has any, with a bar between columns. A pair of ears shows as "L | R".
 pub fn lines(pages: [Page]) -> List<Text> {

@@ -33,10 +33,10 @@ fn half(catalog: Catalog, position: Int, twin: Int, column: Column) -> Half {
 fn pair(catalog: Catalog, position: Int, twin: Int) -> Block {
   first = half(catalog, position, twin, layout.left_half)
   second = half(catalog, twin, position, layout.right_half)
-  layout.beside(first.name, second.name)
+  rows = layout.beside(first.name, second.name)
     + layout.beside(first.picture, second.picture)
     + layout.beside(first.caption, second.caption)
-    + layout.rule()
+  layout.divided(rows) + layout.rule()
 }
 
 pub fn pages(catalog: Catalog) -> List<Page> {

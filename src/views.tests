@@ -1,0 +1,25 @@
+import ./places { Spot }
+import ./samples
+
+type Spots = List<Spot> where 1 <= it.size <= 3
+type Herd = List<Spots> where it.size <= 6
+
+fn can_read(view: View, spot: Spot) -> Bool {
+  text = "{spot}"
+  is_outer = ["tip", "1", "2"].any(ending => text.ends_with(ending))
+  extent = if text.starts_with("left") { view.left } else { view.right }
+  extent is :whole or (extent is :inner and not is_outer)
+}
+
+test "marks share a group just when all that shows is the same" (herd: Herd, view: View) {
+  sequence = samples.catalog(samples.with_cuts_at(herd.map(spots => copy spots[..])))
+  groups = view.groups(sequence)
+  expect groups.flat_map(group => group).sorted() == sequence.positions()
+
+  shown = sequence.order.map(i => Set.of(herd[i].filter(spot => can_read(view, spot))))
+  for a in sequence.positions() {
+    for b in sequence.positions() {
+      expect groups.any(group => group.has(a) and group.has(b)) == (shown[a] == shown[b])
+    }
+  }
+}
