@@ -2,15 +2,47 @@
 import markup
 import ./catalog { Catalog }
 import ./document
+import ./layout { Page }
 import ./pages/families
+import ./pages/front { ContentsLine }
 import ./pages/half_seen { Comparison }
 import ./pages/near_twins
 import ./pages/pocket
 
-pub fn draw(catalog: Catalog) -> Html {
-  pages = pocket.pages(catalog)
-    + near_twins.pages(catalog)
-    + Comparison.all.flat_map(comparison => half_seen.pages(catalog, comparison))
-    + families.pages(catalog)
-  document.bind(catalog.register.title, pages)
+data Part { title: Text, pages: List<Page> }
+
+fn parts(catalog: Catalog) -> List<Part> {
+  var all: List<Part> = [
+    Part { title: front.key_title, pages: front.key(catalog) },
+    Part { title: pocket.title, pages: pocket.pages(catalog) },
+    Part { title: near_twins.title, pages: near_twins.pages(catalog) },
+  ]
+  for comparison in Comparison.all {
+    all.push(Part { title: comparison.title, pages: half_seen.pages(catalog, comparison) })
+  }
+
+  all.push(Part { title: families.title, pages: families.pages(catalog) })
+  all.retain(each => not each.pages.is_empty())
+  all
 }
+
+fn contents(all: [Part], first_page: Int) -> List<ContentsLine> {
+  List.filled_by(all.size, i => {
+    ContentsLine {
+      title: all[i].title,
+      page: first_page + all[..i].sum(earlier => earlier.pages.size),
+    }
+  })
+}
+
+fn pages(catalog: Catalog) -> List<Page> {
+  all = parts(catalog)
+
+  // The cover's length depends on the title, but not on the page numbers in its contents.
+  cover_length = front.cover(catalog, contents(all, 1)).size
+  var bound = front.cover(catalog, contents(all, cover_length + 1))
+  for each in take all { bound.append(each.pages) }
+  bound
+}
+
+pub fn draw(catalog: Catalog) -> Html { document.bind(catalog.register.title, pages(catalog)) }

@@ -1,8 +1,10 @@
 // The main sequence: every mark, numbered in the order of its most visible cuts, with its twins.
 import ./marks { Cut, Mark, NamedCut, Register }
 import ./overlaps
+import ./places { Side }
 import ./problems { Problem }
 import ./twins { Likeness }
+import ./vocabulary { Look }
 
 // Methods take and return a mark's position in `order`. Its printed number is one more.
 pub type Catalog {
@@ -78,24 +80,21 @@ pub fn Catalog.pointers(self, position: Int) -> List<Text> {
   })
 }
 
-fn Catalog.leading_cut(self, position: Int) -> Cut {
-  @mark(position).pattern().min_by(precedence) else panic("a mark has a cut")
+// The mark's most visible cut, and the ear that it's in.
+pub fn Catalog.lead(self, position: Int) -> (Look, Side) {
+  cut = @mark(position).pattern().min_by(precedence) else panic("a mark has a cut")
+  (cut.look, cut.spot.side)
 }
 
-// Splits the sequence into runs of marks that have the same most visible cut in the same ear.
+// Splits the sequence into runs of marks that have the same lead.
 pub fn Catalog.runs(self) -> List<List<Int>> {
-  @positions()
-    .group_by(position => {
-      cut = @leading_cut(position)
-      (cut.look, cut.spot.side)
-    })
-    .values()
+  @positions().group_by(position => @lead(position)).values()
 }
 
 // The title of the run that a mark is in, such as "Left ear: gieška".
 pub fn Catalog.run_title(self, position: Int) -> Text {
-  cut = @leading_cut(position)
-  "{cut.spot.side.title}: {@register.vocabulary.names_of(cut.look)}"
+  (look, side) = @lead(position)
+  "{side.title}: {@register.vocabulary.names_of(look)}"
 }
 
 // What the families should settle before anyone cuts. The book can be drawn all the same.

@@ -66,12 +66,15 @@ fn middle(values: [Int]) -> Int {
   (low + high) / 2
 }
 
+// Text that's centered on a point of one ear. Unlike the ear, it's never mirrored.
+fn caption(side: Side, at: Point, text: Str, color: Literal = "#555") -> Html {
+  "<text x='{direction(side) * (gap + at.x)}' y='{at.y + 40}' font-size='110' fill='{color}' text-anchor='middle'>{text}</text>"
+}
+
 // Turns what's drawn in one ear's own units into the left or the right ear.
 fn on_side(side: Side, content: Html) -> Html {
-  """
-    <g transform='translate({direction(side) * gap} 0) scale({direction(side)} 1)'>{content}</g>
-    <text x='{direction(side) * 90}' y='45' font-size='125' fill='#555' text-anchor='middle'>{initial(side)}</text>
-    """
+  letter = caption(side, Point(-80, 0), initial(side))
+  "<g transform='translate({direction(side) * gap} 0) scale({direction(side)} 1)'>{content}</g>{letter}"
 }
 
 pub fn ears(
@@ -103,6 +106,23 @@ fn veil(seen: Extent) -> Html {
   start = if seen is :nothing { -margin } else { ear.reach(seen) }
   (width, height) = (ear.length + margin - start, ear.width + 2 * margin)
   "<rect x='{start}' y='{-height / 2}' width='{width}' height='{height}' fill='#fff' fill-opacity='0.88'/>"
+}
+
+// Two uncut ears, with the names of their places.
+pub fn map_of_places(column: Column) -> List<Row> {
+  sides = Side.all.map(side => {
+    var svg = on_side(side, "<use href='#ear' fill='#2b2521'/>")
+    for station in 1..=5 {
+      svg.add(caption(side, ear.anchor(:middle(station)), "{station}", "#fff"))
+    }
+
+    svg.add(caption(side, Point(ear.length - 40, 170), "tip"))
+    svg.add(caption(side, Point(ear.length / 2, -ear.width / 2 - 75), "front"))
+    svg.add(caption(side, Point(ear.length / 2, ear.width / 2 + 75), "back"))
+    svg
+  })
+
+  layout.space(15) + picture(column, sides) + layout.space(30)
 }
 
 fn picture(column: Column, sides: [Html]) -> List<Row> {

@@ -85,13 +85,7 @@ pub fn piece(outline: Outline, place: Place) -> List<Point> {
 // clipping rounds corners. It's measured at one place for each kind, so that a cut ranks the same
 // wherever a mark has it.
 pub fn visibility(outline: Outline) -> Int {
-  place: Place = match outline.kind {
-    :tip => :tip
-    :edge => :front(3)
-    :hole => :middle(3)
-  }
-
-  geometry.area(piece(outline, place)) / 100
+  geometry.area(piece(outline, outline.kind.usual_place)) / 100
 }
 
 // Two cuts overlap if they leave no skin between them somewhere. Meeting outside the ear is

@@ -86,6 +86,10 @@ pub fn numbers(first: Int, last: Int) -> Text {
   if first == last { "No. {first}" } else { "No. {first}–{last}" }
 }
 
+pub fn Row.lowered(self, by: Int) -> Row {
+  Row { ..self, height: @height + by, svg: "<g transform='translate(0 {by})'>{@svg}</g>" }
+}
+
 pub fn space(size: Int) -> List<Row> { [Row { height: size }] }
 
 pub fn rule() -> List<Row> {

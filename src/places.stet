@@ -12,10 +12,10 @@ pub type Station = Int where 1 <= it <= 5
 pub type Place = tip | front(Station) | back(Station) | middle(Station)
 pub data Spot { side: Side, place: Place }
 
-pub table Kind | noun: Str {
-  tip          | "a tip cut"
-  edge         | "an edge cut"
-  hole         | "a hole"
+pub table Kind | noun: Str     | usual_place: Place {
+  tip          | "a tip cut"   | :tip
+  edge         | "an edge cut" | :front(3)
+  hole         | "a hole"      | :middle(3)
 }
 
 // A part of an ear. The outer part, which is the one that tears off, runs from the tip to this

@@ -1,0 +1,32 @@
+import ../samples
+
+test "the key has every term, most visible first, and leads to the marks" {
+  lines = samples.lines(key(samples.catalog("""
+    family: A
+    cut: bihttá
+    same as: notch
+    mark: One
+    left tip: fork
+    mark: Two
+    left tip: fork
+    right tip: fork
+    mark: Three
+    right tip: fork
+    left back 3: notch
+    mark: Four
+    right back 3: bihttá
+    """)))
+
+  expect lines[lines.find("fork") else panic("no fork")..] == [
+    "fork",
+    "No. 1–2 | No. 3 | L | R",
+    "scoop",
+    "L | R",
+    "slit",
+    "L | R",
+    "notch / bihttá (A)",
+    "No. 4 | L | R",
+    "hole",
+    "L | R",
+  ]
+}
