@@ -7,6 +7,9 @@ import ./places { Extent, Place, Station }
 pub const length = 1200
 pub const width = 560
 
+// Cuts that are within 1.5 mm of each other can't be told apart on a living ear.
+const look_tolerance = 15.0
+
 // Half the ear's width, at each step from the head. The ear has to stay convex, for
 // `geometry.clip`.
 const step = 50
@@ -92,4 +95,13 @@ pub fn visibility(outline: Outline) -> Int {
 // harmless.
 pub fn overlap(first: [Point], second: [Point]) -> Bool {
   geometry.share_a_point(first, second, border)
+}
+
+pub fn look_alike(first: Outline, second: Outline) -> Bool {
+  if first.kind != second.kind { return false }
+  if geometry.are_close(first.polygon, second.polygon, look_tolerance) { return true }
+
+  // The ear narrows to a point, so much of a tip cut's outline is in the air, where it doesn't
+  // show.
+  first.kind is :tip and geometry.are_close(piece(first, :tip), piece(second, :tip), look_tolerance)
 }

@@ -57,3 +57,17 @@ test "the largest outline fits everywhere" (place: Place) {
   cut = cut_at(place, "-120,0 -120,120 120,120 120,0")
   expect overlap(cut, cut)
 }
+
+test "outlines look alike within 1.5 mm, if they're of one kind" {
+  notch = Outline.parse(:edge, "-4,0 0,8 4,0")
+  expect look_alike(notch, Outline.parse(:edge, "5,0 0,9.5 -5,0"))
+  expect not look_alike(notch, Outline.parse(:edge, "-4,0 0,9.6 4,0"))
+  expect not look_alike(notch, Outline.parse(:edge, "-4,0 -4,8 4,8 4,0"))
+  expect not look_alike(notch, Outline.parse(:tip, "-4,0 0,8 4,0"))
+}
+
+test "tip cuts look alike if they only differ outside the ear" {
+  stump = Outline.parse(:tip, "-20,0 -20,10 20,10 20,0")
+  expect look_alike(stump, Outline.parse(:tip, "-50,0 -40,10 40,10 50,0"))
+  expect not look_alike(stump, Outline.parse(:tip, "-50,0 -40,14 40,14 50,0"))
+}

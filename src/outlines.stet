@@ -9,9 +9,6 @@ const max_millimeters = 120.0
 // A cut at an edge or at the tip is closed this far outside the ear, so that its mouth is open.
 const overhang = 30
 
-// Outlines that are within 1.5 mm of each other can't be told apart on a living ear.
-const look_tolerance = 15.0
-
 // For a hole, x runs toward the tip and y toward the front edge. For other cuts y is the depth, and
 // x runs toward the tip along an edge, or toward the front edge across the tip.
 pub type Outline { pub readonly kind: Kind, pub readonly polygon: List<Point> }
@@ -51,8 +48,4 @@ pub fn Outline.parse(kind: Kind, text: Str) -> Outline {
 
   if not geometry.is_simple(polygon) { fail Flaw.not_simple }
   Outline { kind, polygon }
-}
-
-pub fn Outline.looks_like(self, other: Outline) -> Bool {
-  @kind == other.kind and geometry.are_close(@polygon, other.polygon, look_tolerance)
 }

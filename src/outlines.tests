@@ -18,11 +18,3 @@ test "an outline that can't be cut is refused" {
   expect Outline.parse(:edge, each("0,0 1,0 2,0", "0,0 8,8 0,8 8,0")) fails :not_simple
   expect Outline.parse(:hole, "0,0 1,1 2,2") fails :not_simple
 }
-
-test "outlines look alike within 1.5 mm, if they're of one kind" {
-  notch = Outline.parse(:edge, "-4,0 0,8 4,0")
-  expect notch.looks_like(Outline.parse(:edge, "5,0 0,9.5 -5,0"))
-  expect not notch.looks_like(Outline.parse(:edge, "-4,0 0,9.6 4,0"))
-  expect not notch.looks_like(Outline.parse(:edge, "-4,0 -4,8 4,8 4,0"))
-  expect not notch.looks_like(Outline.parse(:tip, "-4,0 0,8 4,0"))
-}

@@ -85,7 +85,7 @@ fn rank_looks(shapes: [Outline]) -> List<Look> {
   var alike = graph.UnionFind()
   for i in 0..shapes.size {
     for j in 0..i {
-      if shapes[i].looks_like(shapes[j]) { _ = alike.union(i, j) }
+      if ear.look_alike(shapes[i], shapes[j]) { _ = alike.union(i, j) }
     }
   }
 
