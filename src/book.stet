@@ -2,7 +2,7 @@
 import markup
 import ./catalog { Catalog }
 import ./document
-import ./layout { Page }
+import ./layout { Block, Page }
 import ./pages/families
 import ./pages/front { ContentsLine }
 import ./pages/half_seen { Comparison }
@@ -46,3 +46,10 @@ fn pages(catalog: Catalog) -> List<Page> {
 }
 
 pub fn draw(catalog: Catalog) -> Html { document.bind(catalog.register.title, pages(catalog)) }
+
+// The marks that fit one sighting, drawn and numbered as they are in the pocket pages.
+pub fn draw_candidates(catalog: Catalog, summary: Str, positions: [Int]) -> Html {
+  var blocks: List<Block> = [layout.rule()]
+  for position in positions { blocks.push(pocket.entry(catalog, position)) }
+  document.bind(catalog.register.title, layout.chapter("Whose could it be?", summary, blocks))
+}

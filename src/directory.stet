@@ -28,6 +28,11 @@ fn Directory.named(self, name: Str) -> List<Listing> {
   @listings.get(unicode.name_key(name)) else []
 }
 
+// Everything that any family means by a name.
+pub fn Directory.find_all(self, name: Str) -> List<Int> {
+  @named(name).map(listing => listing.item)
+}
+
 // What a family means by a name: its own, or else a shared one, or else the only one that there is.
 pub fn Directory.find(self, name: Written, family: Int?) -> Int {
   listings = @named(name.text)

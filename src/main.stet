@@ -8,6 +8,7 @@ import ./descriptions { Source }
 import ./listing
 import ./marks { Register }
 import ./problems { Mistakes, Problem }
+import ./sightings { BadSighting, Sighting }
 
 const warned: u8 = 1
 const failed: u8 = 2
@@ -16,16 +17,27 @@ type Files = List<cli.File> where it.size > 0
 
 // Draws a pocketbook of reindeer earmarks from written descriptions.
 type Command =
-  | check(files: Files)              // report mistakes and overlapping cuts
-  | list(files: Files)               // print the main sequence as text
-  | book(files: Files, BookOptions)  // draw the pocketbook, as HTML to print on A6
+  | check(files: Files)                    // report mistakes and overlapping cuts
+  | list(files: Files)                     // print the main sequence as text
+  | book(files: Files, BookOptions)        // draw the pocketbook, as HTML to print on A6
+  | compare(files: Files, CompareOptions)  // show the marks that fit a torn or half-seen ear
 
 data BookOptions {
   out: cli.File?,  // where to write, in place of standard output
 }
 
+data CompareOptions {
+  saw: List<Text>,    // a cut that you saw, such as "left back: biehkki"
+  clear: List<Text>,  // a part with no other cuts, such as "right" or "left tip"
+  out: cli.File?,     // draw the marks in this HTML file, in place of listing them
+}
+
 Command is cli.Cli
 BookOptions is cli.Cli { out as "-o --out" }
+
+CompareOptions is cli.Cli {
+  saw as "--saw CUT", clear as "--clear PART", out as "-o --out"
+}
 
 type OutputIsInput {}
 
@@ -42,17 +54,33 @@ fn write_pages(pages: Html, out: cli.File?, inputs: Files) {
   io.save_or_print(out?.path(), add => add(pages.text()))
 }
 
+fn compare(catalog: Catalog, options: CompareOptions, inputs: Files) {
+  sighting = Sighting.parse(options.saw, options.clear, catalog.register.vocabulary)
+  positions = sighting.candidates(catalog)
+  count = "{positions.size.with_noun("mark fits", "marks fit")}."
+  if options.out is none {
+    io.with_stdout(add => add("{count}\n{listing.of(catalog, positions)}"))
+    return
+  }
+
+  var summary = ""
+  for cut in options.saw { summary += "Saw {cut}. " }
+  for region in options.clear { summary += "Clear view of {region}. " }
+  write_pages(book.draw_candidates(catalog, summary + count, positions), options.out, inputs)
+}
+
 fn print_problems(found: [Problem]) {
   for problem in found { io.print_error("{problem}") }
 }
 
 fn run(command: Command) -> u8 {
-  :check(files) | :list(files) | :book(files, _) = command
+  :check(files) | :list(files) | :book(files, _) | :compare(files, _) = command
   catalog = read_catalog(files)
   match command {
     :check(_) => {}
     :list(_) => io.with_stdout(add => add(listing.of(catalog, catalog.positions())))
     :book(_, options) => write_pages(book.draw(catalog), options.out, files)
+    :compare(_, options) => compare(catalog, options, files)
   }
 
   warnings = catalog.warnings()
@@ -65,6 +93,7 @@ fn main() -> u8 {
   run(command) catch failure {
     match failure {
       Mistakes(mistakes) => print_problems(mistakes.problems)
+      BadSighting(bad) => io.print_error("earmarks: {bad.message}")
       OutputIsInput(_) => io.print_error("earmarks: --out is one of the descriptions")
       io.Error(error) => io.print_error("earmarks: {error}")
     }

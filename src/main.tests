@@ -114,3 +114,22 @@ test "whatever fails, the book is the old one or the new one" with scenarios {
 test "two runs at once leave one whole book" with scenarios {
   with_tool(() => check_concurrent("book cuts herd -o book.html", "book cuts -o book.html"))
 }
+
+test "compare lists or draws the marks that fit" with scenarios {
+  with_tool(() => {
+    expect run_command("compare cuts herd --saw 'left: notch' --clear 'left tip'")
+      == CommandResult {
+        stdout: "1 mark fits.\n3 Elle (Njukča)\n  left back 2: bihttá\n  right tip: slit\n",
+      }
+
+    expect run_command("compare cuts herd --saw 'left tip: fork' -o fits.html") == CommandResult {}
+    drawn = read_file("fits.html") else panic("nothing was drawn")
+    expect drawn.contains(">Saw left tip: fork. 2 marks fit.<")
+    expect drawn.contains(">2 Máret (Giron)<") and not drawn.contains("Elle")
+
+    expect run_command("compare cuts herd --clear left -o fits.html") == CommandResult {}
+    expect read_file("fits.html") is some(empty) and empty.contains("0 marks fit.")
+    expect run_command("compare cuts herd --saw 'left: axe'")
+      == CommandResult { exit_code: 2, stderr: "earmarks: there's no cut named \"axe\"\n" }
+  })
+}

@@ -90,8 +90,16 @@ fn list_spots() -> List<Spot> {
   spots
 }
 
+fn tidy(text: Str) -> Text { unicode.words(text).join(" ").lower_ascii() }
+
 // Reads text such as "left tip" or "right front 2".
 pub fn Spot.parse(text: Str) -> Spot? {
-  wanted = unicode.words(text).join(" ").lower_ascii()
+  wanted = tidy(text)
   all_spots.first_where(spot => "{spot}" == wanted)
+}
+
+// The spots whose names start with these words, such as "left", "left back" or "left back 3".
+pub fn region(text: Str) -> List<Spot> {
+  wanted = "{tidy(text)} "
+  all_spots.filter(spot => "{spot} ".starts_with(wanted))
 }

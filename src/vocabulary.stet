@@ -39,6 +39,11 @@ pub fn Vocabulary.new(description: Description) -> Vocabulary {
 // Returns the position in `terms` of what a family means by this name.
 pub fn Vocabulary.find(self, name: Written, family: Int?) -> Int { @names.find(name, family) }
 
+// The looks that any family means by this name.
+pub fn Vocabulary.looks_named(self, name: Str) -> List<Look> {
+  @names.find_all(name).map(i => @terms[i].look)
+}
+
 // All the names that a cut goes by, such as "biehkki / bihttá".
 pub fn Vocabulary.names_of(self, look: Look) -> Text {
   Set.of(@terms.filter(term => term.look == look).map(term => term.name)).keys().join(" / ")
