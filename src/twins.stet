@@ -21,13 +21,28 @@ pub proof fn one_slip_is_caught(before: [Cut], cut: Cut, other: Cut, after: [Cut
   claim within_one_cut(before + [cut] + after, before + [other] + after)
 }
 
+// Stops counting at 2. Every pair of marks is compared, and nearly all of them get there at once.
+fn count_extra(mark: [Cut], other: [Cut]) -> Int {
+  claim result == min(extra(mark, other), 2)
+
+  var found = 0
+  for cut in mark {
+    if not other.has(cut) { found += 1 }
+    if found == 2 { break }
+  }
+
+  found
+}
+
 fn mirrors(first: [Cut], second: [Cut]) -> Bool { first.all(cut => second.has(cut.mirrored())) }
 
 // Why two marks could be confused, or none if they wouldn't be.
 pub fn likeness(first: [Cut], second: [Cut]) -> Likeness? {
   claim (result is some(:same | :one_cut)) == within_one_cut(first, second)
 
-  match max(first.count(cut => not second.has(cut)), second.count(cut => not first.has(cut))) {
+  var difference = count_extra(first, second)
+  if difference < 2 { difference = max(difference, count_extra(second, first)) }
+  match difference {
     0 => :same
     1 => :one_cut
     else => if mirrors(first, second) and mirrors(second, first) { :mirrored } else { none }
