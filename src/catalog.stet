@@ -36,22 +36,25 @@ fn precedence(cut: Cut) -> (Int, Int, Int) {
 }
 
 // Marks are sorted as words are, with their cuts as the letters.
-pub fn sort_key(cuts: [NamedCut]) -> List<(Int, Int, Int)> {
+pub type SortKey = List<(Int, Int, Int)>
+
+pub fn sort_key(cuts: [NamedCut]) -> SortKey {
   var key = cuts.map(named => precedence(named.cut)).sorted()
   key.dedup()
   key
 }
 
-fn lookup_order(all: [Mark]) -> List<Int> {
-  claim is_permutation(result, range_list(0, all.size))
+fn lookup_order(keys: [SortKey]) -> List<Int> {
+  claim is_permutation(result, range_list(0, keys.size))
+  claim every i in 1..result.size { keys[result[i - 1]] <= keys[result[i]] }
 
-  List.filled_by(all.size, i => i).sorted_by(i => sort_key(all[i].cuts))
+  List.filled_by(keys.size, i => i).sorted_by(i => keys[i])
 }
 
 pub fn Catalog.new(take register: Register) -> Catalog {
   claim identical(result.register, old register)
 
-  order = lookup_order(register.marks)
+  order = lookup_order(register.marks.map(mark => sort_key(mark.cuts)))
   found = twins.find(order.map(i => register.marks[i].pattern()))
   Catalog { register, order, twins: found }
 }
