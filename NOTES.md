@@ -8,6 +8,8 @@
   other lacks. That covers a cut added, left out, moved or exchanged for another.
 - **What makes a cut "most visible"?** Here, how much of the ear it takes away. So a long, thin slit
   ranks low, though a herder may spot it early.
+- **Should the book's own words be in Sami too?** Names and terms are the families', but headings and
+  places, such as "left ear" and "front 2", are in English.
 
 ## Rules that must always hold
 1. Every mark appears exactly once in the main sequence, in the order of its most visible cuts.
@@ -16,3 +18,24 @@
 4. Cuts that would overlap on the ear are reported.
 5. The families' terms are printed unchanged.
 6. A torn or half-seen ear never rules out the animal's real owner.
+
+## Other rules
+- Cuts are compared by outline, and not by name. Outlines of one kind count as the same cut if they're
+  within 1.5 mm of each other, or a chain of such outlines joins them. Each is still drawn as given.
+- Marks that are mirror images, or that look the same, point to each other too.
+- Marks sort by their most visible cut, then its ear (left first), then its place, and then by their
+  next cut in the same way. Cuts of equal area, and marks that tie, keep their written order.
+- Cuts that only touch count as overlapping, and so does a cut in a piece that another takes off. Cuts
+  that meet outside the ear don't. An overlap is also printed under the mark in the pocket pages.
+- Names are matched whatever their case, but accents count. They're printed as they were spelled where
+  they were defined, without the spaces at their ends. A control character in one is a mistake.
+- Text is broken only at spaces. A word that's too long for its column is set smaller.
+- An inherited cut keeps the relative's term. After `mirror of:`, changes name the new mark's own ears.
+- A cut or a relative may be named before it's defined. A family may go on in another file.
+- It's a mistake for a mark to have no cuts, for a cut to miss the ear, or for an outline to cross itself.
+- Outlines are rounded to a tenth of a millimeter.
+- In the book, a torn ear has lost its tip and places 1 and 2. A part of the book that would be empty
+  is left out.
+- In `compare`, a term stands for every cut that any family calls by it, and giving the same `--saw`
+  twice doesn't ask for two cuts. Finding no mark isn't a failure.
+- The output file is replaced whole or not at all, and can't be one of the descriptions.
