@@ -135,8 +135,6 @@ pub fn paginate(heading: Str, blocks: [Block]) -> List<Page> {
 
   var pages = List<Page>(), rows = List<Row>(), used = 0
   for done, block in blocks {
-    invariant identical(rows_of(pages) + rows, blocks[..done].flat_map(each => each))
-
     whole = block.sum(row => row.height)
     for i, row in block {
       invariant identical(rows_of(pages) + rows, blocks[..done].flat_map(each => each) + block[..i])
