@@ -12,9 +12,13 @@ pub type Catalog {
   pub readonly order: List<Int>,  // positions in the register
   pub readonly twins: List<List<Int>>,
 }
-  // Every mark appears exactly once, and nothing else does.
+  // Every mark appears exactly once, and in order.
   claim is_permutation(@order, range_list(0, @register.marks.size))
   claim every index in @order { 0 <= index < @register.marks.size }
+
+  claim every i in 1..@order.size {
+    sort_key(@register.marks[@order[i - 1]].cuts) <= sort_key(@register.marks[@order[i]].cuts)
+  }
 
   // Marks that differ by a single cut point to each other.
   claim @twins.size == @order.size
