@@ -1,123 +1,124 @@
 #!/usr/bin/env python3
 """Draws a large random district with the built program, and checks the spec's rules on the book."""
-import collections
+import itertools
 import os
 import random
-import re
 import subprocess
 import sys
-import xml.etree.ElementTree as ElementTree
+
+import model
+import pages
 
 MARK_COUNT = int(sys.argv[1]) if len(sys.argv) > 1 else 2000
-
-# No two of these can overlap at different places. Each has its own number of corners, so that it
-# can be recognized in a drawing.
-Shape = collections.namedtuple("Shape", "kind outline corners")
-SHAPES = {  # from the most visible to the least
-    "Gieška": Shape("tip cut", "-19,0 -9,12 0,18 9,12 19,0", 7),
-    "<b>&'sneskie\"": Shape("tip cut", "-20,0 -20,10 20,10 20,0", 6),
-    "tjïehkie": Shape("edge cut", "-5,0 0,9 5,0", 5),
-    "ra\u0301igi": Shape("hole", "-3,0 0,3 3,0 0,-3", 4),
-}
-PLACES = ["tip"] + [f"{line} {n}" for line in ("front", "back", "middle") for n in range(1, 6)]
-KINDS = {"tip": "tip cut", "front": "edge cut", "back": "edge cut", "middle": "hole"}
-Cut = collections.namedtuple("Cut", "side place term")
+SEED = int(sys.argv[2]) if len(sys.argv) > 2 else 1
 
 
-def random_cut(taken):
-    while True:
-        side, place = random.choice(["left", "right"]), random.choice(PLACES + ["tip"] * 5)
-        if all((cut.side, cut.place) != (side, place) for cut in taken):
-            kind = KINDS[place.split()[0]]
-            return Cut(side, place, random.choice([t for t in SHAPES if SHAPES[t].kind == kind]))
+def run(command, *options):
+    arguments = [os.environ["PROGRAM"], command, "district.txt", *options]
+    return subprocess.run(arguments, capture_output=True, encoding="utf-8")
 
 
-def invent_district():
-    """Returns the description, and each owner's set of cuts."""
-    lines = [f"{shape.kind}: {term}\noutline: {shape.outline}" for term, shape in SHAPES.items()]
-    marks = {}
-    for i in range(MARK_COUNT):
-        lines += [f"family: F{i // 10}", f"mark: M{i}"]
-        cuts = set()
-        if i % 10 > 0:
-            relative = f"M{i - random.randint(1, i % 10)}"
-            lines.append(f"like: {relative}")
-            cuts = set(marks[relative])
-            if random.random() < 0.5:
-                cut = random.choice(sorted(cuts))
-                cuts.remove(cut)
-                lines.append(f"remove {cut.side} {cut.place}: {cut.term}")
-        for _ in range(1 if cuts else 4):
-            cut = random_cut(cuts)
-            cuts.add(cut)
-            lines.append(f"{cut.side} {cut.place}: {cut.term}")
-        marks[f"M{i}"] = cuts
-    return "\n".join(lines), marks
+def expect_same(found, expected):
+    for one, other in itertools.zip_longest(found, expected):
+        assert one == other, f"\nfound    {one}\nexpected {other}"
 
 
-def drawn_cuts(picture):
-    """Lists the half of the page that each cut lands in, with its number of corners."""
-    found = []
-    for ear in picture.findall("g"):
-        shift, _, scale, _ = map(int, re.findall(r"-?\d+", ear.get("transform")))
-        for polygon in ear.iter("polygon"):
-            xs = [shift + scale * int(p.split(",")[0]) for p in polygon.get("points").split()]
-            assert max(xs) < 0 or min(xs) > 0
-            found.append(("left" if xs[0] < 0 else "right", len(xs)))
-    return sorted(found)
+def entry(texts, pictures):
+    """Takes a list of paragraphs for each style and column."""
+    return pages.Entry({key: " ".join(text) for key, text in texts.items() if text}, pictures)
 
 
-def read_pocket_pages(book):
-    entries = []
-    for page in ElementTree.fromstring(book).findall("body/svg[@class='page']"):
-        _, corner, *rows, _ = page
-        if not "".join(corner.itertext()).startswith("No. "):
-            continue
-        for element in (element for row in rows for element in row):
-            text = element.text or ""
-            if element.get("class") == "ears":
-                entries[-1]["drawn"] = drawn_cuts(element)
-            elif element.get("fill") == "#a31515":
-                entries[-1]["twins"].update(re.findall(r"M\d+", text))
-            elif label := re.fullmatch(r"(\d+) (M\d+) \(F\d+\)", text):
-                assert int(label[1]) == len(entries) + 1
-                entries.append({"owner": label[2], "listed": set(), "twins": set()})
-            elif element.get("text-anchor") == "middle" and text != "uncut":
-                side = "left" if int(element.get("x")) < 450 else "right"
-                entries[-1]["listed"].add(Cut(side, *text.split(": ")))
-    return entries
+def picture(column, cuts):
+    drawn = sorted((cut.side, ear.polygon(cut.place, cut.term)) for cut in cuts)
+    return pages.Picture(column, drawn, [], {})
 
 
-def lookup_key(cuts):
-    return sorted((list(SHAPES).index(cut.term), cut.side, PLACES.index(cut.place)) for cut in cuts)
+def cut_lists(mark):
+    texts = {}
+    for side in model.SIDES:
+        texts["body", side] = [f"{cut.place}: {cut.term.name}" for cut in mark.in_ear(side)]
+        texts["quiet", side] = [] if mark.in_ear(side) else ["uncut"]
+    return texts
 
 
-def twins_of(owner, marks):
-    cuts = marks[owner]
-    mirror = {cut._replace(side="left" if cut.side == "right" else "right") for cut in cuts}
-    return {
-        name
-        for name, other in marks.items()
-        if name != owner and (other == mirror or (len(cuts - other) <= 1 and len(other - cuts) <= 1))
+def overlaps(mark):
+    pairs = itertools.combinations(mark.cuts, 2)
+    return [f"{first} overlaps {second}" for first, second in pairs if ear.overlap(first, second)]
+
+
+def pointers(mark):
+    labels = {}
+    for twin in district.twins[mark]:
+        labels.setdefault(model.likeness(mark, twin), []).append(twin.label())
+    return [f"{likeness} {', '.join(names)}" for likeness, names in labels.items()]
+
+
+def run_title(mark):
+    look, side, _ = min(mark.pattern)
+    names = dict.fromkeys(term.name for term in district.terms if term.look == look)
+    return f"{side.title()} ear: {' / '.join(names)}"
+
+
+def number_range(first, last):
+    return f"No. {first}" if first == last else f"No. {first}–{last}"
+
+
+def check_warnings(result):
+    expected = []
+    for mark in district.marks:
+        messages = overlaps(mark) + [
+            f"this mark looks the same as {twin}"
+            for twin in district.twins[mark]
+            if twin.line < mark.line and twin.pattern == mark.pattern
+        ]
+        expected += [f"district.txt:{mark.line}: {mark}: {message}" for message in messages]
+    expect_same(result.stderr.splitlines(), expected)
+    assert result.returncode == (1 if expected else 0)
+
+
+def pocket_entry(mark, band):
+    texts = {
+        ("band", "whole"): band,
+        ("name", "whole"): [mark.label()],
+        ("alert", "whole"): overlaps(mark),
+        ("pointer", "whole"): pointers(mark),
     }
+    return entry(texts | cut_lists(mark), [picture("whole", mark.cuts)])
 
 
-random.seed(1)
-description, marks = invent_district()
+def check_pocket_pages(part):
+    expected = []
+    for title, marks in itertools.groupby(district.sequence, run_title):
+        expected += [pocket_entry(mark, [] if i else [title]) for i, mark in enumerate(marks)]
+    expect_same(pages.read_entries(part), expected)
+
+    done = 0
+    for page in part:
+        rules = [element.get("fill") == "#bbb" for element in page.elements]
+        first, done = done + 1, done + sum(rules)
+        assert page.corner == number_range(first, done if rules[-1] else done + 1), page.corner
+        assert page.heading == run_title(district.sequence[first - 1]), page.heading
+
+
+def check_variety():
+    """A district without these would pass, and show nothing."""
+    marks = district.marks
+    likenesses = {model.likeness(mark, twin) for mark in marks for twin in district.twins[mark]}
+    assert len(likenesses) == 3
+    assert 0.1 < sum(bool(overlaps(mark)) for mark in marks) / len(marks) < 0.9
+    assert any(cut.term.family not in (None, mark.family) for mark in marks for cut in mark.cuts)
+
+
+random.seed(SEED)
+district = model.District(MARK_COUNT)
 with open("district.txt", "w", encoding="utf-8") as file:
-    file.write(description)
-run = subprocess.run([os.environ["PROGRAM"], "book", "district.txt"], capture_output=True)
+    file.write("\n".join(district.lines))
 
-copies = collections.Counter(frozenset(cuts) for cuts in marks.values())
-same_pairs = sum(n * (n - 1) // 2 for n in copies.values())
-warnings = run.stderr.decode().splitlines()
-assert len(warnings) == same_pairs and all("looks the same" in line for line in warnings), warnings
-assert run.returncode == (1 if same_pairs else 0)
+drawn = run("book")
+assert drawn.stdout, drawn.stderr
+book = pages.Book(drawn.stdout)
+ear = model.Ear(book.ear)
 
-entries = read_pocket_pages(run.stdout)
-assert [entry["owner"] for entry in entries] == sorted(marks, key=lambda m: lookup_key(marks[m]))
-for entry in entries:
-    cuts = marks[entry["owner"]]
-    assert entry["listed"] == cuts, entry
-    assert entry["drawn"] == sorted((cut.side, SHAPES[cut.term].corners) for cut in cuts), entry
-    assert entry["twins"] == twins_of(entry["owner"], marks), entry
+check_variety()
+check_warnings(drawn)
+check_pocket_pages(book.parts["Pocket pages"])
