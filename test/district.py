@@ -1,6 +1,8 @@
 #!/usr/bin/env python3
 """Draws a large random district with the built program, and checks the spec's rules on the book."""
+import dataclasses
 import itertools
+import math
 import os
 import random
 import subprocess
@@ -28,9 +30,35 @@ def entry(texts, pictures):
     return pages.Entry({key: " ".join(text) for key, text in texts.items() if text}, pictures)
 
 
-def picture(column, cuts):
+@dataclasses.dataclass
+class RingAround:
+    """Equals any ring that's in the cut's ear, and 3 to 4 mm clear of it at the nearest point."""
+
+    cut: model.Cut
+
+    def __eq__(self, ring):
+        side, x, y, radius = ring
+        reach = max(math.dist((x, y), point) for point in ear.piece(self.cut.place, self.cut.term))
+        return side == self.cut.side and 30 < radius - reach < 40
+
+
+def picture(column, cuts, ringed=(), veils=()):
     drawn = sorted((cut.side, ear.polygon(cut.place, cut.term)) for cut in cuts)
-    return pages.Picture(column, drawn, [], {})
+    ringed = sorted(ringed, key=lambda cut: (cut.side, model.PLACES.index(cut.place)))
+    return pages.Picture(column, drawn, [RingAround(cut) for cut in ringed], dict(veils))
+
+
+def read_chapter(part, title):
+    """Returns the entries, without the heading and the introduction that open the first."""
+    assert all(page.heading == title for page in part)
+    heading, *rest = part[0].elements
+    assert heading.text == title
+    rest = itertools.dropwhile(lambda line: (line.get("x"), line.get("y")) == ("0", "25"), rest)
+    return pages.read_entries([part[0]._replace(elements=list(rest))] + part[1:])
+
+
+def missing_from(cuts, others):
+    return [cut for cut in cuts if all(cut.seen() != other.seen() for other in others)]
 
 
 def cut_lists(mark):
@@ -100,6 +128,104 @@ def check_pocket_pages(part):
         assert page.heading == run_title(district.sequence[first - 1]), page.heading
 
 
+def check_key(part):
+    expected = []
+    for look in sorted({term.look for term in district.terms}):
+        terms = [term for term in district.terms if term.look == look]
+        names = [f"{term.name} ({term.family})" if term.family else term.name for term in terms]
+        texts = {("body", "whole"): [" / ".join(names)]}
+        for side in model.SIDES:
+            # The way to use the key: the first cut that the animal has, left ear first.
+            numbers = [m.number for m in district.sequence if min(m.pattern)[:2] == (look, side)]
+            if numbers:
+                assert numbers == list(range(numbers[0], numbers[-1] + 1))
+                texts["label", side] = [number_range(numbers[0], numbers[-1])]
+
+        place = {"tip cut": "tip", "edge cut": "front 3", "hole": "middle 3"}[terms[0].kind]
+        cuts = [model.Cut(side, place, terms[0]) for side in model.SIDES]
+        expected.append(entry(texts, [picture("whole", cuts)]))
+    expect_same(read_chapter(part, "Find a mark"), expected)
+
+
+def twins_entry(first, second):
+    texts, pictures = {}, []
+    for column, mark, twin in ("left", first, second), ("right", second, first):
+        likeness = model.likeness(mark, twin)
+        telling = missing_from(mark.cuts, twin.cuts) if likeness == "One cut from" else []
+        captions = {
+            "Looks the same as": "looks the same",
+            "Mirror image of": "mirror image",
+            "One cut from": str(telling[0]) if telling else "without that cut",
+        }
+        texts["label", column], texts["pointer", column] = [mark.label()], [captions[likeness]]
+        pictures.append(picture(column, mark.cuts, telling))
+    return entry(texts, pictures)
+
+
+def check_near_twins(part):
+    pairs = [(mark, twin) for mark in district.sequence for twin in district.twins[mark]]
+    expected = [twins_entry(mark, twin) for mark, twin in pairs if mark.number < twin.number]
+    expect_same(read_chapter(part, "Near twins"), expected)
+
+
+def check_comparison(part, title, side, reach):
+    """`reach` is how much of one ear is left to see, from the head."""
+
+    def shown(mark):
+        return [cut for cut in mark.cuts if cut.side != side or ear.shows(cut, reach)]
+
+    groups = {}
+    for mark in district.sequence:
+        groups.setdefault(tuple(sorted({cut.seen() for cut in shown(mark)})), []).append(mark)
+
+    expected = []
+    for _, marks in sorted(groups.items()):
+        if len(marks) > 1 or reach == 0:
+            count = f"{len(marks)} marks fit" if len(marks) > 1 else "1 mark fits"
+            texts = {("quiet", "left"): [count], ("label", "right"): [m.label() for m in marks]}
+            seen = picture("left", shown(marks[0]), veils={side: reach})
+            expected.append(entry(texts, [seen] + [picture("right", m.cuts) for m in marks]))
+    expect_same(read_chapter(part, title), expected)
+
+
+def family_entry(mark):
+    texts, new_cuts = {("name", "whole"): [f"{mark.number} {mark.owner}"]}, []
+    if mark.relative:
+        new_cuts = missing_from(mark.cuts, mark.inherited())
+        clauses = [f"{'Mirror of' if mark.is_mirrored else 'Like'} {mark.relative.label()}"]
+        clauses += [f"with {cut}" for cut in new_cuts]
+        clauses += [f"without {cut}" for cut in missing_from(mark.inherited(), mark.cuts)]
+        texts["pointer", "whole"] = [", ".join(clauses)]
+    return entry(texts | cut_lists(mark), [picture("whole", mark.cuts, new_cuts)])
+
+
+def ancestry(mark):
+    return (ancestry(mark.relative) if mark.relative else []) + [mark.line]
+
+
+def check_family_pages(part):
+    chapters = [list(own) for _, own in itertools.groupby(part, lambda page: page.heading)]
+    families = itertools.groupby(district.marks, lambda mark: mark.family)
+    for chapter, (family, marks) in zip(chapters, families, strict=True):
+        expected = [family_entry(mark) for mark in sorted(marks, key=ancestry)]
+        expect_same(read_chapter(chapter, family), expected)
+
+
+def listing(marks):
+    lines = []
+    for mark in marks:
+        cuts = [cut for side in model.SIDES for cut in mark.in_ear(side)]
+        lines += [mark.label()] + [f"  {cut.side} {cut.place}: {cut.term.name}" for cut in cuts]
+        lines += [f"  {pointer}" for pointer in pointers(mark)]
+    return lines
+
+
+def check_list():
+    listed = run("list")
+    check_warnings(listed)
+    expect_same(listed.stdout.splitlines(), listing(district.sequence))
+
+
 def check_variety():
     """A district without these would pass, and show nothing."""
     marks = district.marks
@@ -121,4 +247,16 @@ ear = model.Ear(book.ear)
 
 check_variety()
 check_warnings(drawn)
-check_pocket_pages(book.parts["Pocket pages"])
+check_key(book.parts.pop("Find a mark"))
+check_pocket_pages(book.parts.pop("Pocket pages"))
+check_near_twins(book.parts.pop("Near twins"))
+for title, side, reach in [
+    ("Only the left ear seen", "right", 0),
+    ("Only the right ear seen", "left", 0),
+    ("Left ear torn", "left", model.TEAR),
+    ("Right ear torn", "right", model.TEAR),
+]:
+    check_comparison(book.parts.pop(title), title, side, reach)
+check_family_pages(book.parts.pop("Family pages"))
+assert not book.parts, "every part is read back"
+check_list()

@@ -9,6 +9,7 @@ import random
 SIDES = ["left", "right"]
 PLACES = ["tip"] + [f"{line} {n}" for line in ("front", "back", "middle") for n in range(1, 6)]
 KINDS = {"tip": "tip cut", "front": "edge cut", "back": "edge cut", "middle": "hole"}
+TEAR = 675  # halfway between places 2 and 3
 
 # Terms have one look if they can't be told apart, and look 0 is the most visible. Every outline is
 # convex, for `clip`, and some are lopsided, so that a drawing that's turned over is noticed.
@@ -197,3 +198,7 @@ class Ear:
         return first.side == second.side and bool(
             clip(self.piece(first.place, first.term), self.polygon(second.place, second.term))
         )
+
+    def shows(self, cut, reach):
+        """Whether the cut is on an ear that's lost all that's beyond `reach`."""
+        return reach > 0 and cut.place[-1] in "345"
