@@ -7,11 +7,15 @@ pub table Likeness | pointer: Str {
   mirrored         | "Mirror image of"
 }
 
-// How many cuts of `mark` aren't in `other`.
-spec fn extra(mark: [Cut], other: [Cut]) -> Int { mark.count(cut => not other.has(cut)) }
+// A cut that's written twice is still one cut on the animal.
+spec fn has_at_most_one_extra(mark: [Cut], other: [Cut]) -> Bool {
+  every a in mark {
+    every b in mark { other.has(a) or other.has(b) or a == b }
+  }
+}
 
 pub spec fn within_one_cut(first: [Cut], second: [Cut]) -> Bool {
-  extra(first, second) <= 1 and extra(second, first) <= 1
+  has_at_most_one_extra(first, second) and has_at_most_one_extra(second, first)
 }
 
 // However the knife slips on one cut, by leaving it out, adding it, or making another in its place,
@@ -21,17 +25,15 @@ pub proof fn one_slip_is_caught(before: [Cut], cut: Cut, other: Cut, after: [Cut
   claim within_one_cut(before + [cut] + after, before + [other] + after)
 }
 
-// Stops counting at 2. Every pair of marks is compared, and nearly all of them get there at once.
+// How many different cuts of `mark` aren't in `other`. It stops counting at 2, since every pair of
+// marks is compared, and nearly all of them get there at once.
 fn count_extra(mark: [Cut], other: [Cut]) -> Int {
-  claim result == min(extra(mark, other), 2)
+  claim 0 <= result <= 2
+  claim (result == 0) == mark.all(cut => other.has(cut))
+  claim (result <= 1) == has_at_most_one_extra(mark, other)
 
-  var found = 0
-  for cut in mark {
-    if not other.has(cut) { found += 1 }
-    if found == 2 { break }
-  }
-
-  found
+  first = mark.find_where(cut => not other.has(cut)) else return 0
+  if mark[first + 1..].all(cut => other.has(cut) or cut == mark[first]) { 1 } else { 2 }
 }
 
 fn mirrors(first: [Cut], second: [Cut]) -> Bool { first.all(cut => second.has(cut.mirrored())) }

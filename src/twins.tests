@@ -29,6 +29,12 @@ test likeness_to_sample {
   "2 left tip, 1 right back 3"                => none
 }
 
+test "a cut that's written twice is still a single cut" {
+  expect likeness_to_sample("0 left tip, 1 right back 2, 1 left back 2, 1 left back 2") == :one_cut
+  expect likeness_to_sample("2 left tip, 1 right back 2, 2 left tip") == :one_cut
+  expect likeness_to_sample("0 left tip, 0 left tip, 1 right back 2") == :same
+}
+
 type FewLooks = Int where 0 <= it <= 2
 type TipCuts = List<(FewLooks, places.Side)> where it.size <= 4
 

@@ -132,14 +132,11 @@ class District:
                 self.add_cut(mark, terms)
 
     def add_cut(self, mark, terms):
-        while True:
-            side, place = random.choice(SIDES), random.choice(PLACES + ["tip"] * 3)
-            term = random.choice([term for term in terms if term.kind == KINDS[place.split()[0]]])
-            cut = Cut(side, place, term)
-            if all(had.seen() != cut.seen() for had in mark.cuts):
-                break
-        mark.cuts.append(cut)
-        self.lines.append(f"{side} {place}: {term.name}")
+        side, place = random.choice(SIDES), random.choice(PLACES + ["tip"] * 3)
+        term = random.choice([term for term in terms if term.kind == KINDS[place.split()[0]]])
+        for _ in range(2 if random.random() < 0.03 else 1):  # A line may be typed twice.
+            mark.cuts.append(Cut(side, place, term))
+            self.lines.append(f"{side} {place}: {term.name}")
 
 
 def clip(polygon, window):
