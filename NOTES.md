@@ -22,6 +22,7 @@
 ## Other rules
 - Cuts are compared by outline, and not by name. Outlines of one kind count as the same cut if they're
   within 1.5 mm of each other, or a chain of such outlines joins them. Each is still drawn as given.
+- A cut that's written twice in a mark is an overlap, and otherwise counts as one cut.
 - Marks that are mirror images, or that look the same, point to each other too.
 - Marks sort by their most visible cut, then its ear (left first), then its place, and then by their
   next cut in the same way. Cuts of equal area, and marks that tie, keep their written order.
@@ -34,8 +35,10 @@
 - A cut or a relative may be named before it's defined. A family may go on in another file.
 - It's a mistake for a mark to have no cuts, for a cut to miss the ear, or for an outline to cross itself.
 - Outlines are rounded to a tenth of a millimeter.
-- In the book, a torn ear has lost its tip and places 1 and 2. A part of the book that would be empty
-  is left out.
+- In the book, a torn ear has lost its tip and the cuts that lie at places 1 and 2. A cut lies at the
+  place along the ear that's nearest its center, even if it was described at another.
+- A part of the book that would be empty is left out.
 - In `compare`, a term stands for every cut that any family calls by it, and giving the same `--saw`
-  twice doesn't ask for two cuts. Finding no mark isn't a failure.
+  twice doesn't ask for two cuts. Finding no mark isn't a failure. A cut that lies away from the place
+  it was described at may be seen at either, and is only missed if both are clear.
 - The output file is replaced whole or not at all, and can't be one of the descriptions.

@@ -52,18 +52,13 @@ fn one_ear(register: Register, cuts: [NamedCut]) -> Html {
 // A circle that goes round the piece that a cut takes away.
 fn ring(register: Register, named: NamedCut) -> Html {
   piece = ear.piece(register.term(named).outline, named.cut.spot.place)
-  (x, y) = (middle(piece.map(point => Int(point.x))), middle(piece.map(point => Int(point.y))))
+  Point { x, y } = geometry.center(piece)
   var radius = 0
   for point in piece {
     radius = max(radius, ((point.x - x).pow(2) + (point.y - y).pow(2)).isqrt())
   }
 
   "<circle cx='{x}' cy='{y}' r='{radius + 35}' fill='none' stroke='#f0452e' stroke-width='20'/>"
-}
-
-fn middle(values: [Int]) -> Int {
-  (some(low), some(high)) = (values.min(), values.max()) else panic("a cut is on the ear")
-  (low + high) / 2
 }
 
 // Text that's centered on a point of one ear. Unlike the ear, it's never mirrored.

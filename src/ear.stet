@@ -29,7 +29,9 @@ fn trace_border() -> List<Point> {
   points
 }
 
-fn station_x(station: Station) -> Int { 1050 - 150 * station }
+const spacing = 150
+
+fn station_x(station: Station) -> Int { 1050 - spacing * station }
 
 // How far from the head this part of the ear reaches.
 pub fn reach(extent: Extent) -> Int {
@@ -82,6 +84,19 @@ fn front_to_back(point: Point) -> Point { Point(point.x, -point.y) }
 // The piece of skin that a cut takes away at this place.
 pub fn piece(outline: Outline, place: Place) -> List<Point> {
   geometry.clip(cut_out(outline, place), border)
+}
+
+// The place that a piece's center is nearest to, along the ear. That's the place where it was cut,
+// unless its outline is drawn well off to one side.
+pub fn nearest_place(removed: [Point], place: Place) -> Place {
+  x = geometry.center(removed).x
+  station: Station = ((station_x(1) - x + spacing / 2) / spacing + 1).clamp(1, 5)
+  match place {
+    :tip => :tip
+    :front(_) => :front(station)
+    :back(_) => :back(station)
+    :middle(_) => :middle(station)
+  }
 }
 
 // How easy a cut is to see: the area that it takes away, in whole square millimeters, since

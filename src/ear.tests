@@ -24,6 +24,25 @@ test "a notch takes about its own area at every place on an edge" {
   expect 4800 <= geometry.area(piece(notch, each(Place.front(station), :back(station)))) <= 5100
 }
 
+fn hole_lies_at(station: Station, toward_tip: F64) -> Place {
+  outline = Outline.parse(:hole, "{toward_tip - 2.0},0 {toward_tip},2 {toward_tip + 2.0},0")
+  nearest_place(piece(outline, :middle(station)), :middle(station))
+}
+
+test hole_lies_at {
+  3, 7.5   => :middle(3)
+  3, 7.6   => :middle(2)
+  2, -7.4  => :middle(2)
+  2, -7.5  => :middle(3)
+  1, 20.0  => :middle(1)
+  5, -20.0 => :middle(5)
+  5, 45.0  => :middle(2)
+}
+
+test "a cut that's drawn around its 0,0 lies at its own place" (place: Place) {
+  expect nearest_place(piece(Outline.parse(place.kind(), "-5,0 0,10 5,0"), place), place) == place
+}
+
 test "only what's on the ear counts as visible" {
   narrow = visibility(Outline.parse(:tip, "-20,0 -20,10 20,10 20,0"))
   expect narrow == 95

@@ -125,6 +125,16 @@ pub fn area(polygon: [Point]) -> Int {
   border(polygon).sum(side => side.start.x * side.end.y - side.end.x * side.start.y).abs() / 2
 }
 
+// The middle of the smallest box that holds the polygon.
+pub fn center(polygon: [Point]) -> Point {
+  Point(midway(polygon.map(point => Int(point.x))), midway(polygon.map(point => Int(point.y))))
+}
+
+fn midway(values: [Int]) -> Int {
+  (some(low), some(high)) = (values.min(), values.max()) else panic("a polygon has corners")
+  (low + high) / 2
+}
+
 // The part of `polygon` that's inside `window`, with its corners rounded to the grid. The window
 // has to be convex, and to run clockwise when y points down.
 pub fn clip(polygon: [Point], window: [Point]) -> List<Point> {

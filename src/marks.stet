@@ -4,15 +4,16 @@ import ./directory { Directory }
 import ./ear
 import ./geometry
 import ./lineage
-import ./places { Side, Spot }
+import ./places { Place, Side, Spot }
 import ./problems { Location, Problem }
 import ./vocabulary { Look, Term, Vocabulary }
 
 // A cut as it's seen on the animal. Marks are ordered and compared by these.
 pub data Cut { look: Look, spot: Spot }
 
-// A cut with the term that was used for it, as a position in the vocabulary's terms.
-pub data NamedCut { cut: Cut, term: Int }
+// A cut with the term that was used for it, as a position in the vocabulary's terms. It lies at the
+// place that it was described at, unless that term's outline is drawn well off to one side.
+pub data NamedCut { cut: Cut, term: Int, lies_at: Place }
 
 // The mark that another is described from, as a position in `Register.marks`.
 pub data Relative { mark: Int, is_mirrored: Bool }
@@ -56,7 +57,7 @@ pub fn inherit(cuts: [NamedCut], is_mirrored: Bool) -> List<NamedCut> {
   claim if not is_mirrored { result == cuts }
 
   if not is_mirrored { return cuts }
-  cuts.map(named => NamedCut { cut: named.cut.mirrored(), term: named.term })
+  cuts.map(named => NamedCut { ..named, cut: named.cut.mirrored() })
 }
 
 pub fn Register.term(self, named: NamedCut) -> read Term { @vocabulary.terms[named.term] }
@@ -149,11 +150,16 @@ fn name_cut(step: Step, family: Int, terms: Vocabulary) -> NamedCut {
     )
   }
 
-  if geometry.area(ear.piece(term.outline, step.spot.place)) == 0 {
+  piece = ear.piece(term.outline, step.spot.place)
+  if geometry.area(piece) == 0 {
     fail step.term.at.problem("\"{term.name}\" misses the ear at {step.spot}")
   }
 
-  NamedCut { cut: Cut { look: term.look, spot: step.spot }, term: index }
+  NamedCut {
+    cut: Cut { look: term.look, spot: step.spot },
+    term: index,
+    lies_at: ear.nearest_place(piece, step.spot.place),
+  }
 }
 
 fn apply(edit cuts: List<NamedCut>, step: Step, named: NamedCut) {

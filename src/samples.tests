@@ -19,6 +19,9 @@ pub const shared_cuts = """
   outline: -3,0 0,3 3,0 0,-3
   """
 
+// A hole that lies one place nearer the tip than the one that it's cut at.
+pub const hole_aside = "hole: aside\noutline: 12,0 15,3 18,0 15,-3"
+
 // The text is read as the file f, after the shared cuts.
 pub fn register(text: Str) -> Register {
   Register.read([Source { file: "cuts", text: shared_cuts }, Source { file: "f", text }])

@@ -1,7 +1,7 @@
 // Narrows the marks down by what someone made out on a torn or half-seen ear.
 import unicode
 import ./catalog { Catalog }
-import ./marks { Cut }
+import ./marks { Cut, NamedCut }
 import ./places { Spot }
 import ./vocabulary { Look, Vocabulary }
 
@@ -43,36 +43,50 @@ pub fn Sighting.parse(saw: [Text], clear: [Text], terms: Vocabulary) -> Sighting
   }
 }
 
-fn Glimpse.could_be(self, cut: Cut) -> Bool { @looks.has(cut.look) and @spots.has(cut.spot) }
+// Someone may give a cut's place as it was described, or by where it lies.
+fn spots_of(named: NamedCut) -> [Spot; 2] {
+  [named.cut.spot, Spot { side: named.cut.spot.side, place: named.lies_at }]
+}
+
+fn Glimpse.could_be(self, named: NamedCut) -> Bool {
+  @looks.has(named.cut.look) and spots_of(named).any(spot => @spots.has(spot))
+}
+
+spec fn Glimpse.is_true_of(self, named: NamedCut) -> Bool {
+  Cut { look, spot } = named.cut
+  @looks.has(look) and (@spots.has(spot) or @spots.has(Spot { ..spot, place: named.lies_at }))
+}
 
 // Whether someone who made no mistake could report this of an animal with these cuts.
-spec fn Sighting.is_true_of(self, cuts: [Cut]) -> Bool {
+spec fn Sighting.is_true_of(self, cuts: [NamedCut]) -> Bool {
   nothing_imagined = every seen in @glimpses {
-    any cut in cuts { seen.looks.has(cut.look) and seen.spots.has(cut.spot) }
+    any named in cuts { seen.is_true_of(named) }
   }
 
-  nothing_missed = every cut in cuts {
-    if @clear.has(cut.spot) {
-      any seen in @glimpses { seen.looks.has(cut.look) and seen.spots.has(cut.spot) }
+  nothing_missed = every named in cuts {
+    if @clear.has(named.cut.spot) and @clear.has(Spot { ..named.cut.spot, place: named.lies_at }) {
+      any seen in @glimpses { seen.is_true_of(named) }
     }
   }
 
   nothing_imagined and nothing_missed
 }
 
-fn Sighting.fits(self, cuts: [Cut]) -> Bool {
+fn Sighting.fits(self, cuts: [NamedCut]) -> Bool {
   claim result == @is_true_of(cuts)
 
-  @glimpses.all(seen => cuts.any(cut => seen.could_be(cut)))
-    and cuts.all(cut => not @clear.has(cut.spot) or @glimpses.any(seen => seen.could_be(cut)))
+  @glimpses.all(seen => cuts.any(named => seen.could_be(named))) and cuts.all(named => {
+    is_in_view = spots_of(named).all(spot => @clear.has(spot))
+    not is_in_view or @glimpses.any(seen => seen.could_be(named))
+  })
 }
 
 // The positions of the marks that the animal could have.
 pub fn Sighting.candidates(self, sequence: Catalog) -> List<Int> {
   // The real owner is never ruled out, and a mark that the sighting contradicts always is.
   claim every position in 0..sequence.order.size {
-    result.has(position) == @is_true_of(sequence.mark(position).pattern())
+    result.has(position) == @is_true_of(sequence.mark(position).cuts)
   }
 
-  sequence.positions().filter(position => @fits(sequence.mark(position).pattern()))
+  sequence.positions().filter(position => @fits(sequence.mark(position).cuts))
 }

@@ -19,8 +19,10 @@ const herd = """
   right front 3: notch
   """
 
-fn owners(saw: [Text], clear: [Text]) -> Text {
-  sequence = samples.catalog(herd)
+fn owners(saw: [Text], clear: [Text]) -> Text { owners_in(herd, saw, clear) }
+
+fn owners_in(text: Str, saw: [Text], clear: [Text]) -> Text {
+  sequence = samples.catalog(text)
   sighting = Sighting.parse(saw, clear, sequence.register.vocabulary) catch bad {
     return bad.message
   }
@@ -42,6 +44,14 @@ test owners {
 test "a term that families use differently may mean any of their cuts" {
   expect owners(["right front: notch"], []) == "BD"
   expect owners(["right front: notch (G)"], []) == "D"
+}
+
+test "a cut that lies away from its place may be seen at either, or torn off" {
+  text = "{samples.hole_aside}\nfamily: F\nmark: A\nleft middle 3: aside"
+  expect owners_in(text, ["left middle {each(2, 3)}: aside"], ["left"]) == "A"
+  expect owners_in(text, [], ["left middle {each(2, 3)}"]) == "A"
+  expect owners_in(text, ["left middle {each(1, 4)}: aside"], []) == ""
+  expect owners_in(text, [], ["left middle 2", "left middle 3"]) == ""
 }
 
 test "a sighting that can't be read says why" {

@@ -11,7 +11,7 @@ pub fn View.of(self, side: Side) -> Extent {
 }
 
 pub fn View.visible(self, cuts: [NamedCut]) -> List<NamedCut> {
-  cuts.filter(named => @of(named.cut.spot.side).has(named.cut.spot.place))
+  cuts.filter(named => @of(named.cut.spot.side).has(named.lies_at))
 }
 
 // Groups the marks that look the same in this view, in the order of the cuts that it shows.

@@ -23,3 +23,19 @@ test "marks share a group just when all that shows is the same" (herd: Herd, vie
     }
   }
 }
+
+test "a cut that lies in the torn part is lost, whichever place it was described at" {
+  sequence = samples.catalog("""
+    {samples.hole_aside}
+    family: A
+    mark: Fork
+    left tip: fork
+    mark: Torn off
+    left middle 3: aside
+    mark: Still there
+    left middle 4: aside
+    """)
+  groups = View { left: :inner }.groups(sequence)
+  expect groups.map(group => group.map(position => sequence.mark(position).owner))
+    == [["Fork", "Torn off"], ["Still there"]]
+}

@@ -226,6 +226,19 @@ def check_list():
     expect_same(listed.stdout.splitlines(), listing(district.sequence))
 
 
+def check_compare(owner, torn):
+    """Reports what's left of the owner's mark once one ear is torn."""
+    whole = "left" if torn == "right" else "right"
+    clear = [whole] + [f"{torn} {place}" for place in model.PLACES if place[-1] in "345"]
+    seen = [cut for cut in owner.cuts if cut.side == whole or ear.shows(cut, model.TEAR)]
+    saw = [f"{cut.side} {cut.place.split()[0]}: {cut.term.name}" for cut in seen]
+    options = [f"--clear={part}" for part in clear] + [f"--saw={cut}" for cut in saw]
+    count, *lines = run("compare", *options).stdout.splitlines()
+    found = [district.sequence[int(line.split()[0]) - 1] for line in lines if line[0] != " "]
+    assert owner in found and len(found) == int(count.split()[0]) < MARK_COUNT, options
+    expect_same(lines, listing(found))
+
+
 def check_variety():
     """A district without these would pass, and show nothing."""
     marks = district.marks
@@ -260,3 +273,7 @@ for title, side, reach in [
 check_family_pages(book.parts.pop("Family pages"))
 assert not book.parts, "every part is read back"
 check_list()
+for side in model.SIDES:
+    torn_off = model.Cut(side, "middle 3", model.OFF_CENTER)
+    check_compare(next(mark for mark in district.marks if torn_off in mark.cuts), side)
+    check_compare(random.choice(district.marks), side)

@@ -14,6 +14,7 @@ TEAR = 675  # halfway between places 2 and 3
 # Terms have one look if they can't be told apart, and look 0 is the most visible. Every outline is
 # convex, for `clip`, and some are lopsided, so that a drawing that's turned over is noticed.
 Term = collections.namedtuple("Term", "name look kind outline family", defaults=[None])
+OFF_CENTER = Term("doaresráigi", 5, "hole", "11,0 13,2 15,0 13,-2")  # nearer the next place
 SHARED_TERMS = [
     Term("tjïehkie", 3, "edge cut", "-5,0 2,9 5,0"),
     Term("Gieška", 0, "tip cut", "-19,0 -9,18 3,27 12,18 19,0"),
@@ -21,6 +22,7 @@ SHARED_TERMS = [
     Term("<b>&'sneskie\"", 2, "tip cut", "-20,0 -20,10 20,10 20,0"),
     Term("stuorra  vanja: ČĐŊŠŦŽ ja guhkes namma #2", 1, "edge cut", "-12,0 -7,11 7,11 12,0"),
     Term("Tjiehkie", 3, "edge cut", "-5,0 2,10 5,0"),
+    OFF_CENTER,
 ]
 
 
@@ -196,6 +198,8 @@ class Ear:
             clip(self.piece(first.place, first.term), self.polygon(second.place, second.term))
         )
 
+    @functools.cache
     def shows(self, cut, reach):
-        """Whether the cut is on an ear that's lost all that's beyond `reach`."""
-        return reach > 0 and cut.place[-1] in "345"
+        """Whether the cut's center is on an ear that's lost all that's beyond `reach`."""
+        xs = [x for x, _ in self.piece(cut.place, cut.term)]
+        return (min(xs) + max(xs)) / 2 < reach

@@ -44,7 +44,12 @@ fn key_entry(catalog: Catalog, runs: [List<Int>], terms: [Int]) -> Block {
   var cuts = List<NamedCut>(), ranges = List<Row>()
   for side in Side.all {
     spot = Spot { side, place: sample.outline.kind.usual_place }
-    cuts.push(NamedCut { cut: Cut { look: sample.look, spot }, term: terms[0] })
+    cuts.push(NamedCut {
+      cut: Cut { look: sample.look, spot },
+      term: terms[0],
+      lies_at: spot.place,
+    })
+
     run = runs.first_where(run => catalog.lead(run[0]) == (sample.look, side)) else continue
     column = Column { x: if side is :left { 0 } else { 700 }, width: 200, anchor: :middle }
     range = layout.line(layout.numbers(run[0] + 1, run[run.size - 1] + 1), :label, column)
