@@ -51,10 +51,24 @@ pub fn missing_from(cuts: [NamedCut], others: [NamedCut]) -> List<NamedCut> {
   cuts.filter(named => not others.any(other => other.cut == named.cut))
 }
 
+// Every cut changes ears if the family asked for a mirror, and none does otherwise. Nothing else
+// about a cut changes.
+spec fn is_inheritance(cuts: [NamedCut], originals: [NamedCut], is_mirrored: Bool) -> Bool {
+  cuts.size == originals.size
+    and every i in 0..cuts.size { is_handed_down(cuts[i], originals[i], is_mirrored) }
+}
+
+spec fn is_handed_down(named: NamedCut, original: NamedCut, is_mirrored: Bool) -> Bool {
+  (named.cut.spot.side != original.cut.spot.side) == is_mirrored
+    and named.cut.spot.place == original.cut.spot.place
+    and named.cut.look == original.cut.look
+    and named.term == original.term
+    and named.lies_at == original.lies_at
+}
+
 // The cuts that a mark starts from, given its relative's.
 pub fn inherit(cuts: [NamedCut], is_mirrored: Bool) -> List<NamedCut> {
-  // A cut only changes ears where the family asked for that.
-  claim if not is_mirrored { result == cuts }
+  claim is_inheritance(result, cuts, is_mirrored)
 
   if not is_mirrored { return cuts }
   cuts.map(named => NamedCut { ..named, cut: named.cut.mirrored() })
@@ -141,6 +155,8 @@ fn work_out_cuts(
 
 fn name_cut(step: Step, family: Int, terms: Vocabulary) -> NamedCut {
   claim if succeeds { result.cut.spot == step.spot }
+  claim if succeeds { result.term == terms.find(step.term, family) }
+  claim if succeeds { result.cut.look == terms.terms[result.term].look }
 
   index = terms.find(step.term, family)
   term = terms.terms[index]
@@ -166,6 +182,25 @@ fn apply(edit cuts: List<NamedCut>, step: Step, named: NamedCut) {
   // A step leaves the cuts at every other spot alone, so it never touches the other ear.
   claim every other: NamedCut {
     if other.cut.spot != named.cut.spot { cuts.has(other) == (old cuts).has(other) }
+  }
+
+  // It does just what it says, and is only refused if it doesn't say which cut it means.
+  claim match step.verb {
+    :add => succeeds and cuts == old cuts + [named]
+    :remove => if (old cuts).any(had => had.cut == named.cut) {
+      succeeds and any i in 0..(old cuts).size {
+        (old cuts)[i].cut == named.cut and cuts == (old cuts).without(i)
+      }
+    } else {
+      fails
+    }
+    :change => if (old cuts).count(had => had.cut.spot == named.cut.spot) == 1 {
+      succeeds and any i in 0..(old cuts).size {
+        (old cuts)[i].cut.spot == named.cut.spot and cuts == (old cuts).with_item_at(i, named)
+      }
+    } else {
+      fails
+    }
   }
 
   (at, spot) = (step.term.at, named.cut.spot)
