@@ -83,8 +83,25 @@ pub fn Register.describe(self, named: NamedCut) -> Text {
 
 pub fn Register.full_name(self, mark: Mark) -> Text { "{mark.owner} ({@families[mark.family]})" }
 
-pub fn Register.read(sources: [Source]) -> Register {
-  description = descriptions.read(sources)
+pub fn Register.read(sources: [Source]) -> Register { Register(descriptions.read(sources)) }
+
+fn Register.new(description: Description) -> Register {
+  // Each mark that was written is here once, under its own name, with its cuts on the right ears.
+  claim if succeeds { result.marks.size == description.marks.size }
+  claim if succeeds {
+    every i, entry in description.marks {
+      mark = result.marks[i]
+      mark.owner == entry.owner.text
+        and mark.relative?.is_mirrored == entry.basis?.is_mirrored
+        and has_written_cuts(mark.cuts, entry.steps)
+        and if mark.relative is some(relative) {
+          derives(mark.cuts, entry.steps, result.marks[relative.mark].cuts, relative.is_mirrored)
+        } else {
+          derives(mark.cuts, entry.steps, [], false)
+        }
+    }
+  }
+
   terms = Vocabulary(description)
   relatives = find_relatives(description)
   cuts = work_out_cuts(description.marks, relatives, terms)
@@ -101,7 +118,31 @@ pub fn Register.read(sources: [Source]) -> Register {
   }
 }
 
+// There's a cut wherever a step made one, unless a later step removed one there.
+spec fn has_written_cuts(cuts: [NamedCut], steps: [Step]) -> Bool {
+  every i, step in steps {
+    step.verb is :remove
+      or cuts.any(named => named.cut.spot == step.spot)
+      or any later in i + 1..steps.size {
+        steps[later].verb is :remove and steps[later].spot == step.spot
+      }
+  }
+}
+
+// Except at the spots that the steps name, the cuts are just those that were handed down.
+spec fn derives(cuts: [NamedCut], steps: [Step], originals: [NamedCut], is_mirrored: Bool) -> Bool {
+  every named: NamedCut {
+    steps.any(step => step.spot == named.cut.spot)
+      or cuts.has(named) == originals.any(original => is_handed_down(named, original, is_mirrored))
+  }
+}
+
 fn find_relatives(description: Description) -> List<Relative?> {
+  claim if succeeds { result.size == description.marks.size }
+  claim if succeeds {
+    every i, entry in description.marks { result[i]?.is_mirrored == entry.basis?.is_mirrored }
+  }
+
   var owners = Directory("mark", description.families), found = List<Problem>()
   for i, entry in description.marks {
     owners.add(entry.owner, entry.family, i) catch problem { found.push(problem) }
@@ -109,6 +150,12 @@ fn find_relatives(description: Description) -> List<Relative?> {
 
   var relatives: List<Relative?> = List.filled(description.marks.size, none)
   for i, entry in description.marks {
+    invariant relatives.size == description.marks.size
+    invariant every j in i..relatives.size { relatives[j] is none }
+    invariant not found.is_empty() or every j in 0..i {
+      relatives[j]?.is_mirrored == description.marks[j].basis?.is_mirrored
+    }
+
     basis = entry.basis else continue
     mark = owners.find(basis.owner, entry.family) catch problem {
       found.push(problem)
@@ -127,16 +174,24 @@ fn work_out_cuts(
   relatives: [Relative?],
   terms: Vocabulary,
 ) -> Map<Int, List<NamedCut>> {
+  claim if succeeds {
+    every i in 0..entries.size { result.has(i) }
+  }
+
+  claim if succeeds {
+    every i, cuts in result { is_worked_out(cuts, entries[i], relatives[i], result) }
+  }
+
   var done = Map<Int, List<NamedCut>>(), found = List<Problem>()
   for i in lineage.parents_first(relatives.map(relative => relative?.mark)) {
+    invariant every j, _ in done { 0 <= j < entries.size and j < relatives.size }
+    invariant not found.is_empty()
+      or every j, cuts in done { is_worked_out(cuts, entries[j], relatives[j], done) }
+
+    if done.has(i) { panic("a mark comes once in its family tree") }
     var cuts = List<NamedCut>()
     if relatives[i] is some(relative) { cuts = inherit(done[relative.mark], relative.is_mirrored) }
-    for step in entries[i].steps {
-      apply(edit cuts, step, name_cut(step, entries[i].family, terms)) catch problem {
-        found.push(problem)
-      }
-    }
-
+    found += take_steps(edit cuts, entries[i], terms)
     done[i] = cuts
   }
 
@@ -151,6 +206,44 @@ fn work_out_cuts(
 
   problems.stop_if_any(found)
   done
+}
+
+spec fn is_worked_out(
+  cuts: [NamedCut],
+  entry: MarkEntry,
+  relative: Relative?,
+  done: Map<Int, List<NamedCut>>,
+) -> Bool {
+  has_written_cuts(cuts, entry.steps)
+    and if relative is some(from) {
+      done.get(from.mark) is some(originals)
+        and derives(cuts, entry.steps, originals, from.is_mirrored)
+    } else {
+      derives(cuts, entry.steps, [], false)
+    }
+}
+
+// Returns what was wrong with the steps that couldn't be taken.
+fn take_steps(edit cuts: List<NamedCut>, entry: MarkEntry, terms: Vocabulary) -> List<Problem> {
+  claim if result.is_empty() { has_written_cuts(cuts, entry.steps) }
+  claim every named: NamedCut {
+    entry.steps.any(step => step.spot == named.cut.spot) or cuts.has(named) == (old cuts).has(named)
+  }
+
+  var found = List<Problem>()
+  for i, step in entry.steps {
+    invariant not found.is_empty() or has_written_cuts(cuts, entry.steps[..i])
+    invariant every named: NamedCut {
+      entry.steps.any(each => each.spot == named.cut.spot)
+        or cuts.has(named) == (old cuts).has(named)
+    }
+
+    apply(edit cuts, step, name_cut(step, entry.family, terms)) catch problem {
+      found.push(problem)
+    }
+  }
+
+  found
 }
 
 fn name_cut(step: Step, family: Int, terms: Vocabulary) -> NamedCut {
