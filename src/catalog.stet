@@ -1,5 +1,6 @@
 // The main sequence: every mark, numbered in the order of its most visible cuts, with its twins.
-import ./marks { Cut, Mark, NamedCut, Register }
+import ./marks { Mark, Register }
+import ./ordering
 import ./overlaps
 import ./places { Side }
 import ./problems { Problem }
@@ -16,8 +17,8 @@ pub type Catalog {
   claim is_permutation(@order, range_list(0, @register.marks.size))
   claim every index in @order { 0 <= index < @register.marks.size }
 
-  claim every i in 1..@order.size {
-    sort_key(@register.marks[@order[i - 1]].cuts) <= sort_key(@register.marks[@order[i]].cuts)
+  claim every j in 0..@order.size {
+    every i in 0..j { are_in_order(@register.marks, @order[i], @order[j]) }
   }
 
   // Marks that differ by a single cut point to each other.
@@ -34,31 +35,43 @@ pub type Catalog {
     }
   }
 
-// The most visible cut comes first, and then the left ear before the right.
-fn precedence(cut: Cut) -> (Int, Int, Int) {
-  (cut.look, Int(cut.spot.side), cut.spot.place.reading_order())
+// Marks with the same cuts stay in the order that they were written in.
+spec fn are_in_order(marks: [Mark], first: Int, second: Int) -> Bool {
+  opaque
+  ordering.goes_before(marks[first].cuts, marks[second].cuts)
+    or (ordering.same_cuts(marks[first].cuts, marks[second].cuts) and first < second)
 }
 
-// Marks are sorted as words are, with their cuts as the letters.
-pub type SortKey = List<(Int, Int, Int)>
+fn lookup_order(marks: [Mark]) -> List<Int> {
+  claim is_permutation(result, range_list(0, marks.size))
+  claim every index in result { 0 <= index < marks.size }
+  claim every j in 0..result.size {
+    every i in 0..j { are_in_order(marks, result[i], result[j]) }
+  }
 
-pub fn sort_key(cuts: [NamedCut]) -> SortKey {
-  var key = cuts.map(named => precedence(named.cut)).sorted()
-  key.dedup()
-  key
-}
+  keys = marks.map(mark => ordering.sort_key(mark.cuts))
+  prove every a in 0..marks.size {
+    every b in 0..marks.size {
+      if keys[a] < keys[b] or (keys[a] == keys[b] and a < b) { are_in_order(marks, a, b) }
+    }
+  } by {
+    ordering.keys_give_the_order(keys[a], marks[a].cuts, keys[b], marks[b].cuts)
+  }
 
-fn lookup_order(keys: [SortKey]) -> List<Int> {
-  claim is_permutation(result, range_list(0, keys.size))
-  claim every i in 1..result.size { keys[result[i - 1]] <= keys[result[i]] }
+  order = List.filled_by(keys.size, i => i).sorted_by(i => keys[i])
+  prove every j in 0..order.size {
+    every i in 0..j {
+      keys[order[i]] < keys[order[j]] or (keys[order[i]] == keys[order[j]] and order[i] < order[j])
+    }
+  }
 
-  List.filled_by(keys.size, i => i).sorted_by(i => keys[i])
+  order
 }
 
 pub fn Catalog.new(take register: Register) -> Catalog {
   claim identical(result.register, old register)
 
-  order = lookup_order(register.marks.map(mark => sort_key(mark.cuts)))
+  order = lookup_order(register.marks)
   found = twins.find(order.map(i => register.marks[i].pattern()))
   Catalog { register, order, twins: found }
 }
@@ -89,7 +102,7 @@ pub fn Catalog.pointers(self, position: Int) -> List<Text> {
 
 // The mark's most visible cut, and the ear that it's in.
 pub fn Catalog.lead(self, position: Int) -> (Look, Side) {
-  cut = @mark(position).pattern().min_by(precedence) else panic("a mark has a cut")
+  cut = @mark(position).pattern().min_by(ordering.precedence) else panic("a mark has a cut")
   (cut.look, cut.spot.side)
 }
 

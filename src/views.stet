@@ -1,6 +1,7 @@
 // The usual ways to see only part of a mark, and the marks that then can't be told apart.
 import ./catalog { Catalog }
 import ./marks { NamedCut }
+import ./ordering
 import ./places { Extent, Side }
 
 // How much of each ear can be read.
@@ -17,6 +18,6 @@ pub fn View.visible(self, cuts: [NamedCut]) -> List<NamedCut> {
 // Groups the marks that look the same in this view, in the order of the cuts that it shows.
 pub fn View.groups(self, sequence: Catalog) -> List<List<Int>> {
   by_look = sequence.positions()
-    .group_by(position => catalog.sort_key(@visible(sequence.mark(position).cuts)))
+    .group_by(position => ordering.sort_key(@visible(sequence.mark(position).cuts)))
   by_look.entry_list().sorted_by(group => group.key).map(group => group.value)
 }
