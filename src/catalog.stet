@@ -1,5 +1,5 @@
 // The main sequence: every mark, numbered in the order of its most visible cuts, with its twins.
-import ./marks { Mark, Register }
+import ./marks { Mark, NamedCut, Register }
 import ./ordering
 import ./overlaps
 import ./places { Side }
@@ -100,15 +100,89 @@ pub fn Catalog.pointers(self, position: Int) -> List<Text> {
   })
 }
 
-// The mark's most visible cut, and the ear that it's in.
-pub fn Catalog.lead(self, position: Int) -> (Look, Side) {
-  cut = @mark(position).pattern().min_by(ordering.precedence) else panic("a mark has a cut")
-  (cut.look, cut.spot.side)
+// A mark's most visible cut, and the ear that it's in.
+pub type Lead = (Look, Side)
+
+// Whether someone who goes down the key, taking the left ear first, stops here for these cuts.
+spec fn is_led_by(cuts: [NamedCut], lead: Lead) -> Bool {
+  (look, side) = lead
+  cuts.any(named => named.cut.look == look and named.cut.spot.side == side)
+    and every named in cuts {
+      named.cut.look > look
+        or (named.cut.look == look and (side is :left or named.cut.spot.side is :right))
+    }
+}
+
+pub fn Catalog.lead(self, position: Int) -> Lead {
+  claim is_led_by(@mark(position).cuts, result)
+
+  top = @mark(position).cuts.min_by(named => ordering.precedence(named.cut))
+    else panic("a mark has a cut")
+  (top.cut.look, top.cut.spot.side)
 }
 
 // Splits the sequence into runs of marks that have the same lead.
-pub fn Catalog.runs(self) -> List<List<Int>> {
-  @positions().group_by(position => @lead(position)).values()
+pub fn Catalog.runs(self) -> Map<Lead, List<Int>> {
+  // Every mark is in the key's range for its lead, and in no other.
+  claim every position in 0..@order.size {
+    any lead, _ in result { is_led_by(@mark(position).cuts, lead) }
+  }
+
+  claim every lead, run in result {
+    run.size > 0 and every position in 0..@order.size {
+      (run[0] <= position <= run[run.size - 1]) == is_led_by(@mark(position).cuts, lead)
+    }
+  }
+
+  leads = List.filled_by(@order.size, position => @lead(position))
+  prove every position in 0..@order.size { is_led_by(@mark(position).cuts, leads[position]) }
+  prove every b in 0..leads.size {
+    every a in 0..b { is_no_later(leads[a], leads[b]) }
+  } by {
+    leads_are_in_order(@register.marks, @order[a], leads[a], @order[b], leads[b])
+  }
+
+  prove every position in 0..@order.size {
+    every lead: Lead {
+      is_led_by(@mark(position).cuts, lead) == (leads[position] == lead)
+    }
+  }
+
+  group_runs(leads)
+}
+
+spec fn is_no_later(first: Lead, second: Lead) -> Bool {
+  (first.0, Int(first.1)) <= (second.0, Int(second.1))
+}
+
+fn group_runs(leads: [Lead]) -> Map<Lead, List<Int>> {
+  proved require every b in 0..leads.size {
+    every a in 0..b { is_no_later(leads[a], leads[b]) }
+  }
+
+  claim every lead in leads { result.has(lead) }
+  claim every lead, run in result {
+    run.size > 0
+      and every i in 0..leads.size { (run[0] <= i <= run[run.size - 1]) == (leads[i] == lead) }
+  }
+
+  List.filled_by(leads.size, i => i).group_by(i => leads[i])
+}
+
+proof fn leads_are_in_order(
+  marks: [Mark],
+  first: Int,
+  first_lead: Lead,
+  second: Int,
+  second_lead: Lead,
+) {
+  require 0 <= first < marks.size, 0 <= second < marks.size, are_in_order(marks, first, second)
+  require is_led_by(marks[first].cuts, first_lead), is_led_by(marks[second].cuts, second_lead)
+  claim is_no_later(first_lead, second_lead)
+
+  if ordering.goes_before(marks[first].cuts, marks[second].cuts) {
+    ordering.most_visible_goes_first(marks[first].cuts, marks[second].cuts)
+  }
 }
 
 // The title of the run that a mark is in, such as "Left ear: gieška".

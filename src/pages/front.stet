@@ -1,5 +1,5 @@
 // The opening pages: a cover with the contents, and a key that leads from a cut to its marks.
-import ../catalog { Catalog }
+import ../catalog { Catalog, Lead }
 import ../drawing
 import ../layout { Block, Column, Page, Row }
 import ../marks { Cut, NamedCut }
@@ -29,7 +29,7 @@ pub fn cover(catalog: Catalog, contents: [ContentsLine]) -> List<Page> {
 }
 
 // Shows one cut in both ears, and beside each ear the marks where it's the most visible cut.
-fn key_entry(catalog: Catalog, runs: [List<Int>], terms: [Int]) -> Block {
+fn key_entry(catalog: Catalog, runs: Map<Lead, List<Int>>, terms: [Int]) -> Block {
   register = catalog.register
   sample = register.vocabulary.terms[terms[0]]
   names = terms.map(i => {
@@ -50,7 +50,7 @@ fn key_entry(catalog: Catalog, runs: [List<Int>], terms: [Int]) -> Block {
       lies_at: spot.place,
     })
 
-    run = runs.first_where(run => catalog.lead(run[0]) == (sample.look, side)) else continue
+    run = runs.get((sample.look, side)) else continue
     column = Column { x: if side is :left { 0 } else { 700 }, width: 200, anchor: :middle }
     range = layout.line(layout.numbers(run[0] + 1, run[run.size - 1] + 1), :label, column)
     ranges = layout.beside(ranges, [range.lowered(48)])

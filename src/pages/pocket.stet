@@ -37,7 +37,7 @@ pub fn entry(catalog: Catalog, position: Int) -> Block {
 
 pub fn pages(catalog: Catalog) -> List<Page> {
   var blocks = List<Block>()
-  for run in catalog.runs() {
+  for _, run in catalog.runs() {
     blocks.push(layout.band(catalog.run_title(run[0])) + entry(catalog, run[0]))
     for position in run[1..] { blocks.push(entry(catalog, position)) }
   }
