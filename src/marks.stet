@@ -102,6 +102,10 @@ fn Register.new(description: Description) -> Register {
     }
   }
 
+  claim if succeeds {
+    every mark in result.marks { have_their_looks(mark.cuts, result.vocabulary) }
+  }
+
   terms = Vocabulary(description)
   relatives = find_relatives(description)
   cuts = work_out_cuts(description.marks, relatives, terms)
@@ -116,6 +120,10 @@ fn Register.new(description: Description) -> Register {
     vocabulary: terms,
     marks,
   }
+}
+
+spec fn have_their_looks(cuts: [NamedCut], terms: Vocabulary) -> Bool {
+  every named in cuts { terms.terms.get(named.term)?.look == named.cut.look }
 }
 
 // There's a cut wherever a step made one, unless a later step removed one there.
@@ -182,8 +190,13 @@ fn work_out_cuts(
     every i, cuts in result { is_worked_out(cuts, entries[i], relatives[i], result) }
   }
 
+  claim if succeeds {
+    every _, cuts in result { have_their_looks(cuts, terms) }
+  }
+
   var done = Map<Int, List<NamedCut>>(), found = List<Problem>()
   for i in lineage.parents_first(relatives.map(relative => relative?.mark)) {
+    invariant every _, cuts in done { have_their_looks(cuts, terms) }
     invariant every j, _ in done { 0 <= j < entries.size and j < relatives.size }
     invariant not found.is_empty()
       or every j, cuts in done { is_worked_out(cuts, entries[j], relatives[j], done) }
@@ -225,6 +238,7 @@ spec fn is_worked_out(
 
 // Returns what was wrong with the steps that couldn't be taken.
 fn take_steps(edit cuts: List<NamedCut>, entry: MarkEntry, terms: Vocabulary) -> List<Problem> {
+  claim if have_their_looks(old cuts, terms) { have_their_looks(cuts, terms) }
   claim if result.is_empty() { has_written_cuts(cuts, entry.steps) }
   claim every named: NamedCut {
     entry.steps.any(step => step.spot == named.cut.spot) or cuts.has(named) == (old cuts).has(named)
@@ -232,6 +246,7 @@ fn take_steps(edit cuts: List<NamedCut>, entry: MarkEntry, terms: Vocabulary) ->
 
   var found = List<Problem>()
   for i, step in entry.steps {
+    invariant if have_their_looks(old cuts, terms) { have_their_looks(cuts, terms) }
     invariant not found.is_empty() or has_written_cuts(cuts, entry.steps[..i])
     invariant every named: NamedCut {
       entry.steps.any(each => each.spot == named.cut.spot)

@@ -15,6 +15,33 @@ pub data Term { name: Text, family: Int?, outline: Outline, look: Look }
 pub type Vocabulary { pub readonly terms: List<Term>, names: Directory }
 
 pub fn Vocabulary.new(description: Description) -> Vocabulary {
+  // Each term keeps its name, and has the look that its outline calls for.
+  claim if succeeds { result.terms.size == description.cuts.size }
+  claim if succeeds {
+    every i, term in result.terms { term.name == description.cuts[i].term.text }
+  }
+
+  claim if succeeds {
+    every i, term in result.terms {
+      every j in 0..i {
+        if ear.look_alike(term.outline, result.terms[j].outline) {
+          term.look == result.terms[j].look
+        }
+      }
+    }
+  }
+
+  // A look is ranked by the most visible of its outlines.
+  claim if succeeds {
+    every first in result.terms {
+      every second in result.terms {
+        first.look >= second.look or any best in result.terms {
+          best.look == first.look and ear.visibility(best.outline) >= ear.visibility(second.outline)
+        }
+      }
+    }
+  }
+
   entries = description.cuts
   var names = Directory("cut", description.families), found = List<Problem>()
   for i, entry in entries {
@@ -23,7 +50,7 @@ pub fn Vocabulary.new(description: Description) -> Vocabulary {
 
   problems.stop_if_any(found)
   shapes = resolve_outlines(entries, names)
-  looks = rank_looks(shapes)
+  looks = rank_looks(group_alike(shapes), shapes.map(ear.visibility))
   terms = List.filled_by(entries.size, i => {
     Term {
       name: entries[i].term.text,
@@ -50,6 +77,8 @@ pub fn Vocabulary.names_of(self, look: Look) -> Text {
 }
 
 fn resolve_outlines(entries: [CutEntry], names: Directory) -> List<Outline> {
+  claim if succeeds { result.size == entries.size }
+
   var shapes = Map<Int, Outline>(), found = List<Problem>()
   var originals: List<Int?> = List.filled(entries.size, none)
   for i, entry in entries {
@@ -84,21 +113,83 @@ fn resolve_outlines(entries: [CutEntry], names: Directory) -> List<Outline> {
   List.filled_by(entries.size, i => shapes[i])
 }
 
-// Gives each outline its look. Two families seldom draw one cut exactly alike, so outlines share a
-// look if they're close, or if a chain of close ones joins them.
-fn rank_looks(shapes: [Outline]) -> List<Look> {
+// Gives each outline the number of a group. Two families seldom draw one cut exactly alike, so
+// outlines share a group if they're close, or if a chain of close ones joins them.
+fn group_alike(shapes: [Outline]) -> List<Size> {
+  claim result.size == shapes.size
+  claim every i in 0..shapes.size {
+    every j in 0..i {
+      if ear.look_alike(shapes[i], shapes[j]) { result[i] == result[j] }
+    }
+  }
+
   var alike = graph.UnionFind()
   for i in 0..shapes.size {
+    invariant every a in 0..i {
+      every b in 0..a {
+        if ear.look_alike(shapes[a], shapes[b]) {
+          alike.smallest_in_set(a) == alike.smallest_in_set(b)
+        }
+      }
+    }
+
     for j in 0..i {
+      invariant every a in 0..=i {
+        every b in 0..a {
+          if (a < i or b < j) and ear.look_alike(shapes[a], shapes[b]) {
+            alike.smallest_in_set(a) == alike.smallest_in_set(b)
+          }
+        }
+      }
+
       if ear.look_alike(shapes[i], shapes[j]) { _ = alike.union(i, j) }
     }
   }
 
-  visibilities = shapes.map(ear.visibility)
-  var ranks = Map<Int, Look>()
-  for i in List.filled_by(shapes.size, i => i).sorted_by(i => -visibilities[i]) {
-    _ = ranks.get_or_insert(alike.find(i), ranks.size)
+  alike.labels(shapes.size)
+}
+
+// Gives each outline its look, by numbering the groups from the most visible.
+fn rank_looks(groups: [Size], visibilities: [Int]) -> List<Look> {
+  require groups.size == visibilities.size
+  claim result.size == groups.size
+  claim every i in 0..groups.size {
+    every j in 0..groups.size { (result[i] == result[j]) == (groups[i] == groups[j]) }
   }
 
-  List.filled_by(shapes.size, i => ranks[alike.find(i)])
+  claim every i in 0..groups.size {
+    every j in 0..groups.size {
+      result[i] >= result[j] or any best in 0..groups.size {
+        groups[best] == groups[i] and visibilities[best] >= visibilities[j]
+      }
+    }
+  }
+
+  by_visibility = List.filled_by(groups.size, i => i).sorted_by(i => -visibilities[i])
+  var ranks = Map<Size, Look>()
+  spec var leaders = List<Int>()  // the most visible outline of each look so far
+  for done, i in by_visibility {
+    invariant every k in 0..done { ranks.has(groups[by_visibility[k]]) }
+    invariant every group, rank in ranks {
+      0 <= rank < leaders.size and groups[leaders[rank]] == group
+    }
+
+    invariant every leader in leaders { 0 <= leader < groups.size }
+    invariant every leader in leaders {
+      every k in done..by_visibility.size { visibilities[leader] >= visibilities[by_visibility[k]] }
+    }
+
+    invariant every k in 0..done {
+      every rank in 0..ranks[groups[by_visibility[k]]] {
+        visibilities[leaders[rank]] >= visibilities[by_visibility[k]]
+      }
+    }
+
+    invariant leaders.size == ranks.size
+
+    spec leaders = if ranks.has(groups[i]) { leaders } else { leaders + [i] }
+    _ = ranks.get_or_insert(groups[i], ranks.size)
+  }
+
+  groups.map(group => ranks[group])
 }
