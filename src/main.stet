@@ -7,6 +7,7 @@ import ./catalog { Catalog }
 import ./descriptions { Source }
 import ./listing
 import ./marks { Register }
+import ./overlaps
 import ./problems { Mistakes, Problem }
 import ./sightings { BadSighting, Sighting }
 
@@ -70,10 +71,41 @@ fn compare(catalog: Catalog, options: CompareOptions, inputs: Files) {
 }
 
 fn print_problems(found: [Problem]) {
+  claim every problem in found {
+    any io.print_error(line) returned _ { line == "{problem}" }
+  }
+
   for problem in found { io.print_error("{problem}") }
 }
 
+// Prints the warnings, and returns the exit code.
+fn report(catalog: Catalog) -> u8 {
+  // Each pair of cuts that would overlap, in any mark, is printed and makes the exit code 1.
+  claim every mark in catalog.register.marks {
+    every j, second in mark.cuts {
+      every first in mark.cuts[..j] {
+        if overlaps.would_overlap(catalog.register, first, second) {
+          result == 1 and any io.print_error(line) returned _ {
+            line == "{catalog.warning(mark, overlaps.message(catalog.register, first, second))}"
+          }
+        }
+      }
+    }
+  }
+
+  warnings = catalog.warnings()
+  print_problems(warnings)
+  if warnings.is_empty() { 0 } else { warned }
+}
+
 fn run(command: Command) -> u8 {
+  // Every command that does its work ends with that report, on the marks that it read.
+  claim if succeeds {
+    any read_catalog(_) returned catalog {
+      any report(reported) returned code { identical(reported, catalog) and code == result }
+    }
+  }
+
   :check(files) | :list(files) | :book(files, _) | :compare(files, _) = command
   catalog = read_catalog(files)
   match command {
@@ -83,12 +115,12 @@ fn run(command: Command) -> u8 {
     :compare(_, options) => compare(catalog, options, files)
   }
 
-  warnings = catalog.warnings()
-  print_problems(warnings)
-  if warnings.is_empty() { 0 } else { warned }
+  report(catalog)
 }
 
 fn main() -> u8 {
+  claim every run(_) returned code { result == code }
+
   command = cli.read<Command>("earmarks") catch e { return cli.report(e) }
   run(command) catch failure {
     match failure {

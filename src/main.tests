@@ -43,6 +43,14 @@ test "check is silent when all is well, and reports overlaps" with scenarios {
   })
 }
 
+test "every command reports an overlap, even in a mark that it doesn't show" with scenarios {
+  command = each("list", "book", "compare", "compare --clear left", "compare --clear left -o out")
+  with_tool(() => {
+    result = run_command("{command} cuts herd crowded")
+    expect (result.exit_code, result.stderr) == (1, overlap_warning)
+  })
+}
+
 test "input that can't be used exits with 2" with scenarios {
   with_tool(() => {
     write_file("typo", "family: A\nmark: M\nleft tip: frok\nright tip: hole\n")
