@@ -32,6 +32,28 @@ fn group_block(catalog: Catalog, view: View, group: [Int]) -> Block {
   layout.divided(rows) + layout.rule()
 }
 
+// The groups that get a block. Each is headed by a picture of what shows of its first mark.
+fn listed_groups(catalog: Catalog, comparison: Comparison) -> List<List<Int>> {
+  // The real owner is never ruled out: a picture that matches the animal has its owner beside it.
+  claim every group in result {
+    every owner in 0..catalog.order.size {
+      group.has(owner)
+        == comparison.view.confuses(catalog.mark(group[0]).cuts, catalog.mark(owner).cuts)
+    }
+  }
+
+  // A mark is only left out if an ear is torn, and it still can't be taken for any other.
+  claim every owner in 0..catalog.order.size {
+    result.any(group => group.has(owner))
+      or (comparison is :left_torn | :right_torn and every other in 0..catalog.order.size {
+        other == owner
+          or not comparison.view.confuses(catalog.mark(owner).cuts, catalog.mark(other).cuts)
+      })
+  }
+
+  comparison.view.groups(catalog).filter(group => comparison.is_index or group.size > 1)
+}
+
 pub fn pages(catalog: Catalog, comparison: Comparison) -> List<Page> {
   introduction = if comparison.is_index {
     "Find the ear in the first column. Beside it is every mark that it could be."
@@ -39,7 +61,7 @@ pub fn pages(catalog: Catalog, comparison: Comparison) -> List<Page> {
     "These marks look the same once the outer part of that ear is gone. For any other, look up the ear that is whole."
   }
 
-  groups = comparison.view.groups(catalog).filter(group => comparison.is_index or group.size > 1)
+  groups = listed_groups(catalog, comparison)
   blocks = groups.map(group => group_block(catalog, comparison.view, group))
   layout.chapter(comparison.title, introduction, blocks)
 }
