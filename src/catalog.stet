@@ -35,6 +35,18 @@ pub type Catalog {
     }
   }
 
+  // So do mirror images, and no other marks do.
+  claim every a in 0..@order.size {
+    every b in 0..@order.size {
+      @twins[a].has(b)
+        == (a != b
+          and twins.are_twins(
+            @register.marks[@order[a]].pattern(),
+            @register.marks[@order[b]].pattern(),
+          ))
+    }
+  }
+
 // Marks with the same cuts stay in the order that they were written in.
 spec fn are_in_order(marks: [Mark], first: Int, second: Int) -> Bool {
   opaque
@@ -95,6 +107,10 @@ pub fn Catalog.likeness(self, position: Int, twin: Int) -> Likeness {
 
 // A line for each way that the mark could be confused with others, naming those others.
 pub fn Catalog.pointers(self, position: Int) -> List<Text> {
+  claim every twin in @twins[position] {
+    any line in result { line.contains(@label(twin)) }
+  }
+
   @twins[position].group_by(twin => @likeness(position, twin)).map((likeness, others) => {
     "{likeness.pointer} {others.map(twin => @label(twin)).join(", ")}"
   })

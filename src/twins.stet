@@ -18,6 +18,22 @@ pub spec fn within_one_cut(first: [Cut], second: [Cut]) -> Bool {
   has_at_most_one_extra(first, second) and has_at_most_one_extra(second, first)
 }
 
+spec fn has_mirror_of_each(mark: [Cut], other: [Cut]) -> Bool {
+  every cut in mark {
+    any image in other {
+      image.look == cut.look
+        and image.spot.place == cut.spot.place
+        and image.spot.side != cut.spot.side
+    }
+  }
+}
+
+pub spec fn are_twins(first: [Cut], second: [Cut]) -> Bool {
+  opaque
+  within_one_cut(first, second)
+    or (has_mirror_of_each(first, second) and has_mirror_of_each(second, first))
+}
+
 // However the knife slips on one cut, by leaving it out, adding it, or making another in its place,
 // the rule above catches it.
 pub proof fn one_slip_is_caught(before: [Cut], cut: Cut, other: Cut, after: [Cut]) {
@@ -36,10 +52,16 @@ fn count_extra(mark: [Cut], other: [Cut]) -> Int {
   if mark[first + 1..].all(cut => other.has(cut) or cut == mark[first]) { 1 } else { 2 }
 }
 
-fn mirrors(first: [Cut], second: [Cut]) -> Bool { first.all(cut => second.has(cut.mirrored())) }
+fn mirrors(first: [Cut], second: [Cut]) -> Bool {
+  claim result == has_mirror_of_each(first, second)
+
+  first.all(cut => second.has(cut.mirrored()))
+}
 
 // Why two marks could be confused, or none if they wouldn't be.
 pub fn likeness(first: [Cut], second: [Cut]) -> Likeness? {
+  claim (result is not none) == are_twins(first, second)
+  claim (result is some(:same)) == every cut: Cut { first.has(cut) == second.has(cut) }
   claim (result is some(:same | :one_cut)) == within_one_cut(first, second)
 
   var difference = count_extra(first, second)
@@ -56,7 +78,7 @@ pub fn find(patterns: [List<Cut>]) -> List<List<Int>> {
   claim result.size == patterns.size
   claim every i in 0..patterns.size {
     every j in 0..patterns.size {
-      if i != j and within_one_cut(patterns[i], patterns[j]) { result[i].has(j) }
+      result[i].has(j) == (i != j and are_twins(patterns[i], patterns[j]))
     }
   }
 
@@ -65,7 +87,7 @@ pub fn find(patterns: [List<Cut>]) -> List<List<Int>> {
 
 fn twins_of(patterns: [List<Cut>], own: Int) -> List<Int> {
   claim every j in 0..patterns.size {
-    if j != own and within_one_cut(patterns[own], patterns[j]) { result.has(j) }
+    result.has(j) == (j != own and are_twins(patterns[own], patterns[j]))
   }
 
   var found = List<Int>()
