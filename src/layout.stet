@@ -50,8 +50,14 @@ fn text_width(text: Str, style: Style) -> F64 {
 
 // Breaks only at spaces, so that no term is hyphenated or cut short.
 fn wrap(text: Str, style: Style, room: Int) -> List<Text> {
+  claim result.join(" ") == text
+
   var lines = List<Text>()
-  for word in text.split(' ') {
+  words = text.split(' ').list()
+  proof parts_rejoin(text, words, " ")
+  for i, word in words {
+    invariant lines.is_empty() == (i == 0) and lines.join(" ") == words[..i].join(" ")
+
     if lines.last() is some(last) and text_width("{last} {word}", style) <= F64(room) {
       lines[lines.size - 1] += " {word}"
     } else {
