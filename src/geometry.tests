@@ -47,6 +47,38 @@ test "a shape in the hollow of another doesn't meet it" {
   expect share_a_point(cup, polygon([(3, 0), (7, 0), (5, 8)]), everywhere)
 }
 
+// Bars that stand side by side on one line, so that there can be hollows between them.
+data Comb { x: Small, y: Small, heights: [Length; 5], is_sideways: Bool }
+
+fn Comb.bars(self) -> List<List<Point>> {
+  List.filled_by(5, i => {
+    @placed([(2 * i, 0), (2 * i, @heights[i]), (2 * i + 2, @heights[i]), (2 * i + 2, 0)])
+  })
+}
+
+fn Comb.corners(self) -> List<Point> {
+  var corners = @placed([(0, 0)]) + @bars().flat_map(bar => [bar[1], bar[2]]) + @placed([(10, 0)])
+  corners.dedup()
+  corners
+}
+
+fn Comb.placed(self, corners: [(Int, Int)]) -> List<Point> {
+  corners.map(((along, up)) => {
+    if @is_sideways { Point(@x + up, @y + along) } else { Point(@x + along, @y + 8 - up) }
+  })
+}
+
+fn boxes_meet(boxes: [List<Point>]) -> Bool {
+  boxes.all(a => boxes.all(b => {
+    a.any(p => b.any(q => p.x <= q.x)) and a.any(p => b.any(q => p.y <= q.y))
+  }))
+}
+
+test "shapes with hollows meet just when their bars do" (a: Comb, b: Comb, window: Rectangle) {
+  expected = a.bars().any(p => b.bars().any(q => boxes_meet([p, q, window.corners()])))
+  expect share_a_point(a.corners(), b.corners(), window.corners()) == expected
+}
+
 test "clipping leaves the shared area" (a: Rectangle, b: Rectangle) {
   width = min(a.x + a.width, b.x + b.width) - max(a.x, b.x)
   height = min(a.y + a.height, b.y + b.height) - max(a.y, b.y)
