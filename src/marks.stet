@@ -34,7 +34,12 @@ pub fn Cut.mirrored(self) -> Cut {
   Cut { look: @look, spot: Spot { side: @spot.side.other(), place: @spot.place } }
 }
 
-pub fn Mark.pattern(self) -> List<Cut> { @cuts.map(named => named.cut) }
+pub fn Mark.pattern(self) -> List<Cut> {
+  // The claims about twins are stated on patterns, so a slip here would leave them true.
+  claim result.size == @cuts.size and every i, named in @cuts { result[i] == named.cut }
+
+  @cuts.map(named => named.cut)
+}
 
 // The cuts in one ear, in the order that they're read out.
 pub fn in_ear(cuts: [NamedCut], side: Side) -> List<NamedCut> {
