@@ -151,17 +151,10 @@ pub fn Catalog.runs(self) -> Map<Lead, List<Int>> {
   }
 
   leads = List.filled_by(@order.size, position => @lead(position))
-  prove every position in 0..@order.size { is_led_by(@mark(position).cuts, leads[position]) }
   prove every b in 0..leads.size {
     every a in 0..b { is_no_later(leads[a], leads[b]) }
   } by {
     leads_are_in_order(@register.marks, @order[a], leads[a], @order[b], leads[b])
-  }
-
-  prove every position in 0..@order.size {
-    every lead: Lead {
-      is_led_by(@mark(position).cuts, lead) == (leads[position] == lead)
-    }
   }
 
   group_runs(leads)
@@ -195,10 +188,6 @@ proof fn leads_are_in_order(
   require 0 <= first < marks.size, 0 <= second < marks.size, are_in_order(marks, first, second)
   require is_led_by(marks[first].cuts, first_lead), is_led_by(marks[second].cuts, second_lead)
   claim is_no_later(first_lead, second_lead)
-
-  if ordering.goes_before(marks[first].cuts, marks[second].cuts) {
-    ordering.most_visible_goes_first(marks[first].cuts, marks[second].cuts)
-  }
 }
 
 // The title of the run that a mark is in, such as "Left ear: gieška".

@@ -250,14 +250,7 @@ fn take_steps(edit cuts: List<NamedCut>, entry: MarkEntry, terms: Vocabulary) ->
   }
 
   var found = List<Problem>()
-  for i, step in entry.steps {
-    invariant if have_their_looks(old cuts, terms) { have_their_looks(cuts, terms) }
-    invariant not found.is_empty() or has_written_cuts(cuts, entry.steps[..i])
-    invariant every named: NamedCut {
-      entry.steps.any(each => each.spot == named.cut.spot)
-        or cuts.has(named) == (old cuts).has(named)
-    }
-
+  for step in entry.steps {
     apply(edit cuts, step, name_cut(step, entry.family, terms)) catch problem {
       found.push(problem)
     }

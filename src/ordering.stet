@@ -92,22 +92,6 @@ pub proof fn keys_give_the_order(a: SortKey, first: [NamedCut], b: SortKey, seco
   claim (a == b) == same_cuts(first, second)
   claim if a < b { goes_before(first, second) }
 
-  prove every x: Cut {
-    every y: Cut {
-      (precedence(x) < precedence(y)) == outranks(x, y)
-        and (precedence(x) == precedence(y)) == (x == y)
-    }
-  }
-
-  prove every cut: Cut { has(first, cut) == a.has(precedence(cut)) }
-  prove every cut: Cut { has(second, cut) == b.has(precedence(cut)) }
-
-  if same_cuts(first, second) {
-    prove every letter in a { b.has(letter) }
-    prove every letter in b { a.has(letter) }
-    same_members_sorted(a, b, (x, y) => x < y)
-  }
-
   if a < b {
     prove any k in 0..b.size { part_at(a, b, k) }
     prove every k in 0..b.size {

@@ -125,14 +125,6 @@ fn group_alike(shapes: [Outline]) -> List<Size> {
 
   var alike = graph.UnionFind()
   for i in 0..shapes.size {
-    invariant every a in 0..i {
-      every b in 0..a {
-        if ear.look_alike(shapes[a], shapes[b]) {
-          alike.smallest_in_set(a) == alike.smallest_in_set(b)
-        }
-      }
-    }
-
     for j in 0..i {
       invariant every a in 0..=i {
         every b in 0..a {

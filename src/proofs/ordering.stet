@@ -20,14 +20,6 @@ proof fn agree_before(
   require is_key_of(a, first), is_key_of(b, second), part_at(a, b, k)
   require precedence(limit) == if k == a.size { b[k] } else { a[k] }
   claim agree_above(first, second, limit)
-
-  prove every cut: Cut {
-    if outranks(cut, limit) { has(first, cut) == has(second, cut) }
-  } by {
-    precedence_is_rank(cut, limit)
-    key_has(a, first, cut)
-    key_has(b, second, cut)
-  }
 }
 
 proof fn key_has(key: SortKey, cuts: [NamedCut], cut: Cut) {
@@ -42,12 +34,8 @@ proof fn decided_at(a: SortKey, first: [NamedCut], b: SortKey, second: [NamedCut
   if second.first_where(named => precedence(named.cut) == b[k]) is some(later) {
     if k == a.size {
       agree_before(a, first, b, second, k, later.cut)
-      prove every named in first { outranks(named.cut, later.cut) } by {
-        precedence_is_rank(named.cut, later.cut)
-      }
     } else if first.first_where(named => precedence(named.cut) == a[k]) is some(earlier) {
       agree_before(a, first, b, second, k, earlier.cut)
-      precedence_is_rank(earlier.cut, later.cut)
       key_has(b, second, earlier.cut)
     }
   }
