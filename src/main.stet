@@ -119,7 +119,9 @@ fn run(command: Command) -> u8 {
 }
 
 fn main() -> u8 {
+  claim run called or cli.report called
   claim every run(_) returned code { result == code }
+  claim if run failed _ { result == 2 }
 
   command = cli.read<Command>("earmarks") catch e { return cli.report(e) }
   run(command) catch failure {
