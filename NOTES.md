@@ -10,6 +10,11 @@
   ranks low, though a herder may spot it early.
 - **Should the book's own words be in Sami too?** Names and terms are the families', but headings and
   places, such as "left ear" and "front 2", are in English.
+- **Is an outline that's drawn off to one side the same cut as a centered one at the next place?** Here
+  they're two cuts, though they may look alike on the ear. So they don't count as one for twins, and a
+  comparison can show the same picture twice, with different owners beside each.
+- **May a cut run right across the ear?** One that does is accepted, and takes away only what its outline
+  encloses. The part beyond it is still drawn, and a cut in that part isn't reported as an overlap.
 
 ## Rules that must always hold
 1. Every mark appears exactly once in the main sequence, in the order of its most visible cuts.

@@ -83,19 +83,23 @@ there is. To choose another family's, write `Máret (Giron)`.
 
 ## What's proved, and what's tested
 
-Proved:
+The proofs start once the lines of a description have been read, and nearly all stop before anything is
+drawn. They cover the runs that finish. They don't say that a good description is accepted, which is
+tested.
 
-- The main sequence holds every mark that was read exactly once, sorted by its key. That the key puts
-  the most visible cuts first is only tested.
-- Marks that differ by a single cut are in each other's lists of twins. Deciding which outlines count as
-  the same cut is only tested.
-- The cuts that are picked out for one ear are all of that ear's cuts, and none of the other's. Adding,
-  removing or changing a cut leaves every other place alone.
-- Every pair of a mark's cuts is tried for overlap. The geometry that decides it is only tested.
-- `compare` keeps just the marks that agree with a sighting. Reading the sighting is only tested.
-- Breaking rows into pages loses none, repeats none and keeps their order.
+| Rule | Proved | Only tested |
+|-|-|-|
+| Each mark once | Each mark that was read is in the main sequence exactly once. Breaking rows into pages loses none, repeats none and keeps their order. | Reading the lines, and making each mark's rows. |
+| The order | Marks go by their most visible cut, its ear and its place, and then by their next cut. Ties keep their written order. Cuts that count as the same rank by the largest of them. Each range of the key holds just the marks that its cut leads. | Measuring a cut's area, and printing a range beside its ear. |
+| Left and right | A cut that's written goes on the ear and at the place that its line names. At the places that its lines don't name, a mark has just its relative's cuts, with their terms. Those all change ears in a mirror, and none do otherwise. The cuts that are picked out for one ear are all of that ear's, and none of the other's. | Reading `left` and `right`, finding the relative by name, and drawing each ear on its side. |
+| Twins | Marks that differ by a single cut, or by none, or are mirror images, are each other's twins, and no others are. A mark's pointers name all of its twins. Outlines that are found to be close count as the same cut. | Whether two outlines are close, that others stay apart, and putting the pointers and the pairs on the page. |
+| Overlaps | Every command that does its work prints a warning for each pair of a mark's cuts that overlap, and exits with 1. | The geometry that places two cuts and says whether they meet, the warning's words, and its copy in the pocket pages. |
+| Terms | Cuts and marks keep the names that were read. Breaking text into lines keeps every character. | Finding a cut by its name, and printing that name unchanged. |
+| A torn or half-seen ear | Each group in the book's comparisons has just the marks that show the same cuts. A mark is left out only from a torn ear's pages, and only if it can't be taken for another. `compare` keeps just the marks that agree with a sighting. | Where a cut lies, drawing each group under the right heading, and reading a sighting. |
 
-Reading the descriptions, and all that's printed and drawn, is only tested. That includes printing the
-terms unchanged, and drawing the left ear on the left. One test reads back the pocket pages of 2,000
-random marks, and checks their order, terms, ears and twins. The pages have been looked at with an SVG
-renderer, but not yet in a browser or on paper.
+The proof about relatives relies on no mark being worked out twice, which is checked on every run.
+
+test/district.py covers much of the last column. It invents 2,000 marks, with mirrors, overlaps and
+families' own terms, and runs the built program on them. It reads back every part of the book after the
+cover, and compares each name, number, drawn cut, ring and warning with what a plain model gives. The
+pages have been looked at with an SVG renderer, but not yet in a browser or on paper.
