@@ -1,3 +1,4 @@
+import ../places
 import ../samples
 
 const herd = """
@@ -23,4 +24,14 @@ test names_in {
   :right_only => ["2 marks fit | 1 A (F)", "3 B (F)", "1 mark fits | 2 C (F)"]
   :left_torn  => ["2 marks fit | 1 A (F)", "3 B (F)"]
   :right_torn => []
+}
+
+test "in a group that runs over several pages, each name is on the page of its picture" {
+  right_ear = places.region("right").map(spot => List.filled(1, spot))
+  drawn = pages(samples.catalog(samples.with_cuts_at(right_ear)), :left_only)
+  expect drawn.size > 1
+  for page in drawn {
+    lines = samples.lines([page])
+    expect lines.count(line => line.contains("(A)")) == lines.count(line => line.contains("L | R"))
+  }
 }
