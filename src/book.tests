@@ -1,3 +1,4 @@
+import ./places
 import ./samples
 
 test "the contents give each part's first page, however long the title is" {
@@ -21,4 +22,24 @@ test "a term is printed as it was typed" {
   term = each("Sárggaldat", "sa\u{301}rggaldat", "ČĐŊŠŦŽ ïæöåǩǥʒʹ", "two  spaces: #1")
   catalog = samples.catalog("family: A\ncut: {term}\nsame as: fork\nmark: M\nleft tip: {term}")
   expect draw(catalog).text().contains(">tip: {term}<")
+}
+
+type Few = Int where 1 <= it <= 16
+type Many = Int where 0 <= it <= 200
+
+// Long lists of terms, long names and large groups move the page breaks through every kind of
+// entry.
+test "no page break comes between a picture and its name" (marks: Few, words: Few, terms: Many) {
+  var text = "family: Giron\n"
+  for i in 0..terms { text += "cut: stuorragieška{i}\nsame as: fork\n" }
+  for i, spot in places.region("right")[..marks] {
+    text += "mark: {"Máret ".repeat(words)}Máret{i}\nleft tip: fork\n"
+    text += "{spot}: {samples.usual_term(spot.place.kind())}\n"
+  }
+
+  for page in pages(samples.catalog(text)) {
+    (top, bottom) = (page.rows[0].svg.text(), page.rows[page.rows.size - 1].svg.text())
+    expect not top.contains("class='ears'")
+    expect not (bottom.contains("Máret") and bottom.contains("font-weight='700'"))
+  }
 }

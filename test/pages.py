@@ -80,6 +80,7 @@ def read_page(svg, number):
     assert "".join(footer.itertext()) == f"page {number}"
     tops = [numbers(row.get("transform"))[1] for row in [heading, *rows, footer]]
     assert tops == sorted(set(tops)), "the rows go down the page, and end above its footer"
+    assert rows[0].find("g[@class='ears']") is None, "a picture is on the page of its name"
     elements = [element for row in rows for element in row]
     return Page("".join(heading.itertext()), "".join(corner.itertext()), elements)
 
