@@ -6,7 +6,7 @@ pub const width = 900
 pub const height = 1270
 
 // A strip as wide as the text, drawn from its top left corner. It may belong to a numbered mark.
-pub data Row { height: Int, svg: Html = "", number: Int? = none }
+pub data Row { height: Int, svg: Html = "", number: Int? = none, stays_with_next: Bool = false }
 
 // Rows that stay on one page if they can.
 pub type Block = List<Row>
@@ -88,6 +88,11 @@ pub fn paragraph(text: Str, style: Style, column: Column = Column {}) -> List<Ro
   wrap(text, style, column.width).map(part => line(part, style, column))
 }
 
+// A paragraph that names the picture below it, and so stays on that picture's page.
+pub fn label(text: Str, style: Style, column: Column = Column {}) -> List<Row> {
+  paragraph(text, style, column).map(row => Row { ..row, stays_with_next: true })
+}
+
 pub fn numbers(first: Int, last: Int) -> Text {
   if first == last { "No. {first}" } else { "No. {first}–{last}" }
 }
@@ -119,6 +124,7 @@ pub fn beside(take first: List<Row>, second: [Row]) -> List<Row> {
   for i, row in second {
     first[i].height = max(first[i].height, row.height)
     first[i].svg.add(row.svg)
+    if row.stays_with_next { first[i].stays_with_next = true }
   }
 
   first
@@ -133,6 +139,22 @@ pub fn divided(take rows: List<Row>) -> List<Row> {
   rows
 }
 
+// How much of a page has to be free for this row of the block to go on it.
+fn room_needed(block: [Row], at: Int) -> Int {
+  if at > 0 and block[at - 1].stays_with_next { return block[at].height }
+  var tied = 0
+  for row in block[at..] {
+    tied += row.height
+    if not row.stays_with_next { break }
+  }
+
+  if at > 0 { return tied }
+
+  // A block that no page can hold starts on this one, unless this one is half full.
+  whole = block.sum(row => row.height)
+  if whole <= height { whole } else { max(tied, height / 2) }
+}
+
 spec fn rows_of(pages: [Page]) -> [Row] { pages.flat_map(page => page.rows) }
 
 pub fn paginate(heading: Str, blocks: [Block]) -> List<Page> {
@@ -141,20 +163,10 @@ pub fn paginate(heading: Str, blocks: [Block]) -> List<Page> {
 
   var pages = List<Page>(), rows = List<Row>(), used = 0
   for done, block in blocks {
-    whole = block.sum(row => row.height)
     for i, row in block {
       invariant identical(rows_of(pages) + rows, blocks[..done].flat_map(each => each) + block[..i])
 
-      // A block that no page can hold starts on this one, unless this one is half full.
-      needed = if i > 0 {
-        row.height
-      } else if whole <= height {
-        whole
-      } else {
-        max(row.height, height / 2)
-      }
-
-      if used > 0 and used + needed > height {
+      if used > 0 and used + room_needed(block, i) > height {
         pages.push(Page { heading, rows })
         rows = []
         used = 0

@@ -37,3 +37,8 @@ test "rows side by side are as tall as the taller" {
   expect beside(short, long).map(row => row.height) == [5, 4]
   expect beside(long, short).map(row => row.height) == [5, 4]
 }
+
+test "a name that's longer than a page still fills its pages" {
+  pages = paginate("", [label("Máret ".repeat(400), :name)])
+  expect pages.map(page => page.rows.size) == [30, 28]
+}

@@ -32,7 +32,7 @@ fn descent(catalog: Catalog, position: Int) -> Descent? {
 fn entry(catalog: Catalog, position: Int) -> Block {
   mark = catalog.mark(position)
   origin = descent(catalog, position)
-  var rows = layout.paragraph("{position + 1} {mark.owner}", :name)
+  var rows = layout.label("{position + 1} {mark.owner}", :name)
   rows += drawing.ears(catalog.register, mark.cuts, layout.picture_column, origin?.new_cuts else [])
   rows += pocket.cut_lists(catalog.register, mark)
   if origin is some(known) { rows += layout.paragraph(known.sentence, :pointer) }

@@ -56,7 +56,7 @@ fn key_entry(catalog: Catalog, runs: Map<Lead, List<Int>>, terms: [Int]) -> Bloc
     ranges = layout.beside(ranges, [range.lowered(48)])
   }
 
-  layout.paragraph(names.join(" / "), :body, Column { anchor: :middle })
+  layout.label(names.join(" / "), :body, Column { anchor: :middle })
     + layout.beside(ranges, drawing.ears(register, cuts, Column { x: 210, width: 480 }))
     + layout.rule()
 }

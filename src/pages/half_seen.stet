@@ -17,7 +17,7 @@ fn group_block(catalog: Catalog, view: View, group: [Int]) -> Block {
   var rows = List<Row>()
   for i, position in group {
     cuts = catalog.mark(position).cuts
-    name = layout.paragraph(catalog.label(position), :label, layout.right_half)
+    name = layout.label(catalog.label(position), :label, layout.right_half)
     picture = drawing.ears(register, cuts, layout.right_half)
     if i > 0 {
       rows += name + picture

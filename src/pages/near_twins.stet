@@ -24,7 +24,7 @@ fn half(catalog: Catalog, position: Int, twin: Int, column: Column) -> Half {
 
   ringed: List<NamedCut> = if likeness is :one_cut { extra } else { [] }
   Half {
-    name: layout.paragraph(catalog.label(position), :label, column),
+    name: layout.label(catalog.label(position), :label, column),
     picture: drawing.ears(catalog.register, cuts, column, ringed),
     caption: layout.paragraph(caption, :pointer, column),
   }

@@ -26,7 +26,7 @@ pub fn cut_lists(register: Register, mark: Mark) -> List<Row> {
 pub fn entry(catalog: Catalog, position: Int) -> Block {
   register = catalog.register
   mark = catalog.mark(position)
-  rows = layout.paragraph(catalog.label(position), :name)
+  rows = layout.label(catalog.label(position), :name)
     + drawing.ears(register, mark.cuts, layout.picture_column)
     + cut_lists(register, mark)
     + overlaps.describe(register, mark).flat_map(overlap => layout.paragraph(overlap, :alert))
