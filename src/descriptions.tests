@@ -91,3 +91,8 @@ test "a line in the wrong place is a mistake" {
   expect mistakes_in(each("", "add", "left front", "tip", "colour") + ": x")
     == ["f:1: expected a keyword, or a place from `left tip` to `right back 5`, before the colon"]
 }
+
+test "a file whose lines end in CR alone isn't taken for one long comment" {
+  expect mistakes_in("# Our marks\rfamily: A\rmark: M\rleft tip: fork\r")
+    == ["f:1: there's an unusual line break here: end each line with LF or CR LF"]
+}
