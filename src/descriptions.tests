@@ -96,3 +96,33 @@ test "a file whose lines end in CR alone isn't taken for one long comment" {
   expect mistakes_in("# Our marks\rfamily: A\rmark: M\rleft tip: fork\r")
     == ["f:1: there's an unusual line break here: end each line with LF or CR LF"]
 }
+
+// These are all that Unicode counts as the end of a line.
+const line_endings: List<Text> = [
+  "\n",
+  "\r\n",
+  "\r",
+  "\u{b}",
+  "\u{c}",
+  "\u{85}",
+  "\u{2028}",
+  "\u{2029}",
+]
+
+test "however any line ends, the file is read in full or refused at that line" {
+  lines = ["# Ours", "family: A", "#\tSince 1950", "mark: M", "note: x", "", "left tip: fork"]
+  (odd_line, ending) = (each(0..lines.size), each(line_endings))
+  var text = ""
+  for i, line in lines {
+    text += "{line}{if i == odd_line { ending[..] } else { "\n" }}"
+  }
+
+  description = read_text(text) catch mistakes {
+    expect not ending.contains("\n")
+    expect mistakes.problems[0].at.line == odd_line + 1
+    return
+  }
+
+  expect description.marks.map(mark => (mark.owner.text, mark.notes.size, mark.steps.size))
+    == [("M", 1, 1)]
+}
