@@ -35,6 +35,7 @@
   that meet outside the ear don't. An overlap is also printed under the mark in the pocket pages.
 - Names are matched whatever their case, but accents count. They're printed as they were spelled where
   they were defined, without the spaces at their ends. A control character in one is a mistake.
+- Lines end in LF or CR LF. Any other line break inside a line is a mistake, even in a comment.
 - Text is broken only at spaces. A word that's too long for its column is set smaller.
 - An inherited cut keeps the relative's term. After `mirror of:`, changes name the new mark's own ears.
 - A cut or a relative may be named before it's defined. A family may go on in another file.

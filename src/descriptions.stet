@@ -57,6 +57,11 @@ pub fn read(sources: [Source]) -> Description {
 }
 
 fn Reader.read_line(edit self, line: Str, at: Location) {
+  // An editor may show these as the end of a line, so a comment mustn't run on past one.
+  if line.chars.any(char => char is '\r' | '\u{b}' | '\u{c}' | '\u{85}' | '\u{2028}' | '\u{2029}') {
+    fail at.problem("there's an unusual line break here: end each line with LF or CR LF")
+  }
+
   if line.is_empty() or line.starts_with("#") { return }
   (key, some(rest)) = line.cut(':') else fail at.problem("expected a line such as `mark: NAME`")
   value = Written { text: unicode.trim(rest), at }
