@@ -66,3 +66,8 @@ test "a cut that wouldn't show is a mistake" {
   expect mistakes_after_mother("left middle 1: far\nhole: far\noutline: 40,0 44,0 44,4")
     == [`f:5: "far" misses the ear at left middle 1`]
 }
+
+test "of two cuts that look alike, `remove` takes the one that it names" {
+  lines = "like: M\nadd right back 3: bihttá\nremove right back 3: bihttá"
+  expect child("{lines}\ncut: bihttá\nsame as: notch") == "fork at left tip, notch at right back 3"
+}
