@@ -309,6 +309,11 @@ fn apply(edit cuts: List<NamedCut>, step: Step, named: NamedCut) {
     }
   }
 
+  // Another term's cut is only removed in place of one that the mark doesn't have.
+  claim if step.verb is :remove and (old cuts).has(named) {
+    every other in old cuts { other == named or cuts.has(other) }
+  }
+
   (at, spot) = (step.term.at, named.cut.spot)
   match step.verb {
     :add => cuts.push(named)

@@ -124,7 +124,8 @@ class District:
             spot = f"{cut.side} {cut.place}"
             if verb == "remove" and len(mark.cuts) > 3:
                 synonym = random.choice([term for term in terms if term.look == cut.term.look])
-                mark.cuts.remove(next(had for had in mark.cuts if had.seen() == cut.seen()))
+                alike = [had for had in mark.cuts if had.seen() == cut.seen()]
+                mark.cuts.remove(min(alike, key=lambda had: had.term != synonym))
                 self.lines.append(f"remove {spot}: {synonym.name}")
             elif verb == "change" and sum(had[:2] == cut[:2] for had in mark.cuts) == 1:
                 term = random.choice([term for term in terms if term.kind == cut.term.kind])
