@@ -38,6 +38,7 @@
 - Lines end in LF or CR LF. Any other line break inside a line is a mistake, even in a comment.
 - Text is broken only at spaces. A word that's too long for its column is set smaller.
 - An inherited cut keeps the relative's term. After `mirror of:`, changes name the new mark's own ears.
+- `remove` takes the cut that it names, or else the same cut under another term.
 - A cut or a relative may be named before it's defined. A family may go on in another file.
 - It's a mistake for a mark to have no cuts, for a cut to miss the ear, or for an outline to cross itself.
 - Outlines are rounded to a tenth of a millimeter.

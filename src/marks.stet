@@ -318,7 +318,8 @@ fn apply(edit cuts: List<NamedCut>, step: Step, named: NamedCut) {
   match step.verb {
     :add => cuts.push(named)
     :remove => {
-      index = cuts.find_where(had => had.cut == named.cut)
+      index = cuts.find(named)
+        else cuts.find_where(had => had.cut == named.cut)
         else fail at.problem("there's no \"{step.term.text}\" at {spot} to remove")
       _ = cuts.remove(index)
     }
