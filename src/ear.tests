@@ -90,3 +90,9 @@ test "tip cuts look alike if they only differ outside the ear" {
   expect look_alike(stump, Outline.parse(:tip, "-50,0 -40,10 40,10 50,0"))
   expect not look_alike(stump, Outline.parse(:tip, "-50,0 -40,14 40,14 50,0"))
 }
+
+test "a path that runs along the edge to a notch is only that notch" {
+  led_in = "0,0 10,0 15,11 20,0"
+  expect not overlap(cut_at(:back(3), led_in), cut_at(:back(3), "-5,0 0,11 5,0"))
+  expect look_alike(Outline.parse(:edge, led_in), Outline.parse(:edge, "10,0 15,11 20,0"))
+}
