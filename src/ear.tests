@@ -96,3 +96,26 @@ test "a path that runs along the edge to a notch is only that notch" {
   expect not overlap(cut_at(:back(3), led_in), cut_at(:back(3), "-5,0 0,11 5,0"))
   expect look_alike(Outline.parse(:edge, led_in), Outline.parse(:edge, "10,0 15,11 20,0"))
 }
+
+type Gap = Int where 0 <= it <= 12
+type Span = Int where 1 <= it <= 12
+data Notch { gap_before: Gap, width: Span, depth: Span }
+type Notches = List<Notch> where 1 <= it.size <= 3
+
+test "a path overlaps just what its notches do" (notches: Notches, start: Gap, last_gap: Gap) {
+  var x = -2 * start, strokes = List<Text>()
+  for notch in notches {
+    x += notch.gap_before
+    strokes.push("{x},0 {x + notch.width},{notch.depth} {x + notch.width},0")
+    x += notch.width
+  }
+
+  path = "{-2 * start},0 {strokes.join(" ")} {x + last_gap},0"
+  for place in [Place.tip, :front(1), :back(3), :front(5)] {
+    probe = cut_at(place, "-0.5,0 0,9 0.5,0")
+    expect overlap(cut_at(place, path), probe)
+      == strokes.any(stroke => overlap(cut_at(place, stroke), probe))
+    expect piece(Outline.parse(place.kind(), path), place)
+      == piece(Outline.parse(place.kind(), strokes.join(" ")), place)
+  }
+}
