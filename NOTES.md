@@ -41,7 +41,7 @@
 - `remove` takes the cut that it names, or else the same cut under another term.
 - A cut or a relative may be named before it's defined. A family may go on in another file.
 - It's a mistake for a mark to have no cuts, for a cut to miss the ear, or for an outline to cross itself.
-- Outlines are rounded to a tenth of a millimeter.
+- Outlines are rounded to a tenth of a millimeter. Where one only runs along depth 0, it cuts nothing.
 - In the book, a torn ear has lost its tip and the cuts that lie at places 1 and 2. A cut lies at the
   place along the ear that's nearest its center, even if it was described at another.
 - A part of the book that would be empty is left out.

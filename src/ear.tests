@@ -67,7 +67,7 @@ test "a hole in a piece that's cut off overlaps it" {
 
 test "cuts that only meet outside the ear don't overlap" {
   stump = cut_at(:tip, "-40,0 -40,10 40,10 40,0")
-  notch = cut_at(:front(1), "-4,0 0,6 4,0 30,0")
+  notch = cut_at(:front(1), "-4,0 0,6 4,0 30,1 30,0")
   expect geometry.share_a_point(stump, notch, notch)
   expect not overlap(stump, notch)
 }

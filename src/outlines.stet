@@ -32,6 +32,24 @@ fn parse_point(text: Str) -> Point {
   Point.nearest(parse_length(x), parse_length(y))
 }
 
+// Closes a path that starts and ends at the edge. Where it only runs along the edge it cuts
+// nothing, so that part is left out, or kept clear of the ear if it's between two notches.
+fn close_outside(path: [Point]) -> List<Point> {
+  var polygon = List<Point>()
+  for i in 1..path.size {
+    (from, to) = (path[i - 1], path[i])
+    if from.y == 0 and to.y == 0 { continue }
+    if polygon.last() is some(last) and last != from {
+      polygon.extend([Point(last.x, -overhang / 2), Point(from.x, -overhang / 2)])
+    }
+
+    polygon.extend([from, to])
+  }
+
+  polygon.dedup()
+  polygon + [Point(polygon[polygon.size - 1].x, -overhang), Point(polygon[0].x, -overhang)]
+}
+
 // Reads the path of the knife, such as "-4,0 0,8 4,0".
 pub fn Outline.parse(kind: Kind, text: Str) -> Outline {
   var polygon = unicode.words(text).map(parse_point)
@@ -43,7 +61,7 @@ pub fn Outline.parse(kind: Kind, text: Str) -> Outline {
     (start, end) = (polygon[0], polygon[polygon.size - 1])
     if start.y != 0 or end.y != 0 or polygon.any(point => point.y < 0) { fail Flaw.not_from_edge }
     if polygon.all(point => point.y == 0) { fail Flaw.not_simple }
-    polygon.extend([Point(end.x, -overhang), Point(start.x, -overhang)])
+    polygon = close_outside(polygon)
   }
 
   if not geometry.is_simple(polygon) { fail Flaw.not_simple }
