@@ -141,7 +141,11 @@ pub fn divided(take rows: List<Row>) -> List<Row> {
 
 // How much of a page has to be free for this row of the block to go on it.
 fn room_needed(block: [Row], at: Int) -> Int {
-  if at > 0 and block[at - 1].stays_with_next { return block[at].height }
+  // This only matters if a name is longer than a page. Its last line then goes with the picture.
+  if at > 0 and block[at - 1].stays_with_next and block[at].stays_with_next {
+    return block[at..].first_items(2).sum(row => row.height)
+  }
+
   var tied = 0
   for row in block[at..] {
     tied += row.height

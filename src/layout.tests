@@ -38,7 +38,9 @@ test "rows side by side are as tall as the taller" {
   expect beside(long, short).map(row => row.height) == [5, 4]
 }
 
-test "a name that's longer than a page still fills its pages" {
-  pages = paginate("", [label("Máret ".repeat(400), :name)])
-  expect pages.map(page => page.rows.size) == [30, 28]
+test "a name that's longer than a page fills its pages, and ends beside its picture" {
+  name = label("Máret", :name)[0]
+  pages = paginate("", [List.filled(each(1..=80), name) + space(200)])
+  expect pages[..pages.size - 1].all(page => page.rows.size >= 25)
+  expect pages[pages.size - 1].rows.size > 1
 }
