@@ -42,3 +42,17 @@ test "one mark under two families' terms appears for both, with a warning" {
   expect catalog.warnings().map(warning => "{warning}")
     == ["f:5: Second (B): this mark looks the same as First (A)"]
 }
+
+test "marks are one cut apart, though they describe the hole that they share at different places" {
+  catalog = samples.catalog("""
+    {samples.hole_aside}
+    family: A
+    mark: One
+    left middle 4: hole
+    right tip: fork
+    mark: Two
+    left middle 5: aside
+    right tip: slit
+    """)
+  expect catalog.pointers(0) == ["One cut from 2 Two (A)"]
+}
