@@ -10,9 +10,6 @@
   ranks low, though a herder may spot it early.
 - **Should the book's own words be in Sami too?** Names and terms are the families', but headings and
   places, such as "left ear" and "front 2", are in English.
-- **Is an outline that's drawn off to one side the same cut as a centered one at the next place?** Here
-  they're two cuts, though they may look alike on the ear. So they don't count as one for twins, and a
-  comparison can show the same picture twice, with different owners beside each.
 - **May a cut run right across the ear?** One that does is accepted, and takes away only what its outline
   encloses. The part beyond it is still drawn, and a cut in that part isn't reported as an overlap.
 
@@ -25,8 +22,9 @@
 6. A torn or half-seen ear never rules out the animal's real owner.
 
 ## Other rules
-- Cuts are compared by outline, and not by name. Outlines of one kind count as the same cut if they're
-  within 1.5 mm of each other, or a chain of such outlines joins them. Each is still drawn as given.
+- Marks are compared by what's gone from the ear, whatever the name, kind or place that describes it. Two
+  cuts are the same if their pieces, or their outlines at one place, are within 1.5 mm of each other, or
+  if a chain of such cuts joins them. Each is still drawn as given.
 - A cut that's written twice in a mark is an overlap, and otherwise counts as one cut.
 - Marks that are mirror images, or that look the same, point to each other too.
 - Marks sort by their most visible cut, then its ear (left first), then its place, and then by their

@@ -114,9 +114,42 @@ pub fn overlap(first: [Point], second: [Point]) -> Bool {
 
 pub fn look_alike(first: Outline, second: Outline) -> Bool {
   if first.kind != second.kind { return false }
-  if geometry.are_close(first.polygon, second.polygon, look_tolerance) { return true }
+  if are_close(first.polygon, second.polygon) { return true }
 
   // The ear narrows to a point, so much of a tip cut's outline is in the air, where it doesn't
   // show.
-  first.kind is :tip and geometry.are_close(piece(first, :tip), piece(second, :tip), look_tolerance)
+  first.kind is :tip and are_close(piece(first, :tip), piece(second, :tip))
+}
+
+// A cut at one place: its outline, and the piece that it takes there.
+pub type Placement { place: Place, outline: Shape, piece: Shape }
+
+// It's none if the cut can't go at that place, or would miss the ear.
+pub fn place_on_ear(outline: Outline, place: Place) -> Placement? {
+  if outline.kind != place.kind() { return none }
+  removed = piece(outline, place)
+  if geometry.area(removed) == 0 { return none }
+  Placement { place, outline: Shape(outline.polygon), piece: Shape(removed) }
+}
+
+// Whether two cuts would leave an ear looking the same.
+pub fn take_the_same(first: Placement?, second: Placement?) -> Bool {
+  first is some(one)
+    and second is some(other)
+    and ((one.place == other.place and one.outline.is_close_to(other.outline))
+      or one.piece.is_close_to(other.piece))
+}
+
+// Every pair of cuts is compared, and the limits of x and y tell most of them apart at once.
+data Shape { polygon: List<Point>, limits: [Int; 4] }
+
+fn Shape.new(polygon: [Point]) -> Shape { Shape { polygon, limits: geometry.limits(polygon) } }
+
+fn Shape.is_close_to(self, other: Shape) -> Bool {
+  [0, 1, 2, 3].all(i => F64(@limits[i] - other.limits[i]).abs() <= look_tolerance)
+    and are_close(@polygon, other.polygon)
+}
+
+fn are_close(first: [Point], second: [Point]) -> Bool {
+  geometry.are_close(first, second, look_tolerance)
 }

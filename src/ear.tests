@@ -97,12 +97,12 @@ test "a path that runs along the edge to a notch is only that notch" {
   expect look_alike(Outline.parse(:edge, led_in), Outline.parse(:edge, "10,0 15,11 20,0"))
 }
 
-type Gap = Int where 0 <= it <= 12
+type Run = Int where 0 <= it <= 12
 type Span = Int where 1 <= it <= 12
-data Notch { gap_before: Gap, width: Span, depth: Span }
+data Notch { gap_before: Run, width: Span, depth: Span }
 type Notches = List<Notch> where 1 <= it.size <= 3
 
-test "a path overlaps just what its notches do" (notches: Notches, start: Gap, last_gap: Gap) {
+test "a path overlaps just what its notches do" (notches: Notches, start: Run, last_gap: Run) {
   var x = -2 * start, strokes = List<Text>()
   for notch in notches {
     x += notch.gap_before

@@ -125,14 +125,22 @@ pub fn area(polygon: [Point]) -> Int {
   border(polygon).sum(side => side.start.x * side.end.y - side.end.x * side.start.y).abs() / 2
 }
 
-// The middle of the smallest box that holds the polygon.
-pub fn center(polygon: [Point]) -> Point {
-  Point(midway(polygon.map(point => Int(point.x))), midway(polygon.map(point => Int(point.y))))
+// The least and the greatest x, and then the same for y.
+pub fn limits(polygon: [Point]) -> [Int; 4] {
+  (left, right) = ends(polygon.map(point => Int(point.x)))
+  (top, bottom) = ends(polygon.map(point => Int(point.y)))
+  [left, right, top, bottom]
 }
 
-fn midway(values: [Int]) -> Int {
+fn ends(values: [Int]) -> (Int, Int) {
   (some(low), some(high)) = (values.min(), values.max()) else panic("a polygon has corners")
-  (low + high) / 2
+  (low, high)
+}
+
+// The middle of the smallest box that holds the polygon.
+pub fn center(polygon: [Point]) -> Point {
+  [left, right, top, bottom] = limits(polygon)
+  Point((left + right) / 2, (top + bottom) / 2)
 }
 
 // The part of `polygon` that's inside `window`, with its corners rounded to the grid. The window

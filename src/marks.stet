@@ -4,16 +4,20 @@ import ./directory { Directory }
 import ./ear
 import ./geometry
 import ./lineage
+import ./pieces { Piece }
 import ./places { Place, Side, Spot }
 import ./problems { Location, Problem }
 import ./vocabulary { Look, Term, Vocabulary }
 
-// A cut as it's seen on the animal. Marks are ordered and compared by these.
+// A cut as it's looked up. Marks are ordered by these.
 pub data Cut { look: Look, spot: Spot }
+
+// What a cut leaves on the animal, however it was described. Marks are compared by these.
+pub data Gap { side: Side, piece: Piece }
 
 // A cut with the term that was used for it, as a position in the vocabulary's terms. It lies at the
 // place that it was described at, unless that term's outline is drawn well off to one side.
-pub data NamedCut { cut: Cut, term: Int, lies_at: Place }
+pub data NamedCut { cut: Cut, term: Int, lies_at: Place, piece: Piece }
 
 // The mark that another is described from, as a position in `Register.marks`.
 pub data Relative { mark: Int, is_mirrored: Bool }
@@ -34,11 +38,17 @@ pub fn Cut.mirrored(self) -> Cut {
   Cut { look: @look, spot: Spot { side: @spot.side.other(), place: @spot.place } }
 }
 
-pub fn Mark.pattern(self) -> List<Cut> {
-  // The claims about twins are stated on patterns, so a slip here would leave them true.
-  claim result.size == @cuts.size and every i, named in @cuts { result[i] == named.cut }
+pub fn Gap.mirrored(self) -> Gap { Gap { ..self, side: @side.other() } }
 
-  @cuts.map(named => named.cut)
+pub fn NamedCut.gap(self) -> Gap { Gap { side: @cut.spot.side, piece: @piece } }
+
+pub fn Mark.pattern(self) -> List<Gap> {
+  // The claims about twins are stated on patterns, so a slip here would leave them true.
+  claim result.size == @cuts.size and every i, named in @cuts {
+    result[i].side == named.cut.spot.side and result[i].piece == named.piece
+  }
+
+  @cuts.map(named => named.gap())
 }
 
 // The cuts in one ear, in the order that they're read out.
@@ -53,7 +63,7 @@ pub fn in_ear(cuts: [NamedCut], side: Side) -> List<NamedCut> {
 
 // Those of `cuts` that `others` doesn't have, under any name.
 pub fn missing_from(cuts: [NamedCut], others: [NamedCut]) -> List<NamedCut> {
-  cuts.filter(named => not others.any(other => other.cut == named.cut))
+  cuts.filter(named => not others.any(other => other.gap() == named.gap()))
 }
 
 // Every cut changes ears if the family asked for a mirror, and none does otherwise. Nothing else
@@ -69,6 +79,7 @@ spec fn is_handed_down(named: NamedCut, original: NamedCut, is_mirrored: Bool) -
     and named.cut.look == original.cut.look
     and named.term == original.term
     and named.lies_at == original.lies_at
+    and named.piece == original.piece
 }
 
 // The cuts that a mark starts from, given its relative's.
@@ -108,7 +119,7 @@ fn Register.new(description: Description) -> Register {
   }
 
   claim if succeeds {
-    every mark in result.marks { have_their_looks(mark.cuts, result.vocabulary) }
+    every mark in result.marks { match_their_terms(mark.cuts, result.vocabulary) }
   }
 
   terms = Vocabulary(description)
@@ -127,8 +138,11 @@ fn Register.new(description: Description) -> Register {
   }
 }
 
-spec fn have_their_looks(cuts: [NamedCut], terms: Vocabulary) -> Bool {
-  every named in cuts { terms.terms.get(named.term)?.look == named.cut.look }
+spec fn match_their_terms(cuts: [NamedCut], terms: Vocabulary) -> Bool {
+  every named in cuts {
+    terms.terms.get(named.term)?.look == named.cut.look
+      and terms.pieces.gives(named.term, named.cut.spot.place, named.piece)
+  }
 }
 
 // There's a cut wherever a step made one, unless a later step removed one there.
@@ -196,12 +210,12 @@ fn work_out_cuts(
   }
 
   claim if succeeds {
-    every _, cuts in result { have_their_looks(cuts, terms) }
+    every _, cuts in result { match_their_terms(cuts, terms) }
   }
 
   var done = Map<Int, List<NamedCut>>(), found = List<Problem>()
   for i in lineage.parents_first(relatives.map(relative => relative?.mark)) {
-    invariant every _, cuts in done { have_their_looks(cuts, terms) }
+    invariant every _, cuts in done { match_their_terms(cuts, terms) }
     invariant every j, _ in done { 0 <= j < entries.size and j < relatives.size }
     invariant not found.is_empty()
       or every j, cuts in done { is_worked_out(cuts, entries[j], relatives[j], done) }
@@ -243,7 +257,7 @@ spec fn is_worked_out(
 
 // Returns what was wrong with the steps that couldn't be taken.
 fn take_steps(edit cuts: List<NamedCut>, entry: MarkEntry, terms: Vocabulary) -> List<Problem> {
-  claim if have_their_looks(old cuts, terms) { have_their_looks(cuts, terms) }
+  claim if match_their_terms(old cuts, terms) { match_their_terms(cuts, terms) }
   claim if result.is_empty() { has_written_cuts(cuts, entry.steps) }
   claim every named: NamedCut {
     entry.steps.any(step => step.spot == named.cut.spot) or cuts.has(named) == (old cuts).has(named)
@@ -263,6 +277,9 @@ fn name_cut(step: Step, family: Int, terms: Vocabulary) -> NamedCut {
   claim if succeeds { result.cut.spot == step.spot }
   claim if succeeds { result.term == terms.find(step.term, family) }
   claim if succeeds { result.cut.look == terms.terms[result.term].look }
+  claim if succeeds {
+    terms.pieces.gives(result.term, step.spot.place, result.piece)
+  }
 
   index = terms.find(step.term, family)
   term = terms.terms[index]
@@ -281,6 +298,7 @@ fn name_cut(step: Step, family: Int, terms: Vocabulary) -> NamedCut {
     cut: Cut { look: term.look, spot: step.spot },
     term: index,
     lies_at: ear.nearest_place(piece, step.spot.place),
+    piece: terms.pieces.of(index, step.spot.place),
   }
 }
 

@@ -1,12 +1,13 @@
 // Narrows the marks down by what someone made out on a torn or half-seen ear.
 import unicode
 import ./catalog { Catalog }
-import ./marks { Cut, NamedCut }
+import ./marks { Cut, Gap, NamedCut }
 import ./places { Spot }
 import ./vocabulary { Look, Vocabulary }
 
-// A cut that was seen. It has one of these looks, and is at one of these spots.
-data Glimpse { looks: List<Look>, spots: List<Spot> }
+// A cut that was seen. It has one of these looks, and is at one of these spots. Or its owner
+// describes it in some other way, and it leaves one of these gaps.
+data Glimpse { looks: List<Look>, spots: List<Spot>, gaps: List<Gap> }
 
 // A spot is clear if it was seen so well that no cut there was missed.
 pub type Sighting { glimpses: List<Glimpse>, clear: List<Spot> }
@@ -27,12 +28,17 @@ fn parse_region(text: Str) -> List<Spot> {
 fn parse_glimpse(text: Str, terms: Vocabulary) -> Glimpse {
   (region, some(name)) = text.cut(':')
     else fail BadSighting { message: "expected \"PLACE: CUT\", but got \"{text}\"" }
-  looks = terms.looks_named(name)
-  if looks.is_empty() {
+  meanings = terms.find_all(name)
+  if meanings.is_empty() {
     fail BadSighting { message: "there's no cut named \"{unicode.trim(name)}\"" }
   }
 
-  Glimpse { looks, spots: parse_region(region) }
+  spots = parse_region(region)
+  gaps = meanings.flat_map(term => {
+    spots.map(spot => Gap { side: spot.side, piece: terms.pieces.of(term, spot.place) })
+  })
+
+  Glimpse { looks: meanings.map(term => terms.terms[term].look), spots, gaps }
 }
 
 // `saw` has texts such as "left back: biehkki", and `clear` such as "right".
@@ -49,11 +55,13 @@ fn spots_of(named: NamedCut) -> [Spot; 2] {
 }
 
 fn Glimpse.could_be(self, named: NamedCut) -> Bool {
-  @looks.has(named.cut.look) and spots_of(named).any(spot => @spots.has(spot))
+  @gaps.has(named.gap())
+    or (@looks.has(named.cut.look) and spots_of(named).any(spot => @spots.has(spot)))
 }
 
 spec fn Glimpse.is_true_of(self, named: NamedCut) -> Bool {
   Cut { look, spot } = named.cut
+  if @gaps.has(Gap { side: spot.side, piece: named.piece }) { return true }
   @looks.has(look) and (@spots.has(spot) or @spots.has(Spot { ..spot, place: named.lies_at }))
 }
 

@@ -1,5 +1,5 @@
 // Finds the marks that are easily confused.
-import ./marks { Cut }
+import ./marks { Gap }
 
 pub table Likeness | pointer: Str {
   same             | "Looks the same as"
@@ -8,27 +8,23 @@ pub table Likeness | pointer: Str {
 }
 
 // A cut that's written twice is still one cut on the animal.
-spec fn has_at_most_one_extra(mark: [Cut], other: [Cut]) -> Bool {
+spec fn has_at_most_one_extra(mark: [Gap], other: [Gap]) -> Bool {
   every a in mark {
     every b in mark { other.has(a) or other.has(b) or a == b }
   }
 }
 
-pub spec fn within_one_cut(first: [Cut], second: [Cut]) -> Bool {
+pub spec fn within_one_cut(first: [Gap], second: [Gap]) -> Bool {
   has_at_most_one_extra(first, second) and has_at_most_one_extra(second, first)
 }
 
-spec fn has_mirror_of_each(mark: [Cut], other: [Cut]) -> Bool {
+spec fn has_mirror_of_each(mark: [Gap], other: [Gap]) -> Bool {
   every cut in mark {
-    any image in other {
-      image.look == cut.look
-        and image.spot.place == cut.spot.place
-        and image.spot.side != cut.spot.side
-    }
+    any image in other { image.piece == cut.piece and image.side != cut.side }
   }
 }
 
-pub spec fn are_twins(first: [Cut], second: [Cut]) -> Bool {
+pub spec fn are_twins(first: [Gap], second: [Gap]) -> Bool {
   opaque
   within_one_cut(first, second)
     or (has_mirror_of_each(first, second) and has_mirror_of_each(second, first))
@@ -36,14 +32,14 @@ pub spec fn are_twins(first: [Cut], second: [Cut]) -> Bool {
 
 // However the knife slips on one cut, by leaving it out, adding it, or making another in its place,
 // the rule above catches it.
-pub proof fn one_slip_is_caught(before: [Cut], cut: Cut, other: Cut, after: [Cut]) {
+pub proof fn one_slip_is_caught(before: [Gap], cut: Gap, other: Gap, after: [Gap]) {
   claim within_one_cut(before + [cut] + after, before + after)
   claim within_one_cut(before + [cut] + after, before + [other] + after)
 }
 
 // How many different cuts of `mark` aren't in `other`. It stops counting at 2, since every pair of
 // marks is compared, and nearly all of them get there at once.
-fn count_extra(mark: [Cut], other: [Cut]) -> Int {
+fn count_extra(mark: [Gap], other: [Gap]) -> Int {
   claim 0 <= result <= 2
   claim (result == 0) == mark.all(cut => other.has(cut))
   claim (result <= 1) == has_at_most_one_extra(mark, other)
@@ -52,16 +48,16 @@ fn count_extra(mark: [Cut], other: [Cut]) -> Int {
   if mark[first + 1..].all(cut => other.has(cut) or cut == mark[first]) { 1 } else { 2 }
 }
 
-fn mirrors(first: [Cut], second: [Cut]) -> Bool {
+fn mirrors(first: [Gap], second: [Gap]) -> Bool {
   claim result == has_mirror_of_each(first, second)
 
   first.all(cut => second.has(cut.mirrored()))
 }
 
 // Why two marks could be confused, or none if they wouldn't be.
-pub fn likeness(first: [Cut], second: [Cut]) -> Likeness? {
+pub fn likeness(first: [Gap], second: [Gap]) -> Likeness? {
   claim (result is not none) == are_twins(first, second)
-  claim (result is some(:same)) == every cut: Cut { first.has(cut) == second.has(cut) }
+  claim (result is some(:same)) == every cut: Gap { first.has(cut) == second.has(cut) }
   claim (result is some(:same | :one_cut)) == within_one_cut(first, second)
 
   var difference = count_extra(first, second)
@@ -74,7 +70,7 @@ pub fn likeness(first: [Cut], second: [Cut]) -> Likeness? {
 }
 
 // For each pattern, the positions of the others that it could be confused with.
-pub fn find(patterns: [List<Cut>]) -> List<List<Int>> {
+pub fn find(patterns: [List<Gap>]) -> List<List<Int>> {
   claim result.size == patterns.size
   claim every i in 0..patterns.size {
     every j in 0..patterns.size {
@@ -85,7 +81,7 @@ pub fn find(patterns: [List<Cut>]) -> List<List<Int>> {
   List.filled_by(patterns.size, i => twins_of(patterns, i))
 }
 
-fn twins_of(patterns: [List<Cut>], own: Int) -> List<Int> {
+fn twins_of(patterns: [List<Gap>], own: Int) -> List<Int> {
   claim every j in 0..patterns.size {
     result.has(j) == (j != own and are_twins(patterns[own], patterns[j]))
   }

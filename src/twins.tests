@@ -1,13 +1,11 @@
 import ./places { Spot }
 
 // Reads cuts such as "0 left tip, 1 right back 2", where the first number is the look.
-fn pattern(text: Str) -> List<Cut> {
+fn pattern(text: Str) -> List<Gap> {
   text.split(',').map(part => {
     (look, some(spot)) = part.trim().cut(' ') else panic("no spot")
-    Cut {
-      look: look.to_int() else panic("bad look"),
-      spot: Spot.parse(spot) else panic("bad spot"),
-    }
+    Spot { side, place } = Spot.parse(spot) else panic("bad spot")
+    Gap { side, piece: 16 * (look.to_int() else panic("bad look")) + place.reading_order() }
   })
 }
 
@@ -39,8 +37,7 @@ type FewLooks = Int where 0 <= it <= 2
 type TipCuts = List<(FewLooks, places.Side)> where it.size <= 4
 
 test "twins of every kind point to each other, and never to themselves" (drawn: List<TipCuts>) {
-  patterns =
-    drawn.map(cuts => cuts.map(((look, side)) => Cut { look, spot: Spot { side, place: :tip } }))
+  patterns = drawn.map(cuts => cuts.map(((look, side)) => Gap { side, piece: look }))
   found = find(patterns)
   for i, others in found { expect others.all(j => j != i and found[j].has(i)) }
 }

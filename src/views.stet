@@ -1,7 +1,8 @@
 // The usual ways to see only part of a mark, and the marks that then can't be told apart.
 import ./catalog { Catalog }
-import ./marks { Cut, NamedCut }
-import ./ordering { SortKey }
+import ./marks { Gap, NamedCut }
+import ./ordering
+import ./pieces { Piece }
 import ./places { Extent, Side }
 
 // How much of each ear can be read.
@@ -25,14 +26,14 @@ spec fn View.shows(self, named: NamedCut) -> Bool {
   }
 }
 
-spec fn View.shows_cut(self, cuts: [NamedCut], cut: Cut) -> Bool {
-  any named in cuts { named.cut == cut and @shows(named) }
+spec fn View.shows_gap(self, cuts: [NamedCut], gap: Gap) -> Bool {
+  any named in cuts { named.gap() == gap and @shows(named) }
 }
 
 // Whether someone with this view would see the same cuts on both animals.
 pub spec fn View.confuses(self, first: [NamedCut], second: [NamedCut]) -> Bool {
   opaque
-  every cut: Cut { @shows_cut(first, cut) == @shows_cut(second, cut) }
+  every gap: Gap { @shows_gap(first, gap) == @shows_gap(second, gap) }
 }
 
 pub fn View.visible(self, cuts: [NamedCut]) -> List<NamedCut> {
@@ -41,28 +42,56 @@ pub fn View.visible(self, cuts: [NamedCut]) -> List<NamedCut> {
   cuts.filter(named => @of(named.cut.spot.side).has(named.lies_at))
 }
 
-fn View.key(self, cuts: [NamedCut]) -> SortKey {
-  claim ordering.is_key_of(result, cuts.filter(named => @shows(named)))
+// The gaps that show, in an order that doesn't depend on how they were written.
+type Key = List<(Piece, Int)>
 
-  ordering.sort_key(@visible(cuts))
+fn letter(gap: Gap) -> (Piece, Int) { (gap.piece, Int(gap.side)) }
+
+spec fn View.is_key_of(self, key: Key, cuts: [NamedCut]) -> Bool {
+  key.strictly_sorted((a, b) => a < b)
+    and (every gap: Gap { key.has(letter(gap)) == @shows_gap(cuts, gap) })
+    and every each in key {
+      any named in cuts { letter(named.gap()) == each }
+    }
 }
 
-proof fn keys_tell_apart(
-  view: View,
-  a: SortKey,
-  first: [NamedCut],
-  b: SortKey,
-  second: [NamedCut],
-) {
-  require ordering.is_key_of(a, first.filter(named => view.shows(named)))
-  require ordering.is_key_of(b, second.filter(named => view.shows(named)))
+fn View.key(self, cuts: [NamedCut]) -> Key {
+  claim @is_key_of(result, cuts)
+
+  var key = @visible(cuts).map(named => letter(named.gap())).sorted()
+  key.dedup()
+  key
+}
+
+proof fn keys_tell_apart(view: View, a: Key, first: [NamedCut], b: Key, second: [NamedCut]) {
+  require view.is_key_of(a, first), view.is_key_of(b, second)
   claim (a == b) == view.confuses(first, second)
 
-  one = first.filter(named => view.shows(named))
-  other = second.filter(named => view.shows(named))
-  ordering.keys_give_the_order(a, one, b, other)
-  prove every cut: Cut { ordering.has(one, cut) == view.shows_cut(first, cut) }
-  prove every cut: Cut { ordering.has(other, cut) == view.shows_cut(second, cut) }
+  if view.confuses(first, second) {
+    prove every named in first { a.has(letter(named.gap())) == b.has(letter(named.gap())) } by {
+      keys_agree_on(view, a, first, b, second, named.gap())
+    }
+
+    prove every named in second { a.has(letter(named.gap())) == b.has(letter(named.gap())) } by {
+      keys_agree_on(view, a, first, b, second, named.gap())
+    }
+
+    prove every each in a { b.has(each) }
+    prove every each in b { a.has(each) }
+    prove a == b
+  }
+}
+
+proof fn keys_agree_on(
+  view: View,
+  a: Key,
+  first: [NamedCut],
+  b: Key,
+  second: [NamedCut],
+  gap: Gap,
+) {
+  require view.is_key_of(a, first), view.is_key_of(b, second), view.confuses(first, second)
+  claim a.has(letter(gap)) == b.has(letter(gap))
 }
 
 // Groups the marks that look the same in this view, in the order of the cuts that it shows.
@@ -79,7 +108,9 @@ pub fn View.groups(self, sequence: Catalog) -> List<List<Int>> {
     keys_tell_apart(self, keys[a], sequence.mark(a).cuts, keys[b], sequence.mark(b).cuts)
   }
 
-  group_positions(keys)
+  sort_keys =
+    sequence.positions().map(position => ordering.sort_key(@visible(sequence.mark(position).cuts)))
+  group_positions(keys).sorted_by(group => sort_keys[group[0]])
 }
 
 // A group has just the marks that can't be told from its first.
@@ -91,7 +122,7 @@ pub spec fn View.is_group(self, group: [Int], sequence: Catalog) -> Bool {
     }
 }
 
-fn group_positions(keys: [SortKey]) -> List<List<Int>> {
+fn group_positions(keys: [Key]) -> List<List<Int>> {
   claim every i in 0..keys.size { result.any(group => group.has(i)) }
   claim every group in result {
     group.size > 0
@@ -99,6 +130,5 @@ fn group_positions(keys: [SortKey]) -> List<List<Int>> {
       and every i in 0..keys.size { group.has(i) == (keys[group[0]] == keys[i]) }
   }
 
-  by_key = List.filled_by(keys.size, i => i).group_by(i => keys[i])
-  by_key.entry_list().sorted_by(group => group.key).map(group => group.value)
+  List.filled_by(keys.size, i => i).group_by(i => keys[i]).values()
 }

@@ -1,10 +1,11 @@
 // The families' terms for their cuts, and which of those cuts look the same.
-import graph
 import ./descriptions { CutEntry, Description, Written }
 import ./directory { Directory }
 import ./ear
+import ./grouping
 import ./lineage
 import ./outlines { Outline }
+import ./pieces { Pieces }
 import ./problems { Problem }
 
 // What a cut looks like, whatever it's called. Looks are numbered from 0, the most visible.
@@ -12,7 +13,11 @@ pub type Look = Int
 
 pub data Term { name: Text, family: Int?, outline: Outline, look: Look }
 
-pub type Vocabulary { pub readonly terms: List<Term>, names: Directory }
+pub type Vocabulary {
+  pub readonly terms: List<Term>,
+  pub readonly pieces: Pieces,
+  names: Directory,
+}
 
 pub fn Vocabulary.new(description: Description) -> Vocabulary {
   // Each term keeps its name, and has the look that its outline calls for.
@@ -50,7 +55,7 @@ pub fn Vocabulary.new(description: Description) -> Vocabulary {
 
   problems.stop_if_any(found)
   shapes = resolve_outlines(entries, names)
-  looks = rank_looks(group_alike(shapes), shapes.map(ear.visibility))
+  looks = rank_looks(grouping.by_likeness(shapes, ear.look_alike), shapes.map(ear.visibility))
   terms = List.filled_by(entries.size, i => {
     Term {
       name: entries[i].term.text,
@@ -60,16 +65,14 @@ pub fn Vocabulary.new(description: Description) -> Vocabulary {
     }
   })
 
-  Vocabulary { terms, names }
+  Vocabulary { terms, pieces: Pieces(shapes), names }
 }
 
 // Returns the position in `terms` of what a family means by this name.
 pub fn Vocabulary.find(self, name: Written, family: Int?) -> Int { @names.find(name, family) }
 
-// The looks that any family means by this name.
-pub fn Vocabulary.looks_named(self, name: Str) -> List<Look> {
-  @names.find_all(name).map(i => @terms[i].look)
-}
+// The positions in `terms` of all that any family means by this name.
+pub fn Vocabulary.find_all(self, name: Str) -> List<Int> { @names.find_all(name) }
 
 // All the names that a cut goes by, such as "biehkki / bihttá".
 pub fn Vocabulary.names_of(self, look: Look) -> Text {
@@ -111,34 +114,6 @@ fn resolve_outlines(entries: [CutEntry], names: Directory) -> List<Outline> {
 
   problems.stop_if_any(found)
   List.filled_by(entries.size, i => shapes[i])
-}
-
-// Gives each outline the number of a group. Two families seldom draw one cut exactly alike, so
-// outlines share a group if they're close, or if a chain of close ones joins them.
-fn group_alike(shapes: [Outline]) -> List<Size> {
-  claim result.size == shapes.size
-  claim every i in 0..shapes.size {
-    every j in 0..i {
-      if ear.look_alike(shapes[i], shapes[j]) { result[i] == result[j] }
-    }
-  }
-
-  var alike = graph.UnionFind()
-  for i in 0..shapes.size {
-    for j in 0..i {
-      invariant every a in 0..=i {
-        every b in 0..a {
-          if (a < i or b < j) and ear.look_alike(shapes[a], shapes[b]) {
-            alike.smallest_in_set(a) == alike.smallest_in_set(b)
-          }
-        }
-      }
-
-      if ear.look_alike(shapes[i], shapes[j]) { _ = alike.union(i, j) }
-    }
-  }
-
-  alike.labels(shapes.size)
 }
 
 // Gives each outline its look, by numbering the groups from the most visible.

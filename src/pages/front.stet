@@ -48,6 +48,7 @@ fn key_entry(catalog: Catalog, runs: Map<Lead, List<Int>>, terms: [Int]) -> Bloc
       cut: Cut { look: sample.look, spot },
       term: terms[0],
       lies_at: spot.place,
+      piece: register.vocabulary.pieces.of(terms[0], spot.place),
     })
 
     run = runs.get((sample.look, side)) else continue

@@ -1,0 +1,52 @@
+// Finds the cuts that take the same piece from an ear. Families may describe one piece by different
+// outlines, from different places, or even as different kinds of cut.
+import ./ear { Placement }
+import ./grouping
+import ./outlines { Outline }
+import ./places { Place }
+
+// Cuts that can't be told apart on an ear have the same number.
+pub type Piece = Size
+
+const place_count = 16
+
+// Has a number for each outline at each place, in reading order.
+pub type Pieces { numbers: List<Piece> }
+
+pub fn Pieces.new(shapes: [Outline]) -> Pieces {
+  // Each outline is tried at each place, against every other.
+  claim every i in 0..shapes.size * place_count {
+    every j in 0..i {
+      if ear.take_the_same(placement(shapes, i), placement(shapes, j)) {
+        result.numbers[i] == result.numbers[j]
+      }
+    }
+  }
+
+  placements = List.filled_by(shapes.size * place_count, i => placement(shapes, i))
+  Pieces { numbers: grouping.by_likeness(placements, ear.take_the_same) }
+}
+
+pub spec fn Pieces.gives(self, shape: Int, place: Place, piece: Piece) -> Bool {
+  opaque
+  @of(shape, place) returns _ and @of(shape, place) == piece
+}
+
+pub fn Pieces.of(self, shape: Int, place: Place) -> Piece {
+  @numbers[shape * place_count + place.reading_order()]
+}
+
+fn placement(shapes: [Outline], index: Int) -> Placement? {
+  ear.place_on_ear(shapes[index / place_count], place_in_order(index % place_count))
+}
+
+fn place_in_order(index: Int) -> Place {
+  claim result.reading_order() == index
+
+  match index {
+    0 => :tip
+    1..=5 => :front(index)
+    6..=10 => :back(index - 5)
+    else => :middle(index - 10)
+  }
+}
