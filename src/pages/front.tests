@@ -30,3 +30,17 @@ test "the key has every term, most visible first, and leads to the marks" {
     "L | R",
   ]
 }
+
+test "a notch has one entry, whether it's drawn from its middle or from its corner" {
+  lines = samples.lines(key(samples.catalog("""
+    family: A
+    edge cut: bihttá
+    outline: 0,0 4,8 8,0
+    mark: One
+    left back 3: notch
+    mark: Two
+    left back 3: bihttá
+    """)))
+
+  expect lines.has("notch / bihttá (A)") and lines.has("No. 1–2 | L | R")
+}
