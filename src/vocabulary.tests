@@ -41,3 +41,27 @@ test mistakes_in {
   "cut: a\nsame as: a"    => ["f:1: `same as:` leads round in a circle"]
   "hole: a\nhole: A"      => [`f:2: there's already a cut named "A", at f:1`]
 }
+
+type Length = Int where 1 <= it <= 20
+type Shift = Int where -90 <= it <= 90
+
+fn triangle(start: Int, peak: Int, width: Int, depth: Int) -> Text {
+  "{start},0 {start + peak},{depth} {start + width},0"
+}
+
+test "a look goes by the shape, wherever it's drawn along the ear" (
+  sizes: [Length; 3],
+  starts: [Shift; 3],
+) {
+  kind = each("edge cut", "hole")
+  [peak, width, depth] = sizes
+  terms = terms_in("""
+    {kind}: one
+    outline: {triangle(starts[0], peak, width, depth)}
+    {kind}: the same
+    outline: {triangle(starts[1], peak, width, depth)}
+    {kind}: deeper
+    outline: {triangle(starts[2], peak, width, depth + 2)}
+    """)
+  expect terms[0].look == terms[1].look and terms[0].look != terms[2].look
+}

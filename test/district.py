@@ -58,7 +58,7 @@ def read_chapter(part, title):
 
 
 def missing_from(cuts, others):
-    return [cut for cut in cuts if all(cut.seen() != other.seen() for other in others)]
+    return [cut for cut in cuts if all(cut.gap() != other.gap() for other in others)]
 
 
 def cut_lists(mark):
@@ -97,7 +97,7 @@ def check_warnings(result):
         messages = overlaps(mark) + [
             f"this mark looks the same as {twin}"
             for twin in district.twins[mark]
-            if twin.line < mark.line and twin.pattern == mark.pattern
+            if twin.line < mark.line and twin.gaps == mark.gaps
         ]
         expected += [f"district.txt:{mark.line}: {mark}: {message}" for message in messages]
     expect_same(result.stderr.splitlines(), expected)
@@ -176,10 +176,10 @@ def check_comparison(part, title, side, reach):
 
     groups = {}
     for mark in district.sequence:
-        groups.setdefault(tuple(sorted({cut.seen() for cut in shown(mark)})), []).append(mark)
+        groups.setdefault(frozenset(cut.gap() for cut in shown(mark)), []).append(mark)
 
     expected = []
-    for _, marks in sorted(groups.items()):
+    for marks in sorted(groups.values(), key=lambda ms: sorted({c.seen() for c in shown(ms[0])})):
         if len(marks) > 1 or reach == 0:
             count = f"{len(marks)} marks fit" if len(marks) > 1 else "1 mark fits"
             texts = {("quiet", "left"): [count], ("label", "right"): [m.label() for m in marks]}

@@ -15,6 +15,7 @@ TEAR = 675  # halfway between places 2 and 3
 # convex, for `clip`, and some are lopsided, so that a drawing that's turned over is noticed.
 Term = collections.namedtuple("Term", "name look kind outline family", defaults=[None])
 OFF_CENTER = Term("doaresráigi", 5, "hole", "11,0 13,2 15,0 13,-2")  # nearer the next place
+NEXT_PLACE = "12,0 16,3 18,0 15,-2"  # the outline of ráigi, a whole place nearer the tip
 SHARED_TERMS = [
     Term("tjïehkie", 3, "edge cut", "-5,0 2,9 5,0"),
     Term("Gieška", 0, "tip cut", "-19,0 -9,18 3,27 12,18 19,0"),
@@ -23,6 +24,7 @@ SHARED_TERMS = [
     Term("stuorra  vanja: ČĐŊŠŦŽ ja guhkes namma #2", 1, "edge cut", "-12,0 -7,11 7,11 12,0"),
     Term("Tjiehkie", 3, "edge cut", "-5,0 2,10 5,0"),
     OFF_CENTER,
+    Term("báldaráigi", 4, "hole", NEXT_PLACE),
 ]
 
 
@@ -30,6 +32,11 @@ class Cut(collections.namedtuple("Cut", "side place term")):
     def seen(self):
         """What a herder sees of it, in the order that it counts for looking a mark up."""
         return (self.term.look, self.side, PLACES.index(self.place))
+
+    def gap(self):
+        """What's gone from the ear, from whichever place it was described."""
+        look, side, place = self.seen()
+        return (look, side, place - (self.term.outline == NEXT_PLACE))
 
     def mirrored(self):
         return self._replace(side="left" if self.side == "right" else "right")
@@ -66,16 +73,20 @@ class Mark:
         return frozenset(cut.seen() for cut in self.cuts)
 
     @functools.cached_property
-    def mirror_pattern(self):
-        return frozenset(cut.mirrored().seen() for cut in self.cuts)
+    def gaps(self):
+        return frozenset(cut.gap() for cut in self.cuts)
+
+    @functools.cached_property
+    def mirrored_gaps(self):
+        return frozenset(cut.mirrored().gap() for cut in self.cuts)
 
 
 def likeness(first, second):
-    if first.pattern == second.pattern:
+    if first.gaps == second.gaps:
         return "Looks the same as"
-    if len(first.pattern - second.pattern) <= 1 and len(second.pattern - first.pattern) <= 1:
+    if len(first.gaps - second.gaps) <= 1 and len(second.gaps - first.gaps) <= 1:
         return "One cut from"
-    return "Mirror image of" if first.pattern == second.mirror_pattern else None
+    return "Mirror image of" if first.gaps == second.mirrored_gaps else None
 
 
 class District:
@@ -123,8 +134,9 @@ class District:
             cut, verb = random.choice(mark.cuts), random.choice(["add", "remove", "change"])
             spot = f"{cut.side} {cut.place}"
             if verb == "remove" and len(mark.cuts) > 3:
-                synonym = random.choice([term for term in terms if term.look == cut.term.look])
-                alike = [had for had in mark.cuts if had.seen() == cut.seen()]
+                synonyms = [term for term in terms if cut._replace(term=term).gap() == cut.gap()]
+                synonym = random.choice(synonyms)
+                alike = [had for had in mark.cuts if had[:2] == cut[:2] and had.gap() == cut.gap()]
                 mark.cuts.remove(min(alike, key=lambda had: had.term != synonym))
                 self.lines.append(f"remove {spot}: {synonym.name}")
             elif verb == "change" and sum(had[:2] == cut[:2] for had in mark.cuts) == 1:
