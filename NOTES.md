@@ -25,6 +25,8 @@
 - Marks are compared by what's gone from the ear, whatever the name, kind or place that describes it. Two
   cuts are the same if their pieces, or their outlines at one place, are within 1.5 mm of each other, or
   if a chain of such cuts joins them. Each is still drawn as given.
+- The key and the order go by shape, to within the same 1.5 mm. Edge cuts or holes have one entry wherever
+  they're drawn along the ear, and it shows the outline that's most nearly centered.
 - A cut that's written twice in a mark is an overlap, and otherwise counts as one cut.
 - Marks that are mirror images, or that look the same, point to each other too.
 - Marks sort by their most visible cut, then its ear (left first), then its place, and then by their

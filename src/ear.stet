@@ -112,13 +112,20 @@ pub fn overlap(first: [Point], second: [Point]) -> Bool {
   geometry.share_a_point(first, second, border)
 }
 
+// Whether two outlines have the same shape, so that a herder would look them up as one cut.
 pub fn look_alike(first: Outline, second: Outline) -> Bool {
   if first.kind != second.kind { return false }
   if are_close(first.polygon, second.polygon) { return true }
+  if first.kind is not :tip { return are_close(centered(first), centered(second)) }
 
   // The ear narrows to a point, so much of a tip cut's outline is in the air, where it doesn't
   // show.
-  first.kind is :tip and are_close(piece(first, :tip), piece(second, :tip))
+  are_close(piece(first, :tip), piece(second, :tip))
+}
+
+fn centered(outline: Outline) -> List<Point> {
+  offset = outline.offset()
+  outline.polygon.map(point => Point(point.x - offset, point.y))
 }
 
 // A cut at one place: its outline, and the piece that it takes there.

@@ -311,9 +311,13 @@ fn apply(edit cuts: List<NamedCut>, step: Step, named: NamedCut) {
   // It does just what it says, and is only refused if it doesn't say which cut it means.
   claim match step.verb {
     :add => succeeds and cuts == old cuts + [named]
-    :remove => if (old cuts).any(had => had.cut == named.cut) {
+    :remove => if (old cuts).any(
+      had => had.cut.spot == named.cut.spot and had.piece == named.piece
+    ) {
       succeeds and any i in 0..(old cuts).size {
-        (old cuts)[i].cut == named.cut and cuts == (old cuts).without(i)
+        (old cuts)[i].cut.spot == named.cut.spot
+          and (old cuts)[i].piece == named.piece
+          and cuts == (old cuts).without(i)
       }
     } else {
       fails
@@ -337,7 +341,7 @@ fn apply(edit cuts: List<NamedCut>, step: Step, named: NamedCut) {
     :add => cuts.push(named)
     :remove => {
       index = cuts.find(named)
-        else cuts.find_where(had => had.cut == named.cut)
+        else cuts.find_where(had => had.cut.spot == spot and had.piece == named.piece)
         else fail at.problem("there's no \"{step.term.text}\" at {spot} to remove")
       _ = cuts.remove(index)
     }

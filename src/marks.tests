@@ -71,3 +71,8 @@ test "of two cuts that look alike, `remove` takes the one that it names" {
   lines = "like: M\nadd right back 3: bihttá\nremove right back 3: bihttá"
   expect child("{lines}\ncut: bihttá\nsame as: notch") == "fork at left tip, notch at right back 3"
 }
+
+test "`remove` doesn't take a cut of the same shape that lies elsewhere" {
+  lines = "left middle 3: aside\nremove left middle 3: hole\n{samples.hole_aside}"
+  expect mistakes_after_mother(lines) == [`f:6: there's no "hole" at left middle 3 to remove`]
+}

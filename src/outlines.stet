@@ -21,6 +21,9 @@ pub table Flaw  | message: Str {
   not_simple    | "the outline crosses itself, or cuts nothing away"
 }
 
+// How far to one side of its 0,0 the outline is drawn.
+pub fn Outline.offset(self) -> Int { geometry.center(@polygon).x }
+
 fn parse_length(text: Str) -> F64 {
   millimeters = text.to_float() else fail Flaw.not_a_point
   if millimeters.is_nan() or millimeters.abs() > max_millimeters { fail Flaw.too_far }

@@ -11,10 +11,10 @@ PLACES = ["tip"] + [f"{line} {n}" for line in ("front", "back", "middle") for n 
 KINDS = {"tip": "tip cut", "front": "edge cut", "back": "edge cut", "middle": "hole"}
 TEAR = 675  # halfway between places 2 and 3
 
-# Terms have one look if they can't be told apart, and look 0 is the most visible. Every outline is
+# Terms have one look if they have the same shape, and look 0 is the most visible. Every outline is
 # convex, for `clip`, and some are lopsided, so that a drawing that's turned over is noticed.
 Term = collections.namedtuple("Term", "name look kind outline family", defaults=[None])
-OFF_CENTER = Term("doaresráigi", 5, "hole", "11,0 13,2 15,0 13,-2")  # nearer the next place
+OFF_CENTER = Term("doaresráigi", 4, "hole", "11,0 13,2 15,0 13,-2")  # nearer the next place
 NEXT_PLACE = "12,0 16,3 18,0 15,-2"  # the outline of ráigi, a whole place nearer the tip
 SHARED_TERMS = [
     Term("tjïehkie", 3, "edge cut", "-5,0 2,9 5,0"),
@@ -36,7 +36,8 @@ class Cut(collections.namedtuple("Cut", "side place term")):
     def gap(self):
         """What's gone from the ear, from whichever place it was described."""
         look, side, place = self.seen()
-        return (look, side, place - (self.term.outline == NEXT_PLACE))
+        toward_tip = {OFF_CENTER.outline: 13, NEXT_PLACE: 15}.get(self.term.outline, 0)
+        return (look, side, 15 * place - toward_tip)
 
     def mirrored(self):
         return self._replace(side="left" if self.side == "right" else "right")

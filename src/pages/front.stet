@@ -31,7 +31,11 @@ pub fn cover(catalog: Catalog, contents: [ContentsLine]) -> List<Page> {
 // Shows one cut in both ears, and beside each ear the marks where it's the most visible cut.
 fn key_entry(catalog: Catalog, runs: Map<Lead, List<Int>>, terms: [Int]) -> Block {
   register = catalog.register
-  sample = register.vocabulary.terms[terms[0]]
+
+  // An outline that's drawn off to one side may not show whole at the usual place.
+  drawn = terms.min_by(i => register.vocabulary.terms[i].outline.offset().abs())
+    else panic("a look has a term")
+  sample = register.vocabulary.terms[drawn]
   names = terms.map(i => {
     term = register.vocabulary.terms[i]
     if term.family is some(family) {
@@ -46,9 +50,9 @@ fn key_entry(catalog: Catalog, runs: Map<Lead, List<Int>>, terms: [Int]) -> Bloc
     spot = Spot { side, place: sample.outline.kind.usual_place }
     cuts.push(NamedCut {
       cut: Cut { look: sample.look, spot },
-      term: terms[0],
+      term: drawn,
       lies_at: spot.place,
-      piece: register.vocabulary.pieces.of(terms[0], spot.place),
+      piece: register.vocabulary.pieces.of(drawn, spot.place),
     })
 
     run = runs.get((sample.look, side)) else continue

@@ -44,3 +44,9 @@ test "a notch has one entry, whether it's drawn from its middle or from its corn
 
   expect lines.has("notch / bihttá (A)") and lines.has("No. 1–2 | L | R")
 }
+
+test "the key draws a shape by its centered outline, and not by one that would miss the ear" {
+  drawn =
+    key(samples.catalog("hole: far\noutline: 65,0 70,9 75,0\nhole: near\noutline: -5,0 0,9 5,0"))
+  expect drawn[0].rows.any(row => row.svg.text().contains("points='550,0 600,-90 650,0'"))
+}
