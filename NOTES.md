@@ -10,8 +10,17 @@
   ranks low, though a herder may spot it early.
 - **Should the book's own words be in Sami too?** Names and terms are the families', but headings and
   places, such as "left ear" and "front 2", are in English.
+- **How far can a cut move, and still be the same cut?** Here, 1.5 mm. A notch that's drawn from its corner
+  lies 5 mm from a centered one, and one that's described from the next place is tilted by the ear's curve.
+  Either counts as a cut that has moved, so marks with one more difference aren't twins, and the half-seen
+  pages show those ears apart. A wider limit would find more twins, and more marks that "look the same".
+- **Is an outline with two notches one cut or two?** Here it's one, so it doesn't match the same two
+  notches when they're written on two lines.
+- **Does a cut count if it's wholly inside another?** It's reported as an overlap, and counts until the
+  family mends that. So `compare --clear` expects it, and rules out that owner though it can't be seen.
 - **May a cut run right across the ear?** One that does is accepted, and takes away only what its outline
   encloses. The part beyond it is still drawn, and a cut in that part isn't reported as an overlap.
+  It could be refused instead, or take that whole part away.
 
 ## Rules that must always hold
 1. Every mark appears exactly once in the main sequence, in the order of its most visible cuts.
@@ -31,7 +40,7 @@
 - Marks that are mirror images, or that look the same, point to each other too.
 - Marks sort by their most visible cut, then its ear (left first), then its place, and then by their
   next cut in the same way. Cuts of equal area, and marks that tie, keep their written order.
-- Cuts that only touch count as overlapping, and so does a cut in a piece that another takes off. Cuts
+- Cuts that only touch count as overlapping, and so does a cut that's inside another's outline. Cuts
   that meet outside the ear don't. An overlap is also printed under the mark in the pocket pages.
 - Names are matched whatever their case, but accents count. They're printed as they were spelled where
   they were defined, without the spaces at their ends. A control character in one is a mistake.

@@ -89,10 +89,10 @@ tested.
 
 | Rule | Proved | Only tested |
 |-|-|-|
-| Each mark once | Each mark that was read is in the main sequence exactly once. Breaking rows into pages loses none, repeats none and keeps their order. | Reading the lines, and making each mark's rows. |
-| The order | Marks go by their most visible cut, its ear and its place, and then by their next cut. Ties keep their written order. Cuts that count as the same rank by the largest of them. Each range of the key holds just the marks that its cut leads. | Measuring a cut's area, and printing a range beside its ear. |
+| Each mark once | Each mark that was read is in the main sequence exactly once. Breaking rows into pages loses none, repeats none and keeps their order. | Reading the lines, making each mark's rows, and keeping a name on its picture's page. |
+| The order | Marks go by their most visible cut, its ear and its place, and then by their next cut. Ties keep their written order. Cuts that are found to have one shape rank together, by the largest of them. Each range of the key holds just the marks that its cut leads. | Measuring a cut's area, whether two have one shape, and printing a range beside its ear. |
 | Left and right | A cut that's written goes on the ear and at the place that its line names. At the places that its lines don't name, a mark has just its relative's cuts, with their terms. Those all change ears in a mirror, and none do otherwise. The cuts that are picked out for one ear are all of that ear's, and none of the other's. | Reading `left` and `right`, finding the relative by name, and drawing each ear on its side. |
-| Twins | Marks that differ by a single cut, or by none, or are mirror images, are each other's twins, and no others are. A mark's pointers name all of its twins. Outlines that are found to be close count as the same cut. | Whether two outlines are close, that others stay apart, and putting the pointers and the pairs on the page. |
+| Twins | Marks that differ by a single cut, or by none, or are mirror images, are each other's twins, and no others are. A mark's pointers name all of its twins. Cuts that are found to take the same piece of an ear count as one, however they're described. | Whether two cuts take the same piece, that others stay apart, and putting the pointers and the pairs on the page. |
 | Overlaps | Every command that does its work prints a warning for each pair of a mark's cuts that overlap, and exits with 1. | The geometry that places two cuts and says whether they meet, the warning's words, and its copy in the pocket pages. |
 | Terms | Cuts and marks keep the names that were read. Breaking text into lines keeps every character. | Finding a cut by its name, and printing that name unchanged. |
 | A torn or half-seen ear | Each group in the book's comparisons has just the marks that show the same cuts. A mark is left out only from a torn ear's pages, and only if it can't be taken for another. `compare` keeps just the marks that agree with a sighting. | Where a cut lies, drawing each group under the right heading, and reading a sighting. |
