@@ -1,21 +1,6 @@
 # Notes
 
 ## Open questions
-- **Which way do the ears face?** The spec doesn't say. They're drawn as seen from behind the animal:
-  its left ear on the left, tips outward, front edges up. The families should confirm that this is how
-  they draw them.
-- **What is "a single cut"?** The widest reading is taken: neither mark has more than one cut that the
-  other lacks. That covers a cut added, left out, moved or exchanged for another.
-- **What makes a cut "most visible"?** Here, how much of the ear it takes away. So a long, thin slit
-  ranks low, though a herder may spot it early.
-- **Should the book's own words be in Sami too?** Names and terms are the families', but headings and
-  places, such as "left ear" and "front 2", are in English.
-- **How far can a cut move, and still be the same cut?** Here, 1.5 mm. A notch that's drawn from its corner
-  lies 5 mm from a centered one, and one that's described from the next place is tilted by the ear's curve.
-  Either counts as a cut that has moved, so marks with one more difference aren't twins, and the half-seen
-  pages show those ears apart. A wider limit would find more twins, and more marks that "look the same".
-- **Is an outline with two notches one cut or two?** Here it's one, so it doesn't match the same two
-  notches when they're written on two lines.
 - **Does a cut count if it's wholly inside another?** It's reported as an overlap, and counts until the
   family mends that. So `compare --clear` expects it, and rules out that owner though it can't be seen.
 - **May a cut run right across the ear?** One that does is accepted, and takes away only what its outline
@@ -31,6 +16,11 @@
 6. A torn or half-seen ear never rules out the animal's real owner.
 
 ## Other rules
+- Ears are drawn as seen from behind the animal: its left ear on the left, tips outward, front edges up.
+- Marks differ by a single cut if neither has more than one cut that the other lacks. That covers a cut
+  added, left out, moved or exchanged for another.
+- A cut's visibility is the area that it takes away, so a long, thin slit ranks low.
+- Names and terms are the families', but the book's own words, such as "left ear", are English.
 - Marks are compared by what's gone from the ear, whatever the name, kind or place that describes it. Two
   cuts are the same if their pieces, or their outlines at one place, are within 1.5 mm of each other, or
   if a chain of such cuts joins them. Each is still drawn as given.

@@ -78,6 +78,13 @@ and 56 wide. A tip cut or an edge cut starts and ends at depth 0. It may run out
 | `edge cut` | toward the tip | depth from the edge |
 | `hole` | toward the tip | toward the front edge |
 
+Two cuts are the same only if they lie within 1.5 mm of each other. A notch that's drawn from its corner,
+or described from the next place, usually counts as one that has moved. So **center each outline on its
+place**: write `-5,0 0,11 5,0`, and not `0,0 5,11 10,0`.
+
+An outline with two notches is one cut, and doesn't match the same two notches when another family
+writes them apart. So **write two notches on two lines**, each at its own place.
+
 **Names.** A name means the family's own cut or mark, or else a shared one, or else the only one that
 there is. To choose another family's, write `Máret (Giron)`.
 
