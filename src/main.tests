@@ -141,3 +141,51 @@ test "compare lists or draws the marks that fit" with scenarios {
       == CommandResult { exit_code: 2, stderr: "earmarks: there's no cut named \"axe\"\n" }
   })
 }
+
+const common_cuts = """
+  tip cut: gieška
+    outline: -19,0 0,27 19,0
+  hole: ráigi
+    outline: -4,0 0,4 4,0 0,-4
+  """
+
+// Runs the command on a file named d.txt.
+fn expect_run(description: Str, command: Str, expected: CommandResult) {
+  with_tool(() => {
+    write_file("d.txt", description)
+    expect run_command("{command} d.txt") == expected
+  })
+}
+
+test "marks that read alike point to each other, however their cuts are drawn" with scenarios {
+  description = """
+    {common_cuts}
+    family: Giron
+    edge cut: biehkki
+      outline: -5,0 0,11 5,0
+    mark: Máret
+      left tip: gieška
+      left back 3: biehkki
+    family: Njukča
+    edge cut: Biehkki
+      outline: -5,0 0,9 5,0
+    mark: Elle
+      left tip: gieška
+      left back 3: Biehkki
+      right middle 4: ráigi
+    """
+  expect_run(description, "list", CommandResult {
+    stdout: """
+      1 Máret (Giron)
+        left tip: gieška
+        left back 3: biehkki
+        Reads like 2 Elle (Njukča)
+      2 Elle (Njukča)
+        left tip: gieška
+        left back 3: Biehkki
+        right middle 4: ráigi
+        Reads like 1 Máret (Giron)
+
+      """,
+  })
+}
