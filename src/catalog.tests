@@ -119,3 +119,71 @@ test "a tip cut and an edge cut are the same if they take the same piece" {
   sighting = sightings.Sighting.parse(["left tip: step"], ["left"], catalog.register.vocabulary)
   expect sighting.candidates(catalog) == [0, 1]
 }
+
+// Each of three families has two words for a hole, spells them its own way, and draws them in sizes
+// of its own. So one word means several holes, and one hole has several words.
+type Family = Int where 0 <= it <= 2
+type Word = Int where 0 <= it <= 1
+type Row = Int where 3 <= it <= 4
+data Said { side: Side, station: Row, word: Word, family: Family }
+type Sayings = List<Said> where 1 <= it.size <= 4
+type SpokenHerd = List<Sayings> where it.size <= 6
+
+const spellings: [[Str; 3]; 2] = [["ráigi", "RÁIGI", "ra\u{301}igi"], ["raigi", "Raigi", "raigi"]]
+
+fn Said.radius(self) -> Int { 2 + 3 * ((@word + @family) % 3) }
+fn Said.hole(self) -> (Side, Int, Int) { (@side, @station, @radius()) }
+fn Said.words(self) -> (Side, Int, Int) { (@side, @station, @word) }
+
+fn describe_sayings(herd: SpokenHerd) -> Text {
+  var text = ""
+  for family in 0..=2 {
+    text += "family: F{family}\n"
+    for word in 0..=1 {
+      r = Said { side: :left, station: 3, word, family }.radius()
+      text += "hole: {spellings[word][family]}\noutline: -{r},0 0,{r} {r},0 0,-{r}\n"
+    }
+  }
+
+  for i, sayings in herd {
+    text += "mark: M{i}\n"
+    for said in sayings {
+      text += "{said.side} middle {said.station}: {spellings[said.word][0]} (F{said.family})\n"
+    }
+  }
+
+  text
+}
+
+fn expected_pointer(first: [Said], second: [Said]) -> Str? {
+  (own, other) = (Set.of(first.map(said => said.hole())), Set.of(second.map(said => said.hole())))
+  (extra, lacking) = (own.difference(other), other.difference(own))
+  if own == other { return "Looks the same as" }
+  if extra.size <= 1 and lacking.size <= 1 { return "One cut from" }
+  if other == Set.of(own.map(((side, station, radius)) => (side.other(), station, radius))) {
+    return "Mirror image of"
+  }
+
+  var worded_alike = (Set<(Side, Int, Int)>(), Set<(Side, Int, Int)>())
+  for a in first {
+    for b in second.filter(said => said.words() == a.words()) {
+      worded_alike.0.add(a.hole())
+      worded_alike.1.add(b.hole())
+    }
+  }
+
+  if extra.difference(worded_alike.0).size > 1 { return none }
+  if lacking.difference(worded_alike.1).size > 1 { none } else { "Reads like" }
+}
+
+test "marks point to each other by their ears or by their words" (herd: SpokenHerd) {
+  catalog = samples.catalog(describe_sayings(herd))
+  for a, own in catalog.order {
+    for b, other in catalog.order {
+      line = catalog.pointers(a).first_where(pointer => pointer.contains(catalog.label(b)))
+      expected = if a == b { none } else { expected_pointer(herd[own], herd[other]) }
+      expect (line is none) == (expected is none)
+      if line is some(found) and expected is some(start) { expect found.starts_with(start) }
+    }
+  }
+}

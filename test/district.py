@@ -151,10 +151,11 @@ def twins_entry(first, second):
     texts, pictures = {}, []
     for column, mark, twin in ("left", first, second), ("right", second, first):
         likeness = model.likeness(mark, twin)
-        telling = missing_from(mark.cuts, twin.cuts) if likeness == "One cut from" else []
+        telling = missing_from(mark.cuts, twin.cuts) if likeness != "Mirror image of" else []
         captions = {
             "Looks the same as": "looks the same",
             "Mirror image of": "mirror image",
+            "Reads like": "reads alike",
             "One cut from": str(telling[0]) if telling else "without that cut",
         }
         texts["label", column], texts["pointer", column] = [mark.label()], [captions[likeness]]
@@ -243,7 +244,7 @@ def check_variety():
     """A district without these would pass, and show nothing."""
     marks = district.marks
     likenesses = {model.likeness(mark, twin) for mark in marks for twin in district.twins[mark]}
-    assert len(likenesses) == 3
+    assert len(likenesses) == 4
     assert 0.1 < sum(bool(overlaps(mark)) for mark in marks) / len(marks) < 0.9
     assert any(cut.term.family not in (None, mark.family) for mark in marks for cut in mark.cuts)
 

@@ -5,6 +5,7 @@ import fractions
 import functools
 import math
 import random
+import unicodedata
 
 SIDES = ["left", "right"]
 PLACES = ["tip"] + [f"{line} {n}" for line in ("front", "back", "middle") for n in range(1, 6)]
@@ -16,13 +17,15 @@ TEAR = 675  # halfway between places 2 and 3
 Term = collections.namedtuple("Term", "name look kind outline family", defaults=[None])
 OFF_CENTER = Term("doaresráigi", 4, "hole", "11,0 13,2 15,0 13,-2")  # nearer the next place
 NEXT_PLACE = "12,0 16,3 18,0 15,-2"  # the outline of ráigi, a whole place nearer the tip
+WIDE_NOTCH = Term("stuorra  vanja: ČĐŊŠŦŽ ja guhkes namma #2", 1, "edge cut", "-12,0 -7,11 7,11 12,0")
+DEEP_NOTCH = Term("Tjiehkie", 3, "edge cut", "-5,0 2,10 5,0")
 SHARED_TERMS = [
     Term("tjïehkie", 3, "edge cut", "-5,0 2,9 5,0"),
     Term("Gieška", 0, "tip cut", "-19,0 -9,18 3,27 12,18 19,0"),
     Term("ra\u0301igi", 4, "hole", "-3,0 1,3 3,0 0,-2"),
     Term("<b>&'sneskie\"", 2, "tip cut", "-20,0 -20,10 20,10 20,0"),
-    Term("stuorra  vanja: ČĐŊŠŦŽ ja guhkes namma #2", 1, "edge cut", "-12,0 -7,11 7,11 12,0"),
-    Term("Tjiehkie", 3, "edge cut", "-5,0 2,10 5,0"),
+    WIDE_NOTCH,
+    DEEP_NOTCH,
     OFF_CENTER,
     Term("báldaráigi", 4, "hole", NEXT_PLACE),
 ]
@@ -38,6 +41,10 @@ class Cut(collections.namedtuple("Cut", "side place term")):
         look, side, place = self.seen()
         toward_tip = {OFF_CENTER.outline: 13, NEXT_PLACE: 15}.get(self.term.outline, 0)
         return (look, side, 15 * place - toward_tip)
+
+    @functools.cache
+    def words(self):
+        return (self.side, self.place, unicodedata.normalize("NFC", self.term.name.lower()))
 
     def mirrored(self):
         return self._replace(side="left" if self.side == "right" else "right")
@@ -81,13 +88,26 @@ class Mark:
     def mirrored_gaps(self):
         return frozenset(cut.mirrored().gap() for cut in self.cuts)
 
+    @functools.cached_property
+    def words(self):
+        return frozenset(cut.words() for cut in self.cuts)
+
+    def unmatched_in(self, other):
+        shared = self.words & other.words
+        worded_alike = {cut.gap() for cut in self.cuts if cut.words() in shared} if shared else set()
+        return self.gaps - other.gaps - worded_alike
+
 
 def likeness(first, second):
     if first.gaps == second.gaps:
         return "Looks the same as"
     if len(first.gaps - second.gaps) <= 1 and len(second.gaps - first.gaps) <= 1:
         return "One cut from"
-    return "Mirror image of" if first.gaps == second.mirrored_gaps else None
+    if first.gaps == second.mirrored_gaps:
+        return "Mirror image of"
+    if len(first.unmatched_in(second)) <= 1 and len(second.unmatched_in(first)) <= 1:
+        return "Reads like"
+    return None
 
 
 class District:
@@ -116,6 +136,10 @@ class District:
             self.lines += ["cut: bihttá", f"same as: {original.name}"]
             terms.append(original._replace(name="bihttá", family=family))
             self.terms.append(terms[-1])
+        elif random.random() < 0.2:  # Others draw a shared term in their own way.
+            self.lines += ["cut: TJIEHKIE", f"same as: {WIDE_NOTCH.name}"]
+            terms[terms.index(DEEP_NOTCH)] = WIDE_NOTCH._replace(name="TJIEHKIE", family=family)
+            self.terms += [term for term in terms if term.family]
 
         for number in numbers:
             self.lines.append(f"mark: Áslat{number}")
@@ -131,6 +155,12 @@ class District:
         mark.relative, mark.is_mirrored = relative, random.random() < 0.2
         mark.cuts = mark.inherited()
         self.lines.append(f"{'mirror of' if mark.is_mirrored else 'like'}: {relative}")
+        for i, cut in enumerate(mark.cuts):  # The family may cut an inherited term in its own way.
+            if sum(had[:2] == cut[:2] for had in mark.cuts) == 1:
+                for own in (cut._replace(term=term) for term in terms if term.family):
+                    if own.words() == cut.words() and own.term.kind == cut.term.kind:
+                        mark.cuts[i] = own
+                        self.lines.append(f"change {own.side} {own.place}: {own.term.name}")
         for _ in range(random.choice([0] + [1] * 5 + [2] * 4)):
             cut, verb = random.choice(mark.cuts), random.choice(["add", "remove", "change"])
             spot = f"{cut.side} {cut.place}"
