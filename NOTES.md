@@ -10,7 +10,7 @@
 ## Rules that must always hold
 1. Every mark appears exactly once in the main sequence, in the order of its most visible cuts.
 2. Left and right ears are never swapped.
-3. Marks that differ by a single cut always point to each other.
+3. Marks that differ by a single cut, on the ear or in their words, always point to each other.
 4. Cuts that would overlap on the ear are reported.
 5. The families' terms are printed unchanged.
 6. A torn or half-seen ear never rules out the animal's real owner.
@@ -19,9 +19,14 @@
 - Ears are drawn as seen from behind the animal: its left ear on the left, tips outward, front edges up.
 - Marks differ by a single cut if neither has more than one cut that the other lacks. That covers a cut
   added, left out, moved or exchanged for another.
+- Marks read alike if neither has more than one unmatched cut. A cut is matched if the other mark has the
+  same cut, or one with the same term at the same written place, however it's drawn. A cut that's written
+  twice, under two terms, is matched by either.
+- "Reads like" is only for a pair with no other pointer, and is no warning. Among the near twins, each
+  cut that the other's ears lack is ringed. A mark's pointer lines go by their lowest number.
 - A cut's visibility is the area that it takes away, so a long, thin slit ranks low.
 - Names and terms are the families', but the book's own words, such as "left ear", are English.
-- Marks are compared by what's gone from the ear, whatever the name, kind or place that describes it. Two
+- Otherwise, marks are compared by what's gone from the ear, whatever the name, kind or place that describes it. Two
   cuts are the same if their pieces, or their outlines at one place, are within 1.5 mm of each other, or
   if a chain of such cuts joins them. Each is still drawn as given.
 - The key and the order go by shape, to within the same 1.5 mm. Edge cuts or holes have one entry wherever

@@ -35,6 +35,19 @@ pub type Catalog {
     }
   }
 
+  // So do marks that differ by a single cut in their words.
+  claim every a in 0..@order.size {
+    every b in 0..@order.size {
+      if a != b
+          and twins.read_alike(
+            @register.marks[@order[a]].pattern(),
+            @register.marks[@order[b]].pattern(),
+          ) {
+        @twins[a].has(b) and @twins[b].has(a)
+      }
+    }
+  }
+
   // So do mirror images, and no other marks do.
   claim every a in 0..@order.size {
     every b in 0..@order.size {

@@ -187,3 +187,20 @@ test "marks point to each other by their ears or by their words" (herd: SpokenHe
     }
   }
 }
+
+test "mirror images that also read alike are still called mirror images" {
+  catalog = samples.catalog("""
+    family: A
+    cut: nick
+    same as: notch
+    family: B
+    cut: nick
+    same as: scoop
+    mark: One
+    left back 3: nick (A)
+    right back 3: nick (B)
+    mark: Two
+    mirror of: One
+    """)
+  expect catalog.likeness(0, 1) == :mirrored
+}

@@ -7,7 +7,7 @@ import ./lineage
 import ./pieces { Piece }
 import ./places { Place, Side, Spot }
 import ./problems { Location, Problem }
-import ./vocabulary { Look, Term, Vocabulary }
+import ./vocabulary { Look, Term, Vocabulary, Word }
 
 // A cut as it's looked up. Marks are ordered by these.
 pub data Cut { look: Look, spot: Spot }
@@ -15,9 +15,12 @@ pub data Cut { look: Look, spot: Spot }
 // What a cut leaves on the animal, however it was described. Marks are compared by these.
 pub data Gap { side: Side, piece: Piece }
 
+// The two ways that a cut can be taken for another: by its gap, or by its word at its spot.
+pub data Feature { gap: Gap, word: Word, spot: Spot }
+
 // A cut with the term that was used for it, as a position in the vocabulary's terms. It lies at the
 // place that it was described at, unless that term's outline is drawn well off to one side.
-pub data NamedCut { cut: Cut, term: Int, lies_at: Place, piece: Piece }
+pub data NamedCut { cut: Cut, term: Int, word: Word, lies_at: Place, piece: Piece }
 
 // The mark that another is described from, as a position in `Register.marks`.
 pub data Relative { mark: Int, is_mirrored: Bool }
@@ -42,13 +45,16 @@ pub fn Gap.mirrored(self) -> Gap { Gap { ..self, side: @side.other() } }
 
 pub fn NamedCut.gap(self) -> Gap { Gap { side: @cut.spot.side, piece: @piece } }
 
-pub fn Mark.pattern(self) -> List<Gap> {
+pub fn Mark.pattern(self) -> List<Feature> {
   // The claims about twins are stated on patterns, so a slip here would leave them true.
   claim result.size == @cuts.size and every i, named in @cuts {
-    result[i].side == named.cut.spot.side and result[i].piece == named.piece
+    result[i].gap.side == named.cut.spot.side
+      and result[i].gap.piece == named.piece
+      and result[i].word == named.word
+      and result[i].spot == named.cut.spot
   }
 
-  @cuts.map(named => named.gap())
+  @cuts.map(named => Feature { gap: named.gap(), word: named.word, spot: named.cut.spot })
 }
 
 // The cuts in one ear, in the order that they're read out.
@@ -78,6 +84,7 @@ spec fn is_handed_down(named: NamedCut, original: NamedCut, is_mirrored: Bool) -
     and named.cut.spot.place == original.cut.spot.place
     and named.cut.look == original.cut.look
     and named.term == original.term
+    and named.word == original.word
     and named.lies_at == original.lies_at
     and named.piece == original.piece
 }
@@ -141,6 +148,7 @@ fn Register.new(description: Description) -> Register {
 spec fn match_their_terms(cuts: [NamedCut], terms: Vocabulary) -> Bool {
   every named in cuts {
     terms.terms.get(named.term)?.look == named.cut.look
+      and terms.terms.get(named.term)?.word == named.word
       and terms.pieces.gives(named.term, named.cut.spot.place, named.piece)
   }
 }
@@ -277,6 +285,7 @@ fn name_cut(step: Step, family: Int, terms: Vocabulary) -> NamedCut {
   claim if succeeds { result.cut.spot == step.spot }
   claim if succeeds { result.term == terms.find(step.term, family) }
   claim if succeeds { result.cut.look == terms.terms[result.term].look }
+  claim if succeeds { result.word == terms.terms[result.term].word }
   claim if succeeds {
     terms.pieces.gives(result.term, step.spot.place, result.piece)
   }
@@ -297,6 +306,7 @@ fn name_cut(step: Step, family: Int, terms: Vocabulary) -> NamedCut {
   NamedCut {
     cut: Cut { look: term.look, spot: step.spot },
     term: index,
+    word: term.word,
     lies_at: ear.nearest_place(piece, step.spot.place),
     piece: terms.pieces.of(index, step.spot.place),
   }

@@ -1,11 +1,19 @@
 import ./places { Spot }
 
+// Each look has a word of its own here.
+fn feature(look: Int, spot: Spot) -> Feature {
+  Feature {
+    gap: Gap { side: spot.side, piece: 16 * look + spot.place.reading_order() },
+    word: look,
+    spot,
+  }
+}
+
 // Reads cuts such as "0 left tip, 1 right back 2", where the first number is the look.
-fn pattern(text: Str) -> List<Gap> {
+fn pattern(text: Str) -> List<Feature> {
   text.split(',').map(part => {
     (look, some(spot)) = part.trim().cut(' ') else panic("no spot")
-    Spot { side, place } = Spot.parse(spot) else panic("bad spot")
-    Gap { side, piece: 16 * (look.to_int() else panic("bad look")) + place.reading_order() }
+    feature(look.to_int() else panic("bad look"), Spot.parse(spot) else panic("bad spot"))
   })
 }
 
@@ -37,7 +45,10 @@ type FewLooks = Int where 0 <= it <= 2
 type TipCuts = List<(FewLooks, places.Side)> where it.size <= 4
 
 test "twins of every kind point to each other, and never to themselves" (drawn: List<TipCuts>) {
-  patterns = drawn.map(cuts => cuts.map(((look, side)) => Gap { side, piece: look }))
+  patterns =
+    drawn.map(cuts => cuts.map(((look, side)) => feature(look, Spot { side, place: :tip })))
   found = find(patterns)
-  for i, others in found { expect others.all(j => j != i and found[j].has(i)) }
+  for i, others in found {
+    expect others.is_sorted() and others.all(j => j != i and found[j].has(i))
+  }
 }

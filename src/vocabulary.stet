@@ -1,4 +1,5 @@
 // The families' terms for their cuts, and which of those cuts look the same.
+import unicode
 import ./descriptions { CutEntry, Description, Written }
 import ./directory { Directory }
 import ./ear
@@ -11,7 +12,10 @@ import ./problems { Problem }
 // What a cut looks like, whatever it's called. Looks are numbered from 0, the most visible.
 pub type Look = Int
 
-pub data Term { name: Text, family: Int?, outline: Outline, look: Look }
+// What a cut is called, however it's drawn. Terms have the same word if their names match.
+pub type Word = Int
+
+pub data Term { name: Text, family: Int?, outline: Outline, look: Look, word: Word }
 
 pub type Vocabulary {
   pub readonly terms: List<Term>,
@@ -36,6 +40,15 @@ pub fn Vocabulary.new(description: Description) -> Vocabulary {
     }
   }
 
+  claim if succeeds {
+    every first in result.terms {
+      every second in result.terms {
+        (first.word == second.word)
+          == (unicode.name_key(first.name) == unicode.name_key(second.name))
+      }
+    }
+  }
+
   // A look is ranked by the most visible of its outlines.
   claim if succeeds {
     every first in result.terms {
@@ -56,12 +69,14 @@ pub fn Vocabulary.new(description: Description) -> Vocabulary {
   problems.stop_if_any(found)
   shapes = resolve_outlines(entries, names)
   looks = rank_looks(grouping.by_likeness(shapes, ear.look_alike), shapes.map(ear.visibility))
+  keys = entries.map(entry => unicode.name_key(entry.term.text))
   terms = List.filled_by(entries.size, i => {
     Term {
       name: entries[i].term.text,
       family: entries[i].family,
       outline: shapes[i],
       look: looks[i],
+      word: keys.find(keys[i]) else panic("a key is among the keys"),
     }
   })
 

@@ -51,6 +51,7 @@ fn key_entry(catalog: Catalog, runs: Map<Lead, List<Int>>, terms: [Int]) -> Bloc
     cuts.push(NamedCut {
       cut: Cut { look: sample.look, spot },
       term: drawn,
+      word: sample.word,
       lies_at: spot.place,
       piece: register.vocabulary.pieces.of(drawn, spot.place),
     })

@@ -15,6 +15,7 @@ fn half(catalog: Catalog, position: Int, twin: Int, column: Column) -> Half {
   caption: Text = match likeness {
     :same => "looks the same"
     :mirrored => "mirror image"
+    :reads_alike => "reads alike"
     :one_cut => if extra.first() is some(named) {
       catalog.register.describe(named)
     } else {
@@ -22,7 +23,7 @@ fn half(catalog: Catalog, position: Int, twin: Int, column: Column) -> Half {
     }
   }
 
-  ringed: List<NamedCut> = if likeness is :one_cut { extra } else { [] }
+  ringed: List<NamedCut> = if likeness is :one_cut | :reads_alike { extra } else { [] }
   Half {
     name: layout.label(catalog.label(position), :label, column),
     picture: drawing.ears(catalog.register, cuts, column, ringed),

@@ -17,3 +17,15 @@ test "a pair is shown once, with what tells it apart" {
 test "there are no pages if there are no twins" {
   expect pages(samples.catalog(mother + "right tip: slit")).is_empty()
 }
+
+test "a pair that reads alike has a ring on each cut that the other's ears lack" {
+  child = "like: M\nchange right back 3: notch (B)\nleft middle 4: hole\nfamily: B\ncut: notch\nsame as: scoop"
+  expect pair_lines(child) == ["1 C (A) | 2 M (A)", "L | R | L | R", "reads alike | reads alike"]
+
+  catalog = samples.catalog(mother + child)
+  rings = [(0, 1), (1, 0)].map(((position, twin)) => {
+    half(catalog, position, twin, layout.left_half).picture[0].svg.text().count("<circle")
+  })
+
+  expect rings == [2, 1]
+}
