@@ -286,3 +286,82 @@ test "a pair may match one cut by its piece, and another by its term" with scena
       """,
   })
 }
+
+const stump_and_notch = """
+  tip cut: njuolgu
+    outline: -30,0 -30,36 30,36 30,0
+  edge cut: biehkki
+    outline: -5,0 0,11 5,0
+  """
+
+test "a hole in the tip that's cut off doesn't rule out its owner" with scenarios {
+  description = """
+    {common_cuts}
+    {stump_and_notch}
+    family: Njukča
+    mark: Elle
+      left tip: njuolgu
+      left middle 1: ráigi
+      right back 3: biehkki
+    mark: Juhán
+      left tip: njuolgu
+      right tip: gieška
+      right front 4: biehkki
+    """
+  expect_run(description, "compare --saw 'left tip: njuolgu' --clear left", CommandResult {
+    exit_code: 1,
+    stdout: """
+      2 marks fit.
+      1 Juhán (Njukča)
+        left tip: njuolgu
+        right tip: gieška
+        right front 4: biehkki
+      2 Elle (Njukča)
+        left tip: njuolgu
+        left middle 1: ráigi
+        right back 3: biehkki
+
+      """,
+    stderr: "d.txt:10: Elle (Njukča): njuolgu at left tip overlaps ráigi at left middle 1\n",
+  })
+}
+
+test "a hole that partly overlaps, or is written twice, is still expected" with scenarios {
+  description = """
+    {common_cuts}
+    {stump_and_notch}
+    tip cut: oanehis
+      outline: -30,0 -30,30 30,30 30,0
+    family: Njukča
+    mark: Elle
+      left tip: njuolgu
+      left middle 1: ráigi
+      right back 3: biehkki
+    mark: Biret
+      left tip: oanehis
+      left middle 1: ráigi
+      right front 2: biehkki
+    mark: Áslat
+      left middle 1: ráigi
+      left middle 1: ráigi
+      right front 4: biehkki
+      right back 5: biehkki
+    """
+  expect_run(description, "compare --clear 'left middle'", CommandResult {
+    exit_code: 1,
+    stdout: """
+      1 mark fits.
+      1 Elle (Njukča)
+        left tip: njuolgu
+        left middle 1: ráigi
+        right back 3: biehkki
+
+      """,
+    stderr: """
+      d.txt:12: Elle (Njukča): njuolgu at left tip overlaps ráigi at left middle 1
+      d.txt:16: Biret (Njukča): oanehis at left tip overlaps ráigi at left middle 1
+      d.txt:20: Áslat (Njukča): ráigi at left middle 1 overlaps ráigi at left middle 1
+
+      """,
+  })
+}

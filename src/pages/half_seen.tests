@@ -35,3 +35,19 @@ test "in a group that runs over several pages, each name is on the page of its p
     expect lines.count(line => line.contains("(A)")) == lines.count(line => line.contains("L | R"))
   }
 }
+
+test "an ear is drawn once, whatever was cut in the piece that's gone" {
+  catalog = samples.catalog("""
+    family: F
+    tip cut: stump
+    outline: -30,0 -30,36 30,36 30,0
+    mark: A
+    left tip: stump
+    right tip: fork
+    mark: B
+    left tip: stump
+    left middle 1: hole
+    """)
+  expect samples.lines(pages(catalog, :left_only)).filter(line => line.contains("(F)"))
+    == ["2 marks fit | 1 A (F)", "2 B (F)"]
+}
