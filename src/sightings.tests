@@ -1,4 +1,5 @@
 import ./samples
+import ./views
 
 const herd = """
   family: F
@@ -73,4 +74,67 @@ test "however much is hidden, the real owner is found" (
     .map(spot => "{spot}: {samples.usual_term(spot.place.kind())}")
   sighting = Sighting.parse(saw, clear.map(spot => "{spot}"), sequence.register.vocabulary)
   expect sighting.candidates(sequence) == [0]
+}
+
+// Square-cornered cuts, in steps of 2 mm, that are close enough to cover each other in every way.
+type Step = Int where 0 <= it <= 3
+data Slot { start: Step, width: Step, depth: Step }
+type Slots = List<Slot> where 1 <= it.size <= 3
+
+fn Slot.from(self) -> Int { 2 * @start - 4 }
+fn Slot.to(self) -> Int { @from() + 2 * @width + 2 }
+fn Slot.reach(self, least: Int) -> Int { least + 2 * @depth }
+
+fn Slot.outline(self, least: Int) -> Text {
+  "{@from()},0 {@from()},{@reach(least)} {@to()},{@reach(least)} {@to()},0"
+}
+
+// Whether the first mark is found by someone who saw all that the second has, and is in its group.
+fn is_taken_for_the_second(text: Str, saw: [Text]) -> (Bool, Bool) {
+  sequence = samples.catalog(text)
+  sighting = Sighting.parse(saw, ["left"], sequence.register.vocabulary)
+  groups = views.View { right: :nothing }.groups(sequence)
+  (sighting.candidates(sequence).has(sequence.position_of(0)), groups.size == 1)
+}
+
+test "a hole is expected just if it takes skin that the tip cuts leave" (
+  slots: Slots,
+  across: Step,
+  along: Step,
+) {
+  // The hole is 4 mm wide, and 2 mm long. Place 1 is 30 mm from the tip.
+  (x, y) = (-2 * along, 2 * across - 4)
+  var text = "hole: h\noutline: {x},{y} {x},{y + 4} {x + 2},{y + 4} {x + 2},{y}\n"
+  for i, slot in slots { text += "tip cut: t{i}\noutline: {slot.outline(30)}\n" }
+  tips = List.filled_by(slots.size, i => "left tip: t{i}")
+  text += "family: F\nmark: A\nleft middle 1: h\n{tips.join("\n")}\nmark: B\n{tips.join("\n")}"
+
+  is_gone = [y + 1, y + 3].all(middle => {
+    slots.any(slot => slot.from() < middle < slot.to() and slot.reach(30) >= 30 - x)
+  })
+
+  expect is_taken_for_the_second(text, tips) == (is_gone, is_gone)
+}
+
+test "a notch leaves no trace in one that holds it, even if they share a side" (
+  inner: Slot,
+  outer: Slot,
+  station: places.Station,
+) {
+  spot = "left {each("front", "back")} {station}"
+  text = """
+    family: F
+    edge cut: inner
+    outline: {inner.outline(4)}
+    edge cut: outer
+    outline: {outer.outline(6)}
+    mark: A
+    {spot}: inner
+    {spot}: outer
+    mark: B
+    {spot}: outer
+    """
+  is_gone =
+    outer.from() <= inner.from() and inner.to() <= outer.to() and inner.reach(4) <= outer.reach(6)
+  expect is_taken_for_the_second(text, ["{spot}: outer"]).1 == is_gone
 }

@@ -173,7 +173,7 @@ def check_comparison(part, title, side, reach):
     """`reach` is how much of one ear is left to see, from the head."""
 
     def shown(mark):
-        return [cut for cut in mark.cuts if cut.side != side or ear.shows(cut, reach)]
+        return [cut for cut in ear.traces(mark) if cut.side != side or ear.shows(cut, reach)]
 
     groups = {}
     for mark in district.sequence:
@@ -231,7 +231,7 @@ def check_compare(owner, torn):
     """Reports what's left of the owner's mark once one ear is torn."""
     whole = "left" if torn == "right" else "right"
     clear = [whole] + [f"{torn} {place}" for place in model.PLACES if place[-1] in "345"]
-    seen = [cut for cut in owner.cuts if cut.side == whole or ear.shows(cut, model.TEAR)]
+    seen = [cut for cut in ear.traces(owner) if cut.side == whole or ear.shows(cut, model.TEAR)]
     saw = [f"{cut.side} {cut.place.split()[0]}: {cut.term.name}" for cut in seen]
     options = [f"--clear={part}" for part in clear] + [f"--saw={cut}" for cut in saw]
     count, *lines = run("compare", *options).stdout.splitlines()
@@ -246,6 +246,7 @@ def check_variety():
     likenesses = {model.likeness(mark, twin) for mark in marks for twin in district.twins[mark]}
     assert len(likenesses) == 4
     assert 0.1 < sum(bool(overlaps(mark)) for mark in marks) / len(marks) < 0.9
+    assert any(ear.traces(mark) != mark.cuts for mark in marks)
     assert any(cut.term.family not in (None, mark.family) for mark in marks for cut in mark.cuts)
 
 
@@ -278,3 +279,4 @@ for side in model.SIDES:
     torn_off = model.Cut(side, "middle 3", model.OFF_CENTER)
     check_compare(next(mark for mark in district.marks if torn_off in mark.cuts), side)
     check_compare(random.choice(district.marks), side)
+    check_compare(next(mark for mark in district.marks if ear.traces(mark) != mark.cuts), side)

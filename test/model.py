@@ -203,6 +203,11 @@ def clip(polygon, window):
     return polygon
 
 
+def area(polygon):
+    sides = zip(polygon, polygon[1:] + polygon[:1])
+    return abs(sum(fractions.Fraction(ax * by - bx * ay, 2) for (ax, ay), (bx, by) in sides))
+
+
 class Ear:
     """Places cuts as README.md says, in tenths of a millimeter from the head and toward the back."""
 
@@ -241,6 +246,20 @@ class Ear:
         return first.side == second.side and bool(
             clip(self.piece(first.place, first.term), self.polygon(second.place, second.term))
         )
+
+    @functools.cache
+    def is_inside(self, cut, other):
+        outline = self.polygon(other.place, other.term)
+        piece = self.piece(cut.place, cut.term)
+        return self.overlap(cut, other) and area(clip(piece, outline)) == area(piece)
+
+    def traces(self, mark):
+        """The cuts that can be seen. Two of the same shape don't hide each other."""
+        return [
+            cut
+            for cut in mark.cuts
+            if not any(self.is_inside(cut, other) > self.is_inside(other, cut) for other in mark.cuts)
+        ]
 
     @functools.cache
     def shows(self, cut, reach):
