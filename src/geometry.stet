@@ -1,5 +1,6 @@
 // Polygons on a grid. Whether shapes meet is decided in whole numbers, so that rounding can't hide
 // the thinnest sliver. A polygon is a list of its corners, and includes its border.
+part cells
 
 // The range keeps every product below within an Int.
 pub type Coordinate = Int where -4000 <= it <= 4000

@@ -99,3 +99,50 @@ test "closeness ignores where a border starts and which way it runs" {
   expect are_close(notch, polygon([(0, 0), (40, 90), (80, 0)]), 10.0)
   expect not are_close(notch, polygon([(0, 0), (40, 91), (80, 0)]), 10.0)
 }
+
+// Bars and rectangles are made of whole squares, so it's enough to look at those.
+fn squares(boxes: [List<Point>]) -> Set<(Int, Int)> {
+  var found = Set<(Int, Int)>()
+  for [left, right, top, bottom] in boxes.map(box => limits(box)) {
+    for x in left..right {
+      for y in top..bottom { found.add((x, y)) }
+    }
+  }
+
+  found
+}
+
+type Combs = List<Comb> where it.size <= 3
+
+// This slants every side, so that they cross between grid points, but keeps what's inside what.
+fn slanted(corners: [Point], by: Small) -> List<Point> {
+  corners.map(point => Point(20 * point.x + by * point.y, 20 * point.y - by * point.x))
+}
+
+test "a shape is covered just when its squares are" (
+  shape: Rectangle,
+  covers: Combs,
+  window: Rectangle,
+  slant: Small,
+) {
+  wanted = squares([shape.corners()]).intersection(squares([window.corners()]))
+  expect is_covered(
+    slanted(shape.corners(), slant),
+    covers.map(comb => slanted(comb.corners(), slant)),
+    slanted(window.corners(), slant),
+  ) == squares(covers.flat_map(comb => comb.bars())).has_all(wanted)
+}
+
+test "a shape isn't covered if it crosses a hollow, though all its corners are" {
+  cup = polygon([(0, 0), (2, 0), (2, 8), (8, 8), (8, 0), (10, 0), (10, 10), (0, 10)])
+  expect not is_covered(polygon([(0, 0), (10, 0), (10, 10), (0, 10)]), [cup], everywhere)
+  expect is_covered(cup, [cup], everywhere)
+}
+
+test "the thinnest sliver isn't covered, at the largest size too" {
+  rising = polygon([(-4000, -4000), (4000, 3999), (4000, -4000)])
+  steeper = polygon([(-4000, -4000), (3999, 3998), (4000, 3999), (4000, -4000)])
+  falling = polygon([(-4000, 4000), (4000, -3999), (3999, -4000)])
+  expect is_covered(steeper, [rising, falling], everywhere)
+  expect not is_covered(rising, [steeper, falling], everywhere)
+}
