@@ -1,8 +1,9 @@
 # Notes
 
 ## Open questions
-- **Does a cut count if it's wholly inside another?** It's reported as an overlap, and counts until the
-  family mends that. So `compare --clear` expects it, and rules out that owner though it can't be seen.
+- **Does a cut count if two others hide it between them?** The ticket drops a cut that's wholly inside one
+  other, and keeps one that only partly overlaps. One that's wholly covered by several is dropped too,
+  since it leaves no trace, and expecting it would rule out its owner.
 - **May a cut run right across the ear?** One that does is accepted, and takes away only what its outline
   encloses. The part beyond it is still drawn, and a cut in that part isn't reported as an overlap.
   It could be refused instead, or take that whole part away.
@@ -46,6 +47,9 @@
 - A cut or a relative may be named before it's defined. A family may go on in another file.
 - It's a mistake for a mark to have no cuts, for a cut to miss the ear, or for an outline to cross itself.
 - Outlines are rounded to a tenth of a millimeter. Where one only runs along depth 0, it cuts nothing.
+- A cut leaves no trace if the mark's other cuts take all of its skin. `--clear` doesn't expect it, and the
+  torn and half-seen pages group the ear without it. It's still listed and reported, and counts for the
+  order, twins and `--saw`. Where cuts hide each other, the larger stays, and one that's written twice stays.
 - In the book, a torn ear has lost its tip and the cuts that lie at places 1 and 2. A cut lies at the
   place along the ear that's nearest its center, even if it was described at another.
 - A part of the book that would be empty is left out.

@@ -54,14 +54,25 @@ pub fn anchor(place: Place) -> Point {
   }
 }
 
-// Turns a point of an outline so that it follows the slope of the front edge.
-fn along_front(point: Point, station: Station) -> Point {
+fn front_slope(station: Station) -> F64 {
   x = station_x(station)
-  angle = F64(half_width(x - step) - half_width(x + step)).atan2(F64(2 * step))
+  F64(half_width(x - step) - half_width(x + step)).atan2(F64(2 * step))
+}
+
+fn turned(point: Point, angle: F64) -> Point {
   Point.nearest(
     F64(point.x) * angle.cos() - F64(point.y) * angle.sin(),
     F64(point.x) * angle.sin() + F64(point.y) * angle.cos(),
   )
+}
+
+// Turns a point of an outline so that it follows the slope of the front edge.
+fn along_front(point: Point, station: Station) -> Point { turned(point, front_slope(station)) }
+
+// The ear's border, as an outline at this station of either edge would give it.
+fn border_from(station: Station) -> List<Point> {
+  origin = anchor(:front(station))
+  border.map(point => turned(Point(point.x - origin.x, point.y - origin.y), -front_slope(station)))
 }
 
 // The polygon that a cut takes away at this place. It may reach outside the ear.
@@ -110,6 +121,24 @@ pub fn visibility(outline: Outline) -> Int {
 // harmless.
 pub fn overlap(first: [Point], second: [Point]) -> Bool {
   geometry.share_a_point(first, second, border)
+}
+
+pub data Cutting { outline: read Outline, place: Place }
+
+// Whether the others, between them, take away all the skin that this cut does.
+pub fn is_covered(cut: Cutting, others: [Cutting]) -> Bool {
+  polygon = cut_out(cut.outline, cut.place)
+  covers = others
+    .map(other => cut_out(other.outline, other.place))
+    .filter(cover => geometry.boxes_meet(cover, polygon))
+  if covers.is_empty() { return false }
+  if geometry.is_covered(polygon, covers, border) { return true }
+
+  // Corners are rounded when they're turned to follow an edge, which can part a side that two cuts
+  // share. So the cuts at one place are also compared as they were drawn.
+  :front(station) | :back(station) = cut.place else return false
+  outlines = others.filter(other => other.place == cut.place).map(other => other.outline.polygon)
+  geometry.is_covered(cut.outline.polygon, outlines, border_from(station))
 }
 
 // Whether two outlines have the same shape, so that a herder would look them up as one cut.

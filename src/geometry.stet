@@ -138,6 +138,12 @@ fn ends(values: [Int]) -> (Int, Int) {
   (low, high)
 }
 
+// Polygons that fail this quick test can't meet.
+pub fn boxes_meet(first: [Point], second: [Point]) -> Bool {
+  (a, b) = (limits(first), limits(second))
+  a[0] <= b[1] and b[0] <= a[1] and a[2] <= b[3] and b[2] <= a[3]
+}
+
 // The middle of the smallest box that holds the polygon.
 pub fn center(polygon: [Point]) -> Point {
   [left, right, top, bottom] = limits(polygon)

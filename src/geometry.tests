@@ -68,14 +68,14 @@ fn Comb.placed(self, corners: [(Int, Int)]) -> List<Point> {
   })
 }
 
-fn boxes_meet(boxes: [List<Point>]) -> Bool {
+fn all_boxes_meet(boxes: [List<Point>]) -> Bool {
   boxes.all(a => boxes.all(b => {
     a.any(p => b.any(q => p.x <= q.x)) and a.any(p => b.any(q => p.y <= q.y))
   }))
 }
 
 test "shapes with hollows meet just when their bars do" (a: Comb, b: Comb, window: Rectangle) {
-  expected = a.bars().any(p => b.bars().any(q => boxes_meet([p, q, window.corners()])))
+  expected = a.bars().any(p => b.bars().any(q => all_boxes_meet([p, q, window.corners()])))
   expect share_a_point(a.corners(), b.corners(), window.corners()) == expected
 }
 

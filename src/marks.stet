@@ -7,6 +7,7 @@ import ./lineage
 import ./pieces { Piece }
 import ./places { Place, Side, Spot }
 import ./problems { Location, Problem }
+import ./traces
 import ./vocabulary { Look, Term, Vocabulary, Word }
 
 // A cut as it's looked up. Marks are ordered by these.
@@ -20,7 +21,7 @@ pub data Feature { gap: Gap, word: Word, spot: Spot }
 
 // A cut with the term that was used for it, as a position in the vocabulary's terms. It lies at the
 // place that it was described at, unless that term's outline is drawn well off to one side.
-pub data NamedCut { cut: Cut, term: Int, word: Word, lies_at: Place, piece: Piece }
+pub data NamedCut { cut: Cut, term: Int, word: Word, lies_at: Place, piece: Piece, area: Int }
 
 // The mark that another is described from, as a position in `Register.marks`.
 pub data Relative { mark: Int, is_mirrored: Bool }
@@ -31,6 +32,7 @@ pub data Mark {
   family: Int,
   relative: Relative?,
   cuts: List<NamedCut>,
+  traces: List<NamedCut>,  // those of the cuts that can be seen
   notes: List<Text>,
 }
 
@@ -87,6 +89,7 @@ spec fn is_handed_down(named: NamedCut, original: NamedCut, is_mirrored: Bool) -
     and named.word == original.word
     and named.lies_at == original.lies_at
     and named.piece == original.piece
+    and named.area == original.area
 }
 
 // The cuts that a mark starts from, given its relative's.
@@ -129,12 +132,24 @@ fn Register.new(description: Description) -> Register {
     every mark in result.marks { match_their_terms(mark.cuts, result.vocabulary) }
   }
 
+  claim if succeeds {
+    every mark in result.marks { traces.stand_for(mark.traces, mark.cuts) }
+  }
+
   terms = Vocabulary(description)
   relatives = find_relatives(description)
   cuts = work_out_cuts(description.marks, relatives, terms)
   marks = List.filled_by(description.marks.size, i => {
     MarkEntry { owner, family, notes, .. } = description.marks[i]
-    Mark { owner: owner.text, at: owner.at, family, relative: relatives[i], cuts: cuts[i], notes }
+    Mark {
+      owner: owner.text,
+      at: owner.at,
+      family,
+      relative: relatives[i],
+      cuts: cuts[i],
+      traces: traces.of(cuts[i], terms),
+      notes,
+    }
   })
 
   Register {
@@ -299,7 +314,8 @@ fn name_cut(step: Step, family: Int, terms: Vocabulary) -> NamedCut {
   }
 
   piece = ear.piece(term.outline, step.spot.place)
-  if geometry.area(piece) == 0 {
+  area = geometry.area(piece)
+  if area == 0 {
     fail step.term.at.problem("\"{term.name}\" misses the ear at {step.spot}")
   }
 
@@ -309,6 +325,7 @@ fn name_cut(step: Step, family: Int, terms: Vocabulary) -> NamedCut {
     word: term.word,
     lies_at: ear.nearest_place(piece, step.spot.place),
     piece: terms.pieces.of(index, step.spot.place),
+    area,
   }
 }
 

@@ -1,7 +1,7 @@
 // Narrows the marks down by what someone made out on a torn or half-seen ear.
 import unicode
 import ./catalog { Catalog }
-import ./marks { Cut, Gap, NamedCut }
+import ./marks { Cut, Gap, Mark, NamedCut }
 import ./places { Spot }
 import ./vocabulary { Look, Vocabulary }
 
@@ -65,13 +65,14 @@ spec fn Glimpse.is_true_of(self, named: NamedCut) -> Bool {
   @looks.has(look) and (@spots.has(spot) or @spots.has(Spot { ..spot, place: named.lies_at }))
 }
 
-// Whether someone who made no mistake could report this of an animal with these cuts.
-spec fn Sighting.is_true_of(self, cuts: [NamedCut]) -> Bool {
+// Whether someone who made no mistake could report this of an animal with this mark. A cut that
+// leaves no trace may be named, but it can't be missed.
+spec fn Sighting.is_true_of(self, mark: Mark) -> Bool {
   nothing_imagined = every seen in @glimpses {
-    any named in cuts { seen.is_true_of(named) }
+    any named in mark.cuts { seen.is_true_of(named) }
   }
 
-  nothing_missed = every named in cuts {
+  nothing_missed = every named in mark.traces {
     if @clear.has(named.cut.spot) and @clear.has(Spot { ..named.cut.spot, place: named.lies_at }) {
       any seen in @glimpses { seen.is_true_of(named) }
     }
@@ -80,10 +81,10 @@ spec fn Sighting.is_true_of(self, cuts: [NamedCut]) -> Bool {
   nothing_imagined and nothing_missed
 }
 
-fn Sighting.fits(self, cuts: [NamedCut]) -> Bool {
-  claim result == @is_true_of(cuts)
+fn Sighting.fits(self, mark: Mark) -> Bool {
+  claim result == @is_true_of(mark)
 
-  @glimpses.all(seen => cuts.any(named => seen.could_be(named))) and cuts.all(named => {
+  @glimpses.all(seen => mark.cuts.any(named => seen.could_be(named))) and mark.traces.all(named => {
     is_in_view = spots_of(named).all(spot => @clear.has(spot))
     not is_in_view or @glimpses.any(seen => seen.could_be(named))
   })
@@ -93,8 +94,8 @@ fn Sighting.fits(self, cuts: [NamedCut]) -> Bool {
 pub fn Sighting.candidates(self, sequence: Catalog) -> List<Int> {
   // The real owner is never ruled out, and a mark that the sighting contradicts always is.
   claim every position in 0..sequence.order.size {
-    result.has(position) == @is_true_of(sequence.mark(position).cuts)
+    result.has(position) == @is_true_of(sequence.mark(position))
   }
 
-  sequence.positions().filter(position => @fits(sequence.mark(position).cuts))
+  sequence.positions().filter(position => @fits(sequence.mark(position)))
 }

@@ -138,3 +138,8 @@ test "a notch leaves no trace in one that holds it, even if they share a side" (
     outer.from() <= inner.from() and inner.to() <= outer.to() and inner.reach(4) <= outer.reach(6)
   expect is_taken_for_the_second(text, ["{spot}: outer"]).1 == is_gone
 }
+
+test "a cut that leaves no trace may still be named" {
+  text = "tip cut: stump\noutline: -30,0 -30,36 30,36 30,0\nfamily: F\nmark: A\nleft tip: stump\nleft middle 1: hole\nmark: B\nleft tip: stump"
+  expect owners_in(text, ["left tip: stump", "left middle 1: hole"], ["left"]) == "A"
+}

@@ -99,17 +99,17 @@ pub fn View.groups(self, sequence: Catalog) -> List<List<Int>> {
   claim every position in 0..sequence.order.size { result.any(group => group.has(position)) }
   claim every group in result { @is_group(group, sequence) }
 
-  keys = List.filled_by(sequence.order.size, position => @key(sequence.mark(position).cuts))
+  keys = List.filled_by(sequence.order.size, position => @key(sequence.mark(position).traces))
   prove every a in 0..keys.size {
     every b in 0..keys.size {
-      (keys[a] == keys[b]) == @confuses(sequence.mark(a).cuts, sequence.mark(b).cuts)
+      (keys[a] == keys[b]) == @confuses(sequence.mark(a).traces, sequence.mark(b).traces)
     }
   } by {
-    keys_tell_apart(self, keys[a], sequence.mark(a).cuts, keys[b], sequence.mark(b).cuts)
+    keys_tell_apart(self, keys[a], sequence.mark(a).traces, keys[b], sequence.mark(b).traces)
   }
 
-  sort_keys =
-    sequence.positions().map(position => ordering.sort_key(@visible(sequence.mark(position).cuts)))
+  sort_keys = sequence.positions()
+    .map(position => ordering.sort_key(@visible(sequence.mark(position).traces)))
   group_positions(keys).sorted_by(group => sort_keys[group[0]])
 }
 
@@ -118,7 +118,8 @@ pub spec fn View.is_group(self, group: [Int], sequence: Catalog) -> Bool {
   group.size > 0
     and (every position in group { 0 <= position < sequence.order.size })
     and every position in 0..sequence.order.size {
-      group.has(position) == @confuses(sequence.mark(group[0]).cuts, sequence.mark(position).cuts)
+      group.has(position)
+        == @confuses(sequence.mark(group[0]).traces, sequence.mark(position).traces)
     }
 }
 

@@ -1,6 +1,8 @@
 // The opening pages: a cover with the contents, and a key that leads from a cut to its marks.
 import ../catalog { Catalog, Lead }
 import ../drawing
+import ../ear
+import ../geometry
 import ../layout { Block, Column, Page, Row }
 import ../marks { Cut, NamedCut }
 import ../places { Side, Spot }
@@ -54,6 +56,7 @@ fn key_entry(catalog: Catalog, runs: Map<Lead, List<Int>>, terms: [Int]) -> Bloc
       word: sample.word,
       lies_at: spot.place,
       piece: register.vocabulary.pieces.of(drawn, spot.place),
+      area: geometry.area(ear.piece(sample.outline, spot.place)),
     })
 
     run = runs.get((sample.look, side)) else continue

@@ -16,9 +16,9 @@ fn group_block(catalog: Catalog, view: View, group: [Int]) -> Block {
   register = catalog.register
   var rows = List<Row>()
   for i, position in group {
-    cuts = catalog.mark(position).cuts
+    mark = catalog.mark(position)
     name = layout.label(catalog.label(position), :label, layout.right_half)
-    picture = drawing.ears(register, cuts, layout.right_half)
+    picture = drawing.ears(register, mark.cuts, layout.right_half)
     if i > 0 {
       rows += name + picture
       continue
@@ -26,7 +26,7 @@ fn group_block(catalog: Catalog, view: View, group: [Int]) -> Block {
 
     count = group.size.with_noun("mark fits", "marks fit")
     rows += layout.beside(layout.paragraph(count, :quiet, layout.left_half), name)
-    rows += layout.beside(drawing.as_seen(register, cuts, view, layout.left_half), picture)
+    rows += layout.beside(drawing.as_seen(register, mark.traces, view, layout.left_half), picture)
   }
 
   layout.divided(rows) + layout.rule()
@@ -38,7 +38,7 @@ fn listed_groups(catalog: Catalog, comparison: Comparison) -> List<List<Int>> {
   claim every group in result {
     every owner in 0..catalog.order.size {
       group.has(owner)
-        == comparison.view.confuses(catalog.mark(group[0]).cuts, catalog.mark(owner).cuts)
+        == comparison.view.confuses(catalog.mark(group[0]).traces, catalog.mark(owner).traces)
     }
   }
 
@@ -47,7 +47,7 @@ fn listed_groups(catalog: Catalog, comparison: Comparison) -> List<List<Int>> {
     result.any(group => group.has(owner))
       or (comparison is :left_torn | :right_torn and every other in 0..catalog.order.size {
         other == owner
-          or not comparison.view.confuses(catalog.mark(owner).cuts, catalog.mark(other).cuts)
+          or not comparison.view.confuses(catalog.mark(owner).traces, catalog.mark(other).traces)
       })
   }
 
