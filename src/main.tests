@@ -365,3 +365,53 @@ test "a hole that partly overlaps, or is written twice, is still expected" with 
       """,
   })
 }
+
+test "a cut right across the ear is a mistake" with scenarios {
+  description = """
+    edge cut: sáhpa
+      outline: -1,0 -1,70 1,70 1,0
+    {common_cuts}
+    family: Giron
+    mark: Máret
+      left tip: gieška
+      left front 3: sáhpa
+      left middle 2: ráigi
+    """
+  expect_run(description, "list", CommandResult {
+    exit_code: 2,
+    stderr: "d.txt:10: \"sáhpa\" cuts across the ear at left front 3\n",
+  })
+}
+
+test "a hole is only a mistake where the ear is too narrow for it" with scenarios {
+  description = """
+    hole: guhkes ráigi
+      outline: -1,-24 -1,24 1,24 1,-24
+    family: Giron
+    mark: Máret
+      left middle 3: guhkes ráigi
+    mark: Ánte
+      like: Máret
+      add right middle 1: guhkes ráigi
+    """
+  expect_run(description, "check", CommandResult {
+    exit_code: 2,
+    stderr: "d.txt:8: \"guhkes ráigi\" cuts across the ear at right middle 1\n",
+  })
+}
+
+test "a deep slit is fine, and so is taking the whole tip" with scenarios {
+  description = """
+    edge cut: čiekŋalis
+      outline: -1,0 -1,50 1,50 1,0
+    tip cut: njuolgu
+      outline: -30,0 -30,36 30,36 30,0
+    family: Giron
+    mark: Máret
+      left front 3: čiekŋalis
+      right tip: njuolgu
+    """
+  expect_run(description, "list", CommandResult {
+    stdout: "1 Máret (Giron)\n  left front 3: čiekŋalis\n  right tip: njuolgu\n",
+  })
+}
