@@ -4,9 +4,6 @@
 - **Does a cut count if two others hide it between them?** The ticket drops a cut that's wholly inside one
   other, and keeps one that only partly overlaps. One that's wholly covered by several is dropped too,
   since it leaves no trace, and expecting it would rule out its owner.
-- **May a cut run right across the ear?** One that does is accepted, and takes away only what its outline
-  encloses. The part beyond it is still drawn, and a cut in that part isn't reported as an overlap.
-  It could be refused instead, or take that whole part away.
 
 ## Rules that must always hold
 1. Every mark appears exactly once in the main sequence, in the order of its most visible cuts.
@@ -15,6 +12,7 @@
 4. Cuts that would overlap on the ear are reported.
 5. The families' terms are printed unchanged.
 6. A torn or half-seen ear never rules out the animal's real owner.
+7. No accepted cut leaves a loose piece of ear.
 
 ## Other rules
 - Ears are drawn as seen from behind the animal: its left ear on the left, tips outward, front edges up.
@@ -46,6 +44,8 @@
 - `remove` takes the cut that it names, or else the same cut under another term.
 - A cut or a relative may be named before it's defined. A family may go on in another file.
 - It's a mistake for a mark to have no cuts, for a cut to miss the ear, or for an outline to cross itself.
+- It's a mistake, at the line that adds or changes it, for a cut to leave any skin that isn't joined to the
+  head, or only by a point. Taking the whole tip is fine. Cuts that only part the ear together overlap.
 - Outlines are rounded to a tenth of a millimeter. Where one only runs along depth 0, it cuts nothing.
 - A cut leaves no trace if the mark's other cuts take all of its skin. `--clear` doesn't expect it, and the
   torn and half-seen pages group the ear without it. It's still listed and reported, and counts for the

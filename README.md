@@ -70,7 +70,8 @@ middle.
 
 **Outlines.** An outline is the path of the knife, as points in millimeters, on an ear that's 120 long
 and 56 wide. A tip cut or an edge cut starts and ends at depth 0. It may run outside the ear, so
-`-20,0 -20,10 20,10 20,0` takes 10 mm straight off the tip.
+`-20,0 -20,10 20,10 20,0` takes 10 mm straight off the tip. But it can't cut across the ear, and leave
+some skin that's no longer joined to the head. That's a mistake at the line that puts it in a mark.
 
 | For | A point's first number | Its second |
 |-|-|-|

@@ -3,8 +3,10 @@
 // cell is wholly inside or wholly outside each polygon.
 part of geometry
 
-// What's between two sides, in one strip. The sides run from left to right.
-data Cell { top: Segment, bottom: Segment }
+import graph
+
+// What's between two sides, in the strip that starts at `left`. The sides run from left to right.
+data Cell { strip: Int, left: ExactPoint, top: Segment, bottom: Segment }
 
 // A side of one of the polygons, which is given by its position.
 data Boundary { side: Segment, polygon: Int }
@@ -51,7 +53,7 @@ fn dividers(sides: [Segment]) -> List<ExactPoint> {
   distinct
 }
 
-// The cells that are inside all of `within`, and outside all of `without`.
+// The cells that are inside all of `within`, and outside all of `without`, strip by strip.
 fn cells(within: [List<Point>], without: [List<Point>]) -> List<Cell> {
   var boundaries = List<Boundary>()
   for polygon, corners in within + without {
@@ -74,7 +76,7 @@ fn cells(within: [List<Point>], without: [List<Point>]) -> List<Cell> {
       (top, bottom, entered) = (across[i - 1].side, across[i].side, across[i - 1].polygon)
       qualifies[entered] = not qualifies[entered]
       if not qualifies.has(false) and top.is_above_between(bottom, left, right) {
-        found.push(Cell { top, bottom })
+        found.push(Cell { strip, left, top, bottom })
       }
     }
   }
@@ -85,4 +87,29 @@ fn cells(within: [List<Point>], without: [List<Point>]) -> List<Cell> {
 // Whether `covers`, between them, hold all of the polygon that's in the window.
 pub fn is_covered(polygon: [Point], covers: [List<Point>], window: [Point]) -> Bool {
   cells([polygon, window], covers).is_empty()
+}
+
+// Whether the two have more than a point in common, on the line at this cell's left.
+fn Cell.opens_into(self, other: Cell) -> Bool {
+  [@top, other.top].all(top => [@bottom, other.bottom].all(bottom => top.is_above(bottom, @left)))
+}
+
+// Whether taking the polygon away leaves a part of the window that isn't joined to its left side.
+pub fn leaves_a_loose_part(polygon: [Point], window: [Point]) -> Bool {
+  remains = cells([window], [polygon])
+  (left_side, left_x) = (remains.size, limits(window)[0])
+  var parts = graph.UnionFind()
+  for i, cell in remains {
+    if cell.left.x == left_x * cell.left.scale and cell.opens_into(cell) {
+      _ = parts.union(i, left_side)
+    }
+
+    for j, other in reverse remains[..i] {
+      if other.strip < cell.strip - 1 { break }
+      if other.strip < cell.strip and cell.opens_into(other) { _ = parts.union(i, j) }
+    }
+  }
+
+  labels = parts.labels(remains.size + 1)
+  labels.any(label => label != labels[left_side])
 }

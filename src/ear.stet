@@ -123,6 +123,11 @@ pub fn overlap(first: [Point], second: [Point]) -> Bool {
   geometry.share_a_point(first, second, border)
 }
 
+// Whether the cut would leave some skin that's no longer joined to the head.
+pub fn cuts_across(outline: Outline, place: Place) -> Bool {
+  geometry.leaves_a_loose_part(cut_out(outline, place), border)
+}
+
 pub data Cutting { outline: read Outline, place: Place }
 
 // Whether the others, between them, take away all the skin that this cut does.

@@ -119,3 +119,24 @@ test "a path overlaps just what its notches do" (notches: Notches, start: Run, l
       == piece(Outline.parse(place.kind(), strokes.join(" ")), place)
   }
 }
+
+fn parts_the_ear(place: Place, path: Str) -> Bool {
+  cuts_across(Outline.parse(place.kind(), path), place)
+}
+
+test parts_the_ear {
+  // The ear is 41.6 mm wide at place 1. Skin that hangs by a single point is loose.
+  :middle(1), "0,-20.8 1,0 0,20.8 -1,0"              => true
+  :middle(1), "0,-20.8 1,0 0,20.7 -1,0"              => false
+  :back(5), "-1,0 0,70 1,0"                          => true
+  // An arch drops the skin inside it, but two notches keep the skin between them.
+  :front(3), "-9,0 -9,9 9,9 9,0 7,0 7,7 -7,7 -7,0"   => true
+  :front(3), "-9,0 -8,9 -7,0 7,0 8,9 9,0"            => false
+  // The tip may be taken from an edge too, but not all except its point.
+  :front(1), "0,0 0,50 36,50 36,0"                   => false
+  :front(1), "0,0 0,50 35,50 35,0"                   => true
+  // Both halves of an ear that's split to its base are joined to the head.
+  :tip, "-1,0 -1,120 1,120 1,0"                      => false
+  :tip, "-30,0 -30,120 30,120 30,0"                  => false
+  :tip, "-30,0 -30,120 30,120 30,0 29,0 0,119 -29,0" => true
+}

@@ -132,6 +132,11 @@ fn Register.new(description: Description) -> Register {
     every mark in result.marks { match_their_terms(mark.cuts, result.vocabulary) }
   }
 
+  // No accepted cut leaves a loose piece of ear, whether it's written or inherited.
+  claim if succeeds {
+    every mark in result.marks { leave_nothing_loose(mark.cuts, result.vocabulary) }
+  }
+
   claim if succeeds {
     every mark in result.marks { traces.stand_for(mark.traces, mark.cuts) }
   }
@@ -166,6 +171,18 @@ spec fn match_their_terms(cuts: [NamedCut], terms: Vocabulary) -> Bool {
       and terms.terms.get(named.term)?.word == named.word
       and terms.pieces.gives(named.term, named.cut.spot.place, named.piece)
   }
+}
+
+spec fn leave_nothing_loose(cuts: [NamedCut], terms: Vocabulary) -> Bool {
+  every named in cuts {
+    leaves_nothing_loose(terms, named.term, named.cut.spot.place)
+  }
+}
+
+spec fn leaves_nothing_loose(terms: Vocabulary, index: Int, place: Place) -> Bool {
+  opaque
+  term = terms.terms.get(index) else return false
+  ear.cuts_across(term.outline, place) returns _ and not ear.cuts_across(term.outline, place)
 }
 
 // There's a cut wherever a step made one, unless a later step removed one there.
@@ -233,12 +250,15 @@ fn work_out_cuts(
   }
 
   claim if succeeds {
-    every _, cuts in result { match_their_terms(cuts, terms) }
+    every _, cuts in result {
+      match_their_terms(cuts, terms) and leave_nothing_loose(cuts, terms)
+    }
   }
 
   var done = Map<Int, List<NamedCut>>(), found = List<Problem>()
   for i in lineage.parents_first(relatives.map(relative => relative?.mark)) {
     invariant every _, cuts in done { match_their_terms(cuts, terms) }
+    invariant every _, cuts in done { leave_nothing_loose(cuts, terms) }
     invariant every j, _ in done { 0 <= j < entries.size and j < relatives.size }
     invariant not found.is_empty()
       or every j, cuts in done { is_worked_out(cuts, entries[j], relatives[j], done) }
@@ -281,6 +301,7 @@ spec fn is_worked_out(
 // Returns what was wrong with the steps that couldn't be taken.
 fn take_steps(edit cuts: List<NamedCut>, entry: MarkEntry, terms: Vocabulary) -> List<Problem> {
   claim if match_their_terms(old cuts, terms) { match_their_terms(cuts, terms) }
+  claim if leave_nothing_loose(old cuts, terms) { leave_nothing_loose(cuts, terms) }
   claim if result.is_empty() { has_written_cuts(cuts, entry.steps) }
   claim every named: NamedCut {
     entry.steps.any(step => step.spot == named.cut.spot) or cuts.has(named) == (old cuts).has(named)
@@ -305,6 +326,10 @@ fn name_cut(step: Step, family: Int, terms: Vocabulary) -> NamedCut {
     terms.pieces.gives(result.term, step.spot.place, result.piece)
   }
 
+  claim if succeeds and step.verb is not :remove {
+    leaves_nothing_loose(terms, result.term, step.spot.place)
+  }
+
   index = terms.find(step.term, family)
   term = terms.terms[index]
   if term.outline.kind != step.spot.place.kind() {
@@ -317,6 +342,11 @@ fn name_cut(step: Step, family: Int, terms: Vocabulary) -> NamedCut {
   area = geometry.area(piece)
   if area == 0 {
     fail step.term.at.problem("\"{term.name}\" misses the ear at {step.spot}")
+  }
+
+  // `remove` may name a cut by a term that's drawn a little differently, and cuts nothing itself.
+  if step.verb is not :remove and ear.cuts_across(term.outline, step.spot.place) {
+    fail step.term.at.problem("\"{term.name}\" cuts across the ear at {step.spot}")
   }
 
   NamedCut {

@@ -172,3 +172,21 @@ test "a cut is refused just if some skin is no longer joined to the head" (comb:
 
   expect mistakes_after_mother("{spot}: comb\n{kind}: comb\noutline: {comb.outline()}") == expected
 }
+
+const deep_slits = """
+  edge cut: deep
+  outline: -1,0 -1,55 1,55 1,0
+  edge cut: deeper
+  outline: -1,0 -1,56 1,56 1,0
+  """
+
+test "a cut across the ear is a mistake where it's written, and not where it's inherited" {
+  lines = "change right back 3: deeper\nmark: C\n{each("like", "mirror of")}: M\n{deep_slits}"
+  expect mistakes_after_mother(lines) == [`f:5: "deeper" cuts across the ear at right back 3`]
+}
+
+test "cuts that only part the ear together are no mistake, and nor is one that no mark has" {
+  expect mistakes_after_mother("left front 3: deep\nleft back 3: deep\n{deep_slits}") == []
+  expect mistakes_after_mother("left front 3: deep\nremove left front 3: deeper\n{deep_slits}")
+    == []
+}
