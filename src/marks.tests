@@ -67,6 +67,12 @@ test "a cut that wouldn't show is a mistake" {
     == [`f:5: "far" misses the ear at left middle 1`]
 }
 
+test "an outline that bends around the ear, and takes nothing, misses it" {
+  outline = "-100,40 -30,40 -30,30 -90,30 -90,20 -60,20 -60,10 -100,10"
+  expect mistakes_after_mother("left middle 3: bent\nhole: bent\noutline: {outline}")
+    == [`f:5: "bent" misses the ear at left middle 3`]
+}
+
 test "of two cuts that look alike, `remove` takes the one that it names" {
   lines = "like: M\nadd right back 3: bihttá\nremove right back 3: bihttá"
   expect child("{lines}\ncut: bihttá\nsame as: notch") == "fork at left tip, notch at right back 3"
