@@ -84,6 +84,11 @@ fn cells(within: [List<Point>], without: [List<Point>]) -> List<Cell> {
   found
 }
 
+// Whether the two share more than a border.
+pub fn share_an_area(first: [Point], second: [Point]) -> Bool {
+  not cells([first, second], []).is_empty()
+}
+
 // Whether `covers`, between them, hold all of the polygon that's in the window.
 pub fn is_covered(polygon: [Point], covers: [List<Point>], window: [Point]) -> Bool {
   cells([polygon, window], covers).is_empty()

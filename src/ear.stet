@@ -97,6 +97,12 @@ pub fn piece(outline: Outline, place: Place) -> List<Point> {
   geometry.clip(cut_out(outline, place), border)
 }
 
+// Whether a cut takes no skin, given its `piece`. That has rounded corners, so it may have a sliver
+// of area where the outline only bends around the ear.
+pub fn misses(outline: Outline, place: Place, removed: [Point]) -> Bool {
+  geometry.area(removed) == 0 or not geometry.share_an_area(cut_out(outline, place), border)
+}
+
 // The place that a piece's center is nearest to, along the ear. That's the place where it was cut,
 // unless its outline is drawn well off to one side.
 pub fn nearest_place(removed: [Point], place: Place) -> Place {
@@ -169,7 +175,7 @@ pub type Placement { place: Place, outline: Shape, piece: Shape }
 pub fn place_on_ear(outline: Outline, place: Place) -> Placement? {
   if outline.kind != place.kind() { return none }
   removed = piece(outline, place)
-  if geometry.area(removed) == 0 { return none }
+  if misses(outline, place, removed) { return none }
   Placement { place, outline: Shape(outline.polygon), piece: Shape(removed) }
 }
 

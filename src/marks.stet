@@ -339,8 +339,7 @@ fn name_cut(step: Step, family: Int, terms: Vocabulary) -> NamedCut {
   }
 
   piece = ear.piece(term.outline, step.spot.place)
-  area = geometry.area(piece)
-  if area == 0 {
+  if ear.misses(term.outline, step.spot.place, piece) {
     fail step.term.at.problem("\"{term.name}\" misses the ear at {step.spot}")
   }
 
@@ -355,7 +354,7 @@ fn name_cut(step: Step, family: Int, terms: Vocabulary) -> NamedCut {
     word: term.word,
     lies_at: ear.nearest_place(piece, step.spot.place),
     piece: terms.pieces.of(index, step.spot.place),
-    area,
+    area: geometry.area(piece),
   }
 }
 
