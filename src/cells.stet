@@ -35,11 +35,14 @@ fn Segment.is_above_between(self, other: Segment, left: ExactPoint, right: Exact
   @is_above(other, left) or @is_above(other, right)
 }
 
-// A point on each line between two strips, from left to right.
+// A point on each line between two strips, from left to right. The sides have to run that way too.
 fn dividers(sides: [Segment]) -> List<ExactPoint> {
   var points = sides.flat_map(side => [side.start.exact(), side.end.exact()])
   for i, side in sides {
-    points += sides[..i].filter_map(other => side.crossing(other))
+    for other in sides[..i] {
+      if other.end.x <= side.start.x or side.end.x <= other.start.x { continue }
+      if side.crossing(other) is some(point) { points.push(point) }
+    }
   }
 
   points.sort_with((a, b) => a.is_left_of(b))
