@@ -43,3 +43,23 @@ test "no page break comes between a picture and its name" (marks: Few, words: Fe
     expect not (bottom.contains("Máret") and bottom.contains("font-weight='700'"))
   }
 }
+
+// The size and the text of the heading on the first pocket page, when one cut has all these names.
+fn running_heading(names: [Text]) -> (F64, Text) {
+  var text = "family: A\nmark: M\nleft tip: {names[0]}\n"
+  text += "tip cut: {names[0]}\noutline: -30,0 -30,36 30,36 30,0\n"
+  for name in names[1..] { text += "cut: {name}\nsame as: {names[0]}\n" }
+  catalog = samples.catalog(text)
+  drawn = pocket.pages(catalog)
+  expect samples.lines(drawn).join(" ").starts_with("Left ear: {names.join(" / ")} 1 M (A)")
+
+  html = document.bind("", drawn).text()
+  (_, some(tag)) = html.cut_text("font-size='") else panic("the page has no text")
+  (_, some(content)) = tag.cut('>') else panic("the tag doesn't end")
+  (tag.cut('\'').0.to_float() else panic("the size isn't a number"), content.cut('<').0)
+}
+
+test "a running heading keeps its size when its cut has many names" {
+  names = List.filled_by(9, i => "gieskka{i}")
+  expect running_heading(names) == (25.0, "Left ear: gieskka0 / gieskka1 / gieskka2 …")
+}
