@@ -63,3 +63,33 @@ test "a running heading keeps its size when its cut has many names" {
   names = List.filled_by(9, i => "gieskka{i}")
   expect running_heading(names) == (25.0, "Left ear: gieskka0 / gieskka1 / gieskka2 …")
 }
+
+type NameLength = Int where 1 <= it <= 34
+type NameLengths = List<NameLength> where 1 <= it.size <= 10
+
+// In hundredths of the type's size, of which a heading has room for 2,400.
+fn heading_width(names: [Text]) -> Int {
+  505 + names.sum(name => 64 * name.size) + 166 * (names.size - 1)
+}
+
+test "a running heading has full size, and as many whole names as fit" (
+  lengths: NameLengths,
+  is_short: Bool,
+) {
+  names = List.filled_by(lengths.size, i => {
+    "{"a".repeat(if is_short { lengths[i] % 6 } else { lengths[i] - 1 })}{i}"
+  })
+
+  (size, text) = running_heading(names)
+  shown = text.trim_prefix("Left ear: ").trim_suffix(" …").split('/').map(name => name.trim())
+  expect shown.size >= 1 and shown.join(" ") == names.first_items(shown.size).join(" ")
+  expect text.ends_with(" …") == (shown.size < names.size)
+  expect (size == 25.0) == (heading_width(names[..1]) <= 2400)
+
+  room_for = List.filled_by(names.size + 1, count => {
+    heading_width(names[..count]) + 133 * Int(count < names.size) <= 2400
+  })
+
+  expect shown.size == 1 or room_for[shown.size]
+  expect not room_for[shown.size + 1..].has(true)
+}

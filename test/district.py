@@ -114,6 +114,14 @@ def pocket_entry(mark, band):
     return entry(texts | cut_lists(mark), [picture("whole", mark.cuts)])
 
 
+def check_running_heading(page, title):
+    """Only the wide notch has a name that can't fit alone."""
+    names = title.split(" / ")
+    choices = [title] + [f"{' / '.join(names[:count])} …" for count in range(1, len(names))]
+    assert page.heading in choices, page.heading
+    assert (page.heading_size == 25) == (model.WIDE_NOTCH.name not in names[0]), page.heading
+
+
 def check_pocket_pages(part):
     expected = []
     for title, marks in itertools.groupby(district.sequence, run_title):
@@ -125,7 +133,7 @@ def check_pocket_pages(part):
         rules = [element.get("fill") == "#bbb" for element in page.elements]
         first, done = done + 1, done + sum(rules)
         assert page.corner == number_range(first, done if rules[-1] else done + 1), page.corner
-        assert page.heading == run_title(district.sequence[first - 1]), page.heading
+        check_running_heading(page, run_title(district.sequence[first - 1]))
 
 
 def check_key(part):

@@ -15,7 +15,7 @@ STYLES = {  # by baseline, weight and color
     "25 700 #a31515": "alert",
 }
 
-Page = collections.namedtuple("Page", "heading corner elements")
+Page = collections.namedtuple("Page", "heading heading_size corner elements")
 
 # What's between two rules. `texts` has the words in each style and column, with their lines joined.
 Entry = collections.namedtuple("Entry", "texts pictures")
@@ -82,7 +82,8 @@ def read_page(svg, number):
     assert tops == sorted(set(tops)), "the rows go down the page, and end above its footer"
     assert rows[0].find("g[@class='ears']") is None, "a picture is on the page of its name"
     elements = [element for row in rows for element in row]
-    return Page("".join(heading.itertext()), "".join(corner.itertext()), elements)
+    size = float(heading.find("text").get("font-size"))
+    return Page("".join(heading.itertext()), size, "".join(corner.itertext()), elements)
 
 
 class Book:
