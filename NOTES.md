@@ -40,6 +40,8 @@
   they were defined, without the spaces at their ends. A control character in one is a mistake.
 - Lines end in LF or CR LF. Any other line break inside a line is a mistake, even in a comment.
 - Text is broken only at spaces. A word that's too long for its column is set smaller.
+- A pocket page's running heading keeps its size, with as many whole names as fit, in order, and then "…".
+  The first name is always there, and is set smaller only if it can't fit alone. The bar gives every name.
 - An inherited cut keeps the relative's term. After `mirror of:`, changes name the new mark's own ears.
 - `remove` takes the cut that it names, or else the same cut under another term.
 - A cut or a relative may be named before it's defined. A family may go on in another file.

@@ -61,7 +61,7 @@ fn running_heading(names: [Text]) -> (F64, Text) {
 
 test "a running heading keeps its size when its cut has many names" {
   names = List.filled_by(9, i => "gieskka{i}")
-  expect running_heading(names) == (25.0, "Left ear: gieskka0 / gieskka1 / gieskka2 …")
+  expect running_heading(names) == (25.0, "Left ear: gieskka0 / gieskka1 …")
 }
 
 type NameLength = Int where 1 <= it <= 34
@@ -92,4 +92,11 @@ test "a running heading has full size, and as many whole names as fit" (
 
   expect shown.size == 1 or room_for[shown.size]
   expect not room_for[shown.size + 1..].has(true)
+}
+
+test "a heading's first name is only set smaller if it can't fit alone" {
+  (fits, too_long) = ("a".repeat(29), "a".repeat(30))
+  expect running_heading([fits, "b"]) == (25.0, "Left ear: {fits} …")
+  expect running_heading([too_long]) == (24.7, "Left ear: {too_long}")
+  expect running_heading([too_long, "b"]) == (23.5, "Left ear: {too_long} …")
 }

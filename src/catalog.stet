@@ -203,10 +203,12 @@ proof fn leads_are_in_order(
   claim is_no_later(first_lead, second_lead)
 }
 
-// The title of the run that a mark is in, such as "Left ear: gieška".
-pub fn Catalog.run_title(self, position: Int) -> Text {
+// The title of the run that a mark is in, with a part for each name: "Left ear: gieška", "sárgu".
+pub fn Catalog.run_title(self, position: Int) -> List<Text> {
   (look, side) = @lead(position)
-  "{side.title}: {@register.vocabulary.names_of(look)}"
+  var parts = @register.vocabulary.names_of(look)
+  parts[0] = "{side.title}: {parts[0]}"
+  parts
 }
 
 pub fn Catalog.warning(self, mark: Mark, message: Str) -> Problem {

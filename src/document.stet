@@ -9,7 +9,7 @@ fn placed(row: Row, top: Int) -> Html { "<g transform='translate(75 {top})'>{row
 
 fn draw_page(page: Page, number: Int) -> Html {
   var parts: List<Html> = [
-    placed(layout.line(page.heading, :quiet, Column { width: 600 }), 58),
+    placed(layout.running_heading(page.heading), 58),
     placed(layout.line(page.corner, :name, Column { x: 620, width: 280, anchor: :end }), 50),
   ]
 

@@ -84,6 +84,31 @@ pub fn line(text: Str, style: Style, column: Column = Column {}) -> Row {
   }
 }
 
+const heading_room = 600
+const ellipsis = " …"
+
+fn fits_heading(text: Str) -> Bool { text_width(text, :quiet) <= F64(heading_room) }
+
+// Joins as many whole names as fit at the top of a page. The first is always there.
+pub fn shorten_heading(names: [Text]) -> Text {
+  whole = names.join(" / ")
+  if names.size == 1 or fits_heading(whole) { return whole }
+
+  var kept = names[0]
+  for name in names[1..] {
+    if not fits_heading("{kept} / {name}{ellipsis}") { break }
+    kept += " / {name}"
+  }
+
+  kept + ellipsis
+}
+
+// A name that only just fits keeps its size, and its ellipsis hangs into the gap beside it.
+pub fn running_heading(text: Str) -> Row {
+  room = if fits_heading(text.trim_suffix(ellipsis)) { width } else { heading_room }
+  line(text, :quiet, Column { width: room })
+}
+
 pub fn paragraph(text: Str, style: Style, column: Column = Column {}) -> List<Row> {
   wrap(text, style, column.width).map(part => line(part, style, column))
 }

@@ -89,9 +89,9 @@ pub fn Vocabulary.find(self, name: Written, family: Int?) -> Int { @names.find(n
 // The positions in `terms` of all that any family means by this name.
 pub fn Vocabulary.find_all(self, name: Str) -> List<Int> { @names.find_all(name) }
 
-// All the names that a cut goes by, such as "biehkki / bihttá".
-pub fn Vocabulary.names_of(self, look: Look) -> Text {
-  Set.of(@terms.filter(term => term.look == look).map(term => term.name)).keys().join(" / ")
+// All the names that a cut goes by.
+pub fn Vocabulary.names_of(self, look: Look) -> List<Text> {
+  Set.of(@terms.filter(term => term.look == look).map(term => term.name)).keys()
 }
 
 fn resolve_outlines(entries: [CutEntry], names: Directory) -> List<Outline> {

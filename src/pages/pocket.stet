@@ -38,7 +38,7 @@ pub fn entry(catalog: Catalog, position: Int) -> Block {
 pub fn pages(catalog: Catalog) -> List<Page> {
   var blocks = List<Block>()
   for _, run in catalog.runs() {
-    blocks.push(layout.band(catalog.run_title(run[0])) + entry(catalog, run[0]))
+    blocks.push(layout.band(catalog.run_title(run[0]).join(" / ")) + entry(catalog, run[0]))
     for position in run[1..] { blocks.push(entry(catalog, position)) }
   }
 
@@ -47,7 +47,7 @@ pub fn pages(catalog: Catalog) -> List<Page> {
     numbers = page.rows.filter_map(row => row.number)
     (some(first), some(last)) = (numbers.first(), numbers.last()) else return page
     Page {
-      heading: catalog.run_title(first - 1),
+      heading: layout.shorten_heading(catalog.run_title(first - 1)),
       corner: layout.numbers(first, last),
       rows: page.rows,
     }
