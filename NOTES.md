@@ -16,6 +16,9 @@
 
 ## Other rules
 - Ears are drawn as seen from behind the animal: its left ear on the left, tips outward, front edges up.
+- Marks are compared by what's gone from the ear, whatever the name, kind or place that describes it. Two
+  cuts are the same if their pieces, or their outlines at one place, are within 1.5 mm of each other, or
+  if a chain of such cuts joins them. Each is still drawn as given.
 - Marks differ by a single cut if neither has more than one cut that the other lacks. That covers a cut
   added, left out, moved or exchanged for another.
 - Marks read alike if neither has more than one unmatched cut. A cut is matched if the other mark has the
@@ -25,13 +28,10 @@
   cut that the other's ears lack is ringed. A mark's pointer lines go by their lowest number.
 - A cut's visibility is the area that it takes away, so a long, thin slit ranks low.
 - Names and terms are the families', but the book's own words, such as "left ear", are English.
-- Otherwise, marks are compared by what's gone from the ear, whatever the name, kind or place that describes it. Two
-  cuts are the same if their pieces, or their outlines at one place, are within 1.5 mm of each other, or
-  if a chain of such cuts joins them. Each is still drawn as given.
 - The key and the order go by shape, to within the same 1.5 mm. Edge cuts or holes have one entry wherever
   they're drawn along the ear, and it shows the outline that's most nearly centered.
 - A cut that's written twice in a mark is an overlap, and otherwise counts as one cut.
-- Marks that are mirror images, or that look the same, point to each other too.
+- Marks that are mirror images, or that look the same, point to each other too. Terms play no part there.
 - Marks sort by their most visible cut, then its ear (left first), then its place, and then by their
   next cut in the same way. Cuts of equal area, and marks that tie, keep their written order.
 - Cuts that only touch count as overlapping, and so does a cut that's inside another's outline. Cuts

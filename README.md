@@ -20,7 +20,12 @@ file of A6 pages, to read on a phone or print from a browser. It has:
 `check` only reports problems, and `list` prints the main sequence as text. `compare` lists the marks
 that fit what you made out on an animal, or draws them if you add `-o FILE`. Give `--saw` for each cut
 that you saw, and `--clear` for each part that you're sure has no other cuts. A part can be as wide as
-`left` or `left back`, or as narrow as `left back 3`.
+`left` or `left back`, or as narrow as `left back 3`. A cut that lies wholly in skin that's cut away
+can't be seen, so `--clear` doesn't expect it, and nor do the book's comparisons.
+
+A mark points to those that it's `One cut from`, `Looks the same as` or is a `Mirror image of`. It also
+says `Reads like` if another mark is within one cut of it once you go by the terms too, however each
+family draws them.
 
 Every command takes several files, so each family can keep its own. The exit code is 0 if all is well.
 It's 1 if the work was done, but cuts overlap or two marks look the same. It's 2 if the work couldn't be
@@ -100,10 +105,11 @@ tested.
 | Each mark once | Each mark that was read is in the main sequence exactly once. Breaking rows into pages loses none, repeats none and keeps their order. | Reading the lines, making each mark's rows, and keeping a name on its picture's page. |
 | The order | Marks go by their most visible cut, its ear and its place, and then by their next cut. Ties keep their written order. Cuts that are found to have one shape rank together, by the largest of them. Each range of the key holds just the marks that its cut leads. | Measuring a cut's area, whether two have one shape, and printing a range beside its ear. |
 | Left and right | A cut that's written goes on the ear and at the place that its line names. At the places that its lines don't name, a mark has just its relative's cuts, with their terms. Those all change ears in a mirror, and none do otherwise. The cuts that are picked out for one ear are all of that ear's, and none of the other's. | Reading `left` and `right`, finding the relative by name, and drawing each ear on its side. |
-| Twins | Marks that differ by a single cut, or by none, or are mirror images, are each other's twins, and no others are. A mark's pointers name all of its twins. Cuts that are found to take the same piece of an ear count as one, however they're described. | Whether two cuts take the same piece, that others stay apart, and putting the pointers and the pairs on the page. |
+| Twins | Marks that differ by a single cut, on the ear or in their words, or by none, or are mirror images, are each other's twins, and no others are. A mark's pointers name all of its twins. Cuts that are found to take the same piece of an ear count as one, however they're described. | Whether two cuts take the same piece, that others stay apart, and putting the pointers and the pairs on the page. |
 | Overlaps | Every command that does its work prints a warning for each pair of a mark's cuts that overlap, and exits with 1. | The geometry that places two cuts and says whether they meet, the warning's words, and its copy in the pocket pages. |
-| Terms | Cuts and marks keep the names that were read. Breaking text into lines keeps every character. | Finding a cut by its name, and printing that name unchanged. |
-| A torn or half-seen ear | Each group in the book's comparisons has just the marks that show the same cuts. A mark is left out only from a torn ear's pages, and only if it can't be taken for another. `compare` keeps just the marks that agree with a sighting. | Where a cut lies, drawing each group under the right heading, and reading a sighting. |
+| Loose skin | No mark has a cut that's found to cut across the ear, whether it's written or inherited. | The geometry that finds loose skin, and the mistake's line and words. |
+| Terms | Cuts and marks keep the names that were read. Breaking text into lines keeps every character. | Finding a cut by its name, printing that name unchanged, and fitting whole names in a running heading. |
+| A torn or half-seen ear | Each group in the book's comparisons has just the marks that show the same cuts. A mark is left out only from a torn ear's pages, and only if it can't be taken for another. `compare` keeps just the marks that agree with a sighting. Both go by the cuts that are found to leave a trace, which are the mark's own, with at least one in each ear that's cut. | Where a cut lies, whether others hide it, drawing each group under the right heading, and reading a sighting. |
 
 The proof about relatives relies on no mark being worked out twice, which is checked on every run.
 
