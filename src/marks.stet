@@ -134,7 +134,7 @@ fn Register.new(description: Description) -> Register {
 
   // No accepted cut leaves a loose piece of ear, whether it's written or inherited.
   claim if succeeds {
-    every mark in result.marks { leave_nothing_loose(mark.cuts, result.vocabulary) }
+    every mark in result.marks { keep_skin_attached(mark.cuts, result.vocabulary) }
   }
 
   claim if succeeds {
@@ -173,7 +173,7 @@ spec fn match_their_terms(cuts: [NamedCut], terms: Vocabulary) -> Bool {
   }
 }
 
-spec fn leave_nothing_loose(cuts: [NamedCut], terms: Vocabulary) -> Bool {
+spec fn keep_skin_attached(cuts: [NamedCut], terms: Vocabulary) -> Bool {
   every named in cuts {
     leaves_nothing_loose(terms, named.term, named.cut.spot.place)
   }
@@ -251,14 +251,14 @@ fn work_out_cuts(
 
   claim if succeeds {
     every _, cuts in result {
-      match_their_terms(cuts, terms) and leave_nothing_loose(cuts, terms)
+      match_their_terms(cuts, terms) and keep_skin_attached(cuts, terms)
     }
   }
 
   var done = Map<Int, List<NamedCut>>(), found = List<Problem>()
   for i in lineage.parents_first(relatives.map(relative => relative?.mark)) {
     invariant every _, cuts in done { match_their_terms(cuts, terms) }
-    invariant every _, cuts in done { leave_nothing_loose(cuts, terms) }
+    invariant every _, cuts in done { keep_skin_attached(cuts, terms) }
     invariant every j, _ in done { 0 <= j < entries.size and j < relatives.size }
     invariant not found.is_empty()
       or every j, cuts in done { is_worked_out(cuts, entries[j], relatives[j], done) }
@@ -301,7 +301,7 @@ spec fn is_worked_out(
 // Returns what was wrong with the steps that couldn't be taken.
 fn take_steps(edit cuts: List<NamedCut>, entry: MarkEntry, terms: Vocabulary) -> List<Problem> {
   claim if match_their_terms(old cuts, terms) { match_their_terms(cuts, terms) }
-  claim if leave_nothing_loose(old cuts, terms) { leave_nothing_loose(cuts, terms) }
+  claim if keep_skin_attached(old cuts, terms) { keep_skin_attached(cuts, terms) }
   claim if result.is_empty() { has_written_cuts(cuts, entry.steps) }
   claim every named: NamedCut {
     entry.steps.any(step => step.spot == named.cut.spot) or cuts.has(named) == (old cuts).has(named)
