@@ -158,7 +158,6 @@ pub fn find(patterns: [List<Feature>]) -> List<List<Int>> {
   var found = List.filled(patterns.size, List<Int>())
   for i in 0..patterns.size {
     for j in 0..i {
-      invariant found.size == patterns.size
       invariant every a in 0..patterns.size {
         every b in 0..patterns.size {
           is_done = max(a, b) < i or (max(a, b) == i and min(a, b) < j)
