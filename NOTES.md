@@ -1,18 +1,21 @@
 # Notes
 
 ## Open questions
-- **Does a cut count if two others hide it between them?** The ticket drops a cut that's wholly inside one
-  other, and keeps one that only partly overlaps. One that's wholly covered by several is dropped too,
-  since it leaves no trace, and expecting it would rule out its owner.
+- **Should two counts add up when a correction makes them the same `--saw`?** Say that you gave
+  `1 left front: biehkki` and `1 left back: biehkki`, and both notches were really behind. Moving the
+  first gives the same `--saw` twice, which the ticket says is one. So with `--clear left`, a mark with
+  two notches behind isn't near. Without the counts, or with each notch's place, it is.
 
 ## Rules that must always hold
 1. Every mark appears exactly once in the main sequence, in the order of its most visible cuts.
-2. Left and right ears are never swapped.
+2. Left and right ears are never swapped. A mark is listed and drawn with its own, even if the one who
+   saw it exchanged them.
 3. Marks that differ by a single cut, on the ear or in their words, always point to each other.
 4. Cuts that would overlap on the ear are reported.
 5. The families' terms are printed unchanged.
-6. A torn or half-seen ear never rules out the animal's real owner.
+6. A torn or half-seen ear never rules out the animal's real owner, whatever is rightly counted.
 7. No accepted cut leaves a loose piece of ear.
+8. After one slip of its five kinds, `--near` always shows the real owner. It never shows a mark twice.
 
 ## Other rules
 - Ears are drawn as seen from behind the animal: its left ear on the left, tips outward, front edges up.
@@ -49,13 +52,25 @@
 - It's a mistake, at the line that adds or changes it, for a cut to leave any skin that isn't joined to the
   head, or only by a point. Taking the whole tip is fine. Cuts that only part the ear together overlap.
 - Outlines are rounded to a tenth of a millimeter. Where one only runs along depth 0, it cuts nothing.
-- A cut leaves no trace if the mark's other cuts take all of its skin. `--clear` doesn't expect it, and the
-  torn and half-seen pages group the ear without it. It's still listed and reported, and counts for the
-  order, twins and `--saw`. Where cuts hide each other, the larger stays, and one that's written twice stays.
+- A cut leaves no trace if the mark's other cuts take all of its skin, alone or between them. `--clear`
+  doesn't expect it, and the torn and half-seen pages group the ear without it. It's still listed and
+  reported, and counts for the order, twins and `--saw`, even toward a count. Where cuts hide each other,
+  the larger stays, and one that's written twice stays.
 - In the book, a torn ear has lost its tip and the cuts that lie at places 1 and 2. A cut lies at the
   place along the ear that's nearest its center, even if it was described at another.
 - A part of the book that would be empty is left out.
-- In `compare`, a term stands for every cut that any family calls by it, and giving the same `--saw`
-  twice doesn't ask for two cuts. Finding no mark isn't a failure. A cut that lies away from the place
-  it was described at may be seen at either, and is only missed if both are clear.
+- In `compare`, a term stands for every cut that any family calls by it. Finding no mark isn't a failure.
+  A cut that lies away from the place it was described at may be seen at either, and is only missed if
+  both are clear.
+- `?` agrees with a cut that's described in that part or lies there, or that takes the same piece as some
+  term's cut that would lie there. It means that even if a family has a cut named `?`.
+- A count is a whole number from 1 to 9. At least that many different cuts agree with its `--saw`. Of
+  those that `--clear` expects, at most that many agree with it and with no other `--saw`.
+- One cut may agree with several `--saw`. Two with the same count, part and term are one, whatever their
+  case or spacing, and are corrected together. Two terms for one cut make two `--saw`.
+- `--near` tries one correction at a time: a `--saw` misplaced, the ears exchanged, a `--saw` that was
+  another cut, a cut missed, and a `--saw` that was one too many. A mark goes under the first that it fits.
+- A misplaced `--saw` goes from one place to any other in that ear, or from a whole edge to the other edge.
+- "Look again" names up to three parts where the marks that are shown differ, by the cuts that lie there
+  and leave a trace. The smallest largest group comes first. Ties go tip, front, back, middle, left ear first.
 - The output file is replaced whole or not at all, and can't be one of the descriptions.
