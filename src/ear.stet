@@ -179,6 +179,8 @@ pub fn place_on_ear(outline: Outline, place: Place) -> Placement? {
   Placement { place, outline: Shape(outline.polygon), piece: Shape(removed) }
 }
 
+pub fn Placement.lies_at(self) -> Place { nearest_place(@piece.polygon, @place) }
+
 // Whether two cuts would leave an ear looking the same.
 pub fn take_the_same(first: Placement?, second: Placement?) -> Bool {
   first is some(one)

@@ -75,6 +75,7 @@ pub Spot is Shown {
 }
 
 pub const all_spots = list_spots()
+pub const all_places = all_spots.filter(spot => spot.side is :left).map(spot => spot.place)
 
 fn list_spots() -> List<Spot> {
   var spots = List<Spot>()

@@ -1,13 +1,18 @@
 // Narrows the marks down by what someone made out on a torn or half-seen ear.
 import unicode
 import ./catalog { Catalog }
-import ./marks { Cut, Gap, Mark, NamedCut }
-import ./places { Spot }
+import ./ear
+import ./marks { Cut, Mark, NamedCut }
+import ./pieces { Piece }
+import ./places { Place, Spot }
 import ./vocabulary { Look, Vocabulary }
 
-// A cut that was seen. It has one of these looks, and is at one of these spots. Or its owner
-// describes it in some other way, and it leaves one of these gaps.
-data Glimpse { looks: List<Look>, spots: List<Spot>, gaps: List<Gap> }
+// What a cut's name stands for. The cut has one of these looks, or any look if it wasn't named. Or
+// its owner describes it in some other way, and it takes the piece that's given for its place.
+data Meaning { looks: List<Look>?, pieces: Set<(Place, Piece)> }
+
+// A cut that was seen at one of these spots.
+data Glimpse { meaning: Meaning, spots: List<Spot> }
 
 // A spot is clear if it was seen so well that no cut there was missed.
 pub type Sighting { glimpses: List<Glimpse>, clear: List<Spot> }
@@ -25,20 +30,37 @@ fn parse_region(text: Str) -> List<Spot> {
   spots
 }
 
-fn parse_glimpse(text: Str, terms: Vocabulary) -> Glimpse {
-  (region, some(name)) = text.cut(':')
-    else fail BadSighting { message: "expected \"PLACE: CUT\", but got \"{text}\"" }
-  meanings = terms.find_all(name)
-  if meanings.is_empty() {
+// What `?` stands for.
+fn Meaning.any_cut(terms: Vocabulary) -> Meaning {
+  var taken = Set<(Place, Piece)>()
+  for index, term in terms.terms {
+    for place in places.all_places {
+      placed = ear.place_on_ear(term.outline, place) else continue
+      taken.add((placed.lies_at(), terms.pieces.of(index, place)))
+    }
+  }
+
+  Meaning { looks: none, pieces: taken }
+}
+
+fn parse_meaning(name: Str, terms: Vocabulary) -> Meaning {
+  if unicode.trim(name) == "?" { return Meaning.any_cut(terms) }
+  found = terms.find_all(name)
+  if found.is_empty() {
     fail BadSighting { message: "there's no cut named \"{unicode.trim(name)}\"" }
   }
 
-  spots = parse_region(region)
-  gaps = meanings.flat_map(term => {
-    spots.map(spot => Gap { side: spot.side, piece: terms.pieces.of(term, spot.place) })
+  taken = found.flat_map(term => {
+    places.all_places.map(place => (place, terms.pieces.of(term, place)))
   })
 
-  Glimpse { looks: meanings.map(term => terms.terms[term].look), spots, gaps }
+  Meaning { looks: found.map(term => terms.terms[term].look), pieces: Set.of(taken) }
+}
+
+fn parse_glimpse(text: Str, terms: Vocabulary) -> Glimpse {
+  (region, some(name)) = text.cut(':')
+    else fail BadSighting { message: "expected \"PLACE: CUT\", but got \"{text}\"" }
+  Glimpse { meaning: parse_meaning(name, terms), spots: parse_region(region) }
 }
 
 // `saw` has texts such as "left back: biehkki", and `clear` such as "right".
@@ -55,14 +77,38 @@ fn spots_of(named: NamedCut) -> [Spot; 2] {
 }
 
 fn Glimpse.could_be(self, named: NamedCut) -> Bool {
-  @gaps.has(named.gap())
-    or (@looks.has(named.cut.look) and spots_of(named).any(spot => @spots.has(spot)))
+  claim result == @is_true_of(named)
+
+  if spots_of(named).any(spot => @spots.has(spot)) {
+    looks = @meaning.looks else return true
+    if looks.has(named.cut.look) { return true }
+  }
+
+  @spots.any(spot => {
+    spot.side == named.cut.spot.side and @meaning.pieces.has((spot.place, named.piece))
+  })
 }
 
 spec fn Glimpse.is_true_of(self, named: NamedCut) -> Bool {
   Cut { look, spot } = named.cut
-  if @gaps.has(Gap { side: spot.side, piece: named.piece }) { return true }
-  @looks.has(look) and (@spots.has(spot) or @spots.has(Spot { ..spot, place: named.lies_at }))
+  has_the_look = if @meaning.looks is some(looks) { looks.has(look) } else { true }
+  is_there = @spots.has(spot) or @spots.has(Spot { ..spot, place: named.lies_at })
+  (has_the_look and is_there) or any other in @spots {
+    other.side == spot.side and @meaning.pieces.has((other.place, named.piece))
+  }
+}
+
+// A cut may be written twice, from two places. `?` at either of them stands for both lines.
+fn Glimpse.accounts_for(self, named: NamedCut, mark: Mark) -> Bool {
+  @could_be(named)
+    or (@meaning.looks is none
+      and mark.cuts.any(again => again.gap() == named.gap() and @could_be(again)))
+}
+
+spec fn Glimpse.tells_of(self, named: NamedCut, mark: Mark) -> Bool {
+  @is_true_of(named)
+    or (@meaning.looks is none
+      and any again in mark.cuts { again.gap() == named.gap() and @is_true_of(again) })
 }
 
 // Whether someone who made no mistake could report this of an animal with this mark. A cut that
@@ -74,7 +120,7 @@ spec fn Sighting.is_true_of(self, mark: Mark) -> Bool {
 
   nothing_missed = every named in mark.traces {
     if @clear.has(named.cut.spot) and @clear.has(Spot { ..named.cut.spot, place: named.lies_at }) {
-      any seen in @glimpses { seen.is_true_of(named) }
+      any seen in @glimpses { seen.tells_of(named, mark) }
     }
   }
 
@@ -86,7 +132,7 @@ fn Sighting.fits(self, mark: Mark) -> Bool {
 
   @glimpses.all(seen => mark.cuts.any(named => seen.could_be(named))) and mark.traces.all(named => {
     is_in_view = spots_of(named).all(spot => @clear.has(spot))
-    not is_in_view or @glimpses.any(seen => seen.could_be(named))
+    not is_in_view or @glimpses.any(seen => seen.accounts_for(named, mark))
   })
 }
 

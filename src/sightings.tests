@@ -55,6 +55,39 @@ test "a cut that lies away from its place may be seen at either, or torn off" {
   expect owners_in(text, [], ["left middle 2", "left middle 3"]) == ""
 }
 
+test "a cut that wasn't named agrees with any in that part" {
+  expect owners(["left tip: ?"], []) == "ABC"
+  expect owners(["right front:?"], []) == "BD"
+  expect owners(["left back 4: ?"], []) == "C"
+  expect owners(["left middle: ?"], []) == ""
+  expect owners(["left: ?"], ["left", "right"]) == "AC"
+  expect owners(["left back: ?"], ["left"]) == ""
+}
+
+test "a cut that wasn't named may be seen where it's described, or where it lies" {
+  text = """
+    {samples.hole_aside}
+    family: F
+    mark: A
+    left middle 3: aside
+    mark: B
+    left middle 2: hole
+    mark: C
+    left middle 3: aside
+    left middle 2: hole
+    """
+  expect owners_in(text, ["left middle 2: ?"], ["left"]) == "ABC"
+  expect owners_in(text, ["left middle 3: ?"], ["left"]) == "AC"
+  expect owners_in(text, ["left middle {each(1, 4)}: ?"], []) == ""
+}
+
+test "a notch that's described as a hole in the edge is still a cut in that edge" {
+  text = "hole: bite\noutline: -4,28 0,20 4,28\nfamily: F\nmark: A\nleft middle 3: bite"
+  name = each("notch", "?")
+  expect owners_in(text, ["left {each("front", "front 3")}: {name}"], ["left"]) == "A"
+  expect owners_in(text, ["{each("left back", "left front 2", "right")}: {name}"], []) == ""
+}
+
 test "a sighting that can't be read says why" {
   expect owners(["left tip"], []) == `expected "PLACE: CUT", but got "left tip"`
   expect owners(["left tip: axe"], []) == `there's no cut named "axe"`
