@@ -28,7 +28,7 @@ data BookOptions {
 }
 
 data CompareOptions {
-  saw: List<Text>,    // a cut that you saw, such as "left back: biehkki" or "left back: ?"
+  saw: List<Text>,    // what you saw, such as "left back: biehkki" or "2 left back: ?"
   clear: List<Text>,  // a part with no other cuts, such as "right" or "left tip"
   out: cli.File?,     // draw the marks in this HTML file, in place of listing them
 }

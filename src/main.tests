@@ -415,3 +415,109 @@ test "a deep slit is fine, and so is taking the whole tip" with scenarios {
     stdout: "1 Máret (Giron)\n  left front 3: čiekŋalis\n  right tip: njuolgu\n",
   })
 }
+
+const six_marks = """
+  {common_cuts}
+  tip cut: hoaŋka
+    outline: 0,0 0,21 -24,21 -24,0
+  tip cut: sárggaldat
+    outline: -3,0 0,38 3,0
+  edge cut: vanja
+    outline: -15,0 -12,6 -7,10 0,12 7,10 12,6 15,0
+  edge cut: biehkki
+    outline: -5,0 0,11 5,0
+  family: Giron
+  mark: Máret
+    left tip: gieška
+    left back 3: biehkki
+    right tip: sárggaldat
+  mark: Ánte
+    like: Máret
+    add left back 4: biehkki
+  mark: Risten
+    like: Máret
+    remove left back 3: biehkki
+    add left back 4: vanja
+  family: Njukča
+  cut: bihttá
+    same as: biehkki
+  mark: Elle
+    left tip: gieška
+    left back 4: bihttá
+    right middle 3: ráigi
+  mark: Iŋgá
+    mirror of: Elle
+  mark: Juhán
+    left tip: gieška
+    right tip: hoaŋka
+  """
+
+// Each of the six, as `list` prints it.
+const risten = """
+  1 Risten (Giron)
+    left tip: gieška
+    left back 4: vanja
+    right tip: sárggaldat
+    One cut from 3 Máret (Giron)
+  """
+
+const juhan = """
+  2 Juhán (Njukča)
+    left tip: gieška
+    right tip: hoaŋka
+  """
+
+const maret = """
+  3 Máret (Giron)
+    left tip: gieška
+    left back 3: biehkki
+    right tip: sárggaldat
+    One cut from 1 Risten (Giron), 4 Ánte (Giron)
+  """
+
+const ante = """
+  4 Ánte (Giron)
+    left tip: gieška
+    left back 3: biehkki
+    left back 4: biehkki
+    right tip: sárggaldat
+    One cut from 3 Máret (Giron)
+  """
+
+const elle = """
+  5 Elle (Njukča)
+    left tip: gieška
+    left back 4: bihttá
+    right middle 3: ráigi
+    Mirror image of 6 Iŋgá (Njukča)
+  """
+
+fn expect_answer(options: Str, lines: [Text]) {
+  expect_run(six_marks, "compare {options}", CommandResult { stdout: "{lines.join("\n")}\n" })
+}
+
+test "a count leaves room for the cuts that another --saw names" with scenarios {
+  expect_answer("--saw 'left tip: gieška' --saw '1 left: ?' --clear left", [
+    "4 marks fit.",
+    risten,
+    juhan,
+    maret,
+    elle,
+  ])
+}
+
+test "a count says nothing against cuts that weren't in clear view" with scenarios {
+  expect_answer("--saw '1 left back: biehkki' --clear 'left back 4' --clear 'left back 5'", [
+    "3 marks fit.",
+    maret,
+    ante,
+    elle,
+  ])
+}
+
+test "a count outside 1 to 9 is a mistake" with scenarios {
+  expect_run(six_marks, "compare --saw '{each(0, 10, -1)} left back: biehkki'", CommandResult {
+    exit_code: 2,
+    stderr: "earmarks: a count is from 1 to 9\n",
+  })
+}

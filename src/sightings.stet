@@ -2,17 +2,20 @@
 import unicode
 import ./catalog { Catalog }
 import ./ear
-import ./marks { Cut, Mark, NamedCut }
+import ./marks { Cut, Gap, Mark, NamedCut }
 import ./pieces { Piece }
 import ./places { Place, Spot }
 import ./vocabulary { Look, Vocabulary }
 
 // What a cut's name stands for. The cut has one of these looks, or any look if it wasn't named. Or
 // its owner describes it in some other way, and it takes the piece that's given for its place.
-data Meaning { looks: List<Look>?, pieces: Set<(Place, Piece)> }
+// `terms` has the positions in the vocabulary of those that go by the name.
+data Meaning { terms: List<Int>, looks: List<Look>?, pieces: Set<(Place, Piece)> }
 
-// A cut that was seen at one of these spots.
-data Glimpse { meaning: Meaning, spots: List<Spot> }
+type Count = Int where 1 <= it <= 9
+
+// A cut that was seen at one of these spots, or several if they were counted.
+data Glimpse { count: Count?, meaning: Meaning, spots: List<Spot> }
 
 // A spot is clear if it was seen so well that no cut there was missed.
 pub type Sighting { glimpses: List<Glimpse>, clear: List<Spot> }
@@ -40,7 +43,7 @@ fn Meaning.any_cut(terms: Vocabulary) -> Meaning {
     }
   }
 
-  Meaning { looks: none, pieces: taken }
+  Meaning { terms: [], looks: none, pieces: taken }
 }
 
 fn parse_meaning(name: Str, terms: Vocabulary) -> Meaning {
@@ -54,16 +57,34 @@ fn parse_meaning(name: Str, terms: Vocabulary) -> Meaning {
     places.all_places.map(place => (place, terms.pieces.of(term, place)))
   })
 
-  Meaning { looks: found.map(term => terms.terms[term].look), pieces: Set.of(taken) }
+  Meaning { terms: found, looks: found.map(term => terms.terms[term].look), pieces: Set.of(taken) }
+}
+
+// Takes any count from the front of text such as "2 left back", and returns it with the rest.
+fn parse_count(text: Str) -> (Count?, Text) {
+  words = unicode.words(text)
+  if words.is_empty() or not is_number(words[0]) { return (none, text) }
+  if words[0].to_int() is some(number) and Count.of(number) is some(count) {
+    return (count, words[1..].join(" "))
+  }
+
+  fail BadSighting { message: "a count is from 1 to 9" }
+}
+
+// It may have a sign or a fraction, and be of any length.
+fn is_number(word: Str) -> Bool {
+  word.bytes.any(byte => byte.is_digit())
+    and word.bytes.all(byte => byte is '0'..='9' | '+' | '-' | '.')
 }
 
 fn parse_glimpse(text: Str, terms: Vocabulary) -> Glimpse {
-  (region, some(name)) = text.cut(':')
+  (start, some(name)) = text.cut(':')
     else fail BadSighting { message: "expected \"PLACE: CUT\", but got \"{text}\"" }
-  Glimpse { meaning: parse_meaning(name, terms), spots: parse_region(region) }
+  (count, region) = parse_count(start)
+  Glimpse { count, meaning: parse_meaning(name, terms), spots: parse_region(region) }
 }
 
-// `saw` has texts such as "left back: biehkki", and `clear` such as "right".
+// `saw` has texts such as "left back: biehkki" or "2 left: ?", and `clear` such as "right".
 pub fn Sighting.parse(saw: [Text], clear: [Text], terms: Vocabulary) -> Sighting {
   Sighting {
     glimpses: saw.map(text => parse_glimpse(text, terms)),
@@ -111,29 +132,83 @@ spec fn Glimpse.tells_of(self, named: NamedCut, mark: Mark) -> Bool {
       and any again in mark.cuts { again.gap() == named.gap() and @is_true_of(again) })
 }
 
-// Whether someone who made no mistake could report this of an animal with this mark. A cut that
-// leaves no trace may be named, but it can't be missed.
+// The same `--saw` given twice is one, however it's spelled.
+fn Glimpse.repeats(self, other: Glimpse) -> Bool {
+  claim result == @is_same_as(other)
+
+  @count == other.count and @spots == other.spots and @meaning.terms == other.meaning.terms
+}
+
+spec fn Glimpse.is_same_as(self, other: Glimpse) -> Bool {
+  @count == other.count and @spots == other.spots and @meaning.terms == other.meaning.terms
+}
+
+// A cut that's written twice counts once.
+fn count_different(cuts: [NamedCut]) -> Int { Set.of(cuts.map(named => named.gap())).size }
+
+spec fn gaps_of(cuts: [NamedCut]) -> Set<Gap> { Set.of(cuts.map(named => named.gap())) }
+
+// The cuts that couldn't have been missed. One that leaves no trace may be named, but isn't here.
+fn Sighting.expected(self, mark: Mark) -> List<NamedCut> {
+  mark.traces.filter(named => spots_of(named).all(spot => @clear.has(spot)))
+}
+
+spec fn Sighting.expects(self, named: NamedCut) -> Bool {
+  @clear.has(named.cut.spot) and @clear.has(Spot { ..named.cut.spot, place: named.lies_at })
+}
+
+// Whether another `--saw` agrees with this cut, in any line of the mark that writes it.
+spec fn Sighting.shares(self, seen: Glimpse, gap: Gap, mark: Mark) -> Bool {
+  any named in mark.cuts {
+    named.gap() == gap
+      and any other in @glimpses { not other.is_same_as(seen) and other.is_true_of(named) }
+  }
+}
+
+// Whether someone who made no mistake could report this of an animal with this mark.
 spec fn Sighting.is_true_of(self, mark: Mark) -> Bool {
   nothing_imagined = every seen in @glimpses {
     any named in mark.cuts { seen.is_true_of(named) }
   }
 
   nothing_missed = every named in mark.traces {
-    if @clear.has(named.cut.spot) and @clear.has(Spot { ..named.cut.spot, place: named.lies_at }) {
+    if @expects(named) {
       any seen in @glimpses { seen.tells_of(named, mark) }
     }
   }
 
-  nothing_imagined and nothing_missed
+  nothing_miscounted = every seen in @glimpses {
+    if seen.count is some(count) {
+      agreeing = mark.cuts.filter(named => seen.is_true_of(named))
+      its_own = mark.traces.filter(named => {
+        @expects(named) and seen.is_true_of(named) and not @shares(seen, named.gap(), mark)
+      })
+
+      gaps_of(its_own).size <= count <= gaps_of(agreeing).size
+    }
+  }
+
+  nothing_imagined and nothing_missed and nothing_miscounted
+}
+
+fn Sighting.is_counted_right(self, seen: Glimpse, mark: Mark) -> Bool {
+  count = seen.count else return true
+  if count_different(mark.cuts.filter(named => seen.could_be(named))) < count { return false }
+
+  claimed = mark.cuts.filter(named => {
+    @glimpses.any(other => not other.repeats(seen) and other.could_be(named))
+  })
+
+  agreeing = @expected(mark).filter(named => seen.could_be(named))
+  count_different(marks.missing_from(agreeing, claimed)) <= count
 }
 
 fn Sighting.fits(self, mark: Mark) -> Bool {
   claim result == @is_true_of(mark)
 
-  @glimpses.all(seen => mark.cuts.any(named => seen.could_be(named))) and mark.traces.all(named => {
-    is_in_view = spots_of(named).all(spot => @clear.has(spot))
-    not is_in_view or @glimpses.any(seen => seen.accounts_for(named, mark))
-  })
+  @glimpses.all(seen => mark.cuts.any(named => seen.could_be(named)))
+    and @expected(mark).all(named => @glimpses.any(seen => seen.accounts_for(named, mark)))
+    and @glimpses.all(seen => @is_counted_right(seen, mark))
 }
 
 // The positions of the marks that the animal could have.

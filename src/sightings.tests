@@ -88,10 +88,62 @@ test "a notch that's described as a hole in the edge is still a cut in that edge
   expect owners_in(text, ["{each("left back", "left front 2", "right")}: {name}"], []) == ""
 }
 
+const notched = """
+  family: F
+  cut: nick
+  same as: notch
+  mark: A
+  left back 3: notch
+  mark: B
+  like: A
+  add left back 4: nick
+  mark: C
+  like: B
+  add left back 1: notch
+  mark: D
+  like: A
+  add left back 1: scoop
+  mark: E
+  like: A
+  add left back 3: nick
+  """
+
+fn counted(saw: [Text], clear: [Text]) -> Text { owners_in(notched, saw, clear) }
+
+test counted {
+  ["1 left back: notch"], []                             => "ABCDE"
+  ["2 left back: notch"], []                             => "BC"
+  ["2 left back: ?"], []                                 => "BCD"
+  ["9 left back: ?"], []                                 => ""
+  ["left back: notch"], ["left"]                         => "ABCE"
+  ["1 left back: notch"], ["left"]                       => "AE"
+  [" 2  Left back: notch"], ["left"]                     => "B"
+  ["1 left back: notch"], ["left back 3", "left back 4"] => "ADE"
+  ["1 left back: notch"], ["left back 4"]                => "ABCDE"
+}
+
+test "a cut that agrees with another --saw doesn't make a count too low" {
+  expect counted(["1 left back: ?", "left back: scoop"], ["left"]) == "D"
+  expect counted(["1 left back: notch", "left back 4: notch"], ["left"]) == "B"
+  expect counted(["2 left back: ?", "2 left back: notch"], ["left"]) == "BC"
+  expect counted(["1 left back: notch", "1 left back: nick"], ["left"]) == "ABCE"
+}
+
+test "the same --saw given twice is one" {
+  again = each("1 left back: notch", "1  LEFT back:Notch ")
+  expect counted(["1 left back: notch", again], ["left"]) == "AE"
+}
+
+test "a count is from 1 to 9" {
+  number = each("0", "10", "-1", "1.5", "9".repeat(400))
+  expect counted(["{number} left back: notch"], []) == "a count is from 1 to 9"
+}
+
 test "a sighting that can't be read says why" {
   expect owners(["left tip"], []) == `expected "PLACE: CUT", but got "left tip"`
   expect owners(["left tip: axe"], []) == `there's no cut named "axe"`
-  expect owners([], [each("", "lef", "left back 6")]).contains("isn't a part of an ear")
+  expect owners(["{each("", "2", "2 2 left", "two left")}: notch"], []).contains("isn't a part")
+  expect owners([], [each("", "lef", "left back 6", "2 left")]).contains("isn't a part of an ear")
 }
 
 test "however much is hidden, the real owner is found" (
@@ -105,6 +157,28 @@ test "however much is hidden, the real owner is found" (
   saw = spots
     .filter(spot => clear.has(spot))
     .map(spot => "{spot}: {samples.usual_term(spot.place.kind())}")
+  sighting = Sighting.parse(saw, clear.map(spot => "{spot}"), sequence.register.vocabulary)
+  expect sighting.candidates(sequence) == [0]
+}
+
+// Each part that has cuts in view is counted by itself, or with the whole ear, named or not.
+test "whatever is rightly counted, the real owner is found" (
+  first: Spot,
+  others: List<Spot>,
+  shown: List<Spot>,
+  is_by_ear: Bool,
+  is_named: Bool,
+) {
+  spots = others.first_items(8) + [first]
+  clear = shown + spots.filter(spot => places.Extent.inner.has(spot.place))
+  sequence = samples.catalog(samples.with_cuts_at([spots]))
+  in_view = Set.of(spots.filter(spot => clear.has(spot))).keys()
+  saw = in_view
+    .group_by(spot => {
+      region = if is_by_ear { "{spot.side.name}" } else { "{spot}".trim_chars(ascii_set(" 12345")) }
+      "{region}: {if is_named { samples.usual_term(spot.place.kind()) } else { "?" }}"
+    })
+    .map((words, cuts) => "{cuts.size} {words}")
   sighting = Sighting.parse(saw, clear.map(spot => "{spot}"), sequence.register.vocabulary)
   expect sighting.candidates(sequence) == [0]
 }
@@ -175,4 +249,6 @@ test "a notch leaves no trace in one that holds it, even if they share a side" (
 test "a cut that leaves no trace may still be named" {
   text = "tip cut: stump\noutline: -30,0 -30,36 30,36 30,0\nfamily: F\nmark: A\nleft tip: stump\nleft middle 1: hole\nmark: B\nleft tip: stump"
   expect owners_in(text, ["left tip: stump", "left middle 1: hole"], ["left"]) == "A"
+  expect owners_in(text, ["2 left: ?"], ["left"]) == "A"
+  expect owners_in(text, ["1 left: ?"], ["left"]) == "AB"
 }
