@@ -40,6 +40,15 @@ pub fn Side.other(self) -> Side {
   if self is :left { :right } else { :left }
 }
 
+// It's none for a spot that isn't on an edge.
+pub fn Spot.on_other_edge(self) -> Spot? {
+  match @place {
+    :front(station) => Spot { ..self, place: :back(station) }
+    :back(station) => Spot { ..self, place: :front(station) }
+    :tip | :middle(_) => none
+  }
+}
+
 // The kind of cut that fits here.
 pub fn Place.kind(self) -> Kind {
   match self {

@@ -1,4 +1,6 @@
 // Narrows the marks down by what someone made out on a torn or half-seen ear.
+part slips
+
 import unicode
 import ./catalog { Catalog }
 import ./ear
@@ -15,7 +17,7 @@ data Meaning { terms: List<Int>, looks: List<Look>?, pieces: Set<(Place, Piece)>
 type Count = Int where 1 <= it <= 9
 
 // A cut that was seen at one of these spots, or several if they were counted.
-data Glimpse { count: Count?, meaning: Meaning, spots: List<Spot> }
+data Glimpse { typed: Text, count: Count?, meaning: Frozen<Meaning>, spots: List<Spot> }
 
 // A spot is clear if it was seen so well that no cut there was missed.
 pub type Sighting { glimpses: List<Glimpse>, clear: List<Spot> }
@@ -81,7 +83,12 @@ fn parse_glimpse(text: Str, terms: Vocabulary) -> Glimpse {
   (start, some(name)) = text.cut(':')
     else fail BadSighting { message: "expected \"PLACE: CUT\", but got \"{text}\"" }
   (count, region) = parse_count(start)
-  Glimpse { count, meaning: parse_meaning(name, terms), spots: parse_region(region) }
+  Glimpse {
+    typed: text,
+    count,
+    meaning: Frozen.of(parse_meaning(name, terms)),
+    spots: parse_region(region),
+  }
 }
 
 // `saw` has texts such as "left back: biehkki" or "2 left: ?", and `clear` such as "right".
@@ -148,13 +155,17 @@ fn count_different(cuts: [NamedCut]) -> Int { Set.of(cuts.map(named => named.gap
 
 spec fn gaps_of(cuts: [NamedCut]) -> Set<Gap> { Set.of(cuts.map(named => named.gap())) }
 
-// The cuts that couldn't have been missed. One that leaves no trace may be named, but isn't here.
-fn Sighting.expected(self, mark: Mark) -> List<NamedCut> {
-  mark.traces.filter(named => spots_of(named).all(spot => @clear.has(spot)))
+// The cuts that `--clear` expects. One that leaves no trace may be named, but isn't expected.
+fn Sighting.expected(self, mark: Mark, missed: Gap?) -> List<NamedCut> {
+  mark.traces.filter(
+    named => named.gap() != missed and spots_of(named).all(spot => @clear.has(spot))
+  )
 }
 
-spec fn Sighting.expects(self, named: NamedCut) -> Bool {
-  @clear.has(named.cut.spot) and @clear.has(Spot { ..named.cut.spot, place: named.lies_at })
+spec fn Sighting.expects(self, named: NamedCut, missed: Gap?) -> Bool {
+  named.gap() != missed
+    and @clear.has(named.cut.spot)
+    and @clear.has(Spot { ..named.cut.spot, place: named.lies_at })
 }
 
 // Whether another `--saw` agrees with this cut, in any line of the mark that writes it.
@@ -165,14 +176,15 @@ spec fn Sighting.shares(self, seen: Glimpse, gap: Gap, mark: Mark) -> Bool {
   }
 }
 
-// Whether someone who made no mistake could report this of an animal with this mark.
-spec fn Sighting.is_true_of(self, mark: Mark) -> Bool {
+// Whether someone could report this of an animal with this mark, with no mistake but to overlook
+// the cut that's `missed`.
+spec fn Sighting.is_true_of(self, mark: Mark, missed: Gap?) -> Bool {
   nothing_imagined = every seen in @glimpses {
     any named in mark.cuts { seen.is_true_of(named) }
   }
 
   nothing_missed = every named in mark.traces {
-    if @expects(named) {
+    if @expects(named, missed) {
       any seen in @glimpses { seen.tells_of(named, mark) }
     }
   }
@@ -181,7 +193,7 @@ spec fn Sighting.is_true_of(self, mark: Mark) -> Bool {
     if seen.count is some(count) {
       agreeing = mark.cuts.filter(named => seen.is_true_of(named))
       its_own = mark.traces.filter(named => {
-        @expects(named) and seen.is_true_of(named) and not @shares(seen, named.gap(), mark)
+        @expects(named, missed) and seen.is_true_of(named) and not @shares(seen, named.gap(), mark)
       })
 
       gaps_of(its_own).size <= count <= gaps_of(agreeing).size
@@ -191,7 +203,7 @@ spec fn Sighting.is_true_of(self, mark: Mark) -> Bool {
   nothing_imagined and nothing_missed and nothing_miscounted
 }
 
-fn Sighting.is_counted_right(self, seen: Glimpse, mark: Mark) -> Bool {
+fn Sighting.is_counted_right(self, seen: Glimpse, mark: Mark, missed: Gap?) -> Bool {
   count = seen.count else return true
   if count_different(mark.cuts.filter(named => seen.could_be(named))) < count { return false }
 
@@ -199,23 +211,23 @@ fn Sighting.is_counted_right(self, seen: Glimpse, mark: Mark) -> Bool {
     @glimpses.any(other => not other.repeats(seen) and other.could_be(named))
   })
 
-  agreeing = @expected(mark).filter(named => seen.could_be(named))
+  agreeing = @expected(mark, missed).filter(named => seen.could_be(named))
   count_different(marks.missing_from(agreeing, claimed)) <= count
 }
 
-fn Sighting.fits(self, mark: Mark) -> Bool {
-  claim result == @is_true_of(mark)
+fn Sighting.fits(self, mark: Mark, missed: Gap? = none) -> Bool {
+  claim result == @is_true_of(mark, missed)
 
   @glimpses.all(seen => mark.cuts.any(named => seen.could_be(named)))
-    and @expected(mark).all(named => @glimpses.any(seen => seen.accounts_for(named, mark)))
-    and @glimpses.all(seen => @is_counted_right(seen, mark))
+    and @expected(mark, missed).all(named => @glimpses.any(seen => seen.accounts_for(named, mark)))
+    and @glimpses.all(seen => @is_counted_right(seen, mark, missed))
 }
 
 // The positions of the marks that the animal could have.
 pub fn Sighting.candidates(self, sequence: Catalog) -> List<Int> {
   // The real owner is never ruled out, and a mark that the sighting contradicts always is.
   claim every position in 0..sequence.order.size {
-    result.has(position) == @is_true_of(sequence.mark(position))
+    result.has(position) == @is_true_of(sequence.mark(position), none)
   }
 
   sequence.positions().filter(position => @fits(sequence.mark(position)))

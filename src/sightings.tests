@@ -252,3 +252,67 @@ test "a cut that leaves no trace may still be named" {
   expect owners_in(text, ["2 left: ?"], ["left"]) == "A"
   expect owners_in(text, ["1 left: ?"], ["left"]) == "AB"
 }
+
+// The owners that fit after each slip whose heading has these words, with a bar between slips.
+fn owners_if(text: Str, words: Str, saw: [Text], clear: [Text]) -> Text {
+  sequence = samples.catalog(text)
+  terms = sequence.register.vocabulary
+  sighting = Sighting.parse(saw, clear, terms)
+  sighting.slips(terms)
+    .filter(slip => slip.heading().contains(words))
+    .map(slip => {
+      found = sighting.candidates_after(slip, sequence)
+      found.map(position => sequence.mark(position).owner).sorted().join("")
+    })
+    .join("|")
+}
+
+fn if_misplaced(saw: [Text], clear: [Text]) -> Text { owners_if(herd, "misplaced", saw, clear) }
+
+test if_misplaced {
+  ["left front 1: notch"], []                   => "ABC"
+  ["left back 3: notch"], []                    => "C"
+  ["left tip: notch"], []                       => "ABC"
+  ["right middle 2: ?"], ["right"]              => "B"
+  ["left front: notch"], []                     => "ABC"
+  ["right back: notch"], []                     => "BD"
+  ["2 left front: ?"], []                       => ""
+  ["left front: fork"], []                      => ""
+  ["left middle: ?"], []                        => ""
+  ["left: hole"], []                            => ""
+  ["left front: notch"], ["left back"]          => "ABC"
+  ["left back 1: fork", "left back: notch"], [] => "AB|"
+}
+
+test "exchanging the ears changes over what was seen, and what was clear" {
+  expect owners_if(herd, "exchanged", ["right tip: fork"], []) == "AB"
+  expect owners_if(herd, "exchanged", ["right tip: fork"], ["left front"]) == "A"
+  expect owners_if(herd, "exchanged", [], ["right"]) == "D"
+}
+
+test "another cut keeps its place and its count" {
+  expect owners_if(herd, "another", ["left back 3: scoop"], []) == "AB"
+  expect owners_if(notched, "another", ["2 left back: scoop"], ["left"]) == "BD"
+}
+
+test "just one cut may be missed, even if it's written twice or should have been counted" {
+  expect owners_if(notched, "missed", [], ["left"]) == "AE"
+  expect owners_if(notched, "missed", ["1 left back: notch"], ["left"]) == "ABDE"
+  expect owners_if(notched, "missed", ["left front: notch"], ["left"]) == ""
+}
+
+test "one cut too many lowers a count, or leaves the --saw out" {
+  expect owners_if(notched, "many", ["3 left back: notch"], ["left"]) == "B"
+  expect owners_if(notched, "many", ["2 left back: notch"], ["left"]) == "AE"
+  imagined = each("right: ?", "1 right: ?")
+  expect owners_if(notched, "many", [imagined, "left: scoop"], []) == "D|"
+}
+
+test "a --saw that's given twice is corrected as one" {
+  expect owners_if(notched, "many", ["right: hole", "Right: Hole"], []) == "ABCDE|ABCDE"
+}
+
+test "a correction that repeats another --saw makes one with it" {
+  saw: List<Text> = ["1 left front: notch", "1 left back: notch"]
+  expect owners_if(notched, "misplaced", saw, ["left"]) == "AE|"
+}

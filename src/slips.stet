@@ -1,0 +1,82 @@
+// The ways to misread an ear at one look, and the marks that fit once a slip is corrected.
+part of sightings
+
+pub type Slip =
+  | misplaced(Glimpse)
+  | exchanged
+  | misnamed(Glimpse, Frozen<Meaning>)  // with what `?` stands for
+  | missed
+  | miscounted(Glimpse)
+
+pub fn Slip.heading(self) -> Text {
+  match self {
+    :misplaced(seen) => "If \"{seen.typed}\" was misplaced:"
+    :exchanged => "If the ears were exchanged:"
+    :misnamed(seen, _) => "If \"{seen.typed}\" was another cut:"
+    :missed => "If a cut was missed:"
+    :miscounted(seen) => "If \"{seen.typed}\" was one cut too many:"
+  }
+}
+
+// Every slip that may have been made, in the order that they're tried.
+pub fn Sighting.slips(self, terms: Vocabulary) -> List<Slip> {
+  any_cut = Frozen.of(Meaning.any_cut(terms))
+  @glimpses.map(seen => Slip.misplaced(seen))
+    + [Slip.exchanged]
+    + @glimpses.map(seen => Slip.misnamed(seen, any_cut))
+    + [Slip.missed]
+    + @glimpses.map(seen => Slip.miscounted(seen))
+}
+
+// Where a cut may really have been, if it was placed in this region by mistake.
+fn destinations(region: [Spot]) -> List<List<Spot>> {
+  if region is [only] {
+    return places.all_spots
+      .filter(spot => spot.side == only.side and spot != only)
+      .map(spot => [spot])
+  }
+
+  across = region.filter_map(spot => spot.on_other_edge())
+  if across.size == region.size { [across] } else { [] }
+}
+
+// Puts the replacement, or nothing, in place of a `--saw` and any that repeat it.
+fn Sighting.replacing(self, seen: Glimpse, replacement: Glimpse?) -> Sighting {
+  var glimpses = @glimpses.filter(other => not other.repeats(seen))
+  if replacement is some(corrected) { glimpses.push(corrected) }
+  Sighting { glimpses, clear: @clear }
+}
+
+fn in_other_ear(spots: [Spot]) -> List<Spot> {
+  spots.map(spot => Spot { ..spot, side: spot.side.other() })
+}
+
+fn Sighting.exchanged(self) -> Sighting {
+  Sighting {
+    glimpses: @glimpses.map(seen => Glimpse { ..seen, spots: in_other_ear(seen.spots) }),
+    clear: in_other_ear(@clear),
+  }
+}
+
+fn Glimpse.less_one(self) -> Glimpse? {
+  count = try @count
+  if count == 1 { none } else { Glimpse { ..self, count: count - 1 } }
+}
+
+// The positions of the marks that the animal could have, if this was the only slip.
+pub fn Sighting.candidates_after(self, slip: Slip, sequence: Catalog) -> List<Int> {
+  match slip {
+    :misplaced(seen) => {
+      moves = destinations(seen.spots).map(spots => @replacing(seen, Glimpse { ..seen, spots }))
+      sequence.positions()
+        .filter(position => moves.any(moved => moved.fits(sequence.mark(position))))
+    }
+    :exchanged => @exchanged().candidates(sequence)
+    :misnamed(seen, meaning) => @replacing(seen, Glimpse { ..seen, meaning }).candidates(sequence)
+    :missed => sequence.positions().filter(position => {
+      mark = sequence.mark(position)
+      mark.cuts.any(named => @fits(mark, missed: named.gap()))
+    })
+    :miscounted(seen) => @replacing(seen, seen.less_one()).candidates(sequence)
+  }
+}
