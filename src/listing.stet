@@ -1,6 +1,7 @@
 // Marks as plain text, for the terminal.
 import ./catalog { Catalog }
 import ./marks
+import ./near { Near }
 import ./places { Side }
 
 pub fn of(catalog: Catalog, positions: [Int]) -> Text {
@@ -16,5 +17,15 @@ pub fn of(catalog: Catalog, positions: [Int]) -> Text {
     for pointer in catalog.pointers(position) { text += "  {pointer}\n" }
   }
 
+  text
+}
+
+pub fn of_near(catalog: Catalog, nearby: Near) -> Text {
+  var text = ""
+  for section in nearby.sections {
+    text += "{section.heading}\n{of(catalog, section.positions)}"
+  }
+
+  for line in nearby.closing { text += "{line}\n" }
   text
 }

@@ -7,6 +7,7 @@ import ./catalog { Catalog }
 import ./descriptions { Source }
 import ./listing
 import ./marks { Register }
+import ./near { Near }
 import ./overlaps
 import ./problems { Mistakes, Problem }
 import ./sightings { BadSighting, Sighting }
@@ -30,6 +31,7 @@ data BookOptions {
 data CompareOptions {
   saw: List<Text>,    // what you saw, such as "left back: biehkki" or "2 left back: ?"
   clear: List<Text>,  // a part with no other cuts, such as "right" or "left tip"
+  near: Bool,         // also show the marks that would fit after one slip
   out: cli.File?,     // draw the marks in this HTML file, in place of listing them
 }
 
@@ -59,8 +61,10 @@ fn compare(catalog: Catalog, options: CompareOptions, inputs: Files) {
   sighting = Sighting.parse(options.saw, options.clear, catalog.register.vocabulary)
   positions = sighting.candidates(catalog)
   count = "{positions.size.with_noun("mark fits", "marks fit")}."
+  nearby = if options.near { near.find(sighting, catalog, positions) } else { Near {} }
   if options.out is none {
-    io.with_stdout(add => add("{count}\n{listing.of(catalog, positions)}"))
+    listed = listing.of(catalog, positions) + listing.of_near(catalog, nearby)
+    io.with_stdout(add => add("{count}\n{listed}"))
     return
   }
 

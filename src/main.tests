@@ -516,8 +516,30 @@ test "a count says nothing against cuts that weren't in clear view" with scenari
 }
 
 test "a count outside 1 to 9 is a mistake" with scenarios {
-  expect_run(six_marks, "compare --saw '{each(0, 10, -1)} left back: biehkki'", CommandResult {
+  options = "--saw '{each(0, 10, -1)} left back: biehkki' {each("", "--near")}"
+  expect_run(six_marks, "compare {options}", CommandResult {
     exit_code: 2,
     stderr: "earmarks: a count is from 1 to 9\n",
   })
+}
+
+test "--near finds the owner of a notch that was seen on the wrong edge" with scenarios {
+  saw = "--saw 'left tip: gieška' --saw '1 left front: bihttá' --saw 'right tip: sárggaldat'"
+  expect_answer("{saw} --clear left --clear right --near", [
+    "0 marks fit.",
+    `If "1 left front: bihttá" was misplaced:`,
+    maret,
+  ])
+}
+
+test "--near says so when no other mark is near" with scenarios {
+  expect_answer(
+    "--saw 'left tip: gieška' --saw 'right tip: hoaŋka' --clear left --clear right --near",
+    ["1 mark fits.", juhan, "No other mark is near."],
+  )
+}
+
+test "a heading quotes a --saw as it was first typed" with scenarios {
+  saw = "--saw '2  Left front:BIEHKKI' --saw '2 left front: biehkki'"
+  expect_answer("{saw} --near", ["0 marks fit.", `If "2  Left front:BIEHKKI" was misplaced:`, ante])
 }
