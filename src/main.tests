@@ -294,21 +294,22 @@ const stump_and_notch = """
     outline: -5,0 0,11 5,0
   """
 
+const hidden_hole = """
+  {common_cuts}
+  {stump_and_notch}
+  family: Njukča
+  mark: Elle
+    left tip: njuolgu
+    left middle 1: ráigi
+    right back 3: biehkki
+  mark: Juhán
+    left tip: njuolgu
+    right tip: gieška
+    right front 4: biehkki
+  """
+
 test "a hole in the tip that's cut off doesn't rule out its owner" with scenarios {
-  description = """
-    {common_cuts}
-    {stump_and_notch}
-    family: Njukča
-    mark: Elle
-      left tip: njuolgu
-      left middle 1: ráigi
-      right back 3: biehkki
-    mark: Juhán
-      left tip: njuolgu
-      right tip: gieška
-      right front 4: biehkki
-    """
-  expect_run(description, "compare --saw 'left tip: njuolgu' --clear left", CommandResult {
+  expect_run(hidden_hole, "compare --saw 'left tip: njuolgu' --clear left", CommandResult {
     exit_code: 1,
     stdout: """
       2 marks fit.
@@ -492,6 +493,14 @@ const elle = """
     Mirror image of 6 Iŋgá (Njukča)
   """
 
+const inga = """
+  6 Iŋgá (Njukča)
+    left middle 3: ráigi
+    right tip: gieška
+    right back 4: bihttá
+    Mirror image of 5 Elle (Njukča)
+  """
+
 fn expect_answer(options: Str, lines: [Text]) {
   expect_run(six_marks, "compare {options}", CommandResult { stdout: "{lines.join("\n")}\n" })
 }
@@ -542,4 +551,57 @@ test "--near says so when no other mark is near" with scenarios {
 test "a heading quotes a --saw as it was first typed" with scenarios {
   saw = "--saw '2  Left front:BIEHKKI' --saw '2 left front: biehkki'"
   expect_answer("{saw} --near", ["0 marks fit.", `If "2  Left front:BIEHKKI" was misplaced:`, ante])
+}
+
+const one_look = "--saw 'left tip: gieška' --saw 'left back 4: biehkki' --clear left --near"
+
+test "--near has a heading for each kind of slip, and says where to look again" with scenarios {
+  expect_answer(one_look, [
+    "1 mark fits.",
+    elle,
+    `If "left back 4: biehkki" was misplaced:`,
+    maret,
+    "If the ears were exchanged:",
+    inga,
+    `If "left back 4: biehkki" was another cut:`,
+    risten,
+    "If a cut was missed:",
+    ante,
+    `If "left back 4: biehkki" was one cut too many:`,
+    juhan,
+    "Look again at left back, right tip, left tip.",
+  ])
+}
+
+test "marks go by number under a heading" with scenarios {
+  expect_answer("--saw '2 left back: ?' --clear 'left back' --near", [
+    "1 mark fits.",
+    ante,
+    `If "2 left back: ?" was one cut too many:`,
+    risten,
+    maret,
+    elle,
+    "Look again at left back, right tip, right middle.",
+  ])
+}
+
+test "a cut that leaves no trace isn't counted, or worth another look" with scenarios {
+  expect_run(hidden_hole, "compare --saw '1 left: ?' --clear left --near", CommandResult {
+    exit_code: 1,
+    stdout: """
+      2 marks fit.
+      1 Juhán (Njukča)
+        left tip: njuolgu
+        right tip: gieška
+        right front 4: biehkki
+      2 Elle (Njukča)
+        left tip: njuolgu
+        left middle 1: ráigi
+        right back 3: biehkki
+      No other mark is near.
+      Look again at right tip, right front, right back.
+
+      """,
+    stderr: "d.txt:10: Elle (Njukča): njuolgu at left tip overlaps ráigi at left middle 1\n",
+  })
 }

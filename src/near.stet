@@ -1,5 +1,6 @@
 // What `--near` adds to an answer: the marks that the animal could have if its ears were misread.
 import ./catalog { Catalog }
+import ./second_look
 import ./sightings { Sighting }
 
 // The positions of the marks that go under one heading.
@@ -29,5 +30,7 @@ pub fn find(sighting: Sighting, sequence: Catalog, fitting: [Int]) -> Near {
   sections = without_repeats(all, fitting)
   var closing = List<Text>()
   if sections.is_empty() { closing.push("No other mark is near.") }
+  parts = second_look.parts(sequence, fitting + sections.flat_map(section => section.positions))
+  if not parts.is_empty() { closing.push("Look again at {parts.join(", ")}.") }
   Near { sections, closing }
 }
