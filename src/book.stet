@@ -3,6 +3,7 @@ import markup
 import ./catalog { Catalog }
 import ./document
 import ./layout { Block, Page }
+import ./near { Near }
 import ./pages/families
 import ./pages/front { ContentsLine }
 import ./pages/half_seen { Comparison }
@@ -47,9 +48,15 @@ fn pages(catalog: Catalog) -> List<Page> {
 
 pub fn draw(catalog: Catalog) -> Html { document.bind(catalog.register.title, pages(catalog)) }
 
-// The marks that fit one sighting, drawn and numbered as they are in the pocket pages.
-pub fn draw_candidates(catalog: Catalog, summary: Str, positions: [Int]) -> Html {
+// The marks that fit one sighting or are near it, drawn and numbered as in the pocket pages.
+pub fn draw_candidates(catalog: Catalog, summary: Str, positions: [Int], nearby: Near) -> Html {
   var blocks: List<Block> = [layout.rule()]
   for position in positions { blocks.push(pocket.entry(catalog, position)) }
+  for section in nearby.sections {
+    blocks.push(layout.band(section.heading) + pocket.entry(catalog, section.positions[0]))
+    for position in section.positions[1..] { blocks.push(pocket.entry(catalog, position)) }
+  }
+
+  for line in nearby.closing { blocks.push(layout.paragraph(line, :label)) }
   document.bind(catalog.register.title, layout.chapter("Whose could it be?", summary, blocks))
 }

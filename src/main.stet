@@ -71,7 +71,8 @@ fn compare(catalog: Catalog, options: CompareOptions, inputs: Files) {
   var summary = ""
   for cut in options.saw { summary += "Saw {cut}. " }
   for region in options.clear { summary += "Clear view of {region}. " }
-  write_pages(book.draw_candidates(catalog, summary + count, positions), options.out, inputs)
+  pages = book.draw_candidates(catalog, summary + count, positions, nearby)
+  write_pages(pages, options.out, inputs)
 }
 
 fn print_problems(found: [Problem]) {

@@ -44,7 +44,15 @@ test "check is silent when all is well, and reports overlaps" with scenarios {
 }
 
 test "every command reports an overlap, even in a mark that it doesn't show" with scenarios {
-  command = each("list", "book", "compare", "compare --clear left", "compare --clear left -o out")
+  command = each(
+    "list",
+    "book",
+    "compare",
+    "compare --clear left",
+    "compare --clear left -o out",
+    "compare --near",
+    "compare --near -o out",
+  )
   with_tool(() => {
     result = run_command("{command} cuts herd crowded")
     expect (result.exit_code, result.stderr) == (1, overlap_warning)
@@ -604,4 +612,42 @@ test "a cut that leaves no trace isn't counted, or worth another look" with scen
       """,
     stderr: "d.txt:10: Elle (Njukča): njuolgu at left tip overlaps ráigi at left middle 1\n",
   })
+}
+
+// Expects the drawn pages to have these headings, names and closing lines in bold, and no others.
+fn expect_drawn(options: Str, lines: [Text]) {
+  with_tool(() => {
+    write_file("d.txt", six_marks)
+    expect run_command("compare d.txt {options} -o near.html") == CommandResult {}
+    drawn = read_file("near.html") else panic("nothing was drawn")
+    bold = drawn.split('<').filter(tag => tag.contains("font-weight='700'"))
+    texts = bold.filter_map(tag => tag.cut('>').1).filter(text => not text.is_empty())
+    expect texts.join(" ").replace("&quot;", `"`) == "Whose could it be? {lines.join(" ")}"
+  })
+}
+
+test "-o draws the same marks, under the same headings" with scenarios {
+  expect_drawn(one_look, [
+    "5 Elle (Njukča)",
+    `If "left back 4: biehkki" was misplaced:`,
+    "3 Máret (Giron)",
+    "If the ears were exchanged:",
+    "6 Iŋgá (Njukča)",
+    `If "left back 4: biehkki" was another cut:`,
+    "1 Risten (Giron)",
+    "If a cut was missed:",
+    "4 Ánte (Giron)",
+    `If "left back 4: biehkki" was one cut too many:`,
+    "2 Juhán (Njukča)",
+    "Look again at left back, right tip, left tip.",
+  ])
+}
+
+test "-o draws both closing lines, but only with --near" with scenarios {
+  names: List<Text> = [risten, juhan, maret, ante, elle, inga].map(listed => listed.lines()[0])
+  expect_drawn("--saw 'left: ?'", names)
+  expect_drawn(
+    "--saw 'left: ?' --near",
+    names + ["No other mark is near.", "Look again at left back, right tip, left tip."],
+  )
 }
