@@ -10,9 +10,11 @@ import sys
 
 import model
 import pages
+import sightings
 
 MARK_COUNT = int(sys.argv[1]) if len(sys.argv) > 1 else 2000
 SEED = int(sys.argv[2]) if len(sys.argv) > 2 else 1
+READINGS = int(sys.argv[3]) if len(sys.argv) > 3 else 1  # for each kind of slip
 
 
 def run(command, *options):
@@ -248,6 +250,35 @@ def check_compare(owner, torn):
     expect_same(lines, listing(found))
 
 
+def check_near(kind, is_drawn):
+    """Misreads some owner's ears, with one slip of this kind."""
+    report = None
+    while not report:
+        owner = random.choice(district.marks)
+        report = judge.misread(owner, kind)
+    saws, clear = report
+    options = ["--near"] + [f"--saw={saw}" for saw in saws] + [f"--clear={part}" for part in clear]
+    sections = judge.sections(saws, clear)
+    assert any(owner in marks for marks in sections.values()), (owner.label(), options)
+
+    lines = ["1 mark fits." if len(sections[None]) == 1 else f"{len(sections[None])} marks fit."]
+    entries = [entry({}, [])]  # A rule comes before the first mark.
+    for heading, marks in sections.items():
+        band = [heading] if heading else []
+        lines += band + listing(marks)
+        entries += [pocket_entry(mark, [] if i else band) for i, mark in enumerate(marks)]
+    closing = judge.closing(sections)
+    listed = run("compare", *options)
+    check_warnings(listed)
+    expect_same(listed.stdout.splitlines(), lines + closing)
+    if is_drawn:
+        check_warnings(run("compare", *options, "-o", "near.html"))
+        with open("near.html", encoding="utf-8") as file:
+            part, ending = pages.read_answer(file.read())
+        expect_same(read_chapter(part, "Whose could it be?"), entries)
+        assert ending == " ".join(closing), ending
+
+
 def check_variety():
     """A district without these would pass, and show nothing."""
     marks = district.marks
@@ -267,6 +298,7 @@ drawn = run("book")
 assert drawn.stdout, drawn.stderr
 book = pages.Book(drawn.stdout)
 ear = model.Ear(book.ear)
+judge = sightings.Judge(district, ear)
 
 check_variety()
 check_warnings(drawn)
@@ -288,3 +320,6 @@ for side in model.SIDES:
     check_compare(next(mark for mark in district.marks if torn_off in mark.cuts), side)
     check_compare(random.choice(district.marks), side)
     check_compare(next(mark for mark in district.marks if ear.traces(mark) != mark.cuts), side)
+for kind in "misplaced", "exchanged", "misnamed", "missed", "miscounted":
+    for i in range(READINGS):
+        check_near(kind, is_drawn=i == 0)

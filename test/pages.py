@@ -86,13 +86,27 @@ def read_page(svg, number):
     return Page("".join(heading.itertext()), size, "".join(corner.itertext()), elements)
 
 
+def read_pages(body):
+    return [read_page(svg, i) for i, svg in enumerate(body.findall("svg[@class='page']"), 1)]
+
+
+def read_answer(html):
+    """Returns the pages that `compare` drew, as far as the last rule, and the words after it."""
+    pages, ending = read_pages(ElementTree.fromstring(html).find("body")), []
+    for page in reversed(pages):
+        while page.elements and page.elements[-1].get("fill") != "#bbb":
+            ending.insert(0, page.elements.pop().text)
+        if page.elements:
+            return pages, " ".join(ending)
+
+
 class Book:
     """`parts` has the pages that the contents give for each title."""
 
     def __init__(self, html):
         body = ElementTree.fromstring(html).find("body")
         self.ear = points(body.find("svg/defs/polygon[@id='ear']"))
-        pages = [read_page(svg, i) for i, svg in enumerate(body.findall("svg[@class='page']"), 1)]
+        pages = read_pages(body)
         cover = [element.text for element in pages[0].elements if element.tag == "text"]
         contents = cover[cover.index("Contents") + 1 :]
         starts = [int(number) - 1 for number in contents[1::2]] + [len(pages)]

@@ -1,0 +1,162 @@
+"""Works out slowly what `compare` should answer, and invents what someone might report."""
+import collections
+import random
+
+import model
+
+SPOTS = [(side, place) for side in model.SIDES for place in model.PLACES]
+PARTS = [f"{side} {line}" for side in model.SIDES for line in ("tip", "front", "back", "middle")]
+
+
+class Saw(collections.namedtuple("Saw", "count part name")):
+    def __str__(self):
+        return f"{self.count or ''} {self.part}: {self.name}".strip()
+
+    def caseless(self):
+        return self._replace(name=self.name.lower())
+
+
+def is_in(part, side, place):
+    return f"{side} {place} ".startswith(f"{part} ")
+
+
+def other_ear(part):
+    side, *rest = part.split()
+    return " ".join(["left" if side == "right" else "right", *rest])
+
+
+def lies_at(cut):
+    if cut.term.outline not in (model.OFF_CENTER.outline, model.NEXT_PLACE):
+        return cut.place
+    return f"middle {max(int(cut.place[-1]) - 1, 1)}"
+
+
+def is_expected(cut, clear):
+    places = cut.place, lies_at(cut)
+    return all(any(is_in(part, cut.side, place) for part in clear) for place in places)
+
+
+def moves(part):
+    side, *rest = part.split()
+    if rest in (["front"], ["back"]):
+        return [f"{side} {'back' if rest == ['front'] else 'front'}"]
+    if " ".join(rest) in model.PLACES:
+        return [f"{side} {place}" for place in model.PLACES if f"{side} {place}" != part]
+    return []
+
+
+class Judge:
+    def __init__(self, district, ear):
+        self.district, self.known = district, {}
+        self.traces = {mark: ear.traces(mark) for mark in district.sequence}
+
+    def agrees(self, saw, cut):
+        key = saw.part, saw.name, cut
+        if key not in self.known:
+            terms = [term for term in self.district.terms if term.name.lower() == saw.name.lower()]
+            spots = [spot for spot in SPOTS if is_in(saw.part, *spot)]
+            cuts = [model.Cut(*spot, term) for spot in spots for term in terms]
+            gaps = [c.gap() for c in cuts if c.term.kind == model.KINDS[c.place.split()[0]]]
+            is_there = (cut.side, cut.place) in spots or (cut.side, lies_at(cut)) in spots
+            has_the_look = saw.name == "?" or cut.term.look in [term.look for term in terms]
+            self.known[key] = (is_there and has_the_look) or cut.gap() in gaps
+        return self.known[key]
+
+    def fits(self, mark, saws, clear, missed=None):
+        agreeing = {}
+        for saw in saws:
+            agreeing[saw] = {cut.gap() for cut in mark.cuts if self.agrees(saw, cut)}
+            if len(agreeing[saw]) < (saw.count or 1):
+                return False
+
+        own = collections.defaultdict(set)
+        for cut in self.traces[mark]:
+            if is_expected(cut, clear) and cut.gap() != missed:
+                sharers = [saw for saw in agreeing if cut.gap() in agreeing[saw]]
+                if not any(saw.name == "?" or self.agrees(saw, cut) for saw in sharers):
+                    return False
+                if len(sharers) == 1:
+                    own[sharers[0]].add(cut.gap())
+        return all(saw.count is None or len(gaps) <= saw.count for saw, gaps in own.items())
+
+    def sections(self, given, clear):
+        """The usual answer, with no heading, and then each heading that has marks."""
+        found, left = {}, list(self.district.sequence)
+        saws = {}  # with each as it was first typed
+        for saw in given:
+            saws.setdefault(saw.caseless(), saw)
+
+        def add(heading, fits):
+            marks = [mark for mark in left if fits(mark)]
+            taken = set(marks)
+            left[:] = [mark for mark in left if mark not in taken]
+            if marks or heading is None:
+                found[heading] = marks
+
+        def fits_with(mark, saw, *instead):
+            return self.fits(mark, [other for other in saws if other != saw] + [*instead], clear)
+
+        add(None, lambda mark: self.fits(mark, saws, clear))
+        for saw, typed in saws.items():
+            moved = [saw._replace(part=part) for part in moves(saw.part)]
+            add(f'If "{typed}" was misplaced:', lambda m: any(fits_with(m, saw, to) for to in moved))
+        exchanged = [saw._replace(part=other_ear(saw.part)) for saw in saws], [*map(other_ear, clear)]
+        add("If the ears were exchanged:", lambda mark: self.fits(mark, *exchanged))
+        for saw, typed in saws.items():
+            add(f'If "{typed}" was another cut:', lambda m: fits_with(m, saw, saw._replace(name="?")))
+        add("If a cut was missed:", lambda m: any(self.fits(m, saws, clear, gap) for gap in m.gaps))
+        for saw, typed in saws.items():
+            fewer = [saw._replace(count=saw.count - 1)] if (saw.count or 1) > 1 else []
+            add(f'If "{typed}" was one cut too many:', lambda mark: fits_with(mark, saw, *fewer))
+        return found
+
+    def closing(self, sections):
+        marks = [mark for marks in sections.values() for mark in marks]
+        largest = {}
+        for part in PARTS:
+            groups = collections.Counter(
+                frozenset(c.gap() for c in self.traces[mark] if is_in(part, c.side, lies_at(c)))
+                for mark in marks
+            )
+            if len(groups) > 1:
+                largest[part] = max(groups.values())
+
+        lines = ["No other mark is near."] if len(sections) == 1 else []
+        parts = sorted(largest, key=largest.get)[:3]
+        return lines + ([f"Look again at {', '.join(parts)}."] if parts else [])
+
+    def true_report(self, owner):
+        """What someone rightly makes out of the owner's mark, of which some may be out of sight."""
+        inner = [f"left {place}" for place in model.PLACES if place[-1] in "345"]
+        clear = random.choice([["left", "right"], ["left"], ["right"], ["right", *inner]])
+        seen = [c for c in self.traces[owner] if is_expected(c, clear) or random.random() < 0.5]
+        saws = []
+        for cut in seen:
+            words = f"{cut.side} {random.choice([cut.place, lies_at(cut)])}".split()
+            part = " ".join(words[: random.choice([1, 2, 2, 3, 3])])
+            saw = Saw(None, part, random.choice([cut.term.name] * 3 + ["?"]))
+            count = len({other.gap() for other in seen if self.agrees(saw, other)})
+            saws.append(saw._replace(count=random.choice([None, min(count, 9)])))
+        return saws, clear
+
+    def misread(self, owner, kind):
+        """A report with one slip of this kind, or None if the true one left no room for it."""
+        saws, clear = self.true_report(owner)
+        saws = list({saw.caseless(): saw for saw in saws}.values())
+        if kind == "exchanged":
+            return [s._replace(part=other_ear(s.part)) for s in saws], [*map(other_ear, clear)]
+        if not saws:
+            return None
+
+        saw = saws.pop(random.randrange(len(saws)))
+        if kind == "missed":
+            is_one_cut = len({cut.gap() for cut in owner.cuts if self.agrees(saw, cut)}) == 1
+            return (saws, clear) if is_one_cut else None
+        slips = {
+            "misplaced": [saw._replace(part=part) for part in moves(saw.part)],
+            "misnamed": [saw._replace(name=term.name) for term in model.SHARED_TERMS],
+            "miscounted": [saw._replace(count=saw.count + 1)] if saw.count else [],
+        }
+        taken = [other.caseless() for other in saws + [saw]]  # A repeat would be no `--saw` at all.
+        choices = [slip for slip in slips[kind] if slip.caseless() not in taken]
+        return (saws + [random.choice(choices)], clear) if choices else None
