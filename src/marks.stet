@@ -71,6 +71,10 @@ pub fn in_ear(cuts: [NamedCut], side: Side) -> List<NamedCut> {
 
 // Those of `cuts` that `others` doesn't have, under any name.
 pub fn missing_from(cuts: [NamedCut], others: [NamedCut]) -> List<NamedCut> {
+  claim every named: NamedCut {
+    result.has(named) == (cuts.has(named) and every other in others { other.gap() != named.gap() })
+  }
+
   cuts.filter(named => not others.any(other => other.gap() == named.gap()))
 }
 

@@ -151,12 +151,36 @@ spec fn Glimpse.is_same_as(self, other: Glimpse) -> Bool {
 }
 
 // A cut that's written twice counts once.
-fn count_different(cuts: [NamedCut]) -> Int { Set.of(cuts.map(named => named.gap())).size }
+fn count_different(cuts: [NamedCut]) -> Int {
+  claim result == number_of(cuts)
 
-spec fn gaps_of(cuts: [NamedCut]) -> Set<Gap> { Set.of(cuts.map(named => named.gap())) }
+  Set.of(cuts.map(named => named.gap())).size
+}
+
+spec fn gaps_of(cuts: [NamedCut]) -> SpecSet<Gap> { SpecSet.of(cuts.map(named => named.gap())) }
+
+spec fn number_of(cuts: [NamedCut]) -> Int {
+  opaque
+  gaps_of(cuts).size()
+}
+
+proof fn a_part_is_no_more(few: [NamedCut], all: [NamedCut]) {
+  require every named in few { all.has(named) }
+  claim number_of(few) <= number_of(all)
+
+  prove gaps_of(all).has_all(gaps_of(few))
+}
+
+spec fn Glimpse.agreeing(self, cuts: [NamedCut]) -> [NamedCut] {
+  cuts.filter(named => @is_true_of(named))
+}
 
 // The cuts that `--clear` expects. One that leaves no trace may be named, but isn't expected.
 fn Sighting.expected(self, mark: Mark, missed: Gap?) -> List<NamedCut> {
+  claim every named: NamedCut {
+    result.has(named) == (mark.traces.has(named) and @expects(named, missed))
+  }
+
   mark.traces.filter(
     named => named.gap() != missed and spots_of(named).all(spot => @clear.has(spot))
   )
@@ -176,6 +200,19 @@ spec fn Sighting.shares(self, seen: Glimpse, gap: Gap, mark: Mark) -> Bool {
   }
 }
 
+// The expected cuts that agree with this `--saw`, and with no other.
+spec fn Sighting.own_cuts(self, seen: Glimpse, mark: Mark, missed: Gap?) -> [NamedCut] {
+  mark.traces.filter(named => {
+    @expects(named, missed) and seen.is_true_of(named) and not @shares(seen, named.gap(), mark)
+  })
+}
+
+spec fn Sighting.allows_count(self, seen: Glimpse, mark: Mark, missed: Gap?) -> Bool {
+  opaque
+  count = seen.count else return true
+  number_of(@own_cuts(seen, mark, missed)) <= count <= number_of(seen.agreeing(mark.cuts))
+}
+
 // Whether someone could report this of an animal with this mark, with no mistake but to overlook
 // the cut that's `missed`.
 spec fn Sighting.is_true_of(self, mark: Mark, missed: Gap?) -> Bool {
@@ -189,30 +226,30 @@ spec fn Sighting.is_true_of(self, mark: Mark, missed: Gap?) -> Bool {
     }
   }
 
-  nothing_miscounted = every seen in @glimpses {
-    if seen.count is some(count) {
-      agreeing = mark.cuts.filter(named => seen.is_true_of(named))
-      its_own = mark.traces.filter(named => {
-        @expects(named, missed) and seen.is_true_of(named) and not @shares(seen, named.gap(), mark)
-      })
-
-      gaps_of(its_own).size <= count <= gaps_of(agreeing).size
-    }
-  }
-
+  nothing_miscounted = every seen in @glimpses { @allows_count(seen, mark, missed) }
   nothing_imagined and nothing_missed and nothing_miscounted
 }
 
 fn Sighting.is_counted_right(self, seen: Glimpse, mark: Mark, missed: Gap?) -> Bool {
-  count = seen.count else return true
-  if count_different(mark.cuts.filter(named => seen.could_be(named))) < count { return false }
+  claim result == @allows_count(seen, mark, missed)
 
-  claimed = mark.cuts.filter(named => {
+  count = seen.count else return true
+  agreeing = mark.cuts.filter(named => seen.could_be(named))
+  prove agreeing == seen.agreeing(mark.cuts)
+  if count_different(agreeing) < count { return false }
+
+  shared = mark.cuts.filter(named => {
     @glimpses.any(other => not other.repeats(seen) and other.could_be(named))
   })
 
-  agreeing = @expected(mark, missed).filter(named => seen.could_be(named))
-  count_different(marks.missing_from(agreeing, claimed)) <= count
+  own = marks.missing_from(@expected(mark, missed).filter(named => seen.could_be(named)), shared)
+  prove every gap: Gap {
+    shared.any(named => named.gap() == gap) == @shares(seen, gap, mark)
+  }
+
+  proof a_part_is_no_more(own, @own_cuts(seen, mark, missed))
+  proof a_part_is_no_more(@own_cuts(seen, mark, missed), own)
+  count_different(own) <= count
 }
 
 fn Sighting.fits(self, mark: Mark, missed: Gap? = none) -> Bool {
@@ -223,12 +260,39 @@ fn Sighting.fits(self, mark: Mark, missed: Gap? = none) -> Bool {
     and @glimpses.all(seen => @is_counted_right(seen, mark, missed))
 }
 
+// However much of the ears is torn off or unseen, a true report never rules out the real owner.
+// `in_view` has the cuts that were made out, among them all those in the parts that are clear.
+pub proof fn a_right_count_keeps_the_owner(report: Sighting, owner: Mark, in_view: [NamedCut]) {
+  require every named in in_view { owner.cuts.has(named) }
+  require every named in owner.traces {
+    if report.expects(named, none) { in_view.has(named) }
+  }
+
+  require every named in in_view {
+    any seen in report.glimpses { seen.is_true_of(named) }
+  }
+
+  require every seen in report.glimpses {
+    (any named in in_view { seen.is_true_of(named) })
+      and if seen.count is some(count) { count == number_of(seen.agreeing(in_view)) }
+  }
+
+  claim report.is_true_of(owner, none)
+
+  prove every seen in report.glimpses { report.allows_count(seen, owner, none) } by {
+    a_part_is_no_more(report.own_cuts(seen, owner, none), seen.agreeing(in_view))
+    a_part_is_no_more(seen.agreeing(in_view), seen.agreeing(owner.cuts))
+  }
+}
+
 // The positions of the marks that the animal could have.
 pub fn Sighting.candidates(self, sequence: Catalog) -> List<Int> {
   // The real owner is never ruled out, and a mark that the sighting contradicts always is.
   claim every position in 0..sequence.order.size {
     result.has(position) == @is_true_of(sequence.mark(position), none)
   }
+
+  claim result.strictly_sorted((a, b) => a < b)
 
   sequence.positions().filter(position => @fits(sequence.mark(position)))
 }

@@ -20,6 +20,15 @@ pub fn Slip.heading(self) -> Text {
 
 // Every slip that may have been made, in the order that they're tried.
 pub fn Sighting.slips(self, terms: Vocabulary) -> List<Slip> {
+  claim result.any(slip => slip is :exchanged) and result.any(slip => slip is :missed)
+  claim every seen in @glimpses {
+    (any slip in result { slip is :misplaced(which) and identical(which, seen) })
+      and (any slip in result { slip is :miscounted(which) and identical(which, seen) })
+      and any slip in result {
+        slip is :misnamed(which, meaning) and identical(which, seen) and meaning.looks is none
+      }
+  }
+
   any_cut = Frozen.of(Meaning.any_cut(terms))
   @glimpses.map(seen => Slip.misplaced(seen))
     + [Slip.exchanged]
@@ -30,6 +39,12 @@ pub fn Sighting.slips(self, terms: Vocabulary) -> List<Slip> {
 
 // Where a cut may really have been, if it was placed in this region by mistake.
 fn destinations(region: [Spot]) -> List<List<Spot>> {
+  claim if region is [only] {
+    every spot: Spot {
+      result.has([spot]) == (spot.side == only.side and spot != only)
+    }
+  }
+
   if region is [only] {
     return places.all_spots
       .filter(spot => spot.side == only.side and spot != only)
@@ -63,8 +78,27 @@ fn Glimpse.less_one(self) -> Glimpse? {
   if count == 1 { none } else { Glimpse { ..self, count: count - 1 } }
 }
 
+// Whether the report would be true of an animal with this mark, once this slip is corrected.
+pub spec fn Sighting.is_true_but_for(self, slip: Slip, mark: Mark) -> Bool {
+  opaque
+  match slip {
+    :misplaced(seen) => any spots in destinations(seen.spots) {
+      @replacing(seen, Glimpse { ..seen, spots }).is_true_of(mark, none)
+    }
+    :exchanged => @exchanged().is_true_of(mark, none)
+    :misnamed(seen, meaning) => @replacing(seen, Glimpse { ..seen, meaning }).is_true_of(mark, none)
+    :missed => any named in mark.cuts { @is_true_of(mark, named.gap()) }
+    :miscounted(seen) => @replacing(seen, seen.less_one()).is_true_of(mark, none)
+  }
+}
+
 // The positions of the marks that the animal could have, if this was the only slip.
 pub fn Sighting.candidates_after(self, slip: Slip, sequence: Catalog) -> List<Int> {
+  claim result.strictly_sorted((a, b) => a < b)
+  claim every position in 0..sequence.order.size {
+    result.has(position) == @is_true_but_for(slip, sequence.mark(position))
+  }
+
   match slip {
     :misplaced(seen) => {
       moves = destinations(seen.spots).map(spots => @replacing(seen, Glimpse { ..seen, spots }))
