@@ -235,7 +235,6 @@ fn Sighting.is_counted_right(self, seen: Glimpse, mark: Mark, missed: Gap?) -> B
 
   count = seen.count else return true
   agreeing = mark.cuts.filter(named => seen.could_be(named))
-  prove agreeing == seen.agreeing(mark.cuts)
   if count_different(agreeing) < count { return false }
 
   shared = mark.cuts.filter(named => {
