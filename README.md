@@ -23,6 +23,10 @@ that you saw, and `--clear` for each part that you're sure has no other cuts. A 
 `left` or `left back`, or as narrow as `left back 3`. A cut that lies wholly in skin that's cut away
 can't be seen, so `--clear` doesn't expect it, and nor do the book's comparisons.
 
+Write `?` for a cut that you couldn't name, as in `left back: ?`. A count from 1 to 9 may come first, as
+in `2 left back: biehkki`. A mark then needs at least that many such cuts. In the parts that are clear it
+may have no more, apart from those that agree with another `--saw`.
+
 A mark points to those that it's `One cut from`, `Looks the same as` or is a `Mirror image of`. It also
 says `Reads like` if another mark is within one cut of it once you go by the terms too, however each
 family draws them.
@@ -30,6 +34,33 @@ family draws them.
 Every command takes several files, so each family can keep its own. The exit code is 0 if all is well.
 It's 1 if the work was done, but cuts overlap or two marks look the same. It's 2 if the work couldn't be
 done, as after a mistake in a description. Problems are printed with their file and line.
+
+## If you may have misread the ear
+
+`compare` trusts every word. With `--near`, it goes on to the marks that would fit if you made one slip:
+you misplaced a `--saw`, exchanged the ears, took one cut for another, missed a cut, or saw one too many.
+Each mark is shown once, with its own left and right. The last line names up to three parts that best
+tell those marks apart. With `-o FILE`, all of that is drawn.
+
+    $ tmp/main compare examples/district.txt --saw "right tip: gieška" --saw "2 right back: ?" \
+        --clear right --near
+    0 marks fit.
+    If the ears were exchanged:
+    3 Ánte (Giron)
+      left tip: gieška
+      left back 3: biehkki
+      left back 4: biehkki
+      right tip: sárggaldat
+      right front 3: vanja
+      One cut from 2 Máret (Giron), 4 Ánte Niillas (Giron)
+    If "right tip: gieška" was another cut:
+    10 Iŋgá (Njukča)
+      left middle 3: ráigi
+      right tip: skivdnji
+      right back 2: bihttá
+      right back 3: bihttá
+      Mirror image of 9 Elle (Njukča)
+    Look again at left tip, left back, left middle.
 
 ## Describing marks
 
@@ -109,11 +140,15 @@ tested.
 | Overlaps | Every command that does its work prints a warning for each pair of a mark's cuts that overlap, and exits with 1. | The geometry that places two cuts and says whether they meet, the warning's words, and its copy in the pocket pages. |
 | Loose skin | No mark has a cut that's found to cut across the ear, whether it's written or inherited. | The geometry that finds loose skin, and the mistake's line and words. |
 | Terms | Cuts and marks keep the names that were read. Breaking text into lines keeps every character. | Finding a cut by its name, printing that name unchanged, and fitting whole names in a running heading. |
-| A torn or half-seen ear | Each group in the book's comparisons has just the marks that show the same cuts. A mark is left out only from a torn ear's pages, and only if it can't be taken for another. `compare` keeps just the marks that agree with a sighting. Both go by the cuts that are found to leave a trace, which are the mark's own, with at least one in each ear that's cut. | Where a cut lies, whether others hide it, drawing each group under the right heading, and reading a sighting. |
+| A torn or half-seen ear | Each group in the book's comparisons has just the marks that show the same cuts. A mark is left out only from a torn ear's pages, and only if it can't be taken for another. `compare` keeps just the marks that agree with a sighting, and its counts. A true report keeps the owner, whatever is out of sight, if each count is of the cuts in view that agree with its `--saw`. The book and `compare` go by the cuts that are found to leave a trace, which are the mark's own, with at least one in each ear that's cut. | Where a cut lies, whether others hide it, drawing each group under the right heading, and reading a sighting, with its counts and what a name or `?` stands for. |
+| A misread ear | `--near` tries all five kinds of slip, on each `--saw` where they apply. It adds just the marks that fit a corrected sighting, and none twice or from the usual answer. They go by number under a heading, and no heading is empty. | Making each corrected sighting, which heading a mark goes under, where to look again, and listing and drawing the answer. |
 
 The proof about relatives relies on no mark being worked out twice, which is checked on every run.
 
 test/district.py covers much of the last column. It invents 2,000 marks, with mirrors, overlaps and
 families' own terms, and runs the built program on them. It reads back every part of the book after the
-cover, and compares each name, number, drawn cut, ring and warning with what a plain model gives. The
-pages have been looked at with an SVG renderer, but not yet in a browser or on paper.
+cover, and compares each name, number, drawn cut, ring and warning with what a plain model gives. It
+also misreads some owners' ears, with one slip of each kind, and checks that `--near` shows the owner and
+lists and draws just what the model does. test/misreadings.sh tries 100 more on a smaller district. The
+book's pages have been looked at with an SVG renderer, but not yet in a browser or on paper. The pages of
+`--near` have only been read back by tests.
