@@ -651,3 +651,107 @@ test "-o draws both closing lines, but only with --near" with scenarios {
     names + ["No other mark is near.", "Look again at left back, right tip, left tip."],
   )
 }
+
+const five_marks = """
+  tip cut: gieška
+    outline: -19,0 0,27 19,0
+  tip cut: hoaŋka
+    outline: 0,0 0,21 -24,21 -24,0
+  tip cut: sárggaldat
+    outline: -3,0 0,38 3,0
+  edge cut: vanja
+    outline: -15,0 -12,6 -7,10 0,12 7,10 12,6 15,0
+  edge cut: biehkki
+    outline: -5,0 0,11 5,0
+  family: Giron
+  mark: Máret
+    left tip: gieška
+    left back 3: biehkki
+    right tip: sárggaldat
+  mark: Ánte
+    left tip: gieška
+    left back 3: biehkki
+    left back 4: biehkki
+    right tip: sárggaldat
+  mark: Biret
+    left tip: gieška
+    left front 3: biehkki
+    left back 3: biehkki
+    right tip: sárggaldat
+  family: Njukča
+  mark: Elle
+    right front 3: biehkki
+    right front 4: biehkki
+    right back 3: biehkki
+    right tip: hoaŋka
+  mark: Juhán
+    left tip: hoaŋka
+    left front 3: vanja
+    left back 4: biehkki
+  """
+
+// The three that differ only in their notches, as `list` prints them.
+const one_on_each_edge = """
+  1 Biret (Giron)
+    left tip: gieška
+    left front 3: biehkki
+    left back 3: biehkki
+    right tip: sárggaldat
+    One cut from 2 Máret (Giron), 3 Ánte (Giron)
+  """
+
+const one_behind = """
+  2 Máret (Giron)
+    left tip: gieška
+    left back 3: biehkki
+    right tip: sárggaldat
+    One cut from 1 Biret (Giron), 3 Ánte (Giron)
+  """
+
+const two_behind = """
+  3 Ánte (Giron)
+    left tip: gieška
+    left back 3: biehkki
+    left back 4: biehkki
+    right tip: sárggaldat
+    One cut from 1 Biret (Giron), 2 Máret (Giron)
+  """
+
+fn expect_near(saw: [Text], clear: Str, lines: [Text]) {
+  options = saw.map(cut => "--saw '{cut}'").join(" ")
+  expect_run(five_marks, "compare {options} --clear {clear} --near", CommandResult {
+    stdout: "{lines.join("\n")}\n",
+  })
+}
+
+test "--near finds the owner when a misplaced notch joins another" with scenarios {
+  expect_near(["left tip: gieška", "1 left front: biehkki", "1 left back: biehkki"], "left", [
+    "1 mark fits.",
+    one_on_each_edge,
+    `If "1 left front: biehkki" was misplaced:`,
+    one_behind,
+    two_behind,
+    "Look again at left front, left back.",
+  ])
+}
+
+test "--near finds the owner when a misnamed cut is beside an unnamed one" with scenarios {
+  expect_near(["left tip: gieška", "1 left back: vanja", "1 left back: ?"], "left", [
+    "0 marks fit.",
+    `If "1 left back: vanja" was another cut:`,
+    one_behind,
+    two_behind,
+    "Look again at left back.",
+  ])
+}
+
+test "--near takes two --saw that were given the same as one" with scenarios {
+  expect_near(["left tip: gieška", "1 left back: biehkki", "1 left back: biehkki"], "left", [
+    "1 mark fits.",
+    one_behind,
+    "If a cut was missed:",
+    one_on_each_edge,
+    two_behind,
+    "Look again at left front, left back.",
+  ])
+}
