@@ -63,3 +63,50 @@ test "after one slip about the notches in an edge, the real owner is shown" {
     == []
   expect shown(sequence, saw, ["left", "right"]) == [0]
 }
+
+// A cut in an edge of the left ear, and whether the one who sees it gives it a name.
+data EdgeCut { is_in_front: Bool, station: places.Station, is_scoop: Bool, is_named: Bool }
+type EdgeCuts = List<EdgeCut> where 1 <= it.size <= 6
+type Mistake = wrong_edge | wrong_name
+
+fn EdgeCut.edge(self) -> Str {
+  if @is_in_front { "left front" } else { "left back" }
+}
+
+fn EdgeCut.spot(self) -> Text { "{@edge()} {@station}" }
+
+fn EdgeCut.term(self) -> Str {
+  if @is_scoop { "scoop" } else { "notch" }
+}
+
+fn EdgeCut.words(self) -> Text { "{@edge()}: {if @is_named { @term() } else { "?" }}" }
+
+fn EdgeCut.seen_with(self, mistake: Mistake) -> EdgeCut {
+  match mistake {
+    :wrong_edge => EdgeCut { ..self, is_in_front: not @is_in_front }
+    :wrong_name => EdgeCut { ..self, is_scoop: not @is_scoop, is_named: true }
+  }
+}
+
+fn one_at_each_spot(cuts: [EdgeCut]) -> List<EdgeCut> {
+  cuts.group_by(cut => cut.spot()).map((_, there) => there[0])
+}
+
+// A `--saw` for each name in each edge.
+fn tally(cuts: [EdgeCut], is_counted: Bool) -> List<Text> {
+  cuts
+    .group_by(cut => cut.words())
+    .map((words, alike) => if is_counted { "{alike.size} {words}" } else { words })
+}
+
+fn expect_owner_once(cuts: [EdgeCut], saw: [Text]) {
+  lines = cuts.map(cut => "{cut.spot()}: {cut.term()}")
+  sequence = samples.catalog("family: F\nmark: A\n{lines.join("\n")}")
+  expect shown(sequence, saw, ["left"]) == [0]
+}
+
+test "the owner is shown if a cut with the wrong edge or name has its own --saw" (drawn: EdgeCuts) {
+  cuts = one_at_each_spot(drawn)
+  wrong = cuts[0].seen_with(each(Mistake.all))
+  expect_owner_once(cuts, tally([wrong], each(true, false)) + tally(cuts[1..], each(true, false)))
+}
