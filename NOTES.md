@@ -1,10 +1,7 @@
 # Notes
 
 ## Open questions
-- **Should two counts add up when a correction makes them the same `--saw`?** Say that you gave
-  `1 left front: biehkki` and `1 left back: biehkki`, and both notches were really behind. Moving the
-  first gives the same `--saw` twice, which the ticket says is one. So with `--clear left`, a mark with
-  two notches behind isn't near. Without the counts, or with each notch's place, it is.
+None.
 
 ## Rules that must always hold
 1. Every mark appears exactly once in the main sequence, in the order of its most visible cuts.
@@ -66,8 +63,10 @@
   term's cut that would lie there. It means that even if a family has a cut named `?`.
 - A count is a whole number from 1 to 9. At least that many different cuts agree with its `--saw`. Of
   those that `--clear` expects, at most that many agree with it and with no other `--saw`.
-- One cut may agree with several `--saw`. Two with the same count, part and term are one, whatever their
-  case or spacing, and are corrected together. Two terms for one cut make two `--saw`.
+- One cut may agree with several `--saw`. Two that are given with the same count, part and term are one,
+  whatever their case or spacing, and are corrected together. Two terms for one cut make two `--saw`.
+- Two `--saw` that a correction makes the same stay two. Their counts don't add up, and a cut that agrees
+  with both goes against neither's limit.
 - `--near` tries one correction at a time: a `--saw` misplaced, the ears exchanged, a `--saw` that was
   another cut, a cut missed, and a `--saw` that was one too many. A mark goes under the first that it fits.
 - A misplaced `--saw` goes from one place to any other in that ear, or from a whole edge to the other edge.

@@ -91,10 +91,33 @@ fn parse_glimpse(text: Str, terms: Vocabulary) -> Glimpse {
   }
 }
 
+// The same `--saw` given twice is one, however it's spelled. Only those that were given are merged,
+// since two that a correction makes the same were meant for different cuts.
+fn each_once(given: [Glimpse]) -> List<Glimpse> {
+  claim every seen in given {
+    any kept in result { kept.is_same_as(seen) }
+  }
+
+  claim every kept in result {
+    any seen in given { identical(kept, seen) }
+  }
+
+  claim every i, kept in result {
+    every j in 0..i { not result[j].is_same_as(kept) }
+  }
+
+  var glimpses = List<Glimpse>()
+  for seen in given {
+    if not glimpses.any(kept => kept.repeats(seen)) { glimpses.push(seen) }
+  }
+
+  glimpses
+}
+
 // `saw` has texts such as "left back: biehkki" or "2 left: ?", and `clear` such as "right".
 pub fn Sighting.parse(saw: [Text], clear: [Text], terms: Vocabulary) -> Sighting {
   Sighting {
-    glimpses: saw.map(text => parse_glimpse(text, terms)),
+    glimpses: each_once(saw.map(text => parse_glimpse(text, terms))),
     clear: clear.flat_map(text => parse_region(text)),
   }
 }
@@ -139,7 +162,6 @@ spec fn Glimpse.tells_of(self, named: NamedCut, mark: Mark) -> Bool {
       and any again in mark.cuts { again.gap() == named.gap() and @is_true_of(again) })
 }
 
-// The same `--saw` given twice is one, however it's spelled.
 fn Glimpse.repeats(self, other: Glimpse) -> Bool {
   claim result == @is_same_as(other)
 
@@ -192,18 +214,19 @@ spec fn Sighting.expects(self, named: NamedCut, missed: Gap?) -> Bool {
     and @clear.has(Spot { ..named.cut.spot, place: named.lies_at })
 }
 
-// Whether another `--saw` agrees with this cut, in any line of the mark that writes it.
-spec fn Sighting.shares(self, seen: Glimpse, gap: Gap, mark: Mark) -> Bool {
-  any named in mark.cuts {
-    named.gap() == gap
-      and any other in @glimpses { not other.is_same_as(seen) and other.is_true_of(named) }
-  }
+// Whether it agrees with this cut, in any line of the mark that writes it.
+spec fn Glimpse.covers(self, gap: Gap, mark: Mark) -> Bool {
+  any named in mark.cuts { named.gap() == gap and @is_true_of(named) }
+}
+
+spec fn Sighting.shares(self, gap: Gap, mark: Mark) -> Bool {
+  @glimpses.count(seen => seen.covers(gap, mark)) > 1
 }
 
 // The expected cuts that agree with this `--saw`, and with no other.
 spec fn Sighting.own_cuts(self, seen: Glimpse, mark: Mark, missed: Gap?) -> [NamedCut] {
   mark.traces.filter(named => {
-    @expects(named, missed) and seen.is_true_of(named) and not @shares(seen, named.gap(), mark)
+    @expects(named, missed) and seen.is_true_of(named) and not @shares(named.gap(), mark)
   })
 }
 
@@ -230,6 +253,12 @@ spec fn Sighting.is_true_of(self, mark: Mark, missed: Gap?) -> Bool {
   nothing_imagined and nothing_missed and nothing_miscounted
 }
 
+fn Sighting.is_shared(self, gap: Gap, mark: Mark) -> Bool {
+  claim result == @shares(gap, mark)
+
+  @glimpses.count(seen => mark.cuts.any(named => named.gap() == gap and seen.could_be(named))) > 1
+}
+
 fn Sighting.is_counted_right(self, seen: Glimpse, mark: Mark, missed: Gap?) -> Bool {
   claim result == @allows_count(seen, mark, missed)
 
@@ -237,15 +266,8 @@ fn Sighting.is_counted_right(self, seen: Glimpse, mark: Mark, missed: Gap?) -> B
   agreeing = mark.cuts.filter(named => seen.could_be(named))
   if count_different(agreeing) < count { return false }
 
-  shared = mark.cuts.filter(named => {
-    @glimpses.any(other => not other.repeats(seen) and other.could_be(named))
-  })
-
-  own = marks.missing_from(@expected(mark, missed).filter(named => seen.could_be(named)), shared)
-  prove every gap: Gap {
-    shared.any(named => named.gap() == gap) == @shares(seen, gap, mark)
-  }
-
+  own = @expected(mark, missed)
+    .filter(named => seen.could_be(named) and not @is_shared(named.gap(), mark))
   proof a_part_is_no_more(own, @own_cuts(seen, mark, missed))
   proof a_part_is_no_more(@own_cuts(seen, mark, missed), own)
   count_different(own) <= count

@@ -309,10 +309,15 @@ test "one cut too many lowers a count, or leaves the --saw out" {
 }
 
 test "a --saw that's given twice is corrected as one" {
-  expect owners_if(notched, "many", ["right: hole", "Right: Hole"], []) == "ABCDE|ABCDE"
+  expect owners_if(notched, "many", ["right: hole", "Right: Hole"], []) == "ABCDE"
 }
 
-test "a correction that repeats another --saw makes one with it" {
-  saw: List<Text> = ["1 left front: notch", "1 left back: notch"]
-  expect owners_if(notched, "misplaced", saw, ["left"]) == "AE|"
+test "two --saw that a correction makes the same stay two, and their counts don't add up" {
+  (slip, wrong) = each(
+    ("misplaced", "1 left front: ?"),
+    ("another", "1 left back: fork"),
+    ("one cut too many", "2 left back: ?"),
+  )
+
+  expect owners_if(notched, "{wrong}\" was {slip}", [wrong, "1 left back: ?"], ["left"]) == "ABCDE"
 }

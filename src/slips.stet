@@ -55,7 +55,7 @@ fn destinations(region: [Spot]) -> List<List<Spot>> {
   if across.size == region.size { [across] } else { [] }
 }
 
-// Puts the replacement, or nothing, in place of a `--saw` and any that repeat it.
+// Puts the replacement, or nothing, in place of a `--saw` that was given.
 fn Sighting.replacing(self, seen: Glimpse, replacement: Glimpse?) -> Sighting {
   var glimpses = @glimpses.filter(other => not other.repeats(seen))
   if replacement is some(corrected) { glimpses.push(corrected) }

@@ -63,21 +63,22 @@ class Judge:
         return self.known[key]
 
     def fits(self, mark, saws, clear, missed=None):
+        """Each of `saws` stands by itself, even if a correction has made two the same."""
         agreeing = {}
-        for saw in saws:
-            agreeing[saw] = {cut.gap() for cut in mark.cuts if self.agrees(saw, cut)}
-            if len(agreeing[saw]) < (saw.count or 1):
+        for i, saw in enumerate(saws):
+            agreeing[i, saw] = {cut.gap() for cut in mark.cuts if self.agrees(saw, cut)}
+            if len(agreeing[i, saw]) < (saw.count or 1):
                 return False
 
         own = collections.defaultdict(set)
         for cut in self.traces[mark]:
             if is_expected(cut, clear) and cut.gap() != missed:
-                sharers = [saw for saw in agreeing if cut.gap() in agreeing[saw]]
-                if not any(saw.name == "?" or self.agrees(saw, cut) for saw in sharers):
+                sharers = [numbered for numbered, gaps in agreeing.items() if cut.gap() in gaps]
+                if not any(saw.name == "?" or self.agrees(saw, cut) for _, saw in sharers):
                     return False
                 if len(sharers) == 1:
                     own[sharers[0]].add(cut.gap())
-        return all(saw.count is None or len(gaps) <= saw.count for saw, gaps in own.items())
+        return all(saw.count is None or len(gaps) <= saw.count for (_, saw), gaps in own.items())
 
     def sections(self, given, clear):
         """The usual answer, with no heading, and then each heading that has marks."""
