@@ -615,9 +615,9 @@ test "a cut that leaves no trace isn't counted, or worth another look" with scen
 }
 
 // Expects the drawn pages to have these headings, names and closing lines in bold, and no others.
-fn expect_drawn(options: Str, lines: [Text]) {
+fn expect_drawn(description: Str, options: Str, lines: [Text]) {
   with_tool(() => {
-    write_file("d.txt", six_marks)
+    write_file("d.txt", description)
     expect run_command("compare d.txt {options} -o near.html") == CommandResult {}
     drawn = read_file("near.html") else panic("nothing was drawn")
     bold = drawn.split('<').filter(tag => tag.contains("font-weight='700'"))
@@ -627,7 +627,7 @@ fn expect_drawn(options: Str, lines: [Text]) {
 }
 
 test "-o draws the same marks, under the same headings" with scenarios {
-  expect_drawn(one_look, [
+  expect_drawn(six_marks, one_look, [
     "5 Elle (Njukča)",
     `If "left back 4: biehkki" was misplaced:`,
     "3 Máret (Giron)",
@@ -645,8 +645,9 @@ test "-o draws the same marks, under the same headings" with scenarios {
 
 test "-o draws both closing lines, but only with --near" with scenarios {
   names: List<Text> = [risten, juhan, maret, ante, elle, inga].map(listed => listed.lines()[0])
-  expect_drawn("--saw 'left: ?'", names)
+  expect_drawn(six_marks, "--saw 'left: ?'", names)
   expect_drawn(
+    six_marks,
     "--saw 'left: ?' --near",
     names + ["No other mark is near.", "Look again at left back, right tip, left tip."],
   )
@@ -752,6 +753,53 @@ test "--near takes two --saw that were given the same as one" with scenarios {
     "If a cut was missed:",
     one_on_each_edge,
     two_behind,
+    "Look again at left front, left back.",
+  ])
+}
+
+test "--near finds the owner when one of two counted notches is misplaced" with scenarios {
+  expect_near(["left tip: gieška", "2 left back: biehkki"], "left", [
+    "1 mark fits.",
+    two_behind,
+    `If "2 left back: biehkki" was misplaced:`,
+    one_on_each_edge,
+    `If "2 left back: biehkki" was one cut too many:`,
+    one_behind,
+    "Look again at left front, left back.",
+  ])
+}
+
+test "--near finds the owner when a notch goes from one count to another" with scenarios {
+  expect_near(["right tip: hoaŋka", "1 right front: biehkki", "2 right back: biehkki"], "right", [
+    "0 marks fit.",
+    `If "2 right back: biehkki" was misplaced:`,
+    "5 Elle (Njukča)",
+    "  right tip: hoaŋka",
+    "  right front 3: biehkki",
+    "  right front 4: biehkki",
+    "  right back 3: biehkki",
+  ])
+}
+
+test "--near finds the owner when one of two unnamed cuts is misplaced" with scenarios {
+  expect_near(["left tip: hoaŋka", "2 left front: ?"], "left", [
+    "0 marks fit.",
+    `If "2 left front: ?" was misplaced:`,
+    "4 Juhán (Njukča)",
+    "  left tip: hoaŋka",
+    "  left front 3: vanja",
+    "  left back 4: biehkki",
+  ])
+}
+
+test "-o draws the owner of a counted notch that was misplaced" with scenarios {
+  options = "--saw 'left tip: gieška' --saw '2 left back: biehkki' --clear left --near"
+  expect_drawn(five_marks, options, [
+    "3 Ánte (Giron)",
+    `If "2 left back: biehkki" was misplaced:`,
+    "1 Biret (Giron)",
+    `If "2 left back: biehkki" was one cut too many:`,
+    "2 Máret (Giron)",
     "Look again at left front, left back.",
   ])
 }
