@@ -110,3 +110,14 @@ test "the owner is shown if a cut with the wrong edge or name has its own --saw"
   wrong = cuts[0].seen_with(each(Mistake.all))
   expect_owner_once(cuts, tally([wrong], each(true, false)) + tally(cuts[1..], each(true, false)))
 }
+
+test "the owner is shown if a cut with the wrong edge or name goes in with the rest" (
+  drawn: EdgeCuts,
+) {
+  cuts = one_at_each_spot(drawn)
+  is_any_named = each(true, false)
+  var seen = cuts.map(cut => EdgeCut { ..cut, is_named: cut.is_named and is_any_named })
+  wrong = each(0..seen.size)
+  seen[wrong] = seen[wrong].seen_with(each(Mistake.all))
+  expect_owner_once(cuts, tally(seen, each(true, false)))
+}

@@ -320,6 +320,6 @@ for side in model.SIDES:
     check_compare(next(mark for mark in district.marks if torn_off in mark.cuts), side)
     check_compare(random.choice(district.marks), side)
     check_compare(next(mark for mark in district.marks if ear.traces(mark) != mark.cuts), side)
-for kind in "misplaced", "exchanged", "misnamed", "missed", "miscounted":
+for kind in "misplaced", "exchanged", "misnamed", "missed", "miscounted", "wrong edge", "wrong name":
     for i in range(READINGS):
         check_near(kind, is_drawn=i == 0)

@@ -142,6 +142,9 @@ class Judge:
 
     def misread(self, owner, kind):
         """A report with one slip of this kind, or None if the true one left no room for it."""
+        if kind in ("wrong edge", "wrong name"):
+            return self.mistake_a_cut(owner, kind)
+
         saws, clear = self.true_report(owner)
         saws = list({saw.caseless(): saw for saw in saws}.values())
         if kind == "exchanged":
@@ -161,3 +164,18 @@ class Judge:
         taken = [other.caseless() for other in saws + [saw]]  # A repeat would be no `--saw` at all.
         choices = [slip for slip in slips[kind] if slip.caseless() not in taken]
         return (saws + [random.choice(choices)], clear) if choices else None
+
+    def mistake_a_cut(self, owner, kind):
+        """Counts the cuts in each part, with one on the wrong edge or under the wrong name."""
+        cuts = {cut.gap(): cut for cut in self.traces[owner]}.values()
+        seen = [(f"{cut.side} {cut.place.split()[0]}", cut.term.name.lower()) for cut in cuts]
+        part, name = seen.pop(random.randrange(len(seen)))
+        if kind == "wrong name":
+            name = random.choice(model.SHARED_TERMS).name.lower()
+        elif part.endswith(("front", "back")):
+            [part] = moves(part)
+        else:
+            return None
+
+        counts = collections.Counter(seen + [(part, name)])
+        return [Saw(count, *words) for words, count in counts.items()], model.SIDES
