@@ -13,6 +13,8 @@ None.
 6. A torn or half-seen ear never rules out the animal's real owner, whatever is rightly counted.
 7. No accepted cut leaves a loose piece of ear.
 8. After one slip of its five kinds, `--near` always shows the real owner. It never shows a mark twice.
+9. If any one cut is put on the wrong edge, or given the wrong name, `--near` shows the real owner, with
+   or without counts.
 
 ## Other rules
 - Ears are drawn as seen from behind the animal: its left ear on the left, tips outward, front edges up.
@@ -70,6 +72,8 @@ None.
 - `--near` tries one correction at a time: a `--saw` misplaced, the ears exchanged, a `--saw` that was
   another cut, a cut missed, and a `--saw` that was one too many. A mark goes under the first that it fits.
 - A misplaced `--saw` goes from one place to any other in that ear, or from a whole edge to the other edge.
+  If its count is 2 or more, one of its cuts may go there alone, as a new `--saw` with a count of 1. The
+  old count then drops by one. That's one correction, under the same heading.
 - "Look again" names up to three parts where the marks that are shown differ, by the cuts that lie there
   and leave a trace. The smallest largest group comes first. Ties go tip, front, back, middle, left ear first.
 - The output file is replaced whole or not at all, and can't be one of the descriptions.

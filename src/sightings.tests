@@ -284,6 +284,46 @@ test if_misplaced {
   ["left back 1: fork", "left back: notch"], [] => "AB|"
 }
 
+const spread = """
+  family: F
+  mark: A
+  left back 1: notch
+  left back 3: notch
+  left front 1: notch
+  mark: B
+  left back 1: notch
+  left front 1: notch
+  left front 3: notch
+  mark: C
+  like: B
+  remove left back 1: notch
+  add left front 5: notch
+  mark: D
+  like: A
+  add left front 3: notch
+  mark: E
+  like: A
+  change left front 1: scoop
+  mark: F
+  like: A
+  add left back 5: notch
+  """
+
+fn if_counted_misplaced(saw: Text, clear: [Text]) -> Text {
+  owners_if(spread, "misplaced", [saw], clear)
+}
+
+// All of the cuts move, or just one, and only to where a --saw may go.
+test if_counted_misplaced {
+  "3 left back: notch", ["left"] => "AC"
+  "3 left back: ?", ["left"]     => "ACE"
+  "3 left back: notch", []       => "ACDF"
+  "2 left back 5: notch", []     => "F"
+  "2 left front 1: notch", []    => "ABCDF"
+  "2 left middle: ?", []         => ""
+  "2 left: notch", []            => ""
+}
+
 test "exchanging the ears changes over what was seen, and what was clear" {
   expect owners_if(herd, "exchanged", ["right tip: fork"], []) == "AB"
   expect owners_if(herd, "exchanged", ["right tip: fork"], ["left front"]) == "A"
@@ -306,6 +346,11 @@ test "one cut too many lowers a count, or leaves the --saw out" {
   expect owners_if(notched, "many", ["2 left back: notch"], ["left"]) == "AE"
   imagined = each("right: ?", "1 right: ?")
   expect owners_if(notched, "many", [imagined, "left: scoop"], []) == "D|"
+}
+
+test "both parts of a count that's split stay apart from any --saw that they match" {
+  saw: List<Text> = ["2 left back: ?", "1 left back: ?", "1 left front: ?"]
+  expect owners_if(spread, `"2 left back: ?" was misplaced`, saw, ["left"]) == "ABDEF"
 }
 
 test "a --saw that's given twice is corrected as one" {

@@ -55,11 +55,10 @@ fn destinations(region: [Spot]) -> List<List<Spot>> {
   if across.size == region.size { [across] } else { [] }
 }
 
-// Puts the replacement, or nothing, in place of a `--saw` that was given.
-fn Sighting.replacing(self, seen: Glimpse, replacement: Glimpse?) -> Sighting {
-  var glimpses = @glimpses.filter(other => not other.repeats(seen))
-  if replacement is some(corrected) { glimpses.push(corrected) }
-  Sighting { glimpses, clear: @clear }
+// Puts the corrected ones, if there are any, in place of a `--saw` that was given.
+fn Sighting.replacing(self, seen: Glimpse, corrected: [Glimpse]) -> Sighting {
+  others = @glimpses.filter(other => not other.repeats(seen))
+  Sighting { glimpses: others + corrected, clear: @clear }
 }
 
 fn in_other_ear(spots: [Spot]) -> List<Spot> {
@@ -73,20 +72,28 @@ fn Sighting.exchanged(self) -> Sighting {
   }
 }
 
-fn Glimpse.less_one(self) -> Glimpse? {
-  count = try @count
-  if count == 1 { none } else { Glimpse { ..self, count: count - 1 } }
+// What's left of a `--saw` without one of its cuts, which is nothing unless it counts several.
+fn Glimpse.less_one(self) -> List<Glimpse> {
+  if @count is some(count) and count > 1 { [Glimpse { ..self, count: count - 1 }] } else { [] }
+}
+
+// What a misplaced `--saw` may become. It moves whole, or by one cut alone if it counts several.
+fn Glimpse.moves(self) -> List<List<Glimpse>> {
+  regions = destinations(@spots)
+  whole: List<List<Glimpse>> = regions.map(spots => [Glimpse { ..self, spots }])
+  rest = @less_one()
+  if rest.is_empty() { return whole }
+  whole + regions.map(spots => rest + [Glimpse { ..self, count: 1, spots }])
 }
 
 // Whether the report would be true of an animal with this mark, once this slip is corrected.
 pub spec fn Sighting.is_true_but_for(self, slip: Slip, mark: Mark) -> Bool {
   opaque
   match slip {
-    :misplaced(seen) => any spots in destinations(seen.spots) {
-      @replacing(seen, Glimpse { ..seen, spots }).is_true_of(mark, none)
-    }
+    :misplaced(seen) => any moved in seen.moves() { @replacing(seen, moved).is_true_of(mark, none) }
     :exchanged => @exchanged().is_true_of(mark, none)
-    :misnamed(seen, meaning) => @replacing(seen, Glimpse { ..seen, meaning }).is_true_of(mark, none)
+    :misnamed(seen, meaning) =>
+      @replacing(seen, [Glimpse { ..seen, meaning }]).is_true_of(mark, none)
     :missed => any named in mark.cuts { @is_true_of(mark, named.gap()) }
     :miscounted(seen) => @replacing(seen, seen.less_one()).is_true_of(mark, none)
   }
@@ -101,12 +108,12 @@ pub fn Sighting.candidates_after(self, slip: Slip, sequence: Catalog) -> List<In
 
   match slip {
     :misplaced(seen) => {
-      moves = destinations(seen.spots).map(spots => @replacing(seen, Glimpse { ..seen, spots }))
+      moves = seen.moves().map(moved => @replacing(seen, moved))
       sequence.positions()
         .filter(position => moves.any(moved => moved.fits(sequence.mark(position))))
     }
     :exchanged => @exchanged().candidates(sequence)
-    :misnamed(seen, meaning) => @replacing(seen, Glimpse { ..seen, meaning }).candidates(sequence)
+    :misnamed(seen, meaning) => @replacing(seen, [Glimpse { ..seen, meaning }]).candidates(sequence)
     :missed => sequence.positions().filter(position => {
       mark = sequence.mark(position)
       mark.cuts.any(named => @fits(mark, missed: named.gap()))

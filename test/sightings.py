@@ -99,8 +99,11 @@ class Judge:
 
         add(None, lambda mark: self.fits(mark, saws, clear))
         for saw, typed in saws.items():
-            moved = [saw._replace(part=part) for part in moves(saw.part)]
-            add(f'If "{typed}" was misplaced:', lambda m: any(fits_with(m, saw, to) for to in moved))
+            moved = [[saw._replace(part=part)] for part in moves(saw.part)]
+            if saw.count and saw.count >= 2:
+                rest = saw._replace(count=saw.count - 1)
+                moved += [[rest, Saw(1, part, saw.name)] for part in moves(saw.part)]
+            add(f'If "{typed}" was misplaced:', lambda m: any(fits_with(m, saw, *to) for to in moved))
         exchanged = [saw._replace(part=other_ear(saw.part)) for saw in saws], [*map(other_ear, clear)]
         add("If the ears were exchanged:", lambda mark: self.fits(mark, *exchanged))
         for saw, typed in saws.items():
