@@ -1,5 +1,5 @@
 // Narrows the marks down by what someone made out on a torn or half-seen ear.
-part slips
+part slips, proofs/slips
 
 import unicode
 import ./catalog { Catalog }
