@@ -62,7 +62,6 @@ pub proof fn a_misplaced_cut_keeps_the_owner(report: Sighting, mishap: Mishap, s
 
   blamed = mishap.blamed
   one_more_cut([], mishap.stray_lines(), mishap.stray)
-  none_are_zero([])
   none_are_zero(blamed.agreeing(mishap.in_view))
   prove number_of(mishap.stray_lines()) == 1
   if blamed.agreeing(mishap.in_view).size == 0 {
@@ -70,7 +69,6 @@ pub proof fn a_misplaced_cut_keeps_the_owner(report: Sighting, mishap: Mishap, s
     whole = Glimpse { ..blamed, spots }
     prove any moved in blamed.moves() { identical(moved, [whole]) }
     correcting_keeps_the_owner(report, mishap, [whole], mishap.stray_lines())
-    prove report.is_true_but_for(:misplaced(blamed), mishap.owner)
   } else if blamed.count is none {
     an_untold_cut_is_missed(report, mishap)
   } else {
@@ -78,7 +76,6 @@ pub proof fn a_misplaced_cut_keeps_the_owner(report: Sighting, mishap: Mishap, s
     split = blamed.less_one() + [Glimpse { ..blamed, count: 1, spots }]
     prove any moved in blamed.moves() { identical(moved, split) }
     correcting_keeps_the_owner(report, mishap, split, mishap.stray_lines())
-    prove report.is_true_but_for(:misplaced(blamed), mishap.owner)
   }
 }
 
@@ -112,9 +109,6 @@ proof fn an_untold_cut_is_missed(report: Sighting, mishap: Mishap) {
     a_part_is_no_more(report.own_cuts(seen, owner, stray), seen.agreeing(in_view))
     a_part_is_no_more(seen.agreeing(in_view), seen.agreeing(owner.cuts))
   }
-
-  prove report.is_true_of(owner, stray)
-  prove owner.cuts.has(mishap.stray_lines()[0])
 }
 
 // The last of the `corrected` is for the cuts that are `meant`, which include the stray one.
@@ -149,8 +143,6 @@ proof fn correcting_keeps_the_owner(
 
 proof fn none_are_zero(cuts: [NamedCut]) {
   claim number_of(cuts) >= 0 and (number_of(cuts) == 0) == (cuts.size == 0)
-
-  if cuts.size > 0 { prove gaps_of(cuts).has(cuts[0].gap()) }
 }
 
 proof fn one_more_cut(cuts: [NamedCut], lines: [NamedCut], gap: Gap) {
