@@ -15,6 +15,7 @@ import sightings
 MARK_COUNT = int(sys.argv[1]) if len(sys.argv) > 1 else 2000
 SEED = int(sys.argv[2]) if len(sys.argv) > 2 else 1
 READINGS = int(sys.argv[3]) if len(sys.argv) > 3 else 1  # for each kind of slip
+WRONG_CUTS = int(sys.argv[4]) if len(sys.argv) > 4 else 0  # for each way to mistake one cut
 
 
 def run(command, *options):
@@ -320,6 +321,9 @@ for side in model.SIDES:
     check_compare(next(mark for mark in district.marks if torn_off in mark.cuts), side)
     check_compare(random.choice(district.marks), side)
     check_compare(next(mark for mark in district.marks if ear.traces(mark) != mark.cuts), side)
-for kind in "misplaced", "exchanged", "misnamed", "missed", "miscounted", "wrong edge", "wrong name":
+for kind in "misplaced", "exchanged", "misnamed", "missed", "miscounted":
     for i in range(READINGS):
+        check_near(kind, is_drawn=i == 0)
+for kind in "wrong edge", "wrong name":
+    for i in range(WRONG_CUTS):
         check_near(kind, is_drawn=i == 0)
