@@ -1,7 +1,11 @@
 # Notes
 
 ## Open questions
-None.
+- **Should a cut that's told in two `--saw` be corrected in both at once?** Say that you give
+  `2 left back: ?` and `left back: vanja`, meaning that the vanja is one of the two, and it was really in
+  front. Both `--saw` are then wrong, and a correction changes just one, so the owner isn't shown. That
+  falls short of rule 9. It also happens without counts, as with `left front: ?` and `left front: biehkki`
+  for one notch that's behind, and the ticket keeps those answers as they are.
 
 ## Rules that must always hold
 1. Every mark appears exactly once in the main sequence, in the order of its most visible cuts.
@@ -14,7 +18,7 @@ None.
 7. No accepted cut leaves a loose piece of ear.
 8. After one slip of its five kinds, `--near` always shows the real owner. It never shows a mark twice.
 9. If any one cut is put on the wrong edge, or given the wrong name, `--near` shows the real owner, with
-   or without counts.
+   or without counts. The open question has the one known exception.
 
 ## Other rules
 - Ears are drawn as seen from behind the animal: its left ear on the left, tips outward, front edges up.

@@ -39,6 +39,9 @@ done, as after a mistake in a description. Problems are printed with their file 
 
 `compare` trusts every word. With `--near`, it goes on to the marks that would fit if you made one slip:
 you misplaced a `--saw`, exchanged the ears, took one cut for another, missed a cut, or saw one too many.
+A `--saw` that counts several cuts may be misplaced whole, or by one cut alone. Tell of each cut in just
+one `--saw`, since a mistake that's in two of them is two slips.
+
 Each mark is shown once, with its own left and right. The last line names up to three parts that best
 tell those marks apart. With `-o FILE`, all of that is drawn.
 
@@ -141,7 +144,7 @@ tested.
 | Loose skin | No mark has a cut that's found to cut across the ear, whether it's written or inherited. | The geometry that finds loose skin, and the mistake's line and words. |
 | Terms | Cuts and marks keep the names that were read. Breaking text into lines keeps every character. | Finding a cut by its name, printing that name unchanged, and fitting whole names in a running heading. |
 | A torn or half-seen ear | Each group in the book's comparisons has just the marks that show the same cuts. A mark is left out only from a torn ear's pages, and only if it can't be taken for another. `compare` keeps just the marks that agree with a sighting, and its counts. A true report keeps the owner, whatever is out of sight, if each count is of the cuts in view that agree with its `--saw`. The book and `compare` go by the cuts that are found to leave a trace, which are the mark's own, with at least one in each ear that's cut. | Where a cut lies, whether others hide it, drawing each group under the right heading, and reading a sighting, with its counts and what a name or `?` stands for. |
-| A misread ear | `--near` tries all five kinds of slip, on each `--saw` where they apply. It adds just the marks that fit a corrected sighting, and none twice or from the usual answer. They go by number under a heading, and no heading is empty. | Making each corrected sighting, which heading a mark goes under, where to look again, and listing and drawing the answer. |
+| A misread ear | `--near` tries all five kinds of slip, on each `--saw` where they apply. It adds just the marks that fit a corrected sighting, and none twice or from the usual answer. They go by number under a heading, and no heading is empty. If a report is true but for one cut in one `--saw`, counted or not, the owner fits a corrected sighting. That's so if the cut was really where that `--saw` may move to, or if it was misnamed and `?` agrees with that `--saw`'s cuts. | That a whole edge moves to the other edge, what `?` stands for, that the other slips' corrections find the owner, a wrong `--saw` that repeats another, which heading a mark goes under, where to look again, and listing and drawing the answer. |
 
 The proof about relatives relies on no mark being worked out twice, which is checked on every run.
 
@@ -149,6 +152,7 @@ test/district.py covers much of the last column. It invents 2,000 marks, with mi
 families' own terms, and runs the built program on them. It reads back every part of the book after the
 cover, and compares each name, number, drawn cut, ring and warning with what a plain model gives. It
 also misreads some owners' ears, with one slip of each kind, and checks that `--near` shows the owner and
-lists and draws just what the model does. test/misreadings.sh tries 100 more on a smaller district. The
-book's pages have been looked at with an SVG renderer, but not yet in a browser or on paper. The pages of
-`--near` have only been read back by tests.
+lists and draws just what the model does. test/misreadings.sh tries 100 more on a smaller district, and
+40 where every part is counted and one cut has the wrong edge or name. The book's pages have been looked at
+with an SVG renderer, but not yet in a browser or on paper. The pages of `--near` have only been read back
+by tests.
