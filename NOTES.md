@@ -1,14 +1,15 @@
 # Notes
 
 ## Open questions
-- **Should a cut that's told in two `--saw` be corrected in both at once?** Say that you give
-  `2 left back: ?` and `left back: vanja`, meaning that the vanja is one of the two, and it was really in
-  front. Both `--saw` are then wrong, and a correction changes just one, so the owner isn't shown. That
-  falls short of rule 9. It also happens without counts, as with `left front: ?` and `left front: biehkki`
-  for one notch that's behind, and the ticket keeps those answers as they are.
+- **Should a thin book say more, or less, about the marks that it leaves out?** The ticket leaves other
+  families' marks out, but rule 3 says that marks a cut apart always point to each other, and a stray calf
+  could be taken for its chosen twin. So a chosen mark keeps all of its pointers, even to a mark that's only
+  in the whole book. That mark isn't drawn, among the near twins or anywhere else. Nor do the comparisons
+  list it, so for rule 6 they say that other families' marks may fit too.
 
 ## Rules that must always hold
-1. Every mark appears exactly once in the main sequence, in the order of its most visible cuts.
+1. Every mark appears exactly once in the main sequence, in the order of its most visible cuts. With
+   `--family`, each mark of a chosen family does, with the number that it has in the whole book.
 2. Left and right ears are never swapped. A mark is listed and drawn with its own, even if the one who
    saw it exchanged them.
 3. Marks that differ by a single cut, on the ear or in their words, always point to each other.
@@ -18,7 +19,9 @@
 7. No accepted cut leaves a loose piece of ear.
 8. After one slip of its five kinds, `--near` always shows the real owner. It never shows a mark twice.
 9. If any one cut is put on the wrong edge, or given the wrong name, `--near` shows the real owner, with
-   or without counts. The open question has the one known exception.
+   or without counts, so long as that cut is told in just one `--saw`. A cut that's told wrongly in two is
+   two slips, and `--near` needn't find its owner.
+10. Choosing every family lists just what choosing none does.
 
 ## Other rules
 - Ears are drawn as seen from behind the animal: its left ear on the left, tips outward, front edges up.
@@ -62,6 +65,12 @@
 - In the book, a torn ear has lost its tip and the cuts that lie at places 1 and 2. A cut lies at the
   place along the ear that's nearest its center, even if it was described at another.
 - A part of the book that would be empty is left out.
+- With `--family`, the key still has every cut and term, but its ranges are of the chosen marks. Near twins
+  are drawn if both are chosen. A torn ear's group needs two chosen marks. A family page still names a
+  relative who's left out, by number.
+- The cover names families only if `--family` is given, even if that's all of them. It counts their marks.
+- Each `--family` that's unknown or has no marks is reported, as it was typed, and then no warnings are.
+  A mistake in the descriptions is reported instead. So "every family" in rule 10 means those with marks.
 - In `compare`, a term stands for every cut that any family calls by it. Finding no mark isn't a failure.
   A cut that lies away from the place it was described at may be seen at either, and is only missed if
   both are clear.
