@@ -1,4 +1,5 @@
 // The main sequence: every mark, numbered in the order of its most visible cuts, with its twins.
+import unicode
 import ./marks { Mark, NamedCut, Register }
 import ./ordering
 import ./overlaps
@@ -12,6 +13,7 @@ pub type Catalog {
   pub readonly register: Register,
   pub readonly order: List<Int>,  // positions in the register
   pub readonly twins: List<List<Int>>,
+  pub readonly chosen: List<Int> = [],  // the families of a thin book, in written order
 }
   // Every mark appears exactly once, and in order.
   claim is_permutation(@order, range_list(0, @register.marks.size))
@@ -95,6 +97,7 @@ fn lookup_order(marks: [Mark]) -> List<Int> {
 
 pub fn Catalog.new(take register: Register) -> Catalog {
   claim identical(result.register, old register)
+  claim result.chosen.is_empty()
 
   order = lookup_order(register.marks)
   found = twins.find(order.map(i => register.marks[i].pattern()))
@@ -102,6 +105,35 @@ pub fn Catalog.new(take register: Register) -> Catalog {
 }
 
 pub fn Catalog.positions(self) -> List<Int> { List.filled_by(@order.size, position => position) }
+
+pub data BadFamilies { messages: List<Text> }
+
+// Narrows what's covered to these families' marks. With no names, every mark is covered.
+pub fn Catalog.choose(edit self, names: [Text]) {
+  messages = names.filter_map(name => @objection_to(name))
+  if not messages.is_empty() { fail BadFamilies { messages: Set.of(messages).keys() } }
+
+  keys = names.map(name => unicode.name_key(name))
+  @chosen = List
+    .filled_by(@register.families.size, family => family)
+    .filter(family => keys.has(unicode.name_key(@register.families[family])))
+}
+
+// Why the family with this name can't be chosen, or none if it can.
+fn Catalog.objection_to(self, name: Str) -> Text? {
+  key = unicode.name_key(name)
+  family = @register.families.find_where(known => unicode.name_key(known) == key)
+    else return "there's no family named \"{name}\""
+  if @register.marks.any(mark => mark.family == family) { return none }
+  "the family \"{name}\" has no marks"
+}
+
+pub fn Catalog.covers(self, position: Int) -> Bool {
+  @chosen.is_empty() or @chosen.has(@mark(position).family)
+}
+
+// The positions of the marks that are listed or drawn. The others keep theirs, which leaves gaps.
+pub fn Catalog.covered(self) -> List<Int> { @positions().filter(position => @covers(position)) }
 
 pub fn Catalog.mark(self, position: Int) -> read Mark { @register.marks[@order[position]] }
 
@@ -118,7 +150,8 @@ pub fn Catalog.likeness(self, position: Int, twin: Int) -> Likeness {
   twins.likeness(@mark(position).pattern(), @mark(twin).pattern()) else panic("these aren't twins")
 }
 
-// A line for each way that the mark could be confused with others, naming those others.
+// A line for each way that the mark could be confused with others, naming those others. It
+// names those that aren't covered too, or a stray could be taken for this mark with no warning.
 pub fn Catalog.pointers(self, position: Int) -> List<Text> {
   claim every twin in @twins[position] {
     any line in result { line.contains(@label(twin)) }

@@ -204,3 +204,9 @@ test "mirror images that also read alike are still called mirror images" {
     """)
   expect catalog.likeness(0, 1) == :mirrored
 }
+
+test "a family's name matches however its accents are typed, but not without them" {
+  text = "family: A\nmark: M\nleft tip: fork\nfamily: Njukča\nmark: N\nleft tip: slit"
+  expect samples.thin_catalog(text, [each("NJUKČA", "njukc\u{30c}a", " Njukča ")]).covered() == [1]
+  expect samples.thin_catalog(text, ["Njukca"]) fails BadFamilies { .. }
+}

@@ -3,7 +3,7 @@ import cli
 import io
 import markup
 import ./book
-import ./catalog { Catalog }
+import ./catalog { BadFamilies, Catalog }
 import ./descriptions { Source }
 import ./listing
 import ./marks { Register }
@@ -20,9 +20,13 @@ type Files = List<cli.File> where it.size > 0
 // Draws a pocketbook of reindeer earmarks from written descriptions.
 type Command =
   | check(files: Files)                    // report mistakes and overlapping cuts
-  | list(files: Files)                     // print the main sequence as text
+  | list(files: Files, ListOptions)        // print the main sequence as text
   | book(files: Files, BookOptions)        // draw the pocketbook, as HTML to print on A6
   | compare(files: Files, CompareOptions)  // show the marks that fit a torn or half-seen ear
+
+data ListOptions {
+  family: List<Text>,  // list only this family's marks, with their usual numbers; may be repeated
+}
 
 data BookOptions {
   out: cli.File?,  // where to write, in place of standard output
@@ -36,6 +40,7 @@ data CompareOptions {
 }
 
 Command is cli.Cli
+ListOptions is cli.Cli { family as "--family NAME" }
 BookOptions is cli.Cli { out as "-o --out" }
 
 CompareOptions is cli.Cli {
@@ -44,9 +49,18 @@ CompareOptions is cli.Cli {
 
 type OutputIsInput {}
 
-fn read_catalog(files: Files) -> Catalog {
+fn Command.families(self) -> List<Text> {
+  match self {
+    :list(_, options) => options.family
+    :check(_) | :book(_, _) | :compare(_, _) => []
+  }
+}
+
+fn read_catalog(files: Files, families: [Text]) -> Catalog {
   sources = files.map(file => Source { file: file.text(), text: io.read_text(file.path()) })
-  Catalog(Register.read(sources))
+  var catalog = Catalog(Register.read(sources))
+  catalog.choose(families)
+  catalog
 }
 
 fn write_pages(pages: Html, out: cli.File?, inputs: Files) {
@@ -106,16 +120,16 @@ fn report(catalog: Catalog) -> u8 {
 fn run(command: Command) -> u8 {
   // Every command that does its work ends with that report, on the marks that it read.
   claim if succeeds {
-    any read_catalog(_) returned catalog {
+    any read_catalog(_, _) returned catalog {
       any report(reported) returned code { identical(reported, catalog) and code == result }
     }
   }
 
-  :check(files) | :list(files) | :book(files, _) | :compare(files, _) = command
-  catalog = read_catalog(files)
+  :check(files) | :list(files, _) | :book(files, _) | :compare(files, _) = command
+  catalog = read_catalog(files, command.families())
   match command {
     :check(_) => {}
-    :list(_) => io.with_stdout(add => add(listing.of(catalog, catalog.positions())))
+    :list(_, _) => io.with_stdout(add => add(listing.of(catalog, catalog.covered())))
     :book(_, options) => write_pages(book.draw(catalog), options.out, files)
     :compare(_, options) => compare(catalog, options, files)
   }
@@ -132,6 +146,7 @@ fn main() -> u8 {
   run(command) catch failure {
     match failure {
       Mistakes(mistakes) => print_problems(mistakes.problems)
+      BadFamilies(bad) => for message in bad.messages { io.print_error("earmarks: {message}") }
       BadSighting(bad) => io.print_error("earmarks: {bad.message}")
       OutputIsInput(_) => io.print_error("earmarks: --out is one of the descriptions")
       io.Error(error) => io.print_error("earmarks: {error}")

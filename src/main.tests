@@ -46,6 +46,7 @@ test "check is silent when all is well, and reports overlaps" with scenarios {
 test "every command reports an overlap, even in a mark that it doesn't show" with scenarios {
   command = each(
     "list",
+    "list --family Njukča",
     "book",
     "compare",
     "compare --clear left",
@@ -802,4 +803,154 @@ test "-o draws the owner of a counted notch that was misplaced" with scenarios {
     "2 Máret (Giron)",
     "Look again at left front, left back.",
   ])
+}
+
+const corral = """
+  {common_cuts}
+  tip cut: hoaŋka
+    outline: 0,0 0,21 -24,21 -24,0
+  tip cut: sárggaldat
+    outline: -3,0 0,38 3,0
+  edge cut: vanja
+    outline: -15,0 -12,6 -7,10 0,12 7,10 12,6 15,0
+  edge cut: biehkki
+    outline: -5,0 0,11 5,0
+  family: Giron
+  cut: bihttá
+    same as: biehkki
+  mark: Máret
+    left tip: gieška
+    left back 3: bihttá
+    right tip: sárggaldat
+  mark: Ánte
+    like: Máret
+    add left back 4: bihttá
+  mark: Risten
+    left front 3: vanja
+    right tip: hoaŋka
+  family: Njukča
+  mark: Elle
+    left tip: hoaŋka
+    right back 2: biehkki
+    right middle 4: ráigi
+  mark: Sárá
+    like: Máret
+    remove right tip: sárggaldat
+    add right front 3: vanja
+    add right middle 5: ráigi
+  family: Čuonjá
+  mark: Áslat
+    left front 3: vanja
+    left back 4: biehkki
+    right tip: gieška
+
+  """
+
+// Some of the corral's marks as `list` prints them, without their numbers.
+const corral_sara = """
+  Sárá (Njukča)
+    left tip: gieška
+    left back 3: bihttá
+    right front 3: vanja
+    right middle 5: ráigi
+
+  """
+
+const corral_elle =
+  "Elle (Njukča)\n  left tip: hoaŋka\n  right back 2: biehkki\n  right middle 4: ráigi\n"
+
+const corral_aslat =
+  "Áslat (Čuonjá)\n  left front 3: vanja\n  left back 4: biehkki\n  right tip: gieška\n"
+
+test "--family lists a family's marks, with their numbers from the whole book" with scenarios {
+  expect_run(corral, "list --family Giron", CommandResult {
+    stdout: """
+      2 Máret (Giron)
+        left tip: gieška
+        left back 3: bihttá
+        right tip: sárggaldat
+        One cut from 3 Ánte (Giron)
+      3 Ánte (Giron)
+        left tip: gieška
+        left back 3: bihttá
+        left back 4: bihttá
+        right tip: sárggaldat
+        One cut from 2 Máret (Giron)
+      5 Risten (Giron)
+        left front 3: vanja
+        right tip: hoaŋka
+
+      """,
+  })
+}
+
+test "a chosen mark may come from a relative's in a family that's left out" with scenarios {
+  expect_run(corral, "list --family Njukča", CommandResult {
+    stdout: "1 {corral_sara}6 {corral_elle}",
+  })
+}
+
+test "the case, order and repeats of --family don't matter" with scenarios {
+  expect_run(corral, "list --family čuonjá --family NJUKČA --family Čuonjá", CommandResult {
+    stdout: "1 {corral_sara}4 {corral_aslat}6 {corral_elle}",
+  })
+}
+
+test "a chosen family may go on in another file" with scenarios {
+  cuts = "  left tip: gieška\n  right tip: gieška\n  right back 3: vanja\n"
+  with_tool(() => {
+    write_file("d.txt", corral)
+    write_file("more.txt", "family: Čuonjá\nmark: Biret\n{cuts}")
+    expect run_command("list d.txt more.txt --family Čuonjá")
+      == CommandResult { stdout: "1 Biret (Čuonjá)\n{cuts}5 {corral_aslat}" }
+  })
+}
+
+test "a family that's left out still has its overlaps and mistakes reported" with scenarios {
+  mihkkal = "mark: Mihkkal\nleft tip: sárggaldat\nright back 3: vanja\nright back 4: vanja\n"
+  expect_run(corral + mihkkal, "list --family Njukča", CommandResult {
+    exit_code: 1,
+    stdout: "1 {corral_sara}7 {corral_elle}",
+    stderr: "d.txt:41: Mihkkal (Čuonjá): vanja at right back 3 overlaps vanja at right back 4\n",
+  })
+
+  expect_run(corral + "left tip: ákšu\n", "list --family Njukča", CommandResult {
+    exit_code: 2,
+    stderr: "d.txt:41: there's no cut named \"ákšu\"\n",
+  })
+}
+
+test "each family that's unknown or has no marks is an error" with scenarios {
+  expect_run(corral, "list --family Giron --family Njukca", CommandResult {
+    exit_code: 2,
+    stderr: "earmarks: there's no family named \"Njukca\"\n",
+  })
+
+  command = "list --family sarvvis --family '' --family sarvvis"
+  expect_run(corral + "family: Sarvvis\n", command, CommandResult {
+    exit_code: 2,
+    stderr: "earmarks: the family \"sarvvis\" has no marks\nearmarks: there's no family named \"\"\n",
+  })
+}
+
+test "a chosen mark still points to its twin in a family that's left out" with scenarios {
+  twin = "mark: Biret\nlike: Elle\nadd left back 4: biehkki\n"
+  expect_run(corral + twin, "list --family Njukča", CommandResult {
+    stdout: "1 {corral_sara}7 {corral_elle}  One cut from 6 Biret (Čuonjá)\n",
+  })
+}
+
+test "choosing every family lists what choosing none does" with scenarios {
+  with_tool(() => {
+    expect run_command("list cuts herd crowded --family Njukča --family Giron")
+      == run_command("list cuts herd crowded")
+  })
+}
+
+test "check and compare don't take --family" with scenarios {
+  command = each("check", "compare")
+  with_tool(() => {
+    result = run_command("{command} cuts herd --family Giron")
+    expect (result.exit_code, result.stdout) == (2, "") and result.stderr.contains("--family")
+  })
 }

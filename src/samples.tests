@@ -29,6 +29,12 @@ pub fn register(text: Str) -> Register {
 
 pub fn catalog(text: Str) -> Catalog { Catalog(register(text)) }
 
+pub fn thin_catalog(text: Str, families: [Text]) -> Catalog {
+  var thin = catalog(text)
+  thin.choose(families)
+  thin
+}
+
 pub table usual_term(kind: Kind) -> Str {
   :tip  => "fork"
   :edge => "notch"
