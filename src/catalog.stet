@@ -128,9 +128,11 @@ fn Catalog.objection_to(self, name: Str) -> Text? {
   "the family \"{name}\" has no marks"
 }
 
-pub fn Catalog.covers(self, position: Int) -> Bool {
-  @chosen.is_empty() or @chosen.has(@mark(position).family)
+pub fn Catalog.covers_family(self, family: Int) -> Bool {
+  @chosen.is_empty() or @chosen.has(family)
 }
+
+pub fn Catalog.covers(self, position: Int) -> Bool { @covers_family(@mark(position).family) }
 
 // The positions of the marks that are listed or drawn. The others keep theirs, which leaves gaps.
 pub fn Catalog.covered(self) -> List<Int> { @positions().filter(position => @covers(position)) }
@@ -183,16 +185,20 @@ pub fn Catalog.lead(self, position: Int) -> Lead {
   (top.cut.look, top.cut.spot.side)
 }
 
-// Splits the sequence into runs of marks that have the same lead.
+// Splits the covered marks into runs that have the same lead.
 pub fn Catalog.runs(self) -> Map<Lead, List<Int>> {
-  // Every mark is in the key's range for its lead, and in no other.
+  // Every covered mark is in the key's range for its lead, and in no other.
   claim every position in 0..@order.size {
-    any lead, _ in result { is_led_by(@mark(position).cuts, lead) }
+    if @covers(position) {
+      any lead, _ in result { is_led_by(@mark(position).cuts, lead) }
+    }
   }
 
   claim every lead, run in result {
     run.size > 0 and every position in 0..@order.size {
-      (run[0] <= position <= run[run.size - 1]) == is_led_by(@mark(position).cuts, lead)
+      if @covers(position) {
+        (run[0] <= position <= run[run.size - 1]) == is_led_by(@mark(position).cuts, lead)
+      }
     }
   }
 
@@ -203,25 +209,26 @@ pub fn Catalog.runs(self) -> Map<Lead, List<Int>> {
     leads_are_in_order(@register.marks, @order[a], leads[a], @order[b], leads[b])
   }
 
-  group_runs(leads)
+  group_runs(leads, @covered())
 }
 
 spec fn is_no_later(first: Lead, second: Lead) -> Bool {
   (first.0, Int(first.1)) <= (second.0, Int(second.1))
 }
 
-fn group_runs(leads: [Lead]) -> Map<Lead, List<Int>> {
+fn group_runs(leads: [Lead], positions: [Int]) -> Map<Lead, List<Int>> {
   proved require every b in 0..leads.size {
     every a in 0..b { is_no_later(leads[a], leads[b]) }
   }
 
-  claim every lead in leads { result.has(lead) }
+  proved require positions.strictly_sorted((a, b) => a < b)
+  claim every i in positions { result.has(leads[i]) }
   claim every lead, run in result {
     run.size > 0
-      and every i in 0..leads.size { (run[0] <= i <= run[run.size - 1]) == (leads[i] == lead) }
+      and every i in positions { (run[0] <= i <= run[run.size - 1]) == (leads[i] == lead) }
   }
 
-  List.filled_by(leads.size, i => i).group_by(i => leads[i])
+  positions.group_by(i => leads[i])
 }
 
 proof fn leads_are_in_order(

@@ -29,6 +29,32 @@ pub fn register(text: Str) -> Register {
 
 pub fn catalog(text: Str) -> Catalog { Catalog(register(text)) }
 
+// These are numbered as they're written. The first five share a lead, and each is a cut from Two.
+pub const three_families = """
+  family: A
+  mark: One
+  left tip: fork
+  family: B
+  mark: Two
+  like: One
+  add left back 3: scoop
+  family: C
+  mark: Three
+  like: Two
+  add right back 3: notch
+  family: B
+  mark: Four
+  like: Two
+  add right middle 3: hole
+  family: A
+  mark: Five
+  like: One
+  add right middle 4: hole
+  mark: Six
+  right tip: slit
+  left middle 3: hole
+  """
+
 pub fn thin_catalog(text: Str, families: [Text]) -> Catalog {
   var thin = catalog(text)
   thin.choose(families)

@@ -45,6 +45,7 @@ pub fn pages(catalog: Catalog) -> List<Page> {
   tree = lineage.parents_first(register.marks.map(mark => mark.relative?.mark))
   var all = List<Page>()
   for family, name in register.families {
+    if not catalog.covers_family(family) { continue }
     own = tree.filter(i => register.marks[i].family == family)
     introduction = "The family has {own.size.with_noun("mark", "marks")}. A ring shows a new cut."
     all += layout.chapter(name, introduction, own.map(i => entry(catalog, catalog.position_of(i))))

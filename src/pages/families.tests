@@ -34,3 +34,9 @@ test "each family has its own pages, where a mark follows its relative's" {
     "Mirror of 2 Mother (A)",
   ]
 }
+
+test "a thin book has only the chosen families, but still names a relative who's left out" {
+  drawn = pages(samples.thin_catalog(samples.three_families, ["C", "B"]))
+  expect drawn.map(page => page.heading) == ["B", "C"]
+  expect samples.lines(drawn).has("Like 1 One (A), with scoop at left back 3")
+}

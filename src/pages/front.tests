@@ -50,3 +50,12 @@ test "the key draws a shape by its centered outline, and not by one that would m
     key(samples.catalog("hole: far\noutline: 65,0 70,9 75,0\nhole: near\noutline: -5,0 0,9 5,0"))
   expect drawn[0].rows.any(row => row.svg.text().contains("points='550,0 600,-90 650,0'"))
 }
+
+test "a range in a thin book's key runs from its first chosen mark to its last" {
+  ranges = ["A", "B", "C"].map(family => {
+    lines = samples.lines(key(samples.thin_catalog(samples.three_families, [family])))
+    lines.filter(line => line.starts_with("No.")).join("; ")
+  })
+
+  expect ranges == ["No. 1–5 | L | R; No. 6 | L | R", "No. 2–4 | L | R", "No. 3 | L | R"]
+}

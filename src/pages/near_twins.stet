@@ -1,4 +1,4 @@
-// Each pair of marks that are easily confused, side by side.
+// Each pair of covered marks that are easily confused, side by side.
 import ../catalog { Catalog }
 import ../drawing
 import ../layout { Block, Column, Page, Row }
@@ -41,9 +41,9 @@ fn pair(catalog: Catalog, position: Int, twin: Int) -> Block {
 }
 
 pub fn pages(catalog: Catalog) -> List<Page> {
-  pairs = catalog.positions().flat_map(position => {
+  pairs = catalog.covered().flat_map(position => {
     catalog.twins[position]
-      .filter(twin => twin > position)
+      .filter(twin => twin > position and catalog.covers(twin))
       .map(twin => pair(catalog, position, twin))
   })
 

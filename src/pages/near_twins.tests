@@ -29,3 +29,9 @@ test "a pair that reads alike has a ring on each cut that the other's ears lack"
 
   expect rings == [2, 1]
 }
+
+test "a thin book shows a pair only if both marks are chosen" {
+  lines = samples.lines(pages(samples.thin_catalog(samples.three_families, ["B"])))
+  expect lines.filter(line => line.contains("(")) == ["2 Two (B) | 4 Four (B)"]
+  expect pages(samples.thin_catalog(samples.three_families, ["C"])).is_empty()
+}

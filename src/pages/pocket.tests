@@ -44,3 +44,14 @@ test "each mark is under its leading cut, with its cuts, overlaps and twins" {
     "One cut from 1 First (A)",
   ]
 }
+
+test "a thin book has the chosen marks with their usual numbers, and all of their pointers" {
+  drawn = pages(samples.thin_catalog(samples.three_families, ["B"]))
+  expect drawn.map(page => (page.heading, page.corner)) == [("Left ear: fork", "No. 2–4")]
+  expect samples.lines(drawn).filter(line => line.contains("(")) == [
+    "2 Two (B)",
+    "One cut from 1 One (A), 3 Three (C), 4 Four (B), 5 Five (A)",
+    "4 Four (B)",
+    "One cut from 2 Two (B), 3 Three (C)",
+  ]
+}
