@@ -137,6 +137,8 @@ pub fn Catalog.covers(self, position: Int) -> Bool { @covers_family(@mark(positi
 // The positions of the marks that are listed or drawn. The others keep theirs, which leaves gaps.
 pub fn Catalog.covered(self) -> List<Int> { @positions().filter(position => @covers(position)) }
 
+pub fn Catalog.leaves_marks_out(self) -> Bool { @covered().size < @order.size }
+
 pub fn Catalog.mark(self, position: Int) -> read Mark { @register.marks[@order[position]] }
 
 pub fn Catalog.position_of(self, index_in_register: Int) -> Int {

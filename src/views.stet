@@ -94,9 +94,12 @@ proof fn keys_agree_on(
   claim a.has(letter(gap)) == b.has(letter(gap))
 }
 
-// Groups the marks that look the same in this view, in the order of the cuts that it shows.
+// Groups the covered marks that look the same in this view, in the order of the cuts that it shows.
 pub fn View.groups(self, sequence: Catalog) -> List<List<Int>> {
-  claim every position in 0..sequence.order.size { result.any(group => group.has(position)) }
+  claim every position in 0..sequence.order.size {
+    if sequence.covers(position) { result.any(group => group.has(position)) }
+  }
+
   claim every group in result { @is_group(group, sequence) }
 
   keys = List.filled_by(sequence.order.size, position => @key(sequence.mark(position).traces))
@@ -110,26 +113,27 @@ pub fn View.groups(self, sequence: Catalog) -> List<List<Int>> {
 
   sort_keys = sequence.positions()
     .map(position => ordering.sort_key(@visible(sequence.mark(position).traces)))
-  group_positions(keys).sorted_by(group => sort_keys[group[0]])
+  group_positions(keys, sequence.covered()).sorted_by(group => sort_keys[group[0]])
 }
 
-// A group has just the marks that can't be told from its first.
+// A group has just the covered marks that can't be told from its first.
 pub spec fn View.is_group(self, group: [Int], sequence: Catalog) -> Bool {
   group.size > 0
     and (every position in group { 0 <= position < sequence.order.size })
     and every position in 0..sequence.order.size {
       group.has(position)
-        == @confuses(sequence.mark(group[0]).traces, sequence.mark(position).traces)
+        == (sequence.covers(position)
+          and @confuses(sequence.mark(group[0]).traces, sequence.mark(position).traces))
     }
 }
 
-fn group_positions(keys: [Key]) -> List<List<Int>> {
-  claim every i in 0..keys.size { result.any(group => group.has(i)) }
+fn group_positions(keys: [Key], positions: [Int]) -> List<List<Int>> {
+  claim every i in positions { result.any(group => group.has(i)) }
   claim every group in result {
-    group.size > 0
-      and (every i in group { 0 <= i < keys.size })
-      and every i in 0..keys.size { group.has(i) == (keys[group[0]] == keys[i]) }
+    group.size > 0 and (every i in group { 0 <= i < keys.size }) and every i in 0..keys.size {
+      group.has(i) == (positions.has(i) and keys[group[0]] == keys[i])
+    }
   }
 
-  List.filled_by(keys.size, i => i).group_by(i => keys[i]).values()
+  positions.group_by(i => keys[i]).values()
 }

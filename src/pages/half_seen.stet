@@ -4,7 +4,8 @@ import ../drawing
 import ../layout { Block, Page, Row }
 import ../views { View }
 
-// An index lists every mark. The others list only the marks that can no longer be told apart.
+// An index lists every covered mark. The others list only the marks that can no longer be told
+// apart.
 pub table Comparison | title: Str                | view: View               | is_index: Bool {
   left_only          | "Only the left ear seen"  | View { right: :nothing } | true
   right_only         | "Only the right ear seen" | View { left: :nothing }  | true
@@ -34,19 +35,23 @@ fn group_block(catalog: Catalog, view: View, group: [Int]) -> Block {
 
 // The groups that get a block. Each is headed by a picture of what shows of its first mark.
 fn listed_groups(catalog: Catalog, comparison: Comparison) -> List<List<Int>> {
-  // The real owner is never ruled out: a picture that matches the animal has its owner beside it.
+  // The real owner is never ruled out: a picture that matches the animal has its owner beside it,
+  // if the book covers that owner.
   claim every group in result {
     every owner in 0..catalog.order.size {
       group.has(owner)
-        == comparison.view.confuses(catalog.mark(group[0]).traces, catalog.mark(owner).traces)
+        == (catalog.covers(owner)
+          and comparison.view.confuses(catalog.mark(group[0]).traces, catalog.mark(owner).traces))
     }
   }
 
-  // A mark is only left out if an ear is torn, and it still can't be taken for any other.
+  // A covered mark is only left out if an ear is torn, and it still can't be taken for any other.
   claim every owner in 0..catalog.order.size {
-    result.any(group => group.has(owner))
+    not catalog.covers(owner)
+      or result.any(group => group.has(owner))
       or (comparison is :left_torn | :right_torn and every other in 0..catalog.order.size {
         other == owner
+          or not catalog.covers(other)
           or not comparison.view.confuses(catalog.mark(owner).traces, catalog.mark(other).traces)
       })
   }
@@ -55,10 +60,15 @@ fn listed_groups(catalog: Catalog, comparison: Comparison) -> List<List<Int>> {
 }
 
 pub fn pages(catalog: Catalog, comparison: Comparison) -> List<Page> {
-  introduction = if comparison.is_index {
+  var introduction: Text = if comparison.is_index {
     "Find the ear in the first column. Beside it is every mark that it could be."
   } else {
     "These marks look the same once the outer part of that ear is gone. For any other, look up the ear that is whole."
+  }
+
+  // A stray's owner may be in a family that's left out, and mustn't seem to be ruled out.
+  if catalog.leaves_marks_out() {
+    introduction += " That goes for the families on the cover. Marks of other families may fit too."
   }
 
   groups = listed_groups(catalog, comparison)

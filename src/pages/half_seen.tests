@@ -51,3 +51,30 @@ test "an ear is drawn once, whatever was cut in the piece that's gone" {
   expect samples.lines(pages(catalog, :left_only)).filter(line => line.contains("(F)"))
     == ["2 marks fit | 1 A (F)", "2 B (F)"]
 }
+
+fn thin_lines(family: Text, comparison: Comparison) -> List<Text> {
+  samples.lines(pages(samples.thin_catalog(samples.three_families, [family]), comparison))
+}
+
+fn thin_names(family: Text, comparison: Comparison) -> List<Text> {
+  thin_lines(family, comparison).filter(line => line.contains("("))
+}
+
+test "a thin book compares only the chosen marks" {
+  expect thin_names("B", :left_only) == ["2 marks fit | 2 Two (B)", "4 Four (B)"]
+  expect thin_names("C", :left_only) == ["1 mark fits | 3 Three (C)"]
+  expect thin_names("B", :right_only) == ["1 mark fits | 2 Two (B)", "1 mark fits | 4 Four (B)"]
+}
+
+test "a torn ear's group needs two chosen marks" {
+  text = "{herd}\nfamily: G\nmark: D\nlike: A\nremove left tip: fork"
+  lines = samples.lines(pages(samples.thin_catalog(text, ["F"]), :left_torn))
+  expect lines.filter(line => line.contains("(")) == ["2 marks fit | 1 A (F)", "3 B (F)"]
+  expect pages(samples.thin_catalog(text, ["G"]), :left_torn).is_empty()
+}
+
+test "a comparison says that other marks may fit, but only if some are left out" {
+  expect thin_lines("C", :left_only).join(" ").contains("Marks of other families may fit too.")
+  expect pages(samples.thin_catalog(herd, ["F"]), :left_only)
+    == pages(samples.catalog(herd), :left_only)
+}
