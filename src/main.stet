@@ -25,11 +25,12 @@ type Command =
   | compare(files: Files, CompareOptions)  // show the marks that fit a torn or half-seen ear
 
 data ListOptions {
-  family: List<Text>,  // list only this family's marks, with their usual numbers; may be repeated
+  family: List<Text>,  // list only this family's marks, with their usual numbers
 }
 
 data BookOptions {
-  out: cli.File?,  // where to write, in place of standard output
+  family: List<Text>,  // draw only this family's marks, with their usual numbers
+  out: cli.File?,      // where to write, in place of standard output
 }
 
 data CompareOptions {
@@ -41,7 +42,7 @@ data CompareOptions {
 
 Command is cli.Cli
 ListOptions is cli.Cli { family as "--family NAME" }
-BookOptions is cli.Cli { out as "-o --out" }
+BookOptions is cli.Cli { family as "--family NAME", out as "-o --out" }
 
 CompareOptions is cli.Cli {
   saw as "--saw CUT", clear as "--clear PART", out as "-o --out"
@@ -52,7 +53,8 @@ type OutputIsInput {}
 fn Command.families(self) -> List<Text> {
   match self {
     :list(_, options) => options.family
-    :check(_) | :book(_, _) | :compare(_, _) => []
+    :book(_, options) => options.family
+    :check(_) | :compare(_, _) => []
   }
 }
 

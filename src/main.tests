@@ -48,6 +48,7 @@ test "every command reports an overlap, even in a mark that it doesn't show" wit
     "list",
     "list --family Njukča",
     "book",
+    "book --family Njukča",
     "compare",
     "compare --clear left",
     "compare --clear left -o out",
@@ -952,5 +953,26 @@ test "check and compare don't take --family" with scenarios {
   with_tool(() => {
     result = run_command("{command} cuts herd --family Giron")
     expect (result.exit_code, result.stdout) == (2, "") and result.stderr.contains("--family")
+  })
+}
+
+test "book draws only the chosen families, and names them on its cover" with scenarios {
+  with_tool(() => {
+    write_file("d.txt", corral)
+    expect run_command("book d.txt --family Njukča --family Giron -o short.html")
+      == CommandResult {}
+    drawn = read_file("short.html") else panic("nothing was drawn")
+    expect drawn.contains(">5 marks<") and drawn.contains(">Giron, Njukča<")
+    expect drawn.contains(">6 Elle (Njukča)<")
+    expect not drawn.contains("Áslat") and not drawn.contains("Čuonjá")
+  })
+}
+
+test "no book is written for a family that has no marks" with scenarios {
+  with_tool(() => {
+    write_file("d.txt", corral + "family: Sarvvis\n")
+    expect run_command("book d.txt --family Sarvvis -o short.html")
+      == CommandResult { exit_code: 2, stderr: "earmarks: the family \"Sarvvis\" has no marks\n" }
+    expect read_file("short.html") is none
   })
 }

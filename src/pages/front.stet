@@ -16,10 +16,23 @@ fn contents_row(line: ContentsLine) -> List<Row> {
   layout.beside([layout.line(line.title, :body)], [number]) + layout.space(8)
 }
 
+fn chosen_families(catalog: Catalog) -> List<Row> {
+  if catalog.chosen.is_empty() { return [] }
+  names = catalog.chosen.map(family => catalog.register.families[family])
+  rows = layout.paragraph(names.join(", "), :name)
+  if not catalog.leaves_marks_out() { return rows }
+
+  rows + layout.paragraph(
+    "The numbers are from the whole book. Look there for a mark that's named but not drawn here.",
+    :quiet,
+  )
+}
+
 pub fn cover(catalog: Catalog, contents: [ContentsLine]) -> List<Page> {
   register = catalog.register
   heading = layout.paragraph(register.title, :title)
-    + layout.paragraph(register.marks.size.with_noun("mark", "marks"), :quiet)
+    + layout.paragraph(catalog.covered().size.with_noun("mark", "marks"), :quiet)
+    + chosen_families(catalog)
     + layout.space(40)
   how_to_read = "The ears are seen from behind the animal, so its left ear (L) is on the left. Places are counted from the tip. The number before a name is that mark's place in the pocket pages."
 

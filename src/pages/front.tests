@@ -59,3 +59,16 @@ test "a range in a thin book's key runs from its first chosen mark to its last" 
 
   expect ranges == ["No. 1–5 | L | R; No. 6 | L | R", "No. 2–4 | L | R", "No. 3 | L | R"]
 }
+
+// What's between the cover's title and its picture.
+fn cover_lines(families: [Text]) -> Text {
+  lines = samples.lines(cover(samples.thin_catalog(samples.three_families, families), []))
+  lines[1..lines.find_where(line => line.contains("|")) else panic("no picture")].join(" ")
+}
+
+test "the cover counts the chosen marks, and names their families as they were written" {
+  expect cover_lines([]) == "6 marks"
+  expect cover_lines(["c", "B", "a"]) == "6 marks A, B, C"
+  expect cover_lines(["c", "A", "C"]).starts_with("4 marks A, C The numbers are from the whole")
+  expect cover_lines(["C"]).starts_with("1 mark C The numbers are from the whole")
+}
