@@ -53,6 +53,8 @@ def picture(column, cuts, ringed=(), veils=()):
 
 def read_chapter(part, title):
     """Returns the entries, without the heading and the introduction that open the first."""
+    if not part:
+        return []
     assert all(page.heading == title for page in part)
     heading, *rest = part[0].elements
     assert heading.text == title
@@ -125,21 +127,22 @@ def check_running_heading(page, title):
     assert (page.heading_size == 25) == (model.WIDE_NOTCH.name not in names[0]), page.heading
 
 
-def check_pocket_pages(part):
+def check_pocket_pages(part, sequence):
     expected = []
-    for title, marks in itertools.groupby(district.sequence, run_title):
+    for title, marks in itertools.groupby(sequence, run_title):
         expected += [pocket_entry(mark, [] if i else [title]) for i, mark in enumerate(marks)]
     expect_same(pages.read_entries(part), expected)
 
     done = 0
     for page in part:
         rules = [element.get("fill") == "#bbb" for element in page.elements]
-        first, done = done + 1, done + sum(rules)
-        assert page.corner == number_range(first, done if rules[-1] else done + 1), page.corner
-        check_running_heading(page, run_title(district.sequence[first - 1]))
+        first, done = sequence[done], done + sum(rules)
+        last = sequence[done - 1 if rules[-1] else done]
+        assert page.corner == number_range(first.number, last.number), page.corner
+        check_running_heading(page, run_title(first))
 
 
-def check_key(part):
+def check_key(part, sequence):
     expected = []
     for look in sorted({term.look for term in district.terms}):
         terms = [term for term in district.terms if term.look == look]
@@ -147,9 +150,10 @@ def check_key(part):
         texts = {("body", "whole"): [" / ".join(names)]}
         for side in model.SIDES:
             # The way to use the key: the first cut that the animal has, left ear first.
-            numbers = [m.number for m in district.sequence if min(m.pattern)[:2] == (look, side)]
+            numbers = [m.number for m in sequence if min(m.pattern)[:2] == (look, side)]
             if numbers:
-                assert numbers == list(range(numbers[0], numbers[-1] + 1))
+                in_range = [m.number for m in sequence if numbers[0] <= m.number <= numbers[-1]]
+                assert numbers == in_range
                 texts["label", side] = [number_range(numbers[0], numbers[-1])]
 
         place = {"tip cut": "tip", "edge cut": "front 3", "hole": "middle 3"}[terms[0].kind]
@@ -174,20 +178,21 @@ def twins_entry(first, second):
     return entry(texts, pictures)
 
 
-def check_near_twins(part):
-    pairs = [(mark, twin) for mark in district.sequence for twin in district.twins[mark]]
+def check_near_twins(part, sequence):
+    covered = set(sequence)
+    pairs = [(mark, twin) for mark in sequence for twin in district.twins[mark] if twin in covered]
     expected = [twins_entry(mark, twin) for mark, twin in pairs if mark.number < twin.number]
     expect_same(read_chapter(part, "Near twins"), expected)
 
 
-def check_comparison(part, title, side, reach):
+def check_comparison(part, sequence, title, side, reach):
     """`reach` is how much of one ear is left to see, from the head."""
 
     def shown(mark):
         return [cut for cut in ear.traces(mark) if cut.side != side or ear.shows(cut, reach)]
 
     groups = {}
-    for mark in district.sequence:
+    for mark in sequence:
         groups.setdefault(frozenset(cut.gap() for cut in shown(mark)), []).append(mark)
 
     expected = []
@@ -215,12 +220,29 @@ def ancestry(mark):
     return (ancestry(mark.relative) if mark.relative else []) + [mark.line]
 
 
-def check_family_pages(part):
+def check_family_pages(part, sequence):
     chapters = [list(own) for _, own in itertools.groupby(part, lambda page: page.heading)]
-    families = itertools.groupby(district.marks, lambda mark: mark.family)
+    families = itertools.groupby(sorted(sequence, key=lambda m: m.line), lambda mark: mark.family)
     for chapter, (family, marks) in zip(chapters, families, strict=True):
         expected = [family_entry(mark) for mark in sorted(marks, key=ancestry)]
         expect_same(read_chapter(chapter, family), expected)
+
+
+def check_parts(book, sequence):
+    """`sequence` has the marks that the book should cover. An empty part is left out of it."""
+    parts = dict(book.parts)
+    check_key(parts.pop("Find a mark"), sequence)
+    check_pocket_pages(parts.pop("Pocket pages"), sequence)
+    check_near_twins(parts.pop("Near twins", []), sequence)
+    for title, side, reach in [
+        ("Only the left ear seen", "right", 0),
+        ("Only the right ear seen", "left", 0),
+        ("Left ear torn", "left", model.TEAR),
+        ("Right ear torn", "right", model.TEAR),
+    ]:
+        check_comparison(parts.pop(title, []), sequence, title, side, reach)
+    check_family_pages(parts.pop("Family pages"), sequence)
+    assert not parts, "every part is read back"
 
 
 def listing(marks):
@@ -232,10 +254,29 @@ def listing(marks):
     return lines
 
 
-def check_list():
-    listed = run("list")
+def check_list(sequence, *options):
+    listed = run("list", *options)
     check_warnings(listed)
-    expect_same(listed.stdout.splitlines(), listing(district.sequence))
+    expect_same(listed.stdout.splitlines(), listing(sequence))
+
+
+def check_thin_book():
+    """Neighbors share relatives, so two of the chosen families are next to each other."""
+    families = list(dict.fromkeys(mark.family for mark in district.marks))
+    first, second = sorted(random.sample(range(len(families) - 2), 2))
+    chosen = [families[first], families[second + 1], families[second + 2]]
+    sequence = [mark for mark in district.sequence if mark.family in chosen]
+    assert any(twin.family not in chosen for mark in sequence for twin in district.twins[mark])
+    assert any(mark.relative and mark.relative.family not in chosen for mark in sequence)
+
+    options = [f"--family={name}" for name in (chosen[2].upper(), *chosen[1::-1], chosen[1].lower())]
+    drawn = run("book", *options)
+    check_warnings(drawn)
+    thin = pages.Book(drawn.stdout)
+    assert thin.cover[1:3] == [f"{len(sequence)} marks", ", ".join(chosen)], thin.cover
+    check_parts(thin, sequence)
+    check_list(sequence, *options)
+    check_list(district.sequence, *(f"--family={name}" for name in reversed(families)))
 
 
 def check_compare(owner, torn):
@@ -303,19 +344,8 @@ judge = sightings.Judge(district, ear)
 
 check_variety()
 check_warnings(drawn)
-check_key(book.parts.pop("Find a mark"))
-check_pocket_pages(book.parts.pop("Pocket pages"))
-check_near_twins(book.parts.pop("Near twins"))
-for title, side, reach in [
-    ("Only the left ear seen", "right", 0),
-    ("Only the right ear seen", "left", 0),
-    ("Left ear torn", "left", model.TEAR),
-    ("Right ear torn", "right", model.TEAR),
-]:
-    check_comparison(book.parts.pop(title), title, side, reach)
-check_family_pages(book.parts.pop("Family pages"))
-assert not book.parts, "every part is read back"
-check_list()
+check_parts(book, district.sequence)
+check_list(district.sequence)
 for side in model.SIDES:
     torn_off = model.Cut(side, "middle 3", model.OFF_CENTER)
     check_compare(next(mark for mark in district.marks if torn_off in mark.cuts), side)
@@ -327,3 +357,4 @@ for kind in "misplaced", "exchanged", "misnamed", "missed", "miscounted":
 for kind in "wrong edge", "wrong name":
     for i in range(WRONG_CUTS):
         check_near(kind, is_drawn=i == 0)
+check_thin_book()

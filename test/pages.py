@@ -101,14 +101,14 @@ def read_answer(html):
 
 
 class Book:
-    """`parts` has the pages that the contents give for each title."""
+    """`cover` has the first page's lines, and `parts` the pages that it gives for each title."""
 
     def __init__(self, html):
         body = ElementTree.fromstring(html).find("body")
         self.ear = points(body.find("svg/defs/polygon[@id='ear']"))
         pages = read_pages(body)
-        cover = [element.text for element in pages[0].elements if element.tag == "text"]
-        contents = cover[cover.index("Contents") + 1 :]
+        self.cover = [element.text for element in pages[0].elements if element.tag == "text"]
+        contents = self.cover[self.cover.index("Contents") + 1 :]
         starts = [int(number) - 1 for number in contents[1::2]] + [len(pages)]
         self.parts = {
             title: pages[start:end] for title, start, end in zip(contents[::2], starts, starts[1:])
