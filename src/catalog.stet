@@ -108,23 +108,63 @@ pub fn Catalog.positions(self) -> List<Int> { List.filled_by(@order.size, positi
 
 pub data BadFamilies { messages: List<Text> }
 
+spec fn is_in_family(register: Register, mark: Mark, name: Str) -> Bool {
+  register.families.get(mark.family) is some(family)
+    and unicode.name_key(family) == unicode.name_key(name)
+}
+
 // Narrows what's covered to these families' marks. With no names, every mark is covered.
 pub fn Catalog.choose(edit self, names: [Text]) {
-  messages = names.filter_map(name => @objection_to(name))
+  // No mark changes its number or its twins.
+  claim identical(self, Catalog { ..old self, chosen: @chosen })
+
+  // Just the named families' marks are covered.
+  claim if succeeds {
+    every position in 0..@order.size {
+      @covers(position)
+        == (names.is_empty() or names.any(name => is_in_family(@register, @mark(position), name)))
+    }
+  }
+
+  @chosen = find_families(@register, names)
+}
+
+fn find_families(register: Register, names: [Text]) -> List<Int> {
+  claim if succeeds { result.is_empty() == names.is_empty() }
+  claim if succeeds {
+    every mark in register.marks {
+      result.has(mark.family) == names.any(name => is_in_family(register, mark, name))
+    }
+  }
+
+  // A name that's unknown, or whose family has no marks, is never passed over in silence.
+  claim if succeeds {
+    every name in names {
+      register.marks.any(mark => is_in_family(register, mark, name))
+    }
+  }
+
+  messages = names.filter_map(name => objection_to(register, name))
   if not messages.is_empty() { fail BadFamilies { messages: Set.of(messages).keys() } }
 
   keys = names.map(name => unicode.name_key(name))
-  @chosen = List
-    .filled_by(@register.families.size, family => family)
-    .filter(family => keys.has(unicode.name_key(@register.families[family])))
+  found = List
+    .filled_by(register.families.size, family => family)
+    .filter(family => keys.has(unicode.name_key(register.families[family])))
+  prove every family, known in register.families {
+    found.has(family) == keys.has(unicode.name_key(known))
+  }
+
+  prove every name in names { keys.has(unicode.name_key(name)) }
+  found
 }
 
 // Why the family with this name can't be chosen, or none if it can.
-fn Catalog.objection_to(self, name: Str) -> Text? {
+fn objection_to(register: Register, name: Str) -> Text? {
   key = unicode.name_key(name)
-  family = @register.families.find_where(known => unicode.name_key(known) == key)
+  family = register.families.find_where(known => unicode.name_key(known) == key)
     else return "there's no family named \"{name}\""
-  if @register.marks.any(mark => mark.family == family) { return none }
+  if register.marks.any(mark => mark.family == family) { return none }
   "the family \"{name}\" has no marks"
 }
 
@@ -135,7 +175,18 @@ pub fn Catalog.covers_family(self, family: Int) -> Bool {
 pub fn Catalog.covers(self, position: Int) -> Bool { @covers_family(@mark(position).family) }
 
 // The positions of the marks that are listed or drawn. The others keep theirs, which leaves gaps.
-pub fn Catalog.covered(self) -> List<Int> { @positions().filter(position => @covers(position)) }
+pub fn Catalog.covered(self) -> List<Int> {
+  // Each covered mark appears exactly once, in the order of the whole book.
+  claim result.strictly_sorted((a, b) => a < b)
+  claim every position: Int {
+    result.has(position) == (0 <= position < @order.size and @covers(position))
+  }
+
+  // Choosing every family lists just what choosing none does.
+  claim if (every position in 0..@order.size { @covers(position) }) { result == @positions() }
+
+  @positions().filter(position => @covers(position))
+}
 
 pub fn Catalog.leaves_marks_out(self) -> Bool { @covered().size < @order.size }
 
@@ -204,6 +255,18 @@ pub fn Catalog.runs(self) -> Map<Lead, List<Int>> {
     }
   }
 
+  // A run has no mark that's left out, so a range starts and ends at one that's in the book.
+  claim every _, run in result {
+    every position in run { 0 <= position < @order.size and @covers(position) }
+  }
+
+  // It has each of its marks once, since the pocket pages are made from it.
+  claim every lead, run in result {
+    run.strictly_sorted((a, b) => a < b) and every position in 0..@order.size {
+      if @covers(position) { run.has(position) == is_led_by(@mark(position).cuts, lead) }
+    }
+  }
+
   leads = List.filled_by(@order.size, position => @lead(position))
   prove every b in 0..leads.size {
     every a in 0..b { is_no_later(leads[a], leads[b]) }
@@ -228,6 +291,11 @@ fn group_runs(leads: [Lead], positions: [Int]) -> Map<Lead, List<Int>> {
   claim every lead, run in result {
     run.size > 0
       and every i in positions { (run[0] <= i <= run[run.size - 1]) == (leads[i] == lead) }
+  }
+
+  claim every lead, run in result {
+    run.strictly_sorted((a, b) => a < b)
+      and every i: Int { run.has(i) == (positions.has(i) and leads[i] == lead) }
   }
 
   positions.group_by(i => leads[i])

@@ -128,6 +128,7 @@ pub spec fn View.is_group(self, group: [Int], sequence: Catalog) -> Bool {
 }
 
 fn group_positions(keys: [Key], positions: [Int]) -> List<List<Int>> {
+  proved require every i in positions { 0 <= i < keys.size }
   claim every i in positions { result.any(group => group.has(i)) }
   claim every group in result {
     group.size > 0 and (every i in group { 0 <= i < keys.size }) and every i in 0..keys.size {
