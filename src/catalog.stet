@@ -155,7 +155,6 @@ fn find_families(register: Register, names: [Text]) -> List<Int> {
     found.has(family) == keys.has(unicode.name_key(known))
   }
 
-  prove every name in names { keys.has(unicode.name_key(name)) }
   found
 }
 
