@@ -35,12 +35,27 @@ Every command takes several files, so each family can keep its own. The exit cod
 It's 1 if the work was done, but cuts overlap or two marks look the same. It's 2 if the work couldn't be
 done, as after a mistake in a description. Problems are printed with their file and line.
 
+## A thin book for a few families
+
+`book` and `list` take `--family NAME`, which may be repeated, and then cover only those families' marks.
+
+    tmp/main book examples/district.txt --family Giron --family Čuonjá -o tmp/thin.html
+
+Each mark keeps its number from the whole book, so the numbers may have gaps. The cover counts the chosen
+marks and names their families. The key, the near twins and the comparisons go by the chosen marks alone,
+so a stray from another family needs the whole book, or `compare`. A chosen mark still points to all of
+its twins, and names its relative, even if they're left out.
+
+Give all the descriptions, as usual. They're all read, and all their problems are reported. A family's
+name matches whatever its case, but accents count. If it's unknown, or the family has no marks, nothing
+is listed or written, and the exit code is 2.
+
 ## If you may have misread the ear
 
 `compare` trusts every word. With `--near`, it goes on to the marks that would fit if you made one slip:
 you misplaced a `--saw`, exchanged the ears, took one cut for another, missed a cut, or saw one too many.
 A `--saw` that counts several cuts may be misplaced whole, or by one cut alone. Tell of each cut in just
-one `--saw`, since a mistake that's in two of them is two slips.
+one `--saw`, since a mistake that's in two of them is two slips, and `--near` may then miss the owner.
 
 Each mark is shown once, with its own left and right. The last line names up to three parts that best
 tell those marks apart. With `-o FILE`, all of that is drawn.
@@ -137,13 +152,14 @@ tested.
 | Rule | Proved | Only tested |
 |-|-|-|
 | Each mark once | Each mark that was read is in the main sequence exactly once. Breaking rows into pages loses none, repeats none and keeps their order. | Reading the lines, making each mark's rows, and keeping a name on its picture's page. |
-| The order | Marks go by their most visible cut, its ear and its place, and then by their next cut. Ties keep their written order. Cuts that are found to have one shape rank together, by the largest of them. Each range of the key holds just the marks that its cut leads. | Measuring a cut's area, whether two have one shape, and printing a range beside its ear. |
+| The order | Marks go by their most visible cut, its ear and its place, and then by their next cut. Ties keep their written order. Cuts that are found to have one shape rank together, by the largest of them. Of the marks in the book, each range of the key holds just those that its cut leads. | Measuring a cut's area, whether two have one shape, and printing a range beside its ear. |
+| A thin book | The marks that are picked out are just those of the named families, each once, in the whole book's order. Choosing changes no mark's number or twins, and choosing every family picks out every mark. A name is refused unless its family has a mark. The key's ranges start and end at chosen marks, and the comparisons' groups have no others. | Reading `--family`, accepting a good name, the error's words, listing and drawing the marks that were picked out, which near twins and family pages are kept, and the cover. |
 | Left and right | A cut that's written goes on the ear and at the place that its line names. At the places that its lines don't name, a mark has just its relative's cuts, with their terms. Those all change ears in a mirror, and none do otherwise. The cuts that are picked out for one ear are all of that ear's, and none of the other's. | Reading `left` and `right`, finding the relative by name, and drawing each ear on its side. |
 | Twins | Marks that differ by a single cut, on the ear or in their words, or by none, or are mirror images, are each other's twins, and no others are. A mark's pointers name all of its twins. Cuts that are found to take the same piece of an ear count as one, however they're described. | Whether two cuts take the same piece, that others stay apart, and putting the pointers and the pairs on the page. |
 | Overlaps | Every command that does its work prints a warning for each pair of a mark's cuts that overlap, and exits with 1. | The geometry that places two cuts and says whether they meet, the warning's words, and its copy in the pocket pages. |
 | Loose skin | No mark has a cut that's found to cut across the ear, whether it's written or inherited. | The geometry that finds loose skin, and the mistake's line and words. |
 | Terms | Cuts and marks keep the names that were read. Breaking text into lines keeps every character. | Finding a cut by its name, printing that name unchanged, and fitting whole names in a running heading. |
-| A torn or half-seen ear | Each group in the book's comparisons has just the marks that show the same cuts. A mark is left out only from a torn ear's pages, and only if it can't be taken for another. `compare` keeps just the marks that agree with a sighting, and its counts. A true report keeps the owner, whatever is out of sight, if each count is of the cuts in view that agree with its `--saw`. The book and `compare` go by the cuts that are found to leave a trace, which are the mark's own, with at least one in each ear that's cut. | Where a cut lies, whether others hide it, drawing each group under the right heading, and reading a sighting, with its counts and what a name or `?` stands for. |
+| A torn or half-seen ear | Each group in the book's comparisons has just the book's marks that show the same cuts. One of those is left out only from a torn ear's pages, and only if it can't be taken for another of them. `compare` keeps just the marks that agree with a sighting, and its counts. A true report keeps the owner, whatever is out of sight, if each count is of the cuts in view that agree with its `--saw`. The book and `compare` go by the cuts that are found to leave a trace, which are the mark's own, with at least one in each ear that's cut. | Where a cut lies, whether others hide it, drawing each group under the right heading, and reading a sighting, with its counts and what a name or `?` stands for. |
 | A misread ear | `--near` tries all five kinds of slip, on each `--saw` where they apply. It adds just the marks that fit a corrected sighting, and none twice or from the usual answer. They go by number under a heading, and no heading is empty. If a report is true but for one cut in one `--saw`, counted or not, the owner fits a corrected sighting. That's so if the cut was really where that `--saw` may move to, or if it was misnamed and `?` agrees with that `--saw`'s cuts. | That a whole edge moves to the other edge, what `?` stands for, that the other slips' corrections find the owner, a wrong `--saw` that repeats another, which heading a mark goes under, where to look again, and listing and drawing the answer. |
 
 The proof about relatives relies on no mark being worked out twice, which is checked on every run.
@@ -151,8 +167,9 @@ The proof about relatives relies on no mark being worked out twice, which is che
 test/district.py covers much of the last column. It invents 2,000 marks, with mirrors, overlaps and
 families' own terms, and runs the built program on them. It reads back every part of the book after the
 cover, and compares each name, number, drawn cut, ring and warning with what a plain model gives. It
+does the same for a thin book of three families, and lists the district with every family chosen. It
 also misreads some owners' ears, with one slip of each kind, and checks that `--near` shows the owner and
 lists and draws just what the model does. test/misreadings.sh tries 100 more on a smaller district, and
 40 where every part is counted and one cut has the wrong edge or name. The book's pages have been looked at
-with an SVG renderer, but not yet in a browser or on paper. The pages of `--near` have only been read back
-by tests.
+with an SVG renderer, but not yet in a browser or on paper. The pages of `--near` and of a thin book have
+only been read back by tests.
