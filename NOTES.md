@@ -70,7 +70,7 @@
   relative who's left out, by number.
 - The cover names families only if `--family` is given, even if that's all of them. It counts their marks.
 - Each `--family` that's unknown or has no marks is reported, as it was typed, and then no warnings are.
-  A mistake in the descriptions is reported instead. So "every family" in rule 10 means those with marks.
+  If the descriptions have a mistake, only that is. "Every family" in rule 10 means those that have marks.
 - In `compare`, a term stands for every cut that any family calls by it. Finding no mark isn't a failure.
   A cut that lies away from the place it was described at may be seen at either, and is only missed if
   both are clear.
