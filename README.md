@@ -133,9 +133,9 @@ some skin that's no longer joined to the head. That's a mistake at the line that
 | `edge cut` | toward the tip | depth from the edge |
 | `hole` | toward the tip | toward the front edge |
 
-Two cuts are the same only if they lie within 1.5 mm of each other. A notch that's drawn from its corner,
-or described from the next place, usually counts as one that has moved. So **center each outline on its
-place**: write `-5,0 0,11 5,0`, and not `0,0 5,11 10,0`.
+Two cuts are the same only if they lie within 1.5 mm of each other, or a chain of such cuts joins them. A
+notch that's drawn from its corner, or described from the next place, usually counts as one that has moved.
+So **center each outline on its place**: write `-5,0 0,11 5,0`, and not `0,0 5,11 10,0`.
 
 An outline with two notches is one cut, and doesn't match the same two notches when another family
 writes them apart. So **write two notches on two lines**, each at its own place.
@@ -145,26 +145,35 @@ there is. To choose another family's, write `Máret (Giron)`.
 
 ## What's proved, and what's tested
 
-The proofs start once the lines of a description have been read, and nearly all stop before anything is
-drawn. They cover the runs that finish. They don't say that a good description is accepted, which is
-tested.
+Three limits apply to every rule below.
 
-| Rule | Proved | Only tested |
+- **Reading and printing are only tested.** The proofs start once the descriptions and options have been
+  read, and their names looked up. Nearly all stop before anything is listed or drawn. They cover the runs
+  that finish, and don't say that good input is accepted.
+- **Geometry is only tested.** The proofs trust the program's word on a cut's area and where it lies, on
+  whether two cuts are the same or different, and on whether one meets another, hides it or leaves loose
+  skin. One fault is known: two cuts that take the same skin may count as different if their outlines differ
+  outside the ear. A twin or the real owner can then be missed. See [REVIEWS.md](REVIEWS.md).
+- **The proofs go by the cuts as they're described.** An outline with two notches is one cut, and a hole
+  is in the middle even if it's drawn through the edge. If you report those as they look, `compare` may
+  rule out the owner.
+
+| Rule | Proved | Also only tested |
 |-|-|-|
-| Each mark once | Each mark that was read is in the main sequence exactly once. Breaking rows into pages loses none, repeats none and keeps their order. | Reading the lines, making each mark's rows, and keeping a name on its picture's page. |
-| The order | Marks go by their most visible cut, its ear and its place, and then by their next cut. Ties keep their written order. Cuts that are found to have one shape rank together, by the largest of them. Of the marks in the book, each range of the key holds just those that its cut leads. | Measuring a cut's area, whether two have one shape, and printing a range beside its ear. |
-| A thin book | The marks that are picked out are just those of the named families, each once, in the whole book's order. Choosing changes no mark's number or twins, and choosing every family picks out every mark. A name is refused unless its family has a mark. The key's ranges start and end at chosen marks, and the comparisons' groups have no others. | Reading `--family`, accepting a good name, the error's words, listing and drawing the marks that were picked out, which near twins and family pages are kept, and the cover. |
-| Left and right | A cut that's written goes on the ear and at the place that its line names. At the places that its lines don't name, a mark has just its relative's cuts, with their terms. Those all change ears in a mirror, and none do otherwise. The cuts that are picked out for one ear are all of that ear's, and none of the other's. | Reading `left` and `right`, finding the relative by name, and drawing each ear on its side. |
-| Twins | Marks that differ by a single cut, on the ear or in their words, or by none, or are mirror images, are each other's twins, and no others are. A mark's pointers name all of its twins. Cuts that are found to take the same piece of an ear count as one, however they're described. | Whether two cuts take the same piece, that others stay apart, and putting the pointers and the pairs on the page. |
-| Overlaps | Every command that does its work prints a warning for each pair of a mark's cuts that overlap, and exits with 1. | The geometry that places two cuts and says whether they meet, the warning's words, and its copy in the pocket pages. |
-| Loose skin | No mark has a cut that's found to cut across the ear, whether it's written or inherited. | The geometry that finds loose skin, and the mistake's line and words. |
-| Terms | Cuts and marks keep the names that were read. Breaking text into lines keeps every character. | Finding a cut by its name, printing that name unchanged, and fitting whole names in a running heading. |
-| A torn or half-seen ear | Each group in the book's comparisons has just the book's marks that show the same cuts. One of those is left out only from a torn ear's pages, and only if it can't be taken for another of them. `compare` keeps just the marks that agree with a sighting, and its counts. A true report keeps the owner, whatever is out of sight, if each count is of the cuts in view that agree with its `--saw`. The book and `compare` go by the cuts that are found to leave a trace, which are the mark's own, with at least one in each ear that's cut. | Where a cut lies, whether others hide it, drawing each group under the right heading, and reading a sighting, with its counts and what a name or `?` stands for. |
-| A misread ear | `--near` tries all five kinds of slip, on each `--saw` where they apply. It adds just the marks that fit a corrected sighting, and none twice or from the usual answer. They go by number under a heading, and no heading is empty. If a report is true but for one cut in one `--saw`, counted or not, the owner fits a corrected sighting. That's so if the cut was really where that `--saw` may move to, or if it was misnamed and `?` agrees with that `--saw`'s cuts. | That a whole edge moves to the other edge, what `?` stands for, that the other slips' corrections find the owner, a wrong `--saw` that repeats another, which heading a mark goes under, where to look again, and listing and drawing the answer. |
+| Each mark once | Each mark is in the main sequence exactly once. Breaking it into pages loses, repeats and reorders nothing. | Keeping a name on its picture's page. |
+| The order | Marks go by their most visible cut, its ear and its place, and then by their next cut. Ties keep their written order. Cuts of one shape rank together, by the largest of them. A range in the key holds just the book's marks whose most visible cut is that one, in that ear. | Printing each range beside its ear. |
+| A thin book | Just the named families' marks are chosen, each once, with the order, numbers and twins that they have in the whole book. Choosing every family chooses every mark. A name is refused unless its family has a mark. The key's ranges start and end at chosen marks, and the comparisons have no others. | Which near twins and family pages are kept, and the cover. |
+| Left and right | A cut goes on the ear and at the place that its line names. At all other places, a mark has just its relative's cuts, with their terms. In a mirror those all change ears, and otherwise none do. Each ear is given all of its own cuts to list or draw, and none of the other's. | Drawing each ear on its side. |
+| Twins | Two marks are twins just when they're the same, are mirror images, or differ by a single cut, in shape or in words. A mark points to all of its twins. Cuts that can't be seen count too, so marks with such cuts can look a single cut apart and not be twins. | Pairing the twins on the page, and the rings. |
+| Overlaps | If two of a mark's cuts overlap, every command that does its work prints a warning about that pair, and exits with 1. | The warning's words, and its copy in the pocket pages. |
+| Loose skin | No mark has a cut that cuts across the ear by itself, whether it's written or inherited. Two cuts that overlap may still part the ear between them. | The mistake's line and words. |
+| Terms | Cuts and marks keep their names. Breaking text into lines keeps every character. | Printing the right name unchanged, and fitting whole names in a running heading. |
+| A torn or half-seen ear | Each group in the comparisons has just the book's marks that show the same cuts. Every mark in the book is in a group, except on a torn ear's pages if no other looks like it. `compare` keeps just the marks that agree with your report. A true report keeps the owner, whatever is out of sight, so long as each count is of all the cuts you saw that agree with its `--saw`. | Which cuts a name or `?` stands for, and drawing each group under the right heading. |
+| A misread ear | `--near` tries all five kinds of slip, and adds just the marks that fit once one is corrected. No mark is shown twice. They go by number under a heading, and no heading is empty. If your only mistake is about one cut in one `--saw`, counted or not, the owner is shown in two cases. Either the cut was really at a place that `--near` tries, or it was misnamed and `?` would have been right. | That `--near` tries the other edge for a whole edge, and finds the owner after the other slips, or when a wrong `--saw` repeats another. Which heading a mark goes under, and where to look again. |
 
 The proof about relatives relies on no mark being worked out twice, which is checked on every run.
 
-test/district.py covers much of the last column. It invents 2,000 marks, with mirrors, overlaps and
+test/district.py covers much of what's only tested. It invents 2,000 marks, with mirrors, overlaps and
 families' own terms, and runs the built program on them. It reads back every part of the book after the
 cover, and compares each name, number, drawn cut, ring and warning with what a plain model gives. It
 does the same for a thin book of three families, and lists the district with every family chosen. It
