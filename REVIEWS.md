@@ -81,3 +81,108 @@ These follow README.md or NOTES.md, or aren't ruled out by them, but could hurt 
 - Size: the book takes 12 s for 2,000 marks with 2,000 terms, and 6 s for 2,000 marks with outlines of 60 points.
 
 Pages were read as text. None was looked at in a browser or on paper.
+
+## 2027-01-09, a second review, of 6919ec4
+
+It looked where the first didn't, mainly at using the book as a herder would. Two more bugs were found. The
+program wasn't changed, so the bug above is still open too.
+
+### Bug: the key leads away from the owner, when two outlines take the same skin
+
+Two families take the same straight slice, 5 mm deep, off an edge. Both start and end the stroke outside the ear.
+
+    edge cut: biehkki
+      outline: -5,0 0,11 5,0
+
+    family: Giron
+    edge cut: vanja
+      outline: -32,0 -32,5 32,5 32,0
+    mark: Máret
+      left back 3: vanja
+
+    family: Njukča
+    edge cut: vanjas
+      outline: -40,0 -40,5 40,5 40,0
+    mark: Elle
+      left back 3: vanjas
+      right back 3: biehkki
+      right back 4: biehkki
+
+**The right answer.** The two slices take exactly the same skin, as a separate count on a 0.1 mm grid confirms.
+The program agrees: "Only the left ear seen" has both marks beside one picture. So the key should have one entry
+for the slice, with `No. 1–2`. NOTES.md says that the key goes by shape, and the key itself says "Go down to the
+first cut that the animal has".
+
+**What the program did,** with exit code 0 and no warning. The key of `book` has the same picture twice: first
+`vanjas (Njukča)` with `No. 1`, and then `vanja (Giron)` with `No. 2`. Someone with Máret's calf stops at the
+first, and is sent to Elle alone. Elle's entry has no pointer to Máret. Unlike in the first review's bug, `compare`
+and the comparisons are right here.
+
+**It also happens when the cuts are of two kinds.** In place of the two slices, give Máret the tip cut
+`8,0 8,30 30,30 30,0` at left tip, and Elle the edge cut `0,0 4.9,11.8 33,0` at left front 1. These take the same
+corner off the tip, and src/catalog.tests has them as one cut. But the key draws Elle's in the middle of the edge,
+where no animal has it. The only picture that matches her calf is the tip cut's, and that leads to Máret alone.
+
+### Bug: a torn ear's page leaves out an owner who has the same notch
+
+Two families draw one notch, 1 mm apart.
+
+    tip cut: gieška
+      outline: -19,0 0,27 19,0
+    tip cut: sárggaldat
+      outline: -3,0 0,38 3,0
+
+    family: Giron
+    edge cut: biehkki
+      outline: 0,0 7.5,11 15,0
+    mark: Máret
+      left tip: gieška
+      left back 3: biehkki
+      right tip: gieška
+    mark: Ánte
+      like: Máret
+      change left tip: sárggaldat
+
+    family: Njukča
+    edge cut: bihttá
+      outline: 1,0 8.5,11 16,0
+    mark: Elle
+      left back 3: bihttá
+      right tip: gieška
+
+**The right answer.** By NOTES.md, cuts within 1.5 mm are the same, and `list` has Elle `One cut from` both of
+the others. So the three marks differ only at the left tip, and no tear that takes the tip can tell them apart.
+"Left ear torn" should say `3 marks fit` (rule 6).
+
+**What the program did,** with exit code 0 and no warning. "Left ear torn" says `2 marks fit`, and gives Máret
+and Ánte. Elle isn't on those pages, so her calf matches that picture and is given to Giron.
+
+This follows the letter of the line in NOTES.md on where a cut lies, but breaks rule 6. It's a narrow case: it
+takes a cut that's about halfway between places 2 and 3. With `0,0 8,11 16,0` for bihttá, all three are given.
+
+### For the owner to decide
+
+These go on from the list above. Each was seen.
+
+8. **A space inside a name can split a family, and thin its book.** A family goes on in another file, where
+   `Stuora Giron` has two spaces, or a no-break space. That makes another family, with no warning.
+   `--family "Stuora Giron"` then leaves those marks out, with exit code 0.
+9. **A cut that only grazes the ear counts in full.** The tip cut `-15,0 -18,3 1,0` takes too little skin to show
+   on a 0.1 mm grid, but is accepted. A mark with it and a hole isn't reported as looking the same as one with the
+   hole alone. Giving the hole and `--clear left` rules out its owner, and says `1 mark fits.`
+10. **A torn ear loses the whole of a deep cut.** The slit `-3,0 0,70 3,0` at the tip runs 17 mm past the tear.
+    "Left ear torn" still puts its mark with those that have nothing there, under a picture with no slit.
+11. **"Look again" can name parts that tell nothing.** With the tip cut and the edge cut above, which take the same
+    corner, `--saw "left: ?" --near` names left tip and left front first, though the left ears are the same.
+
+### Also tried, with nothing wrong
+
+- 3,000 random pairs of tip cuts, edge cuts and holes, many of them hollow or off center, against a separate model
+  on a 0.2 mm grid. No overlap was missed, and `compare` found the edge cuts and holes at the place where they lie.
+  Two overlaps that the model didn't have were of cuts that only graze the ear, as in 9.
+- The page numbers in the contents, in whole and thin books of up to 507 pages.
+- `-o` on to a description that's read from standard input, or through standard output. Both are refused.
+- Outlines of 250 points, as if traced: `check` takes 1 s for 96 marks, and 5 s for 500.
+
+There was no browser or SVG renderer to hand, so the pictures were again read as coordinates. Nobody has yet seen
+the book in a browser or on paper.
