@@ -976,3 +976,72 @@ test "no book is written for a family that has no marks" with scenarios {
     expect read_file("short.html") is none
   })
 }
+
+// Both families round off the tip along one curve, but Njukča draws it further into the air.
+const rounded_tips = """
+  edge cut: biehkki
+    outline: -5,0 0,11 5,0
+  hole: ráigi
+    outline: -4,0 0,4 4,0 0,-4
+  family: Giron
+  tip cut: jorba
+    outline: -16,0 -16,16 -10,9 0,6 10,9 16,16 16,0
+  mark: Máret
+    left tip: jorba
+    right back 3: biehkki
+  family: Njukča
+  tip cut: jorbbas
+    outline: -22,0 -22,28 -16,16 -10,9 0,6 10,9 16,16 22,28 22,0
+  mark: Elle
+    left tip: jorbbas
+    right back 3: biehkki
+
+  """
+
+// The text on the pages of one part of the book, with bars between its lines.
+fn book_part(description: Str, title: Str, options: Str = "") -> Text {
+  var drawn = ""
+  with_tool(() => {
+    write_file("d.txt", description)
+    expect run_command("book d.txt {options} -o book.html") == CommandResult {}
+    drawn = read_file("book.html") else panic("nothing was drawn")
+  })
+
+  drawn.split_text("<svg class='page'")
+    .map(
+      page => page.split('<').filter_map(tag => tag.cut('>').1).filter(text => not text.is_blank())
+    )
+    .filter(texts => texts.first() == title)
+    .flat_map(texts => texts.filter(text => text != "L" and text != "R"))
+    .join(" | ")
+}
+
+test "the knife's path outside the ear doesn't hide a twin" with scenarios {
+  description = rounded_tips + "right middle 4: ráigi"
+  both = """
+    1 Máret (Giron)
+      left tip: jorba
+      right back 3: biehkki
+      One cut from 2 Elle (Njukča)
+    2 Elle (Njukča)
+      left tip: jorbbas
+      right back 3: biehkki
+      right middle 4: ráigi
+      One cut from 1 Máret (Giron)
+
+    """
+  expect_run(description, "list", CommandResult { stdout: both })
+  expect_run(description, "compare --saw 'left tip: jorba' --clear left", CommandResult {
+    stdout: "2 marks fit.\n{both}",
+  })
+
+  expect book_part(description, "Find a mark")
+    .contains("jorba (Giron) / jorbbas (Njukča) | No. 1–2 | biehkki")
+}
+
+test "marks that differ only outside the ear are reported as looking the same" with scenarios {
+  expect_run(rounded_tips, "check", CommandResult {
+    exit_code: 1,
+    stderr: "d.txt:14: Elle (Njukča): this mark looks the same as Máret (Giron)\n",
+  })
+}
