@@ -1,0 +1,52 @@
+import ./drawing
+import ./layout
+import ./places { Kind }
+import ./samples
+
+type Depth = Int where 2 <= it <= 12
+type Run = Int where 0 <= it <= 9
+type Steepness = Int where 0 <= it <= 2
+
+// How the knife goes on through the air, at one end of its stroke. It never gets back to the ear.
+data Flourish { run: Run, steepness: Steepness }
+
+// A stroke through three depths, which starts and ends outside the ear. A hole bites into the edge.
+fn stroke(kind: Kind, depths: [Int], ends: [Flourish; 2]) -> Text {
+  (step, end, rise) = if kind is :tip { (8, (16, 16), 3) } else { (12, (35, 4), 1) }
+  [first, last] = ends else panic("a stroke has two ends")
+  (start, finish) = (-end.0 - 6 * first.run, end.0 + 6 * last.run)
+  points = [
+    (start, 0),
+    (start, end.1 + rise * first.run * first.steepness),
+    (-end.0, end.1),
+    (-step, depths[0]),
+    (0, depths[1]),
+    (step, depths[2]),
+    end,
+    (finish, end.1 + rise * last.run * last.steepness),
+    (finish, 0),
+  ]
+  points.map(((x, y)) => "{x},{if kind is :hole { 28 - y } else { y }}").join(" ")
+}
+
+test "a cut is known by the skin that it takes, however it's drawn outside the ear" (
+  depths: [Depth; 3],
+  ends: [[Flourish; 2]; 2],
+) {
+  place = each(Place.tip, :front(1), :back(2), :front(3), :back(5), :middle(3))
+  kind = place.kind()
+  var text = "family: A\n"
+  for i, (deeper, air) in [(0, ends[0]), (0, ends[1]), (4, ends[0])] {
+    outline = stroke(kind, depths.map(depth => depth + deeper), air)
+    text += "{kind.noun.cut(' ').1 else ""}: c{i}\noutline: {outline}\n"
+    text += "mark: M{i}\nleft {place}: c{i}\n"
+  }
+
+  register = samples.register(text)
+  [one, same, deeper] = register.marks.map(mark => mark.cuts[0]) else panic("there are three marks")
+  expect one.piece == same.piece and one.piece != deeper.piece
+  expect one.lies_at == same.lies_at
+
+  rings = [one, same].map(named => drawing.ears(register, [], layout.picture_column, [named]))
+  expect rings[0] == rings[1]
+}
