@@ -152,8 +152,7 @@ Three limits apply to every rule below.
   that finish, and don't say that good input is accepted.
 - **Geometry is only tested.** The proofs trust the program's word on a cut's area and where it lies, on
   whether two cuts are the same or different, and on whether one meets another, hides it or leaves loose
-  skin. One fault is known: two cuts that take the same skin may count as different if their outlines differ
-  outside the ear. A twin or the real owner can then be missed. See [REVIEWS.md](REVIEWS.md).
+  skin.
 - **The proofs go by the cuts as they're described.** An outline with two notches is one cut, and a hole
   is in the middle even if it's drawn through the edge. If you report those as they look, `compare` may
   rule out the owner.

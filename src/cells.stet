@@ -5,8 +5,8 @@ part of geometry
 
 import graph
 
-// What's between two sides, in the strip that starts at `left`. The sides run from left to right.
-data Cell { strip: Int, left: ExactPoint, top: Segment, bottom: Segment }
+// What's between two sides, in the strip from `left` to `right`. The sides run that way too.
+data Cell { strip: Int, left: ExactPoint, right: ExactPoint, top: Segment, bottom: Segment }
 
 // A side of one of the polygons, which is given by its position.
 data Boundary { side: Segment, polygon: Int }
@@ -24,6 +24,11 @@ fn Segment.run(self) -> Int { @end.x - @start.x }
 // Its y on the upright line through the point, times its run and that point's scale.
 fn Segment.scaled_y(self, at: ExactPoint) -> i128 {
   @start.y * @run() * at.scale + (@end.y - @start.y) * (at.x - @start.x * at.scale)
+}
+
+// The grid point that's nearest to where it meets that line.
+fn Segment.point_at(self, at: ExactPoint) -> Point {
+  Point.nearest(F64(at.x) / F64(at.scale), F64(@scaled_y(at)) / F64(@run() * at.scale))
 }
 
 fn Segment.is_above(self, other: Segment, at: ExactPoint) -> Bool {
@@ -79,17 +84,12 @@ fn cells(within: [List<Point>], without: [List<Point>]) -> List<Cell> {
       (top, bottom, entered) = (across[i - 1].side, across[i].side, across[i - 1].polygon)
       qualifies[entered] = not qualifies[entered]
       if not qualifies.has(false) and top.is_above_between(bottom, left, right) {
-        found.push(Cell { strip, left, top, bottom })
+        found.push(Cell { strip, left, right, top, bottom })
       }
     }
   }
 
   found
-}
-
-// Whether the two share more than a border.
-pub fn share_an_area(first: [Point], second: [Point]) -> Bool {
-  not cells([first, second], []).is_empty()
 }
 
 // Whether `covers`, between them, hold all of the polygon that's in the window.

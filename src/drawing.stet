@@ -52,9 +52,11 @@ fn one_ear(register: Register, cuts: [NamedCut]) -> Html {
 // A circle that goes round the piece that a cut takes away.
 fn ring(register: Register, named: NamedCut) -> Html {
   piece = ear.piece(register.term(named).outline, named.cut.spot.place)
-  Point { x, y } = geometry.center(piece)
+    else panic("a mark's cut doesn't miss the ear")
+  corners = piece.corners()
+  Point { x, y } = geometry.center(corners)
   var radius = 0
-  for point in piece {
+  for point in corners {
     radius = max(radius, ((point.x - x).pow(2) + (point.y - y).pow(2)).isqrt())
   }
 

@@ -1,8 +1,8 @@
 // One ear, and where cuts fall on it, in tenths of a millimeter. x runs from the head to the tip,
 // and y from the front edge to the back. The left and right ears only differ once they're drawn.
-import ./geometry { Point }
+import ./geometry { Contour, Point }
 import ./outlines { Outline }
-import ./places { Extent, Place, Station }
+import ./places { Extent, Kind, Place, Station }
 
 pub const length = 1200
 pub const width = 560
@@ -11,7 +11,7 @@ pub const width = 560
 const look_tolerance = 15.0
 
 // Half the ear's width, at each step from the head. The ear has to stay convex, for
-// `geometry.clip`.
+// `geometry.area_within`.
 const step = 50
 
 const half_widths = [
@@ -92,21 +92,21 @@ pub fn cut_out(outline: Outline, place: Place) -> List<Point> {
 
 fn front_to_back(point: Point) -> Point { Point(point.x, -point.y) }
 
-// The piece of skin that a cut takes away at this place.
-pub fn piece(outline: Outline, place: Place) -> List<Point> {
-  geometry.clip(cut_out(outline, place), border)
+// The piece of skin that a cut takes away at this place. It's none if the cut misses the ear.
+pub fn piece(outline: Outline, place: Place) -> Contour? {
+  if area(outline, place) == 0 { return none }
+  Contour.shared_by(cut_out(outline, place), border)
 }
 
-// Whether a cut takes no skin, given its `piece`. That has rounded corners, so it may have a sliver
-// of area where the outline only bends around the ear.
-pub fn misses(outline: Outline, place: Place, removed: [Point]) -> Bool {
-  geometry.area(removed) == 0 or not geometry.share_an_area(cut_out(outline, place), border)
+// Corners are rounded, so a cut that only bends around the ear may have a sliver of area.
+pub fn area(outline: Outline, place: Place) -> Int {
+  geometry.area_within(cut_out(outline, place), border)
 }
 
 // The place that a piece's center is nearest to, along the ear. That's the place where it was cut,
 // unless its outline is drawn well off to one side.
-pub fn nearest_place(removed: [Point], place: Place) -> Place {
-  x = geometry.center(removed).x
+pub fn nearest_place(removed: Contour, place: Place) -> Place {
+  x = geometry.center(removed.corners()).x
   station: Station = ((station_x(1) - x + spacing / 2) / spacing + 1).clamp(1, 5)
   match place {
     :tip => :tip
@@ -119,9 +119,7 @@ pub fn nearest_place(removed: [Point], place: Place) -> Place {
 // How easy a cut is to see: the area that it takes away, in whole square millimeters, since
 // clipping rounds corners. It's measured at one place for each kind, so that a cut ranks the same
 // wherever a mark has it.
-pub fn visibility(outline: Outline) -> Int {
-  geometry.area(piece(outline, outline.kind.usual_place)) / 100
-}
+pub fn visibility(outline: Outline) -> Int { area(outline, outline.kind.usual_place) / 100 }
 
 // Two cuts overlap if they leave no skin between them somewhere. Meeting outside the ear is
 // harmless.
@@ -152,15 +150,26 @@ pub fn is_covered(cut: Cutting, others: [Cutting]) -> Bool {
   geometry.is_covered(cut.outline.polygon, outlines, border_from(station))
 }
 
-// Whether two outlines have the same shape, so that a herder would look them up as one cut.
-pub fn look_alike(first: Outline, second: Outline) -> Bool {
-  if first.kind != second.kind { return false }
-  if are_close(first.polygon, second.polygon) { return true }
-  if first.kind is not :tip { return are_close(centered(first), centered(second)) }
+// An outline, and what a herder would know it by. The ear narrows to a point, so a tip cut is known
+// by its piece, if it takes one. Any other is known by its shape, wherever that is along the ear.
+pub type Figure { kind: Kind, outline: Contour, known_by: Contour? }
 
-  // The ear narrows to a point, so much of a tip cut's outline is in the air, where it doesn't
-  // show.
-  are_close(piece(first, :tip), piece(second, :tip))
+pub fn Figure.new(outline: Outline) -> Figure {
+  Figure {
+    kind: outline.kind,
+    outline: Contour(outline.polygon),
+    known_by: if outline.kind is :tip { piece(outline, :tip) } else { Contour(centered(outline)) },
+  }
+}
+
+// Whether two outlines have the same shape, so that a herder would look them up as one cut.
+pub fn look_alike(first: Figure, second: Figure) -> Bool {
+  if first.kind != second.kind { return false }
+  are_close(first.outline, second.outline) or match (first.known_by, second.known_by) {
+    (some(one), some(other)) => are_close(one, other)
+    (none, none) => true
+    else => false
+  }
 }
 
 fn centered(outline: Outline) -> List<Point> {
@@ -169,36 +178,22 @@ fn centered(outline: Outline) -> List<Point> {
 }
 
 // A cut at one place: its outline, and the piece that it takes there.
-pub type Placement { place: Place, outline: Shape, piece: Shape }
+pub type Placement { place: Place, outline: Contour, piece: Contour }
 
 // It's none if the cut can't go at that place, or would miss the ear.
 pub fn place_on_ear(outline: Outline, place: Place) -> Placement? {
   if outline.kind != place.kind() { return none }
-  removed = piece(outline, place)
-  if misses(outline, place, removed) { return none }
-  Placement { place, outline: Shape(outline.polygon), piece: Shape(removed) }
+  Placement { place, outline: Contour(outline.polygon), piece: try piece(outline, place) }
 }
 
-pub fn Placement.lies_at(self) -> Place { nearest_place(@piece.polygon, @place) }
+pub fn Placement.lies_at(self) -> Place { nearest_place(@piece, @place) }
 
 // Whether two cuts would leave an ear looking the same.
 pub fn take_the_same(first: Placement?, second: Placement?) -> Bool {
   first is some(one)
     and second is some(other)
-    and ((one.place == other.place and one.outline.is_close_to(other.outline))
-      or one.piece.is_close_to(other.piece))
+    and ((one.place == other.place and are_close(one.outline, other.outline))
+      or are_close(one.piece, other.piece))
 }
 
-// Every pair of cuts is compared, and the limits of x and y tell most of them apart at once.
-data Shape { polygon: List<Point>, limits: [Int; 4] }
-
-fn Shape.new(polygon: [Point]) -> Shape { Shape { polygon, limits: geometry.limits(polygon) } }
-
-fn Shape.is_close_to(self, other: Shape) -> Bool {
-  [0, 1, 2, 3].all(i => F64(@limits[i] - other.limits[i]).abs() <= look_tolerance)
-    and are_close(@polygon, other.polygon)
-}
-
-fn are_close(first: [Point], second: [Point]) -> Bool {
-  geometry.are_close(first, second, look_tolerance)
-}
+fn are_close(first: Contour, second: Contour) -> Bool { first.is_close_to(second, look_tolerance) }

@@ -1,6 +1,6 @@
 // Polygons on a grid. Whether shapes meet is decided in whole numbers, so that rounding can't hide
 // the thinnest sliver. A polygon is a list of its corners, and includes its border.
-part cells
+part cells, contours
 
 // The range keeps every product below within an Int.
 pub type Coordinate = Int where -4000 <= it <= 4000
@@ -150,9 +150,9 @@ pub fn center(polygon: [Point]) -> Point {
   Point((left + right) / 2, (top + bottom) / 2)
 }
 
-// The part of `polygon` that's inside `window`, with its corners rounded to the grid. The window
-// has to be convex, and to run clockwise when y points down.
-pub fn clip(polygon: [Point], window: [Point]) -> List<Point> {
+// How much of `polygon` is inside `window`, which has to be convex, and to run clockwise when y
+// points down. What's kept may run on along the window's border, so only its area is of any use.
+pub fn area_within(polygon: [Point], window: [Point]) -> Int {
   var kept = copy polygon
   for limit in border(window) {
     sides = border(kept)
@@ -168,17 +168,5 @@ pub fn clip(polygon: [Point], window: [Point]) -> List<Point> {
     }
   }
 
-  kept
-}
-
-// Whether each polygon's corners, and the middles of its sides, are all near the other's border.
-pub fn are_close(first: [Point], second: [Point], tolerance: F64) -> Bool {
-  follows(first, border(second), tolerance) and follows(second, border(first), tolerance)
-}
-
-fn follows(polygon: [Point], others: [Segment], tolerance: F64) -> Bool {
-  border(polygon).all(side => {
-    middle = Point((side.start.x + side.end.x) / 2, (side.start.y + side.end.y) / 2)
-    [side.start, middle].all(point => others.any(other => other.distance_to(point) <= tolerance))
-  })
+  area(kept)
 }

@@ -82,7 +82,7 @@ test "shapes with hollows meet just when their bars do" (a: Comb, b: Comb, windo
 test "clipping leaves the shared area" (a: Rectangle, b: Rectangle) {
   width = min(a.x + a.width, b.x + b.width) - max(a.x, b.x)
   height = min(a.y + a.height, b.y + b.height) - max(a.y, b.y)
-  expect area(clip(a.corners(), b.corners())) == max(width, 0) * max(height, 0)
+  expect area_within(a.corners(), b.corners()) == max(width, 0) * max(height, 0)
 }
 
 test "a simple polygon has an inside and doesn't cross itself" {
@@ -91,6 +91,10 @@ test "a simple polygon has an inside and doesn't cross itself" {
   expect not is_simple(polygon([(0, 0), (8, 0), (4, 0), (4, 4)]))
   expect not is_simple(polygon([(0, 0), (4, 4), (8, 8)]))
   expect not is_simple([])
+}
+
+fn are_close(first: [Point], second: [Point], tolerance: F64) -> Bool {
+  Contour(first).is_close_to(Contour(second), tolerance)
 }
 
 test "closeness ignores where a border starts and which way it runs" {
@@ -131,6 +135,39 @@ test "a shape is covered just when its squares are" (
     covers.map(comb => slanted(comb.corners(), slant)),
     slanted(window.corners(), slant),
   ) == squares(covers.flat_map(comb => comb.bars())).has_all(wanted)
+}
+
+// Each side of a square that has no other square beyond it, by its ends.
+fn bare_sides(all: Set<(Int, Int)>) -> Set<Segment> {
+  var found = Set<Segment>()
+  for (x, y) in all {
+    for side in border(Rectangle { x: 0, y: 0, width: 1, height: 1 }.corners()) {
+      (dx, dy) = (side.end.y - side.start.y, side.start.x - side.end.x)
+      if not all.has((x + dx, y + dy)) {
+        found.add(Segment {
+          start: Point(x + side.start.x, y + side.start.y),
+          end: Point(x + side.end.x, y + side.end.y),
+        })
+      }
+    }
+  }
+
+  found
+}
+
+test "what two shapes share is bordered by just the bare sides of its squares" (
+  a: Comb,
+  b: Comb,
+  slant: Small,
+) {
+  bare = bare_sides(squares(a.bars()).intersection(squares(b.bars()))).keys()
+  shared = Contour.shared_by(slanted(a.corners(), slant), slanted(b.corners(), slant))
+  expect (shared is none) == bare.is_empty()
+
+  found = shared else return
+  corners = slanted(ends_of(bare), slant)
+  sides = List.filled_by(bare.size, i => Segment { start: corners[2 * i], end: corners[2 * i + 1] })
+  expect found.is_close_to(Contour { sides, limits: limits(corners) }, 1.5)
 }
 
 test "a shape isn't covered if it crosses a hollow, though all its corners are" {

@@ -1036,7 +1036,7 @@ test "the knife's path outside the ear doesn't hide a twin" with scenarios {
   })
 
   expect book_part(description, "Find a mark")
-    .contains("jorba (Giron) / jorbbas (Njukča) | No. 1–2 | biehkki")
+    .contains("biehkki | No. 1–2 | jorba (Giron) / jorbbas (Njukča) | ráigi")
 }
 
 test "marks that differ only outside the ear are reported as looking the same" with scenarios {

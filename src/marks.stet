@@ -2,7 +2,6 @@
 import ./descriptions { Description, MarkEntry, Source, Step }
 import ./directory { Directory }
 import ./ear
-import ./geometry
 import ./lineage
 import ./pieces { Piece }
 import ./places { Place, Side, Spot }
@@ -343,9 +342,7 @@ fn name_cut(step: Step, family: Int, terms: Vocabulary) -> NamedCut {
   }
 
   piece = ear.piece(term.outline, step.spot.place)
-  if ear.misses(term.outline, step.spot.place, piece) {
-    fail step.term.at.problem("\"{term.name}\" misses the ear at {step.spot}")
-  }
+    else fail step.term.at.problem("\"{term.name}\" misses the ear at {step.spot}")
 
   // `remove` may name a cut by a term that's drawn a little differently, and cuts nothing itself.
   if step.verb is not :remove and ear.cuts_across(term.outline, step.spot.place) {
@@ -358,7 +355,7 @@ fn name_cut(step: Step, family: Int, terms: Vocabulary) -> NamedCut {
     word: term.word,
     lies_at: ear.nearest_place(piece, step.spot.place),
     piece: terms.pieces.of(index, step.spot.place),
-    area: geometry.area(piece),
+    area: ear.area(term.outline, step.spot.place),
   }
 }
 

@@ -2,7 +2,7 @@
 import unicode
 import ./descriptions { CutEntry, Description, Written }
 import ./directory { Directory }
-import ./ear
+import ./ear { Figure }
 import ./grouping
 import ./lineage
 import ./outlines { Outline }
@@ -33,7 +33,7 @@ pub fn Vocabulary.new(description: Description) -> Vocabulary {
   claim if succeeds {
     every i, term in result.terms {
       every j in 0..i {
-        if ear.look_alike(term.outline, result.terms[j].outline) {
+        if ear.look_alike(Figure(term.outline), Figure(result.terms[j].outline)) {
           term.look == result.terms[j].look
         }
       }
@@ -68,7 +68,8 @@ pub fn Vocabulary.new(description: Description) -> Vocabulary {
 
   problems.stop_if_any(found)
   shapes = resolve_outlines(entries, names)
-  looks = rank_looks(grouping.by_likeness(shapes, ear.look_alike), shapes.map(ear.visibility))
+  groups = grouping.by_likeness(shapes.map(shape => Figure(shape)), ear.look_alike)
+  looks = rank_looks(groups, shapes.map(ear.visibility))
   keys = entries.map(entry => unicode.name_key(entry.term.text))
   terms = List.filled_by(entries.size, i => {
     Term {

@@ -2,7 +2,6 @@
 import ../catalog { Catalog, Lead }
 import ../drawing
 import ../ear
-import ../geometry
 import ../layout { Block, Column, Page, Row }
 import ../marks { Cut, NamedCut }
 import ../places { Side, Spot }
@@ -69,7 +68,7 @@ fn key_entry(catalog: Catalog, runs: Map<Lead, List<Int>>, terms: [Int]) -> Bloc
       word: sample.word,
       lies_at: spot.place,
       piece: register.vocabulary.pieces.of(drawn, spot.place),
-      area: geometry.area(ear.piece(sample.outline, spot.place)),
+      area: ear.area(sample.outline, spot.place),
     })
 
     run = runs.get((sample.look, side)) else continue
