@@ -50,3 +50,24 @@ test "a cut is known by the skin that it takes, however it's drawn outside the e
   rings = [one, same].map(named => drawing.ears(register, [], layout.picture_column, [named]))
   expect rings[0] == rings[1]
 }
+
+test "a stroke that grazes the edge is one cut, however far it goes on" {
+  (place, shorter, longer) = each(
+    ("back 5", "-14,0 -14,0.1 34,0.1 34,0", "-48,0 -48,0.1 4,0.1 4,0"),
+    ("front 1", "-50,0 -50,9.8 -12,0.3 12,5 58,5 58,0", "-70,0 -70,14.8 -12,0.3 12,5 50,5 50,0"),
+    ("back 5", "-43,0 -43,3.8 -9,0.4 31,0.4 31,0", "-57,0 -57,5.2 -9,0.4 35,0.4 35,0"),
+  )
+
+  register = samples.register("""
+    family: A
+    edge cut: shorter
+    outline: {shorter}
+    edge cut: longer
+    outline: {longer}
+    mark: One
+    left {place}: shorter
+    mark: Two
+    left {place}: longer
+    """)
+  expect register.marks[0].cuts[0].piece == register.marks[1].cuts[0].piece
+}
