@@ -178,12 +178,24 @@ fn centered(outline: Outline) -> List<Point> {
 }
 
 // A cut at one place: its outline, and the piece that it takes there.
-pub type Placement { place: Place, outline: Contour, piece: Contour }
+pub type Placement { place: Place, outline: Contour, piece: Contour, unturned_piece: Contour? }
+
+// Rounding an edge cut's corners as they're turned can move the end of a stroke that grazes the ear
+// a long way. So its piece is also worked out as it was drawn, with the ear turned instead.
+fn unturned_piece(outline: Outline, place: Place) -> Contour? {
+  :front(station) | :back(station) = place else return none
+  Contour.shared_by(outline.polygon, border_from(station))
+}
 
 // It's none if the cut can't go at that place, or would miss the ear.
 pub fn place_on_ear(outline: Outline, place: Place) -> Placement? {
   if outline.kind != place.kind() { return none }
-  Placement { place, outline: Contour(outline.polygon), piece: try piece(outline, place) }
+  Placement {
+    place,
+    outline: Contour(outline.polygon),
+    piece: try piece(outline, place),
+    unturned_piece: unturned_piece(outline, place),
+  }
 }
 
 pub fn Placement.lies_at(self) -> Place { nearest_place(@piece, @place) }
@@ -192,8 +204,13 @@ pub fn Placement.lies_at(self) -> Place { nearest_place(@piece, @place) }
 pub fn take_the_same(first: Placement?, second: Placement?) -> Bool {
   first is some(one)
     and second is some(other)
-    and ((one.place == other.place and are_close(one.outline, other.outline))
+    and ((one.place == other.place and one.is_drawn_like(other))
       or are_close(one.piece, other.piece))
+}
+
+fn Placement.is_drawn_like(self, other: Placement) -> Bool {
+  are_close(@outline, other.outline)
+    or (@unturned_piece is some(own) and other.unturned_piece is some(its) and are_close(own, its))
 }
 
 fn are_close(first: Contour, second: Contour) -> Bool { first.is_close_to(second, look_tolerance) }
