@@ -72,3 +72,95 @@ test "the cover counts the chosen marks, and names their families as they were w
   expect cover_lines(["c", "A", "C"]).starts_with("4 marks A, C The numbers are from the whole")
   expect cover_lines(["C"]).starts_with("1 mark C The numbers are from the whole")
 }
+
+// Some of these take the same skin wherever they're cut, and some only at one place.
+const alike_cuts = """
+  edge cut: slice
+  outline: -32,0 -32,5 32,5 32,0
+  edge cut: long slice
+  outline: -40,0 -40,5 40,5 40,0
+  tip cut: step
+  outline: 8,0 8,30 30,30 30,0
+  edge cut: shoulder
+  outline: 0,0 4.9,11.8 33,0
+  edge cut: ledge
+  outline: 0,0 0,5 21,5 21,0
+  edge cut: long ledge
+  outline: 0,0 0,5 40,5 40,0
+  hole: bite
+  outline: -4,28 0,20 4,28
+  """
+
+// The skin that each takes there, and the skin that its term takes in a picture in the key.
+table Sample  | place: Str | term: Str    | skin: Str     | pictured: Str {
+  slice       | "front 3"  | "slice"      | "slice"       | "slice"
+  long_slice  | "front 3"  | "long slice" | "slice"       | "slice"
+  back_slice  | "back 2"   | "long slice" | "back slice"  | "slice"
+  step        | "tip"      | "step"       | "corner"      | "corner"
+  corner      | "front 1"  | "shoulder"   | "corner"      | "shoulder"
+  shoulder    | "front 3"  | "shoulder"   | "shoulder"    | "shoulder"
+  ledge       | "front 3"  | "ledge"      | "ledge"       | "ledge"
+  long_ledge  | "front 3"  | "long ledge" | "long ledge"  | "long ledge"
+  outer       | "back 1"   | "ledge"      | "outer ledge" | "ledge"
+  long_outer  | "back 1"   | "long ledge" | "outer ledge" | "long ledge"
+  bite        | "middle 3" | "bite"       | "notch"       | "notch"
+  notch       | "front 3"  | "notch"      | "notch"       | "notch"
+  inner_notch | "back 5"   | "notch"      | "inner notch" | "notch"
+}
+
+type Ears = List<(Side, Sample)> where 1 <= it.size <= 3
+type Herd = List<Ears> where it.size <= 8
+
+// The skin that each picture shows, and the numbers beside each of its ears.
+fn read_key(catalog: Catalog) -> List<(Str, List<Text>)> {
+  terms = catalog.register.vocabulary.terms
+  key(catalog).flat_map(page => page.rows).filter_map(row => {
+    svg = row.svg.text()
+    sample = try Sample.all.first_where(each => {
+      term = terms.first_where(known => known.name == each.term) else panic("it's defined")
+      polygon = ear.cut_out(term.outline, term.outline.kind.usual_place)
+      svg.contains("'{polygon.map(point => "{point.x},{point.y}").join(" ")}'")
+    })
+
+    ranges: List<Text> = [100, 800].map(x => {
+      tag = svg.split('<').first_where(each => each.starts_with("text x='{x}' y='27'"))
+      "{tag?.cut_text("No. ").1 else ""}"
+    })
+
+    (sample.pictured, ranges)
+  })
+}
+
+fn is_in_range(number: Int, range: Str) -> Bool {
+  ends = range.split_text("–").filter_map(end => end.to_int())
+  ends.first() is some(first) and ends.last() is some(last) and first <= number <= last
+}
+
+test "the first picture that could be of an animal's cut leads to its owner" (herd: Herd) {
+  var text = "{alike_cuts}\nfamily: A\n"
+  for i, ears in herd {
+    text += "mark: M{i}\n"
+    for (side, sample) in ears { text += "{side} {sample.place}: {sample.term}\n" }
+  }
+
+  catalog = samples.catalog(text)
+  pictures = read_key(catalog)
+  expect pictures.map(picture => picture.0).sorted()
+    == Set.of(Sample.all.map(sample => sample.pictured)).keys().sorted()
+
+  // A herder goes by the skin that's gone, and can't know which family's term it was cut by.
+  cut_here = herd.flat_map(ears => ears.map(((_, sample)) => sample))
+  for position, index in catalog.order {
+    for (shown, ranges) in pictures {
+      sides = herd[index]
+        .filter(((_, own)) => {
+          cut_here.any(other => other.skin == own.skin and other.pictured == shown)
+            or own.skin == shown
+        })
+        .map(((side, _)) => Int(side))
+      first_side = sides.min() else continue
+      expect is_in_range(position + 1, ranges[first_side])
+      break
+    }
+  }
+}
