@@ -39,6 +39,9 @@
 - Names and terms are the families', but the book's own words, such as "left ear", are English.
 - The key and the order go by shape, to within the same 1.5 mm. Edge cuts or holes have one entry wherever
   they're drawn along the ear, and it shows the outline that's most nearly centered.
+- Cuts of different shapes or kinds share an entry, and rank together, if they take the same piece where
+  marks have them, or at the tip, front 3 or middle 3, where the key draws cuts. The entry has each different
+  picture, all with the same numbers. If it has several, a mark with its cuts in both ears is in both ranges.
 - A cut that's written twice in a mark is an overlap, and otherwise counts as one cut.
 - Marks that are mirror images, or that look the same, point to each other too. Terms play no part there.
 - Marks sort by their most visible cut, then its ear (left first), then its place, and then by their
@@ -71,7 +74,8 @@
 - The cover names families only if `--family` is given, even if that's all of them. It counts their marks.
 - Each `--family` that's unknown or has no marks is reported, as it was typed, and then no warnings are.
   If the descriptions have a mistake, only that is. "Every family" in rule 10 means those that have marks.
-- In `compare`, a term stands for every cut that any family calls by it. Finding no mark isn't a failure.
+- In `compare`, a term stands for every cut that any family calls by it, but not for other shapes in its
+  entry in the key. Finding no mark isn't a failure.
   A cut that lies away from the place it was described at may be seen at either, and is only missed if
   both are clear.
 - `?` agrees with a cut that's described in that part or lies there, or that takes the same piece as some

@@ -4,15 +4,16 @@ part slips, proofs/slips
 import unicode
 import ./catalog { Catalog }
 import ./ear
-import ./marks { Cut, Gap, Mark, NamedCut }
+import ./marks { Gap, Mark, NamedCut }
 import ./pieces { Piece }
 import ./places { Place, Spot }
-import ./vocabulary { Look, Vocabulary }
+import ./vocabulary { Vocabulary }
 
-// What a cut's name stands for. The cut has one of these looks, or any look if it wasn't named. Or
-// its owner describes it in some other way, and it takes the piece that's given for its place.
+// What a cut's name stands for. The cut takes one of the pieces that are `alike`, which cuts of
+// that shape take, or any piece if it wasn't named. Or its owner describes it in some other way,
+// and it takes the piece that's given for its place.
 // `terms` has the positions in the vocabulary of those that go by the name.
-data Meaning { terms: List<Int>, looks: List<Look>?, pieces: Set<(Place, Piece)> }
+data Meaning { terms: List<Int>, alike: Set<Piece>?, pieces: Set<(Place, Piece)> }
 
 type Count = Int where 1 <= it <= 9
 
@@ -45,7 +46,7 @@ fn Meaning.any_cut(terms: Vocabulary) -> Meaning {
     }
   }
 
-  Meaning { terms: [], looks: none, pieces: taken }
+  Meaning { terms: [], alike: none, pieces: taken }
 }
 
 fn parse_meaning(name: Str, terms: Vocabulary) -> Meaning {
@@ -59,7 +60,15 @@ fn parse_meaning(name: Str, terms: Vocabulary) -> Meaning {
     places.all_places.map(place => (place, terms.pieces.of(term, place)))
   })
 
-  Meaning { terms: found, looks: found.map(term => terms.terms[term].look), pieces: Set.of(taken) }
+  shapes = found.map(term => terms.terms[term].shape)
+  var alike = Set<Piece>()
+  for index, term in terms.terms {
+    if shapes.has(term.shape) {
+      alike.extend(places.all_places.map(place => terms.pieces.of(index, place)))
+    }
+  }
+
+  Meaning { terms: found, alike, pieces: Set.of(taken) }
 }
 
 // Takes any count from the front of text such as "2 left back", and returns it with the rest.
@@ -131,8 +140,8 @@ fn Glimpse.could_be(self, named: NamedCut) -> Bool {
   claim result == @is_true_of(named)
 
   if spots_of(named).any(spot => @spots.has(spot)) {
-    looks = @meaning.looks else return true
-    if looks.has(named.cut.look) { return true }
+    alike = @meaning.alike else return true
+    if alike.has(named.piece) { return true }
   }
 
   @spots.any(spot => {
@@ -141,8 +150,8 @@ fn Glimpse.could_be(self, named: NamedCut) -> Bool {
 }
 
 spec fn Glimpse.is_true_of(self, named: NamedCut) -> Bool {
-  Cut { look, spot } = named.cut
-  has_the_look = if @meaning.looks is some(looks) { looks.has(look) } else { true }
+  spot = named.cut.spot
+  has_the_look = if @meaning.alike is some(alike) { alike.has(named.piece) } else { true }
   is_there = @spots.has(spot) or @spots.has(Spot { ..spot, place: named.lies_at })
   (has_the_look and is_there) or any other in @spots {
     other.side == spot.side and @meaning.pieces.has((other.place, named.piece))
@@ -152,13 +161,13 @@ spec fn Glimpse.is_true_of(self, named: NamedCut) -> Bool {
 // A cut may be written twice, from two places. `?` at either of them stands for both lines.
 fn Glimpse.accounts_for(self, named: NamedCut, mark: Mark) -> Bool {
   @could_be(named)
-    or (@meaning.looks is none
+    or (@meaning.alike is none
       and mark.cuts.any(again => again.gap() == named.gap() and @could_be(again)))
 }
 
 spec fn Glimpse.tells_of(self, named: NamedCut, mark: Mark) -> Bool {
   @is_true_of(named)
-    or (@meaning.looks is none
+    or (@meaning.alike is none
       and any again in mark.cuts { again.gap() == named.gap() and @is_true_of(again) })
 }
 

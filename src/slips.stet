@@ -25,7 +25,7 @@ pub fn Sighting.slips(self, terms: Vocabulary) -> List<Slip> {
     (any slip in result { slip is :misplaced(which) and identical(which, seen) })
       and (any slip in result { slip is :miscounted(which) and identical(which, seen) })
       and any slip in result {
-        slip is :misnamed(which, meaning) and identical(which, seen) and meaning.looks is none
+        slip is :misnamed(which, meaning) and identical(which, seen) and meaning.alike is none
       }
   }
 

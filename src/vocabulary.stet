@@ -6,16 +6,20 @@ import ./ear { Figure }
 import ./grouping
 import ./lineage
 import ./outlines { Outline }
-import ./pieces { Pieces }
+import ./pieces { Piece, Pieces }
 import ./problems { Problem }
 
-// What a cut looks like, whatever it's called. Looks are numbered from 0, the most visible.
+// How a cut is drawn, whatever it's called. Terms have the same shape if their outlines look alike.
+pub type Shape = Size
+
+// The entry that a cut is looked up under. Terms share one if they have the same shape, or if the
+// book shows them taking the same piece. Looks are numbered from 0, the most visible.
 pub type Look = Int
 
 // What a cut is called, however it's drawn. Terms have the same word if their names match.
 pub type Word = Int
 
-pub data Term { name: Text, family: Int?, outline: Outline, look: Look, word: Word }
+pub data Term { name: Text, family: Int?, outline: Outline, shape: Shape, look: Look, word: Word }
 
 pub type Vocabulary {
   pub readonly terms: List<Term>,
@@ -34,7 +38,7 @@ pub fn Vocabulary.new(description: Description) -> Vocabulary {
     every i, term in result.terms {
       every j in 0..i {
         if ear.look_alike(Figure(term.outline), Figure(result.terms[j].outline)) {
-          term.look == result.terms[j].look
+          term.shape == result.terms[j].shape and term.look == result.terms[j].look
         }
       }
     }
@@ -67,21 +71,24 @@ pub fn Vocabulary.new(description: Description) -> Vocabulary {
   }
 
   problems.stop_if_any(found)
-  shapes = resolve_outlines(entries, names)
-  groups = grouping.by_likeness(shapes.map(shape => Figure(shape)), ear.look_alike)
-  looks = rank_looks(groups, shapes.map(ear.visibility))
+  drawn = resolve_outlines(entries, names)
+  taken = Pieces(drawn)
+  shapes = grouping.by_likeness(drawn.map(outline => Figure(outline)), ear.look_alike)
+  groups = group_looks(shapes, pieces_shown(description, names, drawn, taken))
+  looks = rank_looks(groups, drawn.map(ear.visibility))
   keys = entries.map(entry => unicode.name_key(entry.term.text))
   terms = List.filled_by(entries.size, i => {
     Term {
       name: entries[i].term.text,
       family: entries[i].family,
-      outline: shapes[i],
+      outline: drawn[i],
+      shape: shapes[i],
       look: looks[i],
       word: keys.find(keys[i]) else panic("a key is among the keys"),
     }
   })
 
-  Vocabulary { terms, pieces: Pieces(shapes), names }
+  Vocabulary { terms, pieces: taken, names }
 }
 
 // Returns the position in `terms` of what a family means by this name.
@@ -98,13 +105,13 @@ pub fn Vocabulary.names_of(self, look: Look) -> List<Text> {
 fn resolve_outlines(entries: [CutEntry], names: Directory) -> List<Outline> {
   claim if succeeds { result.size == entries.size }
 
-  var shapes = Map<Int, Outline>(), found = List<Problem>()
+  var drawn = Map<Int, Outline>(), found = List<Problem>()
   var originals: List<Int?> = List.filled(entries.size, none)
   for i, entry in entries {
     {
       match entry.definition {
         :drawn(kind, some(path)) => {
-          shapes[i] = Outline.parse(kind, path.text) catch flaw {
+          drawn[i] = Outline.parse(kind, path.text) catch flaw {
             fail path.at.problem(flaw.message)
           }
         }
@@ -119,17 +126,49 @@ fn resolve_outlines(entries: [CutEntry], names: Directory) -> List<Outline> {
 
   problems.stop_if_any(found)
   for i in lineage.parents_first(originals) {
-    if originals[i] is some(original) { shapes[i] = shapes[original] }
+    if originals[i] is some(original) { drawn[i] = drawn[original] }
   }
 
   for i, entry in entries {
-    if not shapes.has(i) {
+    if not drawn.has(i) {
       found.push(entry.term.at.problem("`same as:` leads round in a circle"))
     }
   }
 
   problems.stop_if_any(found)
-  List.filled_by(entries.size, i => shapes[i])
+  List.filled_by(entries.size, i => drawn[i])
+}
+
+// The pieces that the book shows each term taking: in the key, and wherever a mark has it.
+fn pieces_shown(
+  description: Description,
+  names: Directory,
+  drawn: [Outline],
+  taken: Pieces,
+) -> List<Set<Piece>> {
+  var shown = List.filled_by(drawn.size, i => Set.of([taken.of(i, drawn[i].kind.usual_place)]))
+  for mark in description.marks {
+    for step in mark.steps.filter(each => each.verb is not :remove) {
+      // A name that can't be found is reported when the mark is worked out.
+      term = names.find(step.term, mark.family) catch _ { continue }
+      shown[term].add(taken.of(term, step.spot.place))
+    }
+  }
+
+  shown
+}
+
+fn group_looks(shapes: [Shape], shown: [Set<Piece>]) -> List<Size> {
+  claim result.size == shapes.size
+  claim every i in 0..shapes.size {
+    every j in 0..i {
+      if shapes[i] == shapes[j] or shown[i].has_any(shown[j]) { result[i] == result[j] }
+    }
+  }
+
+  grouping.by_likeness(List.filled_by(shapes.size, i => i), (i, j) => {
+    shapes[i] == shapes[j] or shown[i].has_any(shown[j])
+  })
 }
 
 // Gives each outline its look, by numbering the groups from the most visible.

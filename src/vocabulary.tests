@@ -1,6 +1,8 @@
-fn terms_in(text: Str) -> List<Term> {
-  Vocabulary(descriptions.read([descriptions.Source { file: "f", text }])).terms
+fn vocabulary_in(text: Str) -> Vocabulary {
+  Vocabulary(descriptions.read([descriptions.Source { file: "f", text }]))
 }
+
+fn terms_in(text: Str) -> List<Term> { vocabulary_in(text).terms }
 
 fn mistakes_in(text: Str) -> List<Text> {
   _ = terms_in(text) catch mistakes { return mistakes.problems.map(problem => "{problem}") }
@@ -55,7 +57,7 @@ test "a look goes by the shape, wherever it's drawn along the ear" (
 ) {
   kind = each("edge cut", "hole")
   [peak, width, depth] = sizes
-  terms = terms_in("""
+  known = vocabulary_in("""
     {kind}: one
     outline: {triangle(starts[0], peak, width, depth)}
     {kind}: the same
@@ -63,5 +65,17 @@ test "a look goes by the shape, wherever it's drawn along the ear" (
     {kind}: deeper
     outline: {triangle(starts[2], peak, width, depth + 2)}
     """)
-  expect terms[0].look == terms[1].look and terms[0].look != terms[2].look
+  terms = known.terms
+  expect terms[0].shape == terms[1].shape and terms[0].shape != terms[2].shape
+
+  // The deeper one may only be deeper in the air.
+  [one, same, deeper] = [0, 1, 2].map(i => known.pieces.of(i, terms[i].outline.kind.usual_place))
+    else panic("there are three terms")
+  expect terms[0].look == terms[1].look
+  expect (terms[0].look == terms[2].look) == (deeper == one or deeper == same)
+}
+
+test "holes that only differ beyond the edge share a look, but not a shape" {
+  terms = terms_in("hole: a\noutline: 36,0 37,16 37,0\nhole: b\noutline: 36,0 37,18 37,0")
+  expect terms[0].look == terms[1].look and terms[0].shape != terms[1].shape
 }

@@ -3,8 +3,10 @@ import ../catalog { Catalog, Lead }
 import ../drawing
 import ../ear
 import ../layout { Block, Column, Page, Row }
-import ../marks { Cut, NamedCut }
+import ../marks { Cut, NamedCut, Register }
+import ../pieces { Piece }
 import ../places { Side, Spot }
+import ../vocabulary { Look, Shape, Vocabulary }
 
 pub const key_title = "Find a mark"
 
@@ -42,15 +44,29 @@ pub fn cover(catalog: Catalog, contents: [ContentsLine]) -> List<Page> {
   ])
 }
 
-// Shows one cut in both ears, and beside each ear the marks where it's the most visible cut.
-fn key_entry(catalog: Catalog, runs: Map<Lead, List<Int>>, terms: [Int]) -> Block {
-  register = catalog.register
+// One picture in the key: the term that's drawn, and all those that it stands for.
+data Picture { drawn: Int, terms: List<Int> }
 
+// Each shape of one look is drawn, unless that would take the same piece as another's picture.
+fn pictures(known: Vocabulary, terms: [Int]) -> List<Picture> {
   // An outline that's drawn off to one side may not show whole at the usual place.
-  drawn = terms.min_by(i => register.vocabulary.terms[i].outline.offset().abs())
-    else panic("a look has a term")
-  sample = register.vocabulary.terms[drawn]
-  names = terms.map(i => {
+  by_offset = terms.sorted_by(i => known.terms[i].outline.offset().abs())
+  var pictured = Map<Shape, Piece>()
+  for i in by_offset {
+    term = known.terms[i]
+    _ = pictured.get_or_insert(term.shape, known.pieces.of(i, term.outline.kind.usual_place))
+  }
+
+  terms.group_by(i => pictured[known.terms[i].shape]).values().map(alike => Picture {
+    drawn: by_offset.first_where(i => alike.has(i)) else panic("a picture has a term"),
+    terms: alike,
+  })
+}
+
+// Shows one cut in both ears, between the ranges of its entry.
+fn picture_rows(register: Register, picture: Picture, ranges: List<Row>) -> List<Row> {
+  sample = register.vocabulary.terms[picture.drawn]
+  names = picture.terms.map(i => {
     term = register.vocabulary.terms[i]
     if term.family is some(family) {
       "{term.name} ({register.families[family]})"
@@ -59,27 +75,43 @@ fn key_entry(catalog: Catalog, runs: Map<Lead, List<Int>>, terms: [Int]) -> Bloc
     }
   })
 
-  var cuts = List<NamedCut>(), ranges = List<Row>()
-  for side in Side.all {
-    spot = Spot { side, place: sample.outline.kind.usual_place }
-    cuts.push(NamedCut {
-      cut: Cut { look: sample.look, spot },
-      term: drawn,
-      word: sample.word,
-      lies_at: spot.place,
-      piece: register.vocabulary.pieces.of(drawn, spot.place),
-      area: ear.area(sample.outline, spot.place),
-    })
-
-    run = runs.get((sample.look, side)) else continue
-    column = Column { x: if side is :left { 0 } else { 700 }, width: 200, anchor: :middle }
-    range = layout.line(layout.numbers(run[0] + 1, run[run.size - 1] + 1), :label, column)
-    ranges = layout.beside(ranges, [range.lowered(48)])
-  }
+  place = sample.outline.kind.usual_place
+  cuts = Side.all.map(side => NamedCut {
+    cut: Cut { look: sample.look, spot: Spot { side, place } },
+    term: picture.drawn,
+    word: sample.word,
+    lies_at: place,
+    piece: register.vocabulary.pieces.of(picture.drawn, place),
+    area: ear.area(sample.outline, place),
+  })
 
   layout.label(names.join(" / "), :body, Column { anchor: :middle })
     + layout.beside(ranges, drawing.ears(register, cuts, Column { x: 210, width: 480 }))
-    + layout.rule()
+}
+
+// The pictures of one look, and beside each ear the marks where it's the most visible cut.
+fn key_entry(catalog: Catalog, runs: Map<Lead, List<Int>>, look: Look, terms: [Int]) -> Block {
+  shown = pictures(catalog.register.vocabulary, terms)
+  left: List<Int> = runs.get((look, Side.left)) else []
+  var right: List<Int> = runs.get((look, Side.right)) else []
+
+  // If each ear has a picture of its own, someone may come to the right ear's first.
+  if shown.size > 1 {
+    in_both_ears = left.filter(position => {
+      marks.in_ear(catalog.mark(position).cuts, :right).any(named => named.cut.look == look)
+    })
+
+    right = in_both_ears + right
+  }
+
+  ranges = layout.beside(range_beside(left, x: 0), range_beside(right, x: 700))
+  shown.flat_map(picture => picture_rows(catalog.register, picture, ranges)) + layout.rule()
+}
+
+fn range_beside(run: [Int], x: Int) -> List<Row> {
+  (some(first), some(last)) = (run.first(), run.last()) else return []
+  column = Column { x, width: 200, anchor: :middle }
+  [layout.line(layout.numbers(first + 1, last + 1), :label, column).lowered(48)]
 }
 
 pub fn key(catalog: Catalog) -> List<Page> {
@@ -89,6 +121,6 @@ pub fn key(catalog: Catalog) -> List<Page> {
   layout.chapter(
     key_title,
     "Go down to the first cut that the animal has, taking the left ear first. The numbers beside that ear are the marks to look through.",
-    List.filled_by(by_look.size, look => key_entry(catalog, runs, by_look[look])),
+    List.filled_by(by_look.size, look => key_entry(catalog, runs, look, by_look[look])),
   )
 }

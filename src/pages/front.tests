@@ -84,9 +84,9 @@ const alike_cuts = """
   edge cut: shoulder
   outline: 0,0 4.9,11.8 33,0
   edge cut: ledge
-  outline: 0,0 0,5 21,5 21,0
+  outline: 0,0 0,12 36,12 36,0
   edge cut: long ledge
-  outline: 0,0 0,5 40,5 40,0
+  outline: 0,0 0,12 50,12 50,0
   hole: bite
   outline: -4,28 0,20 4,28
   """
@@ -134,6 +134,21 @@ fn read_key(catalog: Catalog) -> List<(Str, List<Text>)> {
 fn is_in_range(number: Int, range: Str) -> Bool {
   ends = range.split_text("–").filter_map(end => end.to_int())
   ends.first() is some(first) and ends.last() is some(last) and first <= number <= last
+}
+
+test "a mark with one entry's cuts in both ears is found by the picture of either" {
+  lines = samples.lines(key(samples.catalog("""
+    {alike_cuts}
+    family: A
+    mark: Corner
+    left front 1: shoulder
+    mark: Both
+    left front 3: shoulder
+    right tip: step
+    """)))
+  at = lines.find("step") else panic("the corner has a picture")
+  expect lines[at..at + 4]
+    == ["step", "No. 1–2 | No. 2 | L | R", "shoulder", "No. 1–2 | No. 2 | L | R"]
 }
 
 test "the first picture that could be of an animal's cut leads to its owner" (herd: Herd) {
