@@ -1117,3 +1117,56 @@ test "an edge cut keeps its own entry and rank if no mark takes the corner with 
   expect book_part(corners.replace("left front 1", "left front 3"), "Find a mark")
     .ends_with("through. | vanjas (Njukča) | No. 1 | vanja (Giron) | No. 2 | biehkki | page 2")
 }
+
+const strangers = """
+  {common_cuts}
+  tip cut: sárggaldat
+    outline: -3,0 0,38 3,0
+  edge cut: biehkki
+    outline: -5,0 0,11 5,0
+  family: Giron
+  mark: Máret
+    left tip: gieška
+    right tip: gieška
+    right back 3: biehkki
+  mark: Ánte
+    left tip: gieška
+    right tip: sárggaldat
+    right back 3: biehkki
+  mark: Risten
+    left tip: sárggaldat
+    right middle 4: ráigi
+  family: Njukča
+  mark: Elle
+    left tip: gieška
+    right back 3: biehkki
+  mark: Juhán
+    left tip: gieška
+    right middle 4: ráigi
+  """
+
+// The counts and names in a comparison's rows.
+fn rows_in(description: Str, title: Str, options: Str = "") -> Text {
+  book_part(description, title, options)
+    .split_text(" | ")
+    .filter(line => line.bytes[0].is_digit())
+    .join(", ")
+}
+
+test "a thin book says how many of the marks that it leaves out fit each row" with scenarios {
+  (title, expected) = each(
+    (
+      "Only the left ear seen",
+      "2 marks fit, 1 Máret (Giron), 2 more in the whole book, 2 Ánte (Giron), 1 mark fits, 5 Risten (Giron)",
+    ),
+    (
+      "Only the right ear seen",
+      "1 mark fits, 1 Máret (Giron), 1 mark fits, 2 Ánte (Giron), 1 mark fits, 5 Risten (Giron), 1 more in the whole book",
+    ),
+    ("Left ear torn", ""),
+    ("Right ear torn", "2 marks fit, 1 Máret (Giron), 1 more in the whole book, 2 Ánte (Giron)"),
+  )
+
+  expect rows_in(strangers, title, "--family Giron") == expected
+  expect not rows_in(strangers, title).contains("more")
+}
