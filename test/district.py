@@ -1,5 +1,6 @@
 #!/usr/bin/env python3
 """Draws a large random district with the built program, and checks the spec's rules on the book."""
+import collections
 import dataclasses
 import itertools
 import math
@@ -191,15 +192,21 @@ def check_comparison(part, sequence, title, side, reach):
     def shown(mark):
         return [cut for cut in ear.traces(mark) if cut.side != side or ear.shows(cut, reach)]
 
+    def gaps(mark):
+        return frozenset(cut.gap() for cut in shown(mark))
+
     groups = {}
     for mark in sequence:
-        groups.setdefault(frozenset(cut.gap() for cut in shown(mark)), []).append(mark)
+        groups.setdefault(gaps(mark), []).append(mark)
+    in_whole_book = collections.Counter(map(gaps, district.sequence))
 
     expected = []
     for marks in sorted(groups.values(), key=lambda ms: sorted({c.seen() for c in shown(ms[0])})):
         if len(marks) > 1 or reach == 0:
             count = f"{len(marks)} marks fit" if len(marks) > 1 else "1 mark fits"
             texts = {("quiet", "left"): [count], ("label", "right"): [m.label() for m in marks]}
+            more = in_whole_book[gaps(marks[0])] - len(marks)
+            texts["pointer", "left"] = [f"{more} more in the whole book"] if more else []
             seen = picture("left", shown(marks[0]), veils={side: reach})
             expected.append(entry(texts, [seen] + [picture("right", m.cuts) for m in marks]))
     expect_same(read_chapter(part, title), expected)

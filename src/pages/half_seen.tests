@@ -78,3 +78,49 @@ test "a comparison says that other marks may fit, but only if some are left out"
   expect pages(samples.thin_catalog(herd, ["F"]), :left_only)
     == pages(samples.catalog(herd), :left_only)
 }
+
+// Each row's marks, and how many it says fit, in this book and in the rest of the whole one.
+data Tally { names: List<Text> = [], fit: Int, more: Int = 0 }
+
+fn tallies(catalog: Catalog, comparison: Comparison) -> List<Tally> {
+  var found = List<Tally>()
+  for line in samples.lines(pages(catalog, comparison)) {
+    for text in line.split_text(" | ") {
+      (first, some(rest)) = text.cut(' ') else continue
+      number = first.to_int() else continue
+      match rest {
+        "mark fits" | "marks fit" => found.push(Tally { fit: number })
+        "more in the whole book" => {
+          expect number > 0
+          found[found.size - 1].more = number
+        }
+        else => found[found.size - 1].names.push(text)
+      }
+    }
+  }
+
+  found
+}
+
+// With so few cuts to choose from, many marks fit the same row.
+type Choice = Int where 0 <= it <= 3
+type Family = Int where 0 <= it <= 2
+type Others = List<(Family, Choice, Choice?)> where it.size <= 12
+
+const choices = ["left tip: fork", "left back 3: notch", "right tip: slit", "right middle 4: hole"]
+
+test "a thin book's marks and its \"more\" add up to each row in the whole book" (others: Others) {
+  var text = "family: F0\nmark: First\n{choices[0]}\n"
+  for i, (family, cut, another) in others {
+    text += "family: F{family}\nmark: M{i}\n{choices[cut]}\n"
+    if another is some(second) { text += "{choices[second]}\n" }
+  }
+
+  comparison = each(Comparison.all)
+  whole = tallies(samples.catalog(text), comparison)
+  expect whole.all(row => row.more == 0)
+  for row in tallies(samples.thin_catalog(text, ["F0"]), comparison) {
+    expect row.fit == row.names.size
+    expect row.fit + row.more == whole.first_where(full => full.names.has(row.names[0]))?.fit
+  }
+}
