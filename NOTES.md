@@ -1,11 +1,7 @@
 # Notes
 
 ## Open questions
-- **Should a thin book say more, or less, about the marks that it leaves out?** The ticket leaves other
-  families' marks out, but rule 3 says that marks a cut apart always point to each other, and a stray calf
-  could be taken for its chosen twin. So a chosen mark keeps all of its pointers, even to a mark that's only
-  in the whole book. That mark isn't drawn, among the near twins or anywhere else. Nor do the comparisons
-  list it, so for rule 6 they say that other families' marks may fit too.
+None.
 
 ## Rules that must always hold
 1. Every mark appears exactly once in the main sequence, in the order of its most visible cuts. With
@@ -22,6 +18,9 @@
    or without counts, so long as that cut is told in just one `--saw`. A cut that's told wrongly in two is
    two slips, and `--near` needn't find its owner.
 10. Choosing every family lists just what choosing none does.
+11. Cuts that take the same skin are the same cut, in the pointers, the key and the comparisons, however
+    they're drawn outside the ear.
+12. In a thin book, a row's marks and its "more" add up to that row's count in the whole book.
 
 ## Other rules
 - Ears are drawn as seen from behind the animal: its left ear on the left, tips outward, front edges up.
@@ -70,7 +69,8 @@
 - A part of the book that would be empty is left out.
 - With `--family`, the key still has every cut and term, but its ranges are of the chosen marks. Near twins
   are drawn if both are chosen. A torn ear's group needs two chosen marks. A family page still names a
-  relative who's left out, by number.
+  relative who's left out, by number. A mark that's left out is never drawn, and the comparisons open by
+  saying that other families' marks may fit too.
 - The cover names families only if `--family` is given, even if that's all of them. It counts their marks.
 - Each `--family` that's unknown or has no marks is reported, as it was typed, and then no warnings are.
   If the descriptions have a mistake, only that is. "Every family" in rule 10 means those that have marks.

@@ -43,8 +43,9 @@ done, as after a mistake in a description. Problems are printed with their file 
 
 Each mark keeps its number from the whole book, so the numbers may have gaps. The cover counts the chosen
 marks and names their families. The key's ranges, the near twins and the comparisons go by the chosen marks
-alone, so a stray from another family needs the whole book, or `compare`. A chosen mark still points to
-all of its twins, and names its relative, even if they're left out.
+alone, so a stray from another family needs the whole book, or `compare`. If marks that are left out fit a
+row of the comparisons too, it says how many, as in `1 more in the whole book`. A chosen mark still points
+to all of its twins, and names its relative, even if they're left out.
 
 Give all the descriptions, as usual. They're all read, and all their problems are reported. A family's
 name matches whatever its case, but accents count. If it's unknown, or the family has no marks, nothing

@@ -1149,7 +1149,7 @@ const strangers = """
 fn rows_in(description: Str, title: Str, options: Str = "") -> Text {
   book_part(description, title, options)
     .split_text(" | ")
-    .filter(line => line.bytes[0].is_digit())
+    .filter(line => line.bytes.first() is some(byte) and byte.is_digit())
     .join(", ")
 }
 

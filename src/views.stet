@@ -94,13 +94,13 @@ proof fn keys_agree_on(
   claim a.has(letter(gap)) == b.has(letter(gap))
 }
 
-// Groups the covered marks that look the same in this view, in the order of the cuts that it shows.
-pub fn View.groups(self, sequence: Catalog) -> List<List<Int>> {
-  claim every position in 0..sequence.order.size {
-    if sequence.covers(position) { result.any(group => group.has(position)) }
+fn View.keys(self, sequence: Catalog) -> List<Key> {
+  claim result.size == sequence.order.size
+  claim every a in 0..result.size {
+    every b in 0..result.size {
+      (result[a] == result[b]) == @confuses(sequence.mark(a).traces, sequence.mark(b).traces)
+    }
   }
-
-  claim every group in result { @is_group(group, sequence) }
 
   keys = List.filled_by(sequence.order.size, position => @key(sequence.mark(position).traces))
   prove every a in 0..keys.size {
@@ -111,6 +111,36 @@ pub fn View.groups(self, sequence: Catalog) -> List<List<Int>> {
     keys_tell_apart(self, keys[a], sequence.mark(a).traces, keys[b], sequence.mark(b).traces)
   }
 
+  keys
+}
+
+// For each of these marks, those that aren't covered and look the same as it in this view.
+pub fn View.left_out_like(self, sequence: Catalog, shown: [Int]) -> List<List<Int>> {
+  require every position in shown { 0 <= position < sequence.order.size }
+  claim result.size == shown.size
+  claim every i, others in result {
+    others.strictly_sorted((a, b) => a < b) and every other: Int {
+      others.has(other)
+        == (0 <= other < sequence.order.size
+          and not sequence.covers(other)
+          and @confuses(sequence.mark(shown[i]).traces, sequence.mark(other).traces))
+    }
+  }
+
+  keys = @keys(sequence)
+  left_out = sequence.positions().filter(position => not sequence.covers(position))
+  shown.map(position => left_out.filter(other => keys[position] == keys[other]))
+}
+
+// Groups the covered marks that look the same in this view, in the order of the cuts that it shows.
+pub fn View.groups(self, sequence: Catalog) -> List<List<Int>> {
+  claim every position in 0..sequence.order.size {
+    if sequence.covers(position) { result.any(group => group.has(position)) }
+  }
+
+  claim every group in result { @is_group(group, sequence) }
+
+  keys = @keys(sequence)
   sort_keys = sequence.positions()
     .map(position => ordering.sort_key(@visible(sequence.mark(position).traces)))
   group_positions(keys, sequence.covered()).sorted_by(group => sort_keys[group[0]])

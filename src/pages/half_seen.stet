@@ -13,7 +13,8 @@ pub table Comparison | title: Str                | view: View               | is
   right_torn         | "Right ear torn"          | View { right: :inner }   | false
 }
 
-fn group_block(catalog: Catalog, view: View, group: [Int]) -> Block {
+// `more` counts the marks that fit too, but are only in the whole book.
+fn group_block(catalog: Catalog, view: View, group: [Int], more: Int) -> Block {
   register = catalog.register
   var rows = List<Row>()
   for i, position in group {
@@ -25,8 +26,13 @@ fn group_block(catalog: Catalog, view: View, group: [Int]) -> Block {
       continue
     }
 
-    count = group.size.with_noun("mark fits", "marks fit")
-    rows += layout.beside(layout.paragraph(count, :quiet, layout.left_half), name)
+    var count =
+      layout.label(group.size.with_noun("mark fits", "marks fit"), :quiet, layout.left_half)
+    if more > 0 {
+      count += layout.label("{more} more in the whole book", :pointer, layout.left_half)
+    }
+
+    rows += layout.beside(count, name)
     rows += layout.beside(drawing.as_seen(register, mark.traces, view, layout.left_half), picture)
   }
 
@@ -72,6 +78,10 @@ pub fn pages(catalog: Catalog, comparison: Comparison) -> List<Page> {
   }
 
   groups = listed_groups(catalog, comparison)
-  blocks = groups.map(group => group_block(catalog, comparison.view, group))
+  left_out = comparison.view.left_out_like(catalog, groups.map(group => group[0]))
+  blocks = List.filled_by(groups.size, i => {
+    group_block(catalog, comparison.view, groups[i], left_out[i].size)
+  })
+
   layout.chapter(comparison.title, introduction, blocks)
 }

@@ -62,6 +62,7 @@ fn thin_names(family: Text, comparison: Comparison) -> List<Text> {
 
 test "a thin book compares only the chosen marks" {
   expect thin_names("B", :left_only) == ["2 marks fit | 2 Two (B)", "4 Four (B)"]
+  expect thin_lines("B", :left_only).has("1 more in the whole book")
   expect thin_names("C", :left_only) == ["1 mark fits | 3 Three (C)"]
   expect thin_names("B", :right_only) == ["1 mark fits | 2 Two (B)", "1 mark fits | 4 Four (B)"]
 }
