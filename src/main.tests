@@ -1170,3 +1170,33 @@ test "a thin book says how many of the marks that it leaves out fit each row" wi
   expect rows_in(strangers, title, "--family Giron") == expected
   expect not rows_in(strangers, title).contains("more")
 }
+
+test "a stray space doesn't split a family" with scenarios {
+  with_tool(() => {
+    write_file(
+      "a.txt",
+      "{common_cuts}\n{stump_and_notch}\nfamily: Stuora Giron\nmark: Máret\nleft tip: gieška",
+    )
+    write_file(
+      "b.txt",
+      "family: Stuora  Giron\nmark: Ánte\nright back 3: biehkki\nright back 4: biehkki",
+    )
+    write_file(
+      "c.txt",
+      "family: Stuora\u{a0}Giron\nmark: Elle\nleft middle 3: ráigi\nright middle 3: ráigi",
+    )
+    expect run_command("list a.txt b.txt c.txt --family 'Stuora Giron'") == CommandResult {
+      stdout: """
+        1 Máret (Stuora Giron)
+          left tip: gieška
+        2 Ánte (Stuora Giron)
+          right back 3: biehkki
+          right back 4: biehkki
+        3 Elle (Stuora Giron)
+          left middle 3: ráigi
+          right middle 3: ráigi
+
+        """,
+    }
+  })
+}
