@@ -210,3 +210,56 @@ test "a family's name matches however its accents are typed, but not without the
   expect samples.thin_catalog(text, [each("NJUKČA", "njukc\u{30c}a", " Njukča ")]).covered() == [1]
   expect samples.thin_catalog(text, ["Njukca"]) fails BadFamilies { .. }
 }
+
+table Space | text: Str {
+  plain     | " "
+  no_break  | "\u{a0}"
+  narrow    | "\u{202f}"
+  figure    | "\u{2007}"
+}
+
+type Spaces = List<Space> where 1 <= it.size <= 3
+
+test "wherever a name is matched, its spaces may be typed in any way" (runs: [Spaces; 12]) {
+  gap = runs.map(run => run.map(space => space.text).join(""))
+  (family, term, owner) = ("Stuora{gap[0]}Giron", "unna{gap[1]}biehkki", "Ánte{gap[2]}Niillas")
+  catalog = samples.thin_catalog(
+    """
+      family: {family}
+      cut: {term}
+      same as: notch
+      mark: {owner}
+      left back 3: unna{gap[3]}biehkki
+      left back 5: unna biehkki
+
+      family: Njukča
+      cut: bihttá
+      same as: unna{gap[4]}biehkki{gap[5]}(Stuora Giron)
+      edge cut: unna{gap[6]}biehkki
+      outline: -3,0 0,5 3,0
+      mark: Elle
+      left back 3: unna biehkki
+      left back 5: unna biehkki
+
+      family: Stuora{gap[7]}Giron
+      mark: Máret
+      like: Ánte{gap[8]}Niillas (Stuora{gap[9]}Giron)
+      remove left back 5: bihttá
+      """,
+    ["Stuora{gap[10]}Giron"],
+  )
+
+  expect catalog.covered().map(position => catalog.label(position))
+    == ["1 Máret ({family})", "2 {owner} ({family})"]
+  expect catalog.register.describe(catalog.mark(0).cuts[0]) == "{term} at left back 3"
+  expect catalog.likeness(1, 2) == :reads_alike
+
+  saw = "left back 3: unna{gap[11]}biehkki"
+  expect sightings.Sighting.parse([saw], [], catalog.register.vocabulary).candidates(catalog)
+    == [0, 1, 2]
+}
+
+test "a space in a name still counts for something" {
+  text = "family: Stuora Giron\nmark: M\nleft tip: fork"
+  expect samples.thin_catalog(text, ["StuoraGiron"]) fails BadFamilies { .. }
+}
