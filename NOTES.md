@@ -47,8 +47,8 @@ None.
   next cut in the same way. Cuts of equal area, and marks that tie, keep their written order.
 - Cuts that only touch count as overlapping, and so does a cut that's inside another's outline. Cuts
   that meet outside the ear don't. An overlap is also printed under the mark in the pocket pages.
-- Names are matched whatever their case, but accents count. They're printed as they were spelled where
-  they were defined, without the spaces at their ends. A control character in one is a mistake.
+- Names are printed as they were spelled where they were first defined, without the spaces at their ends.
+  A control character in one is a mistake. Two cuts or marks of one family can't have names that match.
 - Lines end in LF or CR LF. Any other line break inside a line is a mistake, even in a comment.
 - Text is broken only at spaces. A word that's too long for its column is set smaller.
 - A pocket page's running heading keeps its size, with as many whole names as fit, in order, and then "…".

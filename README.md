@@ -47,9 +47,8 @@ alone, so a stray from another family needs the whole book, or `compare`. If mar
 row of the comparisons too, it says how many, as in `1 more in the whole book`. A chosen mark still points
 to all of its twins, and names its relative, even if they're left out.
 
-Give all the descriptions, as usual. They're all read, and all their problems are reported. A family's
-name matches whatever its case, but accents count. If it's unknown, or the family has no marks, nothing
-is listed or written, and the exit code is 2.
+Give all the descriptions, as usual. They're all read, and all their problems are reported. If a family
+is unknown, or has no marks, nothing is listed or written, and the exit code is 2.
 
 ## If you may have misread the ear
 
@@ -142,7 +141,8 @@ An outline with two notches is one cut, and doesn't match the same two notches w
 writes them apart. So **write two notches on two lines**, each at its own place.
 
 **Names.** A name means the family's own cut or mark, or else a shared one, or else the only one that
-there is. To choose another family's, write `Máret (Giron)`.
+there is. To choose another family's, write `Máret (Giron)`. The name of a family, a mark or a cut matches
+whatever its case, and any run of spaces or no-break spaces matches any other. Accents count.
 
 ## What's proved, and what's tested
 

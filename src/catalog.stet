@@ -1,10 +1,10 @@
 // The main sequence: every mark, numbered in the order of its most visible cuts, with its twins.
-import unicode
 import ./marks { Mark, NamedCut, Register }
 import ./ordering
 import ./overlaps
 import ./places { Side }
 import ./problems { Problem }
+import ./spelling
 import ./twins { Likeness }
 import ./vocabulary { Look }
 
@@ -109,8 +109,7 @@ pub fn Catalog.positions(self) -> List<Int> { List.filled_by(@order.size, positi
 pub data BadFamilies { messages: List<Text> }
 
 spec fn is_in_family(register: Register, mark: Mark, name: Str) -> Bool {
-  register.families.get(mark.family) is some(family)
-    and unicode.name_key(family) == unicode.name_key(name)
+  register.families.get(mark.family) is some(family) and spelling.key(family) == spelling.key(name)
 }
 
 // Narrows what's covered to these families' marks. With no names, every mark is covered.
@@ -147,12 +146,12 @@ fn find_families(register: Register, names: [Text]) -> List<Int> {
   messages = names.filter_map(name => objection_to(register, name))
   if not messages.is_empty() { fail BadFamilies { messages: Set.of(messages).keys() } }
 
-  keys = names.map(name => unicode.name_key(name))
+  keys = names.map(name => spelling.key(name))
   found = List
     .filled_by(register.families.size, family => family)
-    .filter(family => keys.has(unicode.name_key(register.families[family])))
+    .filter(family => keys.has(spelling.key(register.families[family])))
   prove every family, known in register.families {
-    found.has(family) == keys.has(unicode.name_key(known))
+    found.has(family) == keys.has(spelling.key(known))
   }
 
   found
@@ -160,8 +159,8 @@ fn find_families(register: Register, names: [Text]) -> List<Int> {
 
 // Why the family with this name can't be chosen, or none if it can.
 fn objection_to(register: Register, name: Str) -> Text? {
-  key = unicode.name_key(name)
-  family = register.families.find_where(known => unicode.name_key(known) == key)
+  key = spelling.key(name)
+  family = register.families.find_where(known => spelling.key(known) == key)
     else return "there's no family named \"{name}\""
   if register.marks.any(mark => mark.family == family) { return none }
   "the family \"{name}\" has no marks"

@@ -3,6 +3,7 @@
 import unicode
 import ./places { Kind, Spot }
 import ./problems { Location, Problem }
+import ./spelling
 
 pub data Source { file: Text, text: Text }
 
@@ -110,9 +111,9 @@ fn Reader.set_title(edit self, title: Written) {
 }
 
 fn Reader.start_family(edit self, name: Str) {
-  key = unicode.name_key(name)
+  key = spelling.key(name)
   @open = :nothing
-  @family = @description.families.find_where(known => unicode.name_key(known) == key)
+  @family = @description.families.find_where(known => spelling.key(known) == key)
   if @family is none {
     @family = @description.families.size
     @description.families.push(name)

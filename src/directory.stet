@@ -1,8 +1,8 @@
 // Finds a cut or a mark by its name. Each family has names of its own, so one name can mean several
 // things.
-import unicode
 import ./descriptions { Written }
 import ./problems { Location }
+import ./spelling
 
 data Listing { item: Int, family: Int?, full_name: Text, at: Location }
 
@@ -19,14 +19,12 @@ pub fn Directory.add(edit self, name: Written, family: Int?, item: Int) {
 
   full_name = if family is some(own) { "{name.text} ({@families[own]})" } else { name.text }
   listing = Listing { item, family, full_name, at: name.at }
-  for key in Set.of([unicode.name_key(name.text), unicode.name_key(full_name)]) {
+  for key in Set.of([spelling.key(name.text), spelling.key(full_name)]) {
     @listings.get_or_insert(key, []).push(listing)
   }
 }
 
-fn Directory.named(self, name: Str) -> List<Listing> {
-  @listings.get(unicode.name_key(name)) else []
-}
+fn Directory.named(self, name: Str) -> List<Listing> { @listings.get(spelling.key(name)) else [] }
 
 // Everything that any family means by a name.
 pub fn Directory.find_all(self, name: Str) -> List<Int> {

@@ -1,5 +1,4 @@
 // The families' terms for their cuts, and which of those cuts look the same.
-import unicode
 import ./descriptions { CutEntry, Description, Written }
 import ./directory { Directory }
 import ./ear { Figure }
@@ -8,6 +7,7 @@ import ./lineage
 import ./outlines { Outline }
 import ./pieces { Piece, Pieces }
 import ./problems { Problem }
+import ./spelling
 
 // How a cut is drawn, whatever it's called. Terms have the same shape if their outlines look alike.
 pub type Shape = Size
@@ -47,8 +47,7 @@ pub fn Vocabulary.new(description: Description) -> Vocabulary {
   claim if succeeds {
     every first in result.terms {
       every second in result.terms {
-        (first.word == second.word)
-          == (unicode.name_key(first.name) == unicode.name_key(second.name))
+        (first.word == second.word) == (spelling.key(first.name) == spelling.key(second.name))
       }
     }
   }
@@ -76,7 +75,7 @@ pub fn Vocabulary.new(description: Description) -> Vocabulary {
   shapes = grouping.by_likeness(drawn.map(outline => Figure(outline)), ear.look_alike)
   groups = group_looks(shapes, pieces_shown(description, names, drawn, taken))
   looks = rank_looks(groups, drawn.map(ear.visibility))
-  keys = entries.map(entry => unicode.name_key(entry.term.text))
+  keys = entries.map(entry => spelling.key(entry.term.text))
   terms = List.filled_by(entries.size, i => {
     Term {
       name: entries[i].term.text,

@@ -31,6 +31,10 @@ SHARED_TERMS = [
 ]
 
 
+def name_key(name):
+    return unicodedata.normalize("NFC", " ".join(name.lower().split()))
+
+
 class Cut(collections.namedtuple("Cut", "side place term")):
     def seen(self):
         """What a herder sees of it, in the order that it counts for looking a mark up."""
@@ -44,7 +48,7 @@ class Cut(collections.namedtuple("Cut", "side place term")):
 
     @functools.cache
     def words(self):
-        return (self.side, self.place, unicodedata.normalize("NFC", self.term.name.lower()))
+        return (self.side, self.place, name_key(self.term.name))
 
     def mirrored(self):
         return self._replace(side="left" if self.side == "right" else "right")
@@ -182,7 +186,8 @@ class District:
         term = random.choice([term for term in terms if term.kind == KINDS[place.split()[0]]])
         for _ in range(2 if random.random() < 0.03 else 1):  # A line may be typed twice.
             mark.cuts.append(Cut(side, place, term))
-            self.lines.append(f"{side} {place}: {term.name}")
+            spaces = "\u00a0" if side == "left" else "   "
+            self.lines.append(f"{side} {place}: {spaces.join(term.name.split())}")
 
 
 def clip(polygon, window):
