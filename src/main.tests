@@ -1200,3 +1200,54 @@ test "a stray space doesn't split a family" with scenarios {
     }
   })
 }
+
+// Two families draw one notch 1 mm apart, about halfway between places 2 and 3.
+const halfway = """
+  {common_cuts}
+  tip cut: sárggaldat
+    outline: -3,0 0,38 3,0
+  family: Giron
+  edge cut: biehkki
+    outline: 0,0 7.5,11 15,0
+  mark: Máret
+    left tip: gieška
+    left back 3: biehkki
+    right tip: gieška
+  mark: Ánte
+    like: Máret
+    change left tip: sárggaldat
+  family: Njukča
+  edge cut: bihttá
+    outline: 1,0 8.5,11 16,0
+  mark: Elle
+    left back 3: bihttá
+    right tip: gieška
+  """
+
+test "a torn ear's page has every owner of a notch that lies at the tear" with scenarios {
+  expect rows_in(halfway, "Left ear torn")
+    == "3 marks fit, 1 Máret (Giron), 2 Ánte (Giron), 3 Elle (Njukča)"
+}
+
+test "a notch may be seen where another family's drawing of it lies" with scenarios {
+  expect_run(halfway, "compare --saw 'left back 2: biehkki'", CommandResult {
+    stdout: """
+      3 marks fit.
+      1 Máret (Giron)
+        left tip: gieška
+        left back 3: biehkki
+        right tip: gieška
+        One cut from 2 Ánte (Giron), 3 Elle (Njukča)
+      2 Ánte (Giron)
+        left tip: sárggaldat
+        left back 3: biehkki
+        right tip: gieška
+        One cut from 1 Máret (Giron), 3 Elle (Njukča)
+      3 Elle (Njukča)
+        left back 3: bihttá
+        right tip: gieška
+        One cut from 1 Máret (Giron), 2 Ánte (Giron)
+
+      """,
+  })
+}
