@@ -2,6 +2,9 @@ import ./drawing
 import ./layout
 import ./places { Kind }
 import ./samples
+import ./second_look
+import ./sightings
+import ./views
 
 type Depth = Int where 2 <= it <= 12
 type Run = Int where 0 <= it <= 9
@@ -70,4 +73,67 @@ test "a stroke that grazes the edge is one cut, however far it goes on" {
     left {place}: longer
     """)
   expect register.marks[0].cuts[0].piece == register.marks[1].cuts[0].piece
+}
+
+// Expects two lines to be one cut, and nothing that's seen of the left ear to tell them apart. It
+// may be seen at each of `lying_at`, by either name.
+fn expect_treated_alike(definitions: Str, lines: [Text; 2], lying_at: [Text]) {
+  sequence = samples.catalog(
+    "{definitions}\nfamily: A\nmark: One\nleft {lines[0]}\nmark: Two\nleft {lines[1]}"
+  )
+
+  expect sequence.likeness(0, 1) == :same
+  for left in places.Extent.all { expect views.View { left }.groups(sequence) == [[0, 1]] }
+  expect second_look.parts(sequence, [0, 1]) == []
+
+  terms = sequence.register.vocabulary
+  for place in places.all_places {
+    fitting = sightings.Sighting.parse([], ["left {place}"], terms).candidates(sequence)
+    expect fitting.size != 1
+    for name in ["one", "other", "?"] {
+      seen = sightings.Sighting.parse(["1 left {place}: {name}"], ["left"], terms)
+      expect seen.candidates(sequence).size != 1
+      if lying_at.has("{place}") { expect seen.candidates(sequence) == [0, 1] }
+    }
+  }
+}
+
+// In tenths of a millimeter, on either side of halfway to the next place.
+type Nudge = Int where -7 <= it <= 7
+type Inner = Int where 2 <= it <= 5
+
+test "cuts that are the same are torn off together, and seen at the same places" (
+  nudges: [Nudge; 2],
+  station: Inner,
+) {
+  line = each("front", "back", "middle")
+  var definitions = ""
+  for i, name in ["one", "other"] {
+    x = F64(75 + nudges[i]) / 10.0
+    definitions += "{if line == "middle" { "hole" } else { "edge cut" }}: {name}\n"
+    definitions += "outline: {x - 4.0},0 {x},6 {x + 4.0},0\n"
+  }
+
+  // A hole's center is plain from its outline, but an edge slopes.
+  lying_at: List<Text> = if line == "middle" {
+    nudges.map(nudge => "middle {station - Int(nudge > 0)}")
+  } else {
+    []
+  }
+
+  expect_treated_alike(definitions, ["{line} {station}: one", "{line} {station}: other"], lying_at)
+}
+
+test "a cut that's described as two kinds may be seen where either lies" {
+  expect_treated_alike(
+    "tip cut: one\noutline: 8,0 8,30 30,30 30,0\nedge cut: other\noutline: 0,0 4.9,11.8 33,0",
+    ["tip: one", "front 1: other"],
+    ["tip", "front 1"],
+  )
+
+  expect_treated_alike(
+    "hole: one\noutline: -4,28 0,20 4,28\nedge cut: other\noutline: -4,0 0,8 4,0",
+    ["middle 3: one", "front 3: other"],
+    ["middle 3", "front 3"],
+  )
 }
