@@ -20,7 +20,9 @@ None.
 10. Choosing every family lists just what choosing none does.
 11. Cuts that take the same skin are the same cut, in the pointers, the key and the comparisons, however
     they're drawn outside the ear.
-12. In a thin book, a row's marks and its "more" add up to that row's count in the whole book.
+12. Cuts that are the same are treated alike: a tear takes both or neither, and either may be seen where
+    the other lies.
+13. In a thin book, a row's marks and its "more" add up to that row's count in the whole book.
 
 ## Other rules
 - Ears are drawn as seen from behind the animal: its left ear on the left, tips outward, front edges up.
@@ -65,7 +67,9 @@ None.
   reported, and counts for the order, twins and `--saw`, even toward a count. Where cuts hide each other,
   the larger stays, and one that's written twice stays.
 - In the book, a torn ear has lost its tip and the cuts that lie at places 1 and 2. A cut lies at the
-  place along the ear that's nearest its center, even if it was described at another.
+  place along the ear that's nearest its center, even if it was described at another. It also lies
+  wherever the same cut would, by any family's term, even one that no mark has there. A tear takes it if
+  any of those places is lost.
 - A part of the book that would be empty is left out.
 - With `--family`, the key still has every cut and term, but its ranges are of the chosen marks. Near twins
   are drawn if both are chosen. A torn ear's group needs two chosen marks. A family page still names a
@@ -76,10 +80,10 @@ None.
   If the descriptions have a mistake, only that is. "Every family" in rule 10 means those that have marks.
 - In `compare`, a term stands for every cut that any family calls by it, but not for other shapes in its
   entry in the key. Finding no mark isn't a failure.
-  A cut that lies away from the place it was described at may be seen at either, and is only missed if
-  both are clear.
-- `?` agrees with a cut that's described in that part or lies there, or that takes the same piece as some
-  term's cut that would lie there. It means that even if a family has a cut named `?`.
+  A cut that lies away from the place it was described at may be seen there or anywhere that it lies, and
+  is only missed if all of those are clear.
+- `?` agrees with a cut that's described in that part or lies there. It means that even if a family has a
+  cut named `?`.
 - A count is a whole number from 1 to 9. At least that many different cuts agree with its `--saw`. Of
   those that `--clear` expects, at most that many agree with it and with no other `--saw`.
 - One cut may agree with several `--saw`. Two that are given with the same count, part and term are one,

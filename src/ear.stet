@@ -105,7 +105,7 @@ pub fn area(outline: Outline, place: Place) -> Int {
 
 // The place that a piece's center is nearest to, along the ear. That's the place where it was cut,
 // unless its outline is drawn well off to one side.
-pub fn nearest_place(removed: Contour, place: Place) -> Place {
+fn nearest_place(removed: Contour, place: Place) -> Place {
   x = geometry.center(removed.corners()).x
   station: Station = ((station_x(1) - x + spacing / 2) / spacing + 1).clamp(1, 5)
   match place {

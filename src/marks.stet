@@ -3,7 +3,7 @@ import ./descriptions { Description, MarkEntry, Source, Step }
 import ./directory { Directory }
 import ./ear
 import ./lineage
-import ./pieces { Piece }
+import ./pieces { Piece, Whereabouts }
 import ./places { Place, Side, Spot }
 import ./problems { Location, Problem }
 import ./traces
@@ -18,9 +18,9 @@ pub data Gap { side: Side, piece: Piece }
 // The two ways that a cut can be taken for another: by its gap, or by its word at its spot.
 pub data Feature { gap: Gap, word: Word, spot: Spot }
 
-// A cut with the term that was used for it, as a position in the vocabulary's terms. It lies at the
-// place that it was described at, unless that term's outline is drawn well off to one side.
-pub data NamedCut { cut: Cut, term: Int, word: Word, lies_at: Place, piece: Piece, area: Int }
+// A cut with the term that was used for it, as a position in the vocabulary's terms. It lies
+// wherever its piece does, which is usually just the place that it was described at.
+pub data NamedCut { cut: Cut, term: Int, word: Word, lies_at: Whereabouts, piece: Piece, area: Int }
 
 // The mark that another is described from, as a position in `Register.marks`.
 pub data Relative { mark: Int, is_mirrored: Bool }
@@ -135,6 +135,13 @@ fn Register.new(description: Description) -> Register {
     every mark in result.marks { match_their_terms(mark.cuts, result.vocabulary) }
   }
 
+  // Cuts that are the same lie at the same places, so a tear takes both or neither.
+  claim if succeeds {
+    every mark in result.marks {
+      every other in result.marks { lie_alike(mark.cuts, other.cuts) }
+    }
+  }
+
   // No accepted cut leaves a loose piece of ear, whether it's written or inherited.
   claim if succeeds {
     every mark in result.marks { keep_skin_attached(mark.cuts, result.vocabulary) }
@@ -173,6 +180,13 @@ spec fn match_their_terms(cuts: [NamedCut], terms: Vocabulary) -> Bool {
     terms.terms.get(named.term)?.look == named.cut.look
       and terms.terms.get(named.term)?.word == named.word
       and terms.pieces.gives(named.term, named.cut.spot.place, named.piece)
+      and terms.pieces.lies_at(named.piece) == named.lies_at
+  }
+}
+
+spec fn lie_alike(cuts: [NamedCut], others: [NamedCut]) -> Bool {
+  every named in cuts {
+    every other in others { named.piece != other.piece or named.lies_at == other.lies_at }
   }
 }
 
@@ -329,6 +343,7 @@ fn name_cut(step: Step, family: Int, terms: Vocabulary) -> NamedCut {
     terms.pieces.gives(result.term, step.spot.place, result.piece)
   }
 
+  claim if succeeds { terms.pieces.lies_at(result.piece) == result.lies_at }
   claim if succeeds and step.verb is not :remove {
     leaves_nothing_loose(terms, result.term, step.spot.place)
   }
@@ -341,7 +356,8 @@ fn name_cut(step: Step, family: Int, terms: Vocabulary) -> NamedCut {
     )
   }
 
-  piece = ear.piece(term.outline, step.spot.place)
+  piece = terms.pieces.of(index, step.spot.place)
+  lies_at = terms.pieces.lies_at(piece)
     else fail step.term.at.problem("\"{term.name}\" misses the ear at {step.spot}")
 
   // `remove` may name a cut by a term that's drawn a little differently, and cuts nothing itself.
@@ -353,8 +369,8 @@ fn name_cut(step: Step, family: Int, terms: Vocabulary) -> NamedCut {
     cut: Cut { look: term.look, spot: step.spot },
     term: index,
     word: term.word,
-    lies_at: ear.nearest_place(piece, step.spot.place),
-    piece: terms.pieces.of(index, step.spot.place),
+    lies_at,
+    piece,
     area: ear.area(term.outline, step.spot.place),
   }
 }

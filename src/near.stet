@@ -59,12 +59,12 @@ pub fn find(sighting: Sighting, sequence: Catalog, fitting: [Int]) -> Near {
   // After one slip the real owner is shown, and no mark is shown that a slip doesn't explain.
   claim every position in 0..sequence.order.size {
     lists(result.sections, position)
-      == (not fitting.has(position) and any slip in sighting.slips(sequence.register.vocabulary) {
+      == (not fitting.has(position) and any slip in sighting.slips() {
         sighting.is_true_but_for(slip, sequence.mark(position))
       })
   }
 
-  all = sighting.slips(sequence.register.vocabulary).map(slip => {
+  all = sighting.slips().map(slip => {
     Section { heading: slip.heading(), positions: sighting.candidates_after(slip, sequence) }
   })
 

@@ -8,10 +8,14 @@ import ./places { Place }
 // Cuts that can't be told apart on an ear have the same number.
 pub type Piece = Size
 
+// Where a piece lies. That's one place, unless the cuts that take it disagree, as two do that are
+// drawn on either side of halfway between places.
+pub type Whereabouts = List<Place> where it.size > 0
+
 const place_count = 16
 
 // Has a number for each outline at each place, in reading order.
-pub type Pieces { numbers: List<Piece> }
+pub type Pieces { numbers: List<Piece>, whereabouts: Map<Piece, List<Place>> }
 
 pub fn Pieces.new(shapes: [Outline]) -> Pieces {
   // Each outline is tried at each place, against every other.
@@ -24,7 +28,19 @@ pub fn Pieces.new(shapes: [Outline]) -> Pieces {
   }
 
   placements = List.filled_by(shapes.size * place_count, i => placement(shapes, i))
-  Pieces { numbers: grouping.by_likeness(placements, ear.take_the_same) }
+  numbers = grouping.by_likeness(placements, ear.take_the_same)
+  Pieces { numbers, whereabouts: locate(placements, numbers) }
+}
+
+fn locate(placements: [Placement?], numbers: [Piece]) -> Map<Piece, List<Place>> {
+  var found = Map<Piece, List<Place>>()
+  for i, each in placements {
+    if each is some(placed) {
+      found.get_or_insert(numbers[i], []).push_unique(placed.lies_at())
+    }
+  }
+
+  found
 }
 
 pub spec fn Pieces.gives(self, shape: Int, place: Place, piece: Piece) -> Bool {
@@ -34,6 +50,11 @@ pub spec fn Pieces.gives(self, shape: Int, place: Place, piece: Piece) -> Bool {
 
 pub fn Pieces.of(self, shape: Int, place: Place) -> Piece {
   @numbers[shape * place_count + place.reading_order()]
+}
+
+// It's none for the piece of a cut that misses the ear.
+pub fn Pieces.lies_at(self, piece: Piece) -> Whereabouts? {
+  Whereabouts.of(try @whereabouts.get(piece))
 }
 
 fn placement(shapes: [Outline], index: Int) -> Placement? {

@@ -3,7 +3,6 @@ part slips, proofs/slips
 
 import unicode
 import ./catalog { Catalog }
-import ./ear
 import ./marks { Gap, Mark, NamedCut }
 import ./pieces { Piece }
 import ./places { Place, Spot }
@@ -37,20 +36,10 @@ fn parse_region(text: Str) -> List<Spot> {
 }
 
 // What `?` stands for.
-fn Meaning.any_cut(terms: Vocabulary) -> Meaning {
-  var taken = Set<(Place, Piece)>()
-  for index, term in terms.terms {
-    for place in places.all_places {
-      placed = ear.place_on_ear(term.outline, place) else continue
-      taken.add((placed.lies_at(), terms.pieces.of(index, place)))
-    }
-  }
-
-  Meaning { terms: [], alike: none, pieces: taken }
-}
+fn Meaning.any_cut() -> Meaning { Meaning { terms: [], alike: none, pieces: Set() } }
 
 fn parse_meaning(name: Str, terms: Vocabulary) -> Meaning {
-  if unicode.trim(name) == "?" { return Meaning.any_cut(terms) }
+  if unicode.trim(name) == "?" { return Meaning.any_cut() }
   found = terms.find_all(name)
   if found.is_empty() {
     fail BadSighting { message: "there's no cut named \"{unicode.trim(name)}\"" }
@@ -131,15 +120,21 @@ pub fn Sighting.parse(saw: [Text], clear: [Text], terms: Vocabulary) -> Sighting
   }
 }
 
-// Someone may give a cut's place as it was described, or by where it lies.
-fn spots_of(named: NamedCut) -> [Spot; 2] {
-  [named.cut.spot, Spot { side: named.cut.spot.side, place: named.lies_at }]
+// Someone may give a cut's place as it was described, or as any where it lies.
+fn is_seen_in(named: NamedCut, region: [Spot]) -> Bool {
+  region.has(named.cut.spot)
+    or named.lies_at.any(place => region.has(Spot { ..named.cut.spot, place }))
+}
+
+fn is_wholly_in(named: NamedCut, region: [Spot]) -> Bool {
+  region.has(named.cut.spot)
+    and named.lies_at.all(place => region.has(Spot { ..named.cut.spot, place }))
 }
 
 fn Glimpse.could_be(self, named: NamedCut) -> Bool {
   claim result == @is_true_of(named)
 
-  if spots_of(named).any(spot => @spots.has(spot)) {
+  if is_seen_in(named, @spots) {
     alike = @meaning.alike else return true
     if alike.has(named.piece) { return true }
   }
@@ -152,7 +147,7 @@ fn Glimpse.could_be(self, named: NamedCut) -> Bool {
 spec fn Glimpse.is_true_of(self, named: NamedCut) -> Bool {
   spot = named.cut.spot
   has_the_look = if @meaning.alike is some(alike) { alike.has(named.piece) } else { true }
-  is_there = @spots.has(spot) or @spots.has(Spot { ..spot, place: named.lies_at })
+  is_there = @spots.has(spot) or any place in named.lies_at { @spots.has(Spot { ..spot, place }) }
   (has_the_look and is_there) or any other in @spots {
     other.side == spot.side and @meaning.pieces.has((other.place, named.piece))
   }
@@ -212,15 +207,13 @@ fn Sighting.expected(self, mark: Mark, missed: Gap?) -> List<NamedCut> {
     result.has(named) == (mark.traces.has(named) and @expects(named, missed))
   }
 
-  mark.traces.filter(
-    named => named.gap() != missed and spots_of(named).all(spot => @clear.has(spot))
-  )
+  mark.traces.filter(named => named.gap() != missed and is_wholly_in(named, @clear))
 }
 
 spec fn Sighting.expects(self, named: NamedCut, missed: Gap?) -> Bool {
   named.gap() != missed
     and @clear.has(named.cut.spot)
-    and @clear.has(Spot { ..named.cut.spot, place: named.lies_at })
+    and every place in named.lies_at { @clear.has(Spot { ..named.cut.spot, place }) }
 }
 
 // Whether it agrees with this cut, in any line of the mark that writes it.

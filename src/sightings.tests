@@ -258,7 +258,7 @@ fn owners_if(text: Str, words: Str, saw: [Text], clear: [Text]) -> Text {
   sequence = samples.catalog(text)
   terms = sequence.register.vocabulary
   sighting = Sighting.parse(saw, clear, terms)
-  sighting.slips(terms)
+  sighting.slips()
     .filter(slip => slip.heading().contains(words))
     .map(slip => {
       found = sighting.candidates_after(slip, sequence)

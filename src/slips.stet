@@ -19,7 +19,7 @@ pub fn Slip.heading(self) -> Text {
 }
 
 // Every slip that may have been made, in the order that they're tried.
-pub fn Sighting.slips(self, terms: Vocabulary) -> List<Slip> {
+pub fn Sighting.slips(self) -> List<Slip> {
   claim result.any(slip => slip is :exchanged) and result.any(slip => slip is :missed)
   claim every seen in @glimpses {
     (any slip in result { slip is :misplaced(which) and identical(which, seen) })
@@ -29,7 +29,7 @@ pub fn Sighting.slips(self, terms: Vocabulary) -> List<Slip> {
       }
   }
 
-  any_cut = Frozen.of(Meaning.any_cut(terms))
+  any_cut = Frozen.of(Meaning.any_cut())
   @glimpses.map(seen => Slip.misplaced(seen))
     + [Slip.exchanged]
     + @glimpses.map(seen => Slip.misnamed(seen, any_cut))

@@ -12,7 +12,7 @@ pub fn View.of(self, side: Side) -> Extent {
   if side is :left { @left } else { @right }
 }
 
-// A torn ear keeps the cuts that lie at places 3 to 5.
+// A torn ear keeps the cuts that lie only at places 3 to 5.
 spec fn View.shows(self, named: NamedCut) -> Bool {
   extent = match named.cut.spot.side {
     :left => @left
@@ -21,7 +21,9 @@ spec fn View.shows(self, named: NamedCut) -> Bool {
 
   match extent {
     :whole => true
-    :inner => named.lies_at is :front(3..=5) | :back(3..=5) | :middle(3..=5)
+    :inner => every place in named.lies_at {
+      place is :front(3..=5) | :back(3..=5) | :middle(3..=5)
+    }
     :nothing => false
   }
 }
@@ -39,7 +41,7 @@ pub spec fn View.confuses(self, first: [NamedCut], second: [NamedCut]) -> Bool {
 pub fn View.visible(self, cuts: [NamedCut]) -> List<NamedCut> {
   claim every named: NamedCut { result.has(named) == (cuts.has(named) and @shows(named)) }
 
-  cuts.filter(named => @of(named.cut.spot.side).has(named.lies_at))
+  cuts.filter(named => named.lies_at.all(place => @of(named.cut.spot.side).has(place)))
 }
 
 // The gaps that show, in an order that doesn't depend on how they were written.

@@ -17,6 +17,7 @@ TEAR = 675  # halfway between places 2 and 3
 Term = collections.namedtuple("Term", "name look kind outline family", defaults=[None])
 OFF_CENTER = Term("doaresráigi", 4, "hole", "11,0 13,2 15,0 13,-2")  # nearer the next place
 NEXT_PLACE = "12,0 16,3 18,0 15,-2"  # the outline of ráigi, a whole place nearer the tip
+HALFWAY = ["5,0 7,2 9,0 7,-2", "6,0 8,2 10,0 8,-2"]  # one hole, either side of halfway to the next
 WIDE_NOTCH = Term("stuorra  vanja: ČĐŊŠŦŽ ja guhkes namma #2", 1, "edge cut", "-12,0 -7,11 7,11 12,0")
 DEEP_NOTCH = Term("Tjiehkie", 3, "edge cut", "-5,0 2,10 5,0")
 SHARED_TERMS = [
@@ -28,6 +29,8 @@ SHARED_TERMS = [
     DEEP_NOTCH,
     OFF_CENTER,
     Term("báldaráigi", 4, "hole", NEXT_PLACE),
+    Term("gaskaráigi", 4, "hole", HALFWAY[0]),
+    Term("gaskkaráigi", 4, "hole", HALFWAY[1]),
 ]
 
 
@@ -43,8 +46,8 @@ class Cut(collections.namedtuple("Cut", "side place term")):
     def gap(self):
         """What's gone from the ear, from whichever place it was described."""
         look, side, place = self.seen()
-        toward_tip = {OFF_CENTER.outline: 13, NEXT_PLACE: 15}.get(self.term.outline, 0)
-        return (look, side, 15 * place - toward_tip)
+        toward_tip = {OFF_CENTER.outline: 13, NEXT_PLACE: 15} | dict.fromkeys(HALFWAY, 7)
+        return (look, side, 15 * place - toward_tip.get(self.term.outline, 0))
 
     @functools.cache
     def words(self):
@@ -268,6 +271,7 @@ class Ear:
 
     @functools.cache
     def shows(self, cut, reach):
-        """Whether the cut's center is on an ear that's lost all that's beyond `reach`."""
-        xs = [x for x, _ in self.piece(cut.place, cut.term)]
-        return (min(xs) + max(xs)) / 2 < reach
+        """Whether the cut's center, by every drawing of it, is on an ear that ends at `reach`."""
+        same = [term for term in SHARED_TERMS if cut._replace(term=term).gap() == cut.gap()]
+        spans = [[x for x, _ in self.piece(cut.place, term)] for term in same]
+        return all((min(xs) + max(xs)) / 2 < reach for xs in spans)

@@ -26,13 +26,18 @@ def other_ear(part):
 
 
 def lies_at(cut):
-    if cut.term.outline not in (model.OFF_CENTER.outline, model.NEXT_PLACE):
-        return cut.place
-    return f"middle {max(int(cut.place[-1]) - 1, 1)}"
+    if cut.term.outline not in (model.OFF_CENTER.outline, model.NEXT_PLACE, *model.HALFWAY):
+        return [cut.place]
+    next_place = f"middle {max(int(cut.place[-1]) - 1, 1)}"
+    return [cut.place, next_place] if cut.term.outline in model.HALFWAY else [next_place]
+
+
+def lies_in(part, cut):
+    return any(is_in(part, cut.side, place) for place in lies_at(cut))
 
 
 def is_expected(cut, clear):
-    places = cut.place, lies_at(cut)
+    places = cut.place, *lies_at(cut)
     return all(any(is_in(part, cut.side, place) for part in clear) for place in places)
 
 
@@ -57,7 +62,7 @@ class Judge:
             spots = [spot for spot in SPOTS if is_in(saw.part, *spot)]
             cuts = [model.Cut(*spot, term) for spot in spots for term in terms]
             gaps = [c.gap() for c in cuts if c.term.kind == model.KINDS[c.place.split()[0]]]
-            is_there = (cut.side, cut.place) in spots or (cut.side, lies_at(cut)) in spots
+            is_there = (cut.side, cut.place) in spots or lies_in(saw.part, cut)
             has_the_look = saw.name == "?" or cut.term.look in [term.look for term in terms]
             self.known[key] = (is_there and has_the_look) or cut.gap() in gaps
         return self.known[key]
@@ -119,7 +124,7 @@ class Judge:
         largest = {}
         for part in PARTS:
             groups = collections.Counter(
-                frozenset(c.gap() for c in self.traces[mark] if is_in(part, c.side, lies_at(c)))
+                frozenset(c.gap() for c in self.traces[mark] if lies_in(part, c))
                 for mark in marks
             )
             if len(groups) > 1:
@@ -136,7 +141,7 @@ class Judge:
         seen = [c for c in self.traces[owner] if is_expected(c, clear) or random.random() < 0.5]
         saws = []
         for cut in seen:
-            words = f"{cut.side} {random.choice([cut.place, lies_at(cut)])}".split()
+            words = f"{cut.side} {random.choice([cut.place, *lies_at(cut)])}".split()
             part = " ".join(words[: random.choice([1, 2, 2, 3, 3])])
             saw = Saw(None, part, random.choice([cut.term.name] * 3 + ["?"]))
             count = len({other.gap() for other in seen if self.agrees(saw, other)})

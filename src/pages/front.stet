@@ -80,7 +80,7 @@ fn picture_rows(register: Register, picture: Picture, ranges: List<Row>) -> List
     cut: Cut { look: sample.look, spot: Spot { side, place } },
     term: picture.drawn,
     word: sample.word,
-    lies_at: place,
+    lies_at: [place],
     piece: register.vocabulary.pieces.of(picture.drawn, place),
     area: ear.area(sample.outline, place),
   })
