@@ -131,7 +131,16 @@ pub fn View.left_out_like(self, sequence: Catalog, shown: [Int]) -> List<List<In
 
   keys = @keys(sequence)
   left_out = sequence.positions().filter(position => not sequence.covers(position))
-  shown.map(position => left_out.filter(other => keys[position] == keys[other]))
+  shown.map(position => with_same_key(keys, position, left_out))
+}
+
+fn with_same_key(keys: [Key], position: Int, others: [Int]) -> List<Int> {
+  proved require 0 <= position < keys.size and every i in others { 0 <= i < keys.size }
+  proved require others.strictly_sorted((a, b) => a < b)
+  claim result.strictly_sorted((a, b) => a < b)
+  claim every i: Int { result.has(i) == (others.has(i) and keys[position] == keys[i]) }
+
+  others.filter(i => keys[position] == keys[i])
 }
 
 // Groups the covered marks that look the same in this view, in the order of the cuts that it shows.

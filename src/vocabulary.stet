@@ -158,6 +158,7 @@ fn pieces_shown(
 }
 
 fn group_looks(shapes: [Shape], shown: [Set<Piece>]) -> List<Size> {
+  require shapes.size == shown.size
   claim result.size == shapes.size
   claim every i in 0..shapes.size {
     every j in 0..i {
