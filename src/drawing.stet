@@ -51,9 +51,8 @@ fn one_ear(register: Register, cuts: [NamedCut]) -> Html {
 
 // A circle that goes round the piece that a cut takes away.
 fn ring(register: Register, named: NamedCut) -> Html {
-  piece = ear.piece(register.term(named).outline, named.cut.spot.place)
+  corners = register.vocabulary.pieces.corners(named.term, named.cut.spot.place)
     else panic("a mark's cut doesn't miss the ear")
-  corners = piece.corners()
   Point { x, y } = geometry.center(corners)
   var radius = 0
   for point in corners {

@@ -93,7 +93,7 @@ pub fn cut_out(outline: Outline, place: Place) -> List<Point> {
 fn front_to_back(point: Point) -> Point { Point(point.x, -point.y) }
 
 // The piece of skin that a cut takes away at this place. It's none if the cut misses the ear.
-pub fn piece(outline: Outline, place: Place) -> Contour? {
+fn piece(outline: Outline, place: Place) -> Contour? {
   if area(outline, place) == 0 { return none }
   Contour.shared_by(cut_out(outline, place), border)
 }
@@ -197,6 +197,8 @@ pub fn place_on_ear(outline: Outline, place: Place) -> Placement? {
     unturned_piece: unturned_piece(outline, place),
   }
 }
+
+pub fn Placement.corners(self) -> List<Point> { @piece.corners() }
 
 pub fn Placement.lies_at(self) -> Place { nearest_place(@piece, @place) }
 

@@ -1,6 +1,7 @@
 // Finds the cuts that take the same piece from an ear. Families may describe one piece by different
 // outlines, from different places, or even as different kinds of cut.
 import ./ear { Placement }
+import ./geometry { Point }
 import ./grouping
 import ./outlines { Outline }
 import ./places { Place }
@@ -14,8 +15,12 @@ pub type Whereabouts = List<Place> where it.size > 0
 
 const place_count = 16
 
-// Has a number for each outline at each place, in reading order.
-pub type Pieces { numbers: List<Piece>, whereabouts: Map<Piece, List<Place>> }
+// Has a placement and a number for each outline at each place, in reading order.
+pub type Pieces {
+  placements: List<Placement?>,
+  numbers: List<Piece>,
+  whereabouts: Map<Piece, List<Place>>,
+}
 
 pub fn Pieces.new(shapes: [Outline]) -> Pieces {
   // Each outline is tried at each place, against every other.
@@ -29,7 +34,8 @@ pub fn Pieces.new(shapes: [Outline]) -> Pieces {
 
   placements = List.filled_by(shapes.size * place_count, i => placement(shapes, i))
   numbers = grouping.by_likeness(placements, ear.take_the_same)
-  Pieces { numbers, whereabouts: locate(placements, numbers) }
+  whereabouts = locate(placements, numbers)
+  Pieces { placements, numbers, whereabouts }
 }
 
 fn locate(placements: [Placement?], numbers: [Piece]) -> Map<Piece, List<Place>> {
@@ -48,9 +54,14 @@ pub spec fn Pieces.gives(self, shape: Int, place: Place, piece: Piece) -> Bool {
   @of(shape, place) returns _ and @of(shape, place) == piece
 }
 
-pub fn Pieces.of(self, shape: Int, place: Place) -> Piece {
-  @numbers[shape * place_count + place.reading_order()]
+pub fn Pieces.of(self, shape: Int, place: Place) -> Piece { @numbers[index_of(shape, place)] }
+
+// The corners of the skin that one outline takes. It's none if that misses the ear.
+pub fn Pieces.corners(self, shape: Int, place: Place) -> List<Point>? {
+  @placements[index_of(shape, place)]?.corners()
 }
+
+fn index_of(shape: Int, place: Place) -> Int { shape * place_count + place.reading_order() }
 
 // It's none for the piece of a cut that misses the ear.
 pub fn Pieces.lies_at(self, piece: Piece) -> Whereabouts? {

@@ -138,7 +138,9 @@ fn with_same_key(keys: [Key], position: Int, others: [Int]) -> List<Int> {
   proved require 0 <= position < keys.size and every i in others { 0 <= i < keys.size }
   proved require others.strictly_sorted((a, b) => a < b)
   claim result.strictly_sorted((a, b) => a < b)
-  claim every i: Int { result.has(i) == (others.has(i) and keys[position] == keys[i]) }
+  claim every i: Int {
+    result.has(i) == (others.has(i) and keys[position] == keys[i])
+  }
 
   others.filter(i => keys[position] == keys[i])
 }
