@@ -80,7 +80,7 @@ None.
   If the descriptions have a mistake, only that is. "Every family" in rule 10 means those that have marks.
 - In `compare`, a term stands for every cut that any family calls by it, but not for other shapes in its
   entry in the key. Finding no mark isn't a failure.
-  A cut that lies away from the place it was described at may be seen there or anywhere that it lies, and
+- A cut that lies away from the place it was described at may be seen there or anywhere that it lies, and
   is only missed if all of those are clear.
 - `?` agrees with a cut that's described in that part or lies there. It means that even if a family has a
   cut named `?`.

@@ -133,8 +133,9 @@ some skin that's no longer joined to the head. That's a mistake at the line that
 | `edge cut` | toward the tip | depth from the edge |
 | `hole` | toward the tip | toward the front edge |
 
-Two cuts are the same only if they lie within 1.5 mm of each other, or a chain of such cuts joins them. A
-notch that's drawn from its corner, or described from the next place, usually counts as one that has moved.
+Cuts that take the same skin are the same cut, however they're drawn outside the ear. Otherwise they're the
+same only if they lie within 1.5 mm of each other, or a chain of such cuts joins them. A notch that's drawn
+from its corner, or described from the next place, usually counts as one that has moved.
 So **center each outline on its place**: write `-5,0 0,11 5,0`, and not `0,0 5,11 10,0`.
 
 An outline with two notches is one cut, and doesn't match the same two notches when another family
@@ -161,14 +162,14 @@ Three limits apply to every rule below.
 | Rule | Proved | Also only tested |
 |-|-|-|
 | Each mark once | Each mark is in the main sequence exactly once. Breaking it into pages loses, repeats and reorders nothing. | Keeping a name on its picture's page. |
-| The order | Marks go by their most visible cut, its ear and its place, and then by their next cut. Ties keep their written order. Cuts of one shape rank together, by the largest of them. A range in the key holds just the book's marks whose most visible cut is that one, in that ear. | Printing each range beside its ear. |
-| A thin book | Just the named families' marks are chosen, each once, with the order, numbers and twins that they have in the whole book. Choosing every family chooses every mark. A name is refused unless its family has a mark. The key's ranges start and end at chosen marks, and the comparisons have no others. | Which near twins and family pages are kept, and the cover. |
+| The order | Marks go by their most visible cut, its ear and its place, and then by their next cut. Ties keep their written order. Cuts of one shape share an entry in the key, and an entry's cuts rank together, by the largest of them. For each entry and ear, the book's marks whose most visible cut is there make one run, with no others in it. | That cuts which take the same skin share an entry. Choosing its pictures, and printing each run's range beside its ear, which is wider if a mark has two of the pictures. |
+| A thin book | Just the named families' marks are chosen, each once, with the order, numbers and twins that they have in the whole book. Choosing every family chooses every mark. A name is refused unless its family has a mark. The key's ranges start and end at chosen marks, and the comparisons have no others. The marks that are found for a row's "more" are just the left-out ones that show the same cuts, each once. | Which near twins and family pages are kept, and the cover. Printing each "more" in its row, and that the two counts add up to the whole book's. When two names match. |
 | Left and right | A cut goes on the ear and at the place that its line names. At all other places, a mark has just its relative's cuts, with their terms. In a mirror those all change ears, and otherwise none do. Each ear is given all of its own cuts to list or draw, and none of the other's. | Drawing each ear on its side. |
 | Twins | Two marks are twins just when they're the same, are mirror images, or differ by a single cut, in shape or in words. A mark points to all of its twins. Cuts that can't be seen count too, so marks with such cuts can look a single cut apart and not be twins. | Pairing the twins on the page, and the rings. |
 | Overlaps | If two of a mark's cuts overlap, every command that does its work prints a warning about that pair, and exits with 1. | The warning's words, and its copy in the pocket pages. |
 | Loose skin | No mark has a cut that cuts across the ear by itself, whether it's written or inherited. Two cuts that overlap may still part the ear between them. | The mistake's line and words. |
 | Terms | Cuts and marks keep their names. Breaking text into lines keeps every character. | Printing the right name unchanged, and fitting whole names in a running heading. |
-| A torn or half-seen ear | Each group in the comparisons has just the book's marks that show the same cuts. Every mark in the book is in a group, except on a torn ear's pages if no other looks like it. `compare` keeps just the marks that agree with your report. A true report keeps the owner, whatever is out of sight, so long as each count is of all the cuts you saw that agree with its `--saw`. | Which cuts a name or `?` stands for, and drawing each group under the right heading. |
+| A torn or half-seen ear | Cuts that are the same lie at the same places, so a tear takes both or neither. Each group in the comparisons has just the book's marks that show the same cuts. Every mark in the book is in a group, except on a torn ear's pages if no other looks like it. `compare` keeps just the marks that agree with your report. A true report keeps the owner, whatever is out of sight, so long as each count is of all the cuts you saw that agree with its `--saw`. | Which cuts a name or `?` stands for, that a cut fits wherever the same cut lies, and drawing each group under the right heading. |
 | A misread ear | `--near` tries all five kinds of slip, and adds just the marks that fit once one is corrected. No mark is shown twice. They go by number under a heading, and no heading is empty. If your only mistake is about one cut in one `--saw`, counted or not, the owner is shown in two cases. Either the cut was really at a place that `--near` tries, or it was misnamed and `?` would have been right. | That `--near` tries the other edge for a whole edge, and finds the owner after the other slips, or when a wrong `--saw` repeats another. Which heading a mark goes under, and where to look again. |
 
 The proof about relatives relies on no mark being worked out twice, which is checked on every run.
@@ -179,6 +180,8 @@ cover, and compares each name, number, drawn cut, ring and warning with what a p
 does the same for a thin book of three families, and lists the district with every family chosen. It
 also misreads some owners' ears, with one slip of each kind, and checks that `--near` shows the owner and
 lists and draws just what the model does. test/misreadings.sh tries 100 more on a smaller district, and
-40 where every part is counted and one cut has the wrong edge or name. The book's pages have been looked at
-with an SVG renderer, but not yet in a browser or on paper. The pages of `--near` and of a thin book have
-only been read back by tests.
+40 where every part is counted and one cut has the wrong edge or name. The model's outlines are all convex,
+so src/pieces.tests and src/pages/front.tests try those that differ outside the ear, and use the key as a
+herder would. The book's pages have been looked at with an SVG renderer, but not yet in a browser or on
+paper. The pages of `--near` and of a thin book, and an entry in the key with several pictures, have only
+been read back by tests.

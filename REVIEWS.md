@@ -1,5 +1,7 @@
 # Reviews
 
+The three bugs below have since been fixed, and so have cases 1, 8 and 11 for the owner.
+
 ## 2027-01-09, of 1c0ea53
 
 One bug was found. The program wasn't changed.

@@ -8,10 +8,10 @@ import ./pieces { Piece }
 import ./places { Place, Spot }
 import ./vocabulary { Vocabulary }
 
-// What a cut's name stands for. The cut takes one of the pieces that are `alike`, which cuts of
-// that shape take, or any piece if it wasn't named. Or its owner describes it in some other way,
-// and it takes the piece that's given for its place.
-// `terms` has the positions in the vocabulary of those that go by the name.
+// What a cut's name stands for. `terms` has the positions in the vocabulary of those that go by the
+// name. The cut takes a piece that's `alike`, as any term of their shape does somewhere, or any
+// piece if it wasn't named. Or its owner describes it in some other way, and it takes the piece
+// that's given for its place.
 data Meaning { terms: List<Int>, alike: Set<Piece>?, pieces: Set<(Place, Piece)> }
 
 type Count = Int where 1 <= it <= 9
