@@ -2,6 +2,7 @@
 import server/scenarios {
   CommandResult, check_all_or_nothing, check_concurrent, read_file, run_command, write_file,
 }
+import ./commands/cuts
 import ./samples
 
 const herd = """
@@ -152,13 +153,6 @@ test "compare lists or draws the marks that fit" with scenarios {
   })
 }
 
-const common_cuts = """
-  tip cut: gieška
-    outline: -19,0 0,27 19,0
-  hole: ráigi
-    outline: -4,0 0,4 4,0 0,-4
-  """
-
 // Runs the command on a file named d.txt.
 fn expect_run(description: Str, command: Str, expected: CommandResult) {
   with_tool(() => {
@@ -169,10 +163,10 @@ fn expect_run(description: Str, command: Str, expected: CommandResult) {
 
 test "marks that read alike point to each other, however their cuts are drawn" with scenarios {
   description = """
-    {common_cuts}
+    {cuts.gieska}
+    {cuts.raigi}
     family: Giron
-    edge cut: biehkki
-      outline: -5,0 0,11 5,0
+    {cuts.biehkki}
     mark: Máret
       left tip: gieška
       left back 3: biehkki
@@ -202,17 +196,16 @@ test "marks that read alike point to each other, however their cuts are drawn" w
 
 test "pointer lines go by their lowest number, whichever way the marks are alike" with scenarios {
   description = """
-    {common_cuts}
+    {cuts.gieska}
+    {cuts.raigi}
     family: Giron
-    edge cut: biehkki
-      outline: -5,0 0,11 5,0
+    {cuts.biehkki}
     mark: Máret
       left tip: gieška
       left back 2: biehkki
       right back 2: biehkki
     family: Njukča
-    edge cut: biehkki
-      outline: -5,0 0,9 5,0
+    {cuts.shallow_biehkki}
     mark: Elle
       left tip: gieška
       left back 2: biehkki
@@ -256,10 +249,10 @@ test "pointer lines go by their lowest number, whichever way the marks are alike
 
 test "a pair may match one cut by its piece, and another by its term" with scenarios {
   description = """
-    {common_cuts}
+    {cuts.gieska}
+    {cuts.raigi}
     family: Giron
-    edge cut: biehkki
-      outline: -5,0 0,11 5,0
+    {cuts.biehkki}
     mark: Máret
       left tip: gieška
       left back 3: biehkki
@@ -267,8 +260,7 @@ test "a pair may match one cut by its piece, and another by its term" with scena
     family: Njukča
     cut: sárgu
       same as: gieška
-    edge cut: biehkki
-      outline: -5,0 0,9 5,0
+    {cuts.shallow_biehkki}
     mark: Elle
       left tip: sárgu
       left back 3: biehkki
@@ -297,16 +289,11 @@ test "a pair may match one cut by its piece, and another by its term" with scena
   })
 }
 
-const stump_and_notch = """
-  tip cut: njuolgu
-    outline: -30,0 -30,36 30,36 30,0
-  edge cut: biehkki
-    outline: -5,0 0,11 5,0
-  """
-
 const hidden_hole = """
-  {common_cuts}
-  {stump_and_notch}
+  {cuts.gieska}
+  {cuts.raigi}
+  {cuts.njuolgu}
+  {cuts.biehkki}
   family: Njukča
   mark: Elle
     left tip: njuolgu
@@ -339,8 +326,10 @@ test "a hole in the tip that's cut off doesn't rule out its owner" with scenario
 
 test "a hole that partly overlaps, or is written twice, is still expected" with scenarios {
   description = """
-    {common_cuts}
-    {stump_and_notch}
+    {cuts.gieska}
+    {cuts.raigi}
+    {cuts.njuolgu}
+    {cuts.biehkki}
     tip cut: oanehis
       outline: -30,0 -30,30 30,30 30,0
     family: Njukča
@@ -381,7 +370,8 @@ test "a cut right across the ear is a mistake" with scenarios {
   description = """
     edge cut: sáhpa
       outline: -1,0 -1,70 1,70 1,0
-    {common_cuts}
+    {cuts.gieska}
+    {cuts.raigi}
     family: Giron
     mark: Máret
       left tip: gieška
@@ -415,8 +405,7 @@ test "a deep slit is fine, and so is taking the whole tip" with scenarios {
   description = """
     edge cut: čiekŋalis
       outline: -1,0 -1,50 1,50 1,0
-    tip cut: njuolgu
-      outline: -30,0 -30,36 30,36 30,0
+    {cuts.njuolgu}
     family: Giron
     mark: Máret
       left front 3: čiekŋalis
@@ -428,15 +417,7 @@ test "a deep slit is fine, and so is taking the whole tip" with scenarios {
 }
 
 const six_marks = """
-  {common_cuts}
-  tip cut: hoaŋka
-    outline: 0,0 0,21 -24,21 -24,0
-  tip cut: sárggaldat
-    outline: -3,0 0,38 3,0
-  edge cut: vanja
-    outline: -15,0 -12,6 -7,10 0,12 7,10 12,6 15,0
-  edge cut: biehkki
-    outline: -5,0 0,11 5,0
+  {cuts.usual}
   family: Giron
   mark: Máret
     left tip: gieška
@@ -656,16 +637,7 @@ test "-o draws both closing lines, but only with --near" with scenarios {
 }
 
 const five_marks = """
-  tip cut: gieška
-    outline: -19,0 0,27 19,0
-  tip cut: hoaŋka
-    outline: 0,0 0,21 -24,21 -24,0
-  tip cut: sárggaldat
-    outline: -3,0 0,38 3,0
-  edge cut: vanja
-    outline: -15,0 -12,6 -7,10 0,12 7,10 12,6 15,0
-  edge cut: biehkki
-    outline: -5,0 0,11 5,0
+  {cuts.usual}
   family: Giron
   mark: Máret
     left tip: gieška
@@ -807,15 +779,7 @@ test "-o draws the owner of a counted notch that was misplaced" with scenarios {
 }
 
 const corral = """
-  {common_cuts}
-  tip cut: hoaŋka
-    outline: 0,0 0,21 -24,21 -24,0
-  tip cut: sárggaldat
-    outline: -3,0 0,38 3,0
-  edge cut: vanja
-    outline: -15,0 -12,6 -7,10 0,12 7,10 12,6 15,0
-  edge cut: biehkki
-    outline: -5,0 0,11 5,0
+  {cuts.usual}
   family: Giron
   cut: bihttá
     same as: biehkki
@@ -898,12 +862,12 @@ test "the case, order and repeats of --family don't matter" with scenarios {
 }
 
 test "a chosen family may go on in another file" with scenarios {
-  cuts = "  left tip: gieška\n  right tip: gieška\n  right back 3: vanja\n"
+  lines = "  left tip: gieška\n  right tip: gieška\n  right back 3: vanja\n"
   with_tool(() => {
     write_file("d.txt", corral)
-    write_file("more.txt", "family: Čuonjá\nmark: Biret\n{cuts}")
+    write_file("more.txt", "family: Čuonjá\nmark: Biret\n{lines}")
     expect run_command("list d.txt more.txt --family Čuonjá")
-      == CommandResult { stdout: "1 Biret (Čuonjá)\n{cuts}5 {corral_aslat}" }
+      == CommandResult { stdout: "1 Biret (Čuonjá)\n{lines}5 {corral_aslat}" }
   })
 }
 
@@ -979,10 +943,8 @@ test "no book is written for a family that has no marks" with scenarios {
 
 // Both families round off the tip along one curve, but Njukča draws it further into the air.
 const rounded_tips = """
-  edge cut: biehkki
-    outline: -5,0 0,11 5,0
-  hole: ráigi
-    outline: -4,0 0,4 4,0 0,-4
+  {cuts.biehkki}
+  {cuts.raigi}
   family: Giron
   tip cut: jorba
     outline: -16,0 -16,16 -10,9 0,6 10,9 16,16 16,0
@@ -1047,8 +1009,7 @@ test "marks that differ only outside the ear are reported as looking the same" w
 }
 
 const slices = """
-  edge cut: biehkki
-    outline: -5,0 0,11 5,0
+  {cuts.biehkki}
   family: Giron
   edge cut: vanja
     outline: -32,0 -32,5 32,5 32,0
@@ -1082,8 +1043,7 @@ test "a slice has one entry in the key, however long its stroke is" with scenari
 
 // The tip cut and the edge cut take the same corner.
 const corners = """
-  edge cut: biehkki
-    outline: -5,0 0,11 5,0
+  {cuts.biehkki}
   family: Giron
   tip cut: vanja
     outline: 8,0 8,30 30,30 30,0
@@ -1119,11 +1079,10 @@ test "an edge cut keeps its own entry and rank if no mark takes the corner with 
 }
 
 const strangers = """
-  {common_cuts}
-  tip cut: sárggaldat
-    outline: -3,0 0,38 3,0
-  edge cut: biehkki
-    outline: -5,0 0,11 5,0
+  {cuts.gieska}
+  {cuts.raigi}
+  {cuts.sarggaldat}
+  {cuts.biehkki}
   family: Giron
   mark: Máret
     left tip: gieška
@@ -1175,7 +1134,7 @@ test "a stray space doesn't split a family" with scenarios {
   with_tool(() => {
     write_file(
       "a.txt",
-      "{common_cuts}\n{stump_and_notch}\nfamily: Stuora Giron\nmark: Máret\nleft tip: gieška",
+      "{cuts.gieska}\n{cuts.raigi}\n{cuts.njuolgu}\n{cuts.biehkki}\nfamily: Stuora Giron\nmark: Máret\nleft tip: gieška",
     )
     write_file(
       "b.txt",
@@ -1203,9 +1162,9 @@ test "a stray space doesn't split a family" with scenarios {
 
 // Two families draw one notch 1 mm apart, about halfway between places 2 and 3.
 const halfway = """
-  {common_cuts}
-  tip cut: sárggaldat
-    outline: -3,0 0,38 3,0
+  {cuts.gieska}
+  {cuts.raigi}
+  {cuts.sarggaldat}
   family: Giron
   edge cut: biehkki
     outline: 0,0 7.5,11 15,0
