@@ -3,6 +3,7 @@ import server/scenarios {
   CommandResult, check_all_or_nothing, check_concurrent, read_file, run_command, write_file,
 }
 import ./commands/cuts
+import ./commands/tool { Herd, expect_listed, expect_run }
 import ./samples
 
 const herd = """
@@ -27,7 +28,7 @@ const crowded = "family: Giron\nmark: Issát\nlike: Máret\nleft middle 1: hole\
 const overlap_warning =
   "crowded:2: Issát (Giron): fork at left tip overlaps hole at left middle 1\n"
 
-fn with_tool(scene: fn()) {
+pub fn with_tool(scene: fn()) {
   scenarios.run(
     main,
     autostart: false,
@@ -150,14 +151,6 @@ test "compare lists or draws the marks that fit" with scenarios {
     expect read_file("fits.html") is some(empty) and empty.contains("0 marks fit.")
     expect run_command("compare cuts herd --saw 'left: axe'")
       == CommandResult { exit_code: 2, stderr: "earmarks: there's no cut named \"axe\"\n" }
-  })
-}
-
-// Runs the command on a file named d.txt.
-fn expect_run(description: Str, command: Str, expected: CommandResult) {
-  with_tool(() => {
-    write_file("d.txt", description)
-    expect run_command("{command} d.txt") == expected
   })
 }
 
@@ -289,39 +282,39 @@ test "a pair may match one cut by its piece, and another by its term" with scena
   })
 }
 
-const hidden_hole = """
-  {cuts.gieska}
-  {cuts.raigi}
-  {cuts.njuolgu}
-  {cuts.biehkki}
-  family: Njukča
-  mark: Elle
-    left tip: njuolgu
-    left middle 1: ráigi
-    right back 3: biehkki
-  mark: Juhán
-    left tip: njuolgu
-    right tip: gieška
-    right front 4: biehkki
-  """
+const hidden_hole = Herd {
+  description: """
+    {cuts.gieska}
+    {cuts.raigi}
+    {cuts.njuolgu}
+    {cuts.biehkki}
+    family: Njukča
+    mark: Elle
+      left tip: njuolgu
+      left middle 1: ráigi
+      right back 3: biehkki
+    mark: Juhán
+      left tip: njuolgu
+      right tip: gieška
+      right front 4: biehkki
+    """,
+  listing: """
+    1 Juhán (Njukča)
+      left tip: njuolgu
+      right tip: gieška
+      right front 4: biehkki
+    2 Elle (Njukča)
+      left tip: njuolgu
+      left middle 1: ráigi
+      right back 3: biehkki
+    """,
+  warnings: "d.txt:10: Elle (Njukča): njuolgu at left tip overlaps ráigi at left middle 1\n",
+}
 
 test "a hole in the tip that's cut off doesn't rule out its owner" with scenarios {
-  expect_run(hidden_hole, "compare --saw 'left tip: njuolgu' --clear left", CommandResult {
-    exit_code: 1,
-    stdout: """
-      2 marks fit.
-      1 Juhán (Njukča)
-        left tip: njuolgu
-        right tip: gieška
-        right front 4: biehkki
-      2 Elle (Njukča)
-        left tip: njuolgu
-        left middle 1: ráigi
-        right back 3: biehkki
-
-      """,
-    stderr: "d.txt:10: Elle (Njukča): njuolgu at left tip overlaps ráigi at left middle 1\n",
-  })
+  expect_listed(hidden_hole, "compare --saw 'left tip: njuolgu' --clear left", [
+    "2 marks fit.", "1 Juhán (Njukča)", "2 Elle (Njukča)",
+  ])
 }
 
 test "a hole that partly overlaps, or is written twice, is still expected" with scenarios {
@@ -416,108 +409,93 @@ test "a deep slit is fine, and so is taking the whole tip" with scenarios {
   })
 }
 
-const six_marks = """
-  {cuts.usual}
-  family: Giron
-  mark: Máret
-    left tip: gieška
-    left back 3: biehkki
-    right tip: sárggaldat
-  mark: Ánte
-    like: Máret
-    add left back 4: biehkki
-  mark: Risten
-    like: Máret
-    remove left back 3: biehkki
-    add left back 4: vanja
-  family: Njukča
-  cut: bihttá
-    same as: biehkki
-  mark: Elle
-    left tip: gieška
-    left back 4: bihttá
-    right middle 3: ráigi
-  mark: Iŋgá
-    mirror of: Elle
-  mark: Juhán
-    left tip: gieška
-    right tip: hoaŋka
-  """
-
-// Each of the six, as `list` prints it.
-const risten = """
-  1 Risten (Giron)
-    left tip: gieška
-    left back 4: vanja
-    right tip: sárggaldat
-    One cut from 3 Máret (Giron)
-  """
-
-const juhan = """
-  2 Juhán (Njukča)
-    left tip: gieška
-    right tip: hoaŋka
-  """
-
-const maret = """
-  3 Máret (Giron)
-    left tip: gieška
-    left back 3: biehkki
-    right tip: sárggaldat
-    One cut from 1 Risten (Giron), 4 Ánte (Giron)
-  """
-
-const ante = """
-  4 Ánte (Giron)
-    left tip: gieška
-    left back 3: biehkki
-    left back 4: biehkki
-    right tip: sárggaldat
-    One cut from 3 Máret (Giron)
-  """
-
-const elle = """
-  5 Elle (Njukča)
-    left tip: gieška
-    left back 4: bihttá
-    right middle 3: ráigi
-    Mirror image of 6 Iŋgá (Njukča)
-  """
-
-const inga = """
-  6 Iŋgá (Njukča)
-    left middle 3: ráigi
-    right tip: gieška
-    right back 4: bihttá
-    Mirror image of 5 Elle (Njukča)
-  """
-
-fn expect_answer(options: Str, lines: [Text]) {
-  expect_run(six_marks, "compare {options}", CommandResult { stdout: "{lines.join("\n")}\n" })
+const six_marks = Herd {
+  description: """
+    {cuts.usual}
+    family: Giron
+    mark: Máret
+      left tip: gieška
+      left back 3: biehkki
+      right tip: sárggaldat
+    mark: Ánte
+      like: Máret
+      add left back 4: biehkki
+    mark: Risten
+      like: Máret
+      remove left back 3: biehkki
+      add left back 4: vanja
+    family: Njukča
+    cut: bihttá
+      same as: biehkki
+    mark: Elle
+      left tip: gieška
+      left back 4: bihttá
+      right middle 3: ráigi
+    mark: Iŋgá
+      mirror of: Elle
+    mark: Juhán
+      left tip: gieška
+      right tip: hoaŋka
+    """,
+  listing: """
+    1 Risten (Giron)
+      left tip: gieška
+      left back 4: vanja
+      right tip: sárggaldat
+      One cut from 3 Máret (Giron)
+    2 Juhán (Njukča)
+      left tip: gieška
+      right tip: hoaŋka
+    3 Máret (Giron)
+      left tip: gieška
+      left back 3: biehkki
+      right tip: sárggaldat
+      One cut from 1 Risten (Giron), 4 Ánte (Giron)
+    4 Ánte (Giron)
+      left tip: gieška
+      left back 3: biehkki
+      left back 4: biehkki
+      right tip: sárggaldat
+      One cut from 3 Máret (Giron)
+    5 Elle (Njukča)
+      left tip: gieška
+      left back 4: bihttá
+      right middle 3: ráigi
+      Mirror image of 6 Iŋgá (Njukča)
+    6 Iŋgá (Njukča)
+      left middle 3: ráigi
+      right tip: gieška
+      right back 4: bihttá
+      Mirror image of 5 Elle (Njukča)
+    """,
 }
 
 test "a count leaves room for the cuts that another --saw names" with scenarios {
-  expect_answer("--saw 'left tip: gieška' --saw '1 left: ?' --clear left", [
+  expect_listed(six_marks, "compare --saw 'left tip: gieška' --saw '1 left: ?' --clear left", [
     "4 marks fit.",
-    risten,
-    juhan,
-    maret,
-    elle,
+    "1 Risten (Giron)",
+    "2 Juhán (Njukča)",
+    "3 Máret (Giron)",
+    "5 Elle (Njukča)",
   ])
 }
 
 test "a count says nothing against cuts that weren't in clear view" with scenarios {
-  expect_answer("--saw '1 left back: biehkki' --clear 'left back 4' --clear 'left back 5'", [
-    "3 marks fit.",
-    maret,
-    ante,
-    elle,
-  ])
+  expect_listed(
+    six_marks,
+    "compare --saw '1 left back: biehkki' --clear 'left back 4' --clear 'left back 5'",
+    [
+      "3 marks fit.",
+      "3 Máret (Giron)",
+      "4 Ánte (Giron)",
+      "5 Elle (Njukča)",
+    ],
+  )
 }
 
 test "a count outside 1 to 9 is a mistake" with scenarios {
   options = "--saw '{each(0, 10, -1)} left back: biehkki' {each("", "--near")}"
-  expect_run(six_marks, "compare {options}", CommandResult {
+  expect_run(six_marks.description, "compare {options}", CommandResult {
     exit_code: 2,
     stderr: "earmarks: a count is from 1 to 9\n",
   })
@@ -525,76 +503,70 @@ test "a count outside 1 to 9 is a mistake" with scenarios {
 
 test "--near finds the owner of a notch that was seen on the wrong edge" with scenarios {
   saw = "--saw 'left tip: gieška' --saw '1 left front: bihttá' --saw 'right tip: sárggaldat'"
-  expect_answer("{saw} --clear left --clear right --near", [
+  expect_listed(six_marks, "compare {saw} --clear left --clear right --near", [
     "0 marks fit.",
     `If "1 left front: bihttá" was misplaced:`,
-    maret,
+    "3 Máret (Giron)",
   ])
 }
 
 test "--near says so when no other mark is near" with scenarios {
-  expect_answer(
-    "--saw 'left tip: gieška' --saw 'right tip: hoaŋka' --clear left --clear right --near",
-    ["1 mark fits.", juhan, "No other mark is near."],
+  expect_listed(
+    six_marks,
+    "compare --saw 'left tip: gieška' --saw 'right tip: hoaŋka' --clear left --clear right --near",
+    ["1 mark fits.", "2 Juhán (Njukča)", "No other mark is near."],
   )
 }
 
 test "a heading quotes a --saw as it was first typed" with scenarios {
   saw = "--saw '2  Left front:BIEHKKI' --saw '2 left front: biehkki'"
-  expect_answer("{saw} --near", ["0 marks fit.", `If "2  Left front:BIEHKKI" was misplaced:`, ante])
+  expect_listed(six_marks, "compare {saw} --near", [
+    "0 marks fit.",
+    `If "2  Left front:BIEHKKI" was misplaced:`,
+    "4 Ánte (Giron)",
+  ])
 }
 
 const one_look = "--saw 'left tip: gieška' --saw 'left back 4: biehkki' --clear left --near"
 
 test "--near has a heading for each kind of slip, and says where to look again" with scenarios {
-  expect_answer(one_look, [
+  expect_listed(six_marks, "compare {one_look}", [
     "1 mark fits.",
-    elle,
+    "5 Elle (Njukča)",
     `If "left back 4: biehkki" was misplaced:`,
-    maret,
+    "3 Máret (Giron)",
     "If the ears were exchanged:",
-    inga,
+    "6 Iŋgá (Njukča)",
     `If "left back 4: biehkki" was another cut:`,
-    risten,
+    "1 Risten (Giron)",
     "If a cut was missed:",
-    ante,
+    "4 Ánte (Giron)",
     `If "left back 4: biehkki" was one cut too many:`,
-    juhan,
+    "2 Juhán (Njukča)",
     "Look again at left back, right tip, left tip.",
   ])
 }
 
 test "marks go by number under a heading" with scenarios {
-  expect_answer("--saw '2 left back: ?' --clear 'left back' --near", [
+  expect_listed(six_marks, "compare --saw '2 left back: ?' --clear 'left back' --near", [
     "1 mark fits.",
-    ante,
+    "4 Ánte (Giron)",
     `If "2 left back: ?" was one cut too many:`,
-    risten,
-    maret,
-    elle,
+    "1 Risten (Giron)",
+    "3 Máret (Giron)",
+    "5 Elle (Njukča)",
     "Look again at left back, right tip, right middle.",
   ])
 }
 
 test "a cut that leaves no trace isn't counted, or worth another look" with scenarios {
-  expect_run(hidden_hole, "compare --saw '1 left: ?' --clear left --near", CommandResult {
-    exit_code: 1,
-    stdout: """
-      2 marks fit.
-      1 Juhán (Njukča)
-        left tip: njuolgu
-        right tip: gieška
-        right front 4: biehkki
-      2 Elle (Njukča)
-        left tip: njuolgu
-        left middle 1: ráigi
-        right back 3: biehkki
-      No other mark is near.
-      Look again at right tip, right front, right back.
-
-      """,
-    stderr: "d.txt:10: Elle (Njukča): njuolgu at left tip overlaps ráigi at left middle 1\n",
-  })
+  expect_listed(hidden_hole, "compare --saw '1 left: ?' --clear left --near", [
+    "2 marks fit.",
+    "1 Juhán (Njukča)",
+    "2 Elle (Njukča)",
+    "No other mark is near.",
+    "Look again at right tip, right front, right back.",
+  ])
 }
 
 // Expects the drawn pages to have these headings, names and closing lines in bold, and no others.
@@ -610,7 +582,7 @@ fn expect_drawn(description: Str, options: Str, lines: [Text]) {
 }
 
 test "-o draws the same marks, under the same headings" with scenarios {
-  expect_drawn(six_marks, one_look, [
+  expect_drawn(six_marks.description, one_look, [
     "5 Elle (Njukča)",
     `If "left back 4: biehkki" was misplaced:`,
     "3 Máret (Giron)",
@@ -627,148 +599,120 @@ test "-o draws the same marks, under the same headings" with scenarios {
 }
 
 test "-o draws both closing lines, but only with --near" with scenarios {
-  names: List<Text> = [risten, juhan, maret, ante, elle, inga].map(listed => listed.lines()[0])
-  expect_drawn(six_marks, "--saw 'left: ?'", names)
+  names: List<Text> = [
+    "1 Risten (Giron)", "2 Juhán (Njukča)", "3 Máret (Giron)", "4 Ánte (Giron)", "5 Elle (Njukča)",
+    "6 Iŋgá (Njukča)",
+  ]
+  expect_drawn(six_marks.description, "--saw 'left: ?'", names)
   expect_drawn(
-    six_marks,
+    six_marks.description,
     "--saw 'left: ?' --near",
     names + ["No other mark is near.", "Look again at left back, right tip, left tip."],
   )
 }
 
-const five_marks = """
-  {cuts.usual}
-  family: Giron
-  mark: Máret
-    left tip: gieška
-    left back 3: biehkki
-    right tip: sárggaldat
-  mark: Ánte
-    left tip: gieška
-    left back 3: biehkki
-    left back 4: biehkki
-    right tip: sárggaldat
-  mark: Biret
-    left tip: gieška
-    left front 3: biehkki
-    left back 3: biehkki
-    right tip: sárggaldat
-  family: Njukča
-  mark: Elle
-    right front 3: biehkki
-    right front 4: biehkki
-    right back 3: biehkki
-    right tip: hoaŋka
-  mark: Juhán
-    left tip: hoaŋka
-    left front 3: vanja
-    left back 4: biehkki
-  """
+const five_marks = Herd {
+  description: """
+    {cuts.usual}
+    family: Giron
+    mark: Máret
+      left tip: gieška
+      left back 3: biehkki
+      right tip: sárggaldat
+    mark: Ánte
+      left tip: gieška
+      left back 3: biehkki
+      left back 4: biehkki
+      right tip: sárggaldat
+    mark: Biret
+      left tip: gieška
+      left front 3: biehkki
+      left back 3: biehkki
+      right tip: sárggaldat
+    family: Njukča
+    mark: Elle
+      right front 3: biehkki
+      right front 4: biehkki
+      right back 3: biehkki
+      right tip: hoaŋka
+    mark: Juhán
+      left tip: hoaŋka
+      left front 3: vanja
+      left back 4: biehkki
+    """,
+  listing: """
+    1 Biret (Giron)
+      left tip: gieška
+      left front 3: biehkki
+      left back 3: biehkki
+      right tip: sárggaldat
+      One cut from 2 Máret (Giron), 3 Ánte (Giron)
+    2 Máret (Giron)
+      left tip: gieška
+      left back 3: biehkki
+      right tip: sárggaldat
+      One cut from 1 Biret (Giron), 3 Ánte (Giron)
+    3 Ánte (Giron)
+      left tip: gieška
+      left back 3: biehkki
+      left back 4: biehkki
+      right tip: sárggaldat
+      One cut from 1 Biret (Giron), 2 Máret (Giron)
+    4 Juhán (Njukča)
+      left tip: hoaŋka
+      left front 3: vanja
+      left back 4: biehkki
+    5 Elle (Njukča)
+      right tip: hoaŋka
+      right front 3: biehkki
+      right front 4: biehkki
+      right back 3: biehkki
+    """,
+}
 
-// The three that differ only in their notches, as `list` prints them.
-const one_on_each_edge = """
-  1 Biret (Giron)
-    left tip: gieška
-    left front 3: biehkki
-    left back 3: biehkki
-    right tip: sárggaldat
-    One cut from 2 Máret (Giron), 3 Ánte (Giron)
-  """
-
-const one_behind = """
-  2 Máret (Giron)
-    left tip: gieška
-    left back 3: biehkki
-    right tip: sárggaldat
-    One cut from 1 Biret (Giron), 3 Ánte (Giron)
-  """
-
-const two_behind = """
-  3 Ánte (Giron)
-    left tip: gieška
-    left back 3: biehkki
-    left back 4: biehkki
-    right tip: sárggaldat
-    One cut from 1 Biret (Giron), 2 Máret (Giron)
-  """
-
-fn expect_near(saw: [Text], clear: Str, lines: [Text]) {
-  options = saw.map(cut => "--saw '{cut}'").join(" ")
-  expect_run(five_marks, "compare {options} --clear {clear} --near", CommandResult {
-    stdout: "{lines.join("\n")}\n",
-  })
+fn compare_near(saw: [Text], clear: Str) -> Text {
+  "compare {saw.map(cut => "--saw '{cut}'").join(" ")} --clear {clear} --near"
 }
 
 test "--near finds the owner when a misplaced notch joins another" with scenarios {
-  expect_near(["left tip: gieška", "1 left front: biehkki", "1 left back: biehkki"], "left", [
+  saw: List<Text> = ["left tip: gieška", "1 left front: biehkki", "1 left back: biehkki"]
+  expect_listed(five_marks, compare_near(saw, "left"), [
     "1 mark fits.",
-    one_on_each_edge,
+    "1 Biret (Giron)",
     `If "1 left front: biehkki" was misplaced:`,
-    one_behind,
-    two_behind,
+    "2 Máret (Giron)",
+    "3 Ánte (Giron)",
     "Look again at left front, left back.",
   ])
 }
 
 test "--near finds the owner when a misnamed cut is beside an unnamed one" with scenarios {
-  expect_near(["left tip: gieška", "1 left back: vanja", "1 left back: ?"], "left", [
+  saw: List<Text> = ["left tip: gieška", "1 left back: vanja", "1 left back: ?"]
+  expect_listed(five_marks, compare_near(saw, "left"), [
     "0 marks fit.",
     `If "1 left back: vanja" was another cut:`,
-    one_behind,
-    two_behind,
+    "2 Máret (Giron)",
+    "3 Ánte (Giron)",
     "Look again at left back.",
   ])
 }
 
 test "--near takes two --saw that were given the same as one" with scenarios {
-  expect_near(["left tip: gieška", "1 left back: biehkki", "1 left back: biehkki"], "left", [
+  saw: List<Text> = ["left tip: gieška", "1 left back: biehkki", "1 left back: biehkki"]
+  expect_listed(five_marks, compare_near(saw, "left"), [
     "1 mark fits.",
-    one_behind,
+    "2 Máret (Giron)",
     "If a cut was missed:",
-    one_on_each_edge,
-    two_behind,
+    "1 Biret (Giron)",
+    "3 Ánte (Giron)",
     "Look again at left front, left back.",
   ])
 }
 
 test "--near finds the owner when one of two counted notches is misplaced" with scenarios {
-  expect_near(["left tip: gieška", "2 left back: biehkki"], "left", [
+  saw: List<Text> = ["left tip: gieška", "2 left back: biehkki"]
+  expect_listed(five_marks, compare_near(saw, "left"), [
     "1 mark fits.",
-    two_behind,
-    `If "2 left back: biehkki" was misplaced:`,
-    one_on_each_edge,
-    `If "2 left back: biehkki" was one cut too many:`,
-    one_behind,
-    "Look again at left front, left back.",
-  ])
-}
-
-test "--near finds the owner when a notch goes from one count to another" with scenarios {
-  expect_near(["right tip: hoaŋka", "1 right front: biehkki", "2 right back: biehkki"], "right", [
-    "0 marks fit.",
-    `If "2 right back: biehkki" was misplaced:`,
-    "5 Elle (Njukča)",
-    "  right tip: hoaŋka",
-    "  right front 3: biehkki",
-    "  right front 4: biehkki",
-    "  right back 3: biehkki",
-  ])
-}
-
-test "--near finds the owner when one of two unnamed cuts is misplaced" with scenarios {
-  expect_near(["left tip: hoaŋka", "2 left front: ?"], "left", [
-    "0 marks fit.",
-    `If "2 left front: ?" was misplaced:`,
-    "4 Juhán (Njukča)",
-    "  left tip: hoaŋka",
-    "  left front 3: vanja",
-    "  left back 4: biehkki",
-  ])
-}
-
-test "-o draws the owner of a counted notch that was misplaced" with scenarios {
-  options = "--saw 'left tip: gieška' --saw '2 left back: biehkki' --clear left --near"
-  expect_drawn(five_marks, options, [
     "3 Ánte (Giron)",
     `If "2 left back: biehkki" was misplaced:`,
     "1 Biret (Giron)",
@@ -778,121 +722,170 @@ test "-o draws the owner of a counted notch that was misplaced" with scenarios {
   ])
 }
 
-const corral = """
-  {cuts.usual}
-  family: Giron
-  cut: bihttá
-    same as: biehkki
-  mark: Máret
-    left tip: gieška
-    left back 3: bihttá
-    right tip: sárggaldat
-  mark: Ánte
-    like: Máret
-    add left back 4: bihttá
-  mark: Risten
-    left front 3: vanja
-    right tip: hoaŋka
-  family: Njukča
-  mark: Elle
-    left tip: hoaŋka
-    right back 2: biehkki
-    right middle 4: ráigi
-  mark: Sárá
-    like: Máret
-    remove right tip: sárggaldat
-    add right front 3: vanja
-    add right middle 5: ráigi
-  family: Čuonjá
-  mark: Áslat
-    left front 3: vanja
-    left back 4: biehkki
-    right tip: gieška
+test "--near finds the owner when a notch goes from one count to another" with scenarios {
+  saw: List<Text> = ["right tip: hoaŋka", "1 right front: biehkki", "2 right back: biehkki"]
+  expect_listed(five_marks, compare_near(saw, "right"), [
+    "0 marks fit.",
+    `If "2 right back: biehkki" was misplaced:`,
+    "5 Elle (Njukča)",
+  ])
+}
 
-  """
+test "--near finds the owner when one of two unnamed cuts is misplaced" with scenarios {
+  saw: List<Text> = ["left tip: hoaŋka", "2 left front: ?"]
+  expect_listed(five_marks, compare_near(saw, "left"), [
+    "0 marks fit.",
+    `If "2 left front: ?" was misplaced:`,
+    "4 Juhán (Njukča)",
+  ])
+}
 
-// Some of the corral's marks as `list` prints them, without their numbers.
-const corral_sara = """
-  Sárá (Njukča)
-    left tip: gieška
-    left back 3: bihttá
-    right front 3: vanja
-    right middle 5: ráigi
+test "-o draws the owner of a counted notch that was misplaced" with scenarios {
+  options = "--saw 'left tip: gieška' --saw '2 left back: biehkki' --clear left --near"
+  expect_drawn(five_marks.description, options, [
+    "3 Ánte (Giron)",
+    `If "2 left back: biehkki" was misplaced:`,
+    "1 Biret (Giron)",
+    `If "2 left back: biehkki" was one cut too many:`,
+    "2 Máret (Giron)",
+    "Look again at left front, left back.",
+  ])
+}
 
-  """
+const corral = Herd {
+  description: """
+    {cuts.usual}
+    family: Giron
+    cut: bihttá
+      same as: biehkki
+    mark: Máret
+      left tip: gieška
+      left back 3: bihttá
+      right tip: sárggaldat
+    mark: Ánte
+      like: Máret
+      add left back 4: bihttá
+    mark: Risten
+      left front 3: vanja
+      right tip: hoaŋka
+    family: Njukča
+    mark: Elle
+      left tip: hoaŋka
+      right back 2: biehkki
+      right middle 4: ráigi
+    mark: Sárá
+      like: Máret
+      remove right tip: sárggaldat
+      add right front 3: vanja
+      add right middle 5: ráigi
+    family: Čuonjá
+    mark: Áslat
+      left front 3: vanja
+      left back 4: biehkki
+      right tip: gieška
 
-const corral_elle =
-  "Elle (Njukča)\n  left tip: hoaŋka\n  right back 2: biehkki\n  right middle 4: ráigi\n"
-
-const corral_aslat =
-  "Áslat (Čuonjá)\n  left front 3: vanja\n  left back 4: biehkki\n  right tip: gieška\n"
+    """,
+  listing: """
+    1 Sárá (Njukča)
+      left tip: gieška
+      left back 3: bihttá
+      right front 3: vanja
+      right middle 5: ráigi
+    2 Máret (Giron)
+      left tip: gieška
+      left back 3: bihttá
+      right tip: sárggaldat
+      One cut from 3 Ánte (Giron)
+    3 Ánte (Giron)
+      left tip: gieška
+      left back 3: bihttá
+      left back 4: bihttá
+      right tip: sárggaldat
+      One cut from 2 Máret (Giron)
+    4 Áslat (Čuonjá)
+      left front 3: vanja
+      left back 4: biehkki
+      right tip: gieška
+    5 Risten (Giron)
+      left front 3: vanja
+      right tip: hoaŋka
+    6 Elle (Njukča)
+      left tip: hoaŋka
+      right back 2: biehkki
+      right middle 4: ráigi
+    """,
+}
 
 test "--family lists a family's marks, with their numbers from the whole book" with scenarios {
-  expect_run(corral, "list --family Giron", CommandResult {
-    stdout: """
-      2 Máret (Giron)
-        left tip: gieška
-        left back 3: bihttá
-        right tip: sárggaldat
-        One cut from 3 Ánte (Giron)
-      3 Ánte (Giron)
-        left tip: gieška
-        left back 3: bihttá
-        left back 4: bihttá
-        right tip: sárggaldat
-        One cut from 2 Máret (Giron)
-      5 Risten (Giron)
-        left front 3: vanja
-        right tip: hoaŋka
-
-      """,
-  })
+  expect_listed(corral, "list --family Giron", [
+    "2 Máret (Giron)", "3 Ánte (Giron)", "5 Risten (Giron)",
+  ])
 }
 
 test "a chosen mark may come from a relative's in a family that's left out" with scenarios {
-  expect_run(corral, "list --family Njukča", CommandResult {
-    stdout: "1 {corral_sara}6 {corral_elle}",
-  })
+  expect_listed(corral, "list --family Njukča", ["1 Sárá (Njukča)", "6 Elle (Njukča)"])
 }
 
 test "the case, order and repeats of --family don't matter" with scenarios {
-  expect_run(corral, "list --family čuonjá --family NJUKČA --family Čuonjá", CommandResult {
-    stdout: "1 {corral_sara}4 {corral_aslat}6 {corral_elle}",
-  })
+  expect_listed(corral, "list --family čuonjá --family NJUKČA --family Čuonjá", [
+    "1 Sárá (Njukča)", "4 Áslat (Čuonjá)", "6 Elle (Njukča)",
+  ])
 }
 
 test "a chosen family may go on in another file" with scenarios {
-  lines = "  left tip: gieška\n  right tip: gieška\n  right back 3: vanja\n"
+  biret = "mark: Biret\nleft tip: gieška\nright tip: gieška\nright back 3: vanja\n"
   with_tool(() => {
-    write_file("d.txt", corral)
-    write_file("more.txt", "family: Čuonjá\nmark: Biret\n{lines}")
-    expect run_command("list d.txt more.txt --family Čuonjá")
-      == CommandResult { stdout: "1 Biret (Čuonjá)\n{lines}5 {corral_aslat}" }
+    write_file("d.txt", corral.description)
+    write_file("more.txt", "family: Čuonjá\n{biret}")
+    expect run_command("list d.txt more.txt --family Čuonjá") == CommandResult {
+      stdout: """
+        1 Biret (Čuonjá)
+          left tip: gieška
+          right tip: gieška
+          right back 3: vanja
+        5 Áslat (Čuonjá)
+          left front 3: vanja
+          left back 4: biehkki
+          right tip: gieška
+
+        """,
+    }
   })
 }
 
 test "a family that's left out still has its overlaps and mistakes reported" with scenarios {
   mihkkal = "mark: Mihkkal\nleft tip: sárggaldat\nright back 3: vanja\nright back 4: vanja\n"
-  expect_run(corral + mihkkal, "list --family Njukča", CommandResult {
+  expect_run(corral.description + mihkkal, "list --family Njukča", CommandResult {
     exit_code: 1,
-    stdout: "1 {corral_sara}7 {corral_elle}",
+    stdout: """
+      1 Sárá (Njukča)
+        left tip: gieška
+        left back 3: bihttá
+        right front 3: vanja
+        right middle 5: ráigi
+      7 Elle (Njukča)
+        left tip: hoaŋka
+        right back 2: biehkki
+        right middle 4: ráigi
+
+      """,
     stderr: "d.txt:41: Mihkkal (Čuonjá): vanja at right back 3 overlaps vanja at right back 4\n",
   })
 
-  expect_run(corral + "left tip: ákšu\n", "list --family Njukča", CommandResult {
+  expect_run(corral.description + "left tip: ákšu\n", "list --family Njukča", CommandResult {
     exit_code: 2,
     stderr: "d.txt:41: there's no cut named \"ákšu\"\n",
   })
 }
 
 test "each family that's unknown or has no marks is an error" with scenarios {
-  expect_run(corral, "list --family Giron --family Njukca", CommandResult {
+  expect_run(corral.description, "list --family Giron --family Njukca", CommandResult {
     exit_code: 2,
     stderr: "earmarks: there's no family named \"Njukca\"\n",
   })
 
   command = "list --family sarvvis --family '' --family sarvvis"
-  expect_run(corral + "family: Sarvvis\n", command, CommandResult {
+  expect_run(corral.description + "family: Sarvvis\n", command, CommandResult {
     exit_code: 2,
     stderr: "earmarks: the family \"sarvvis\" has no marks\nearmarks: there's no family named \"\"\n",
   })
@@ -900,8 +893,20 @@ test "each family that's unknown or has no marks is an error" with scenarios {
 
 test "a chosen mark still points to its twin in a family that's left out" with scenarios {
   twin = "mark: Biret\nlike: Elle\nadd left back 4: biehkki\n"
-  expect_run(corral + twin, "list --family Njukča", CommandResult {
-    stdout: "1 {corral_sara}7 {corral_elle}  One cut from 6 Biret (Čuonjá)\n",
+  expect_run(corral.description + twin, "list --family Njukča", CommandResult {
+    stdout: """
+      1 Sárá (Njukča)
+        left tip: gieška
+        left back 3: bihttá
+        right front 3: vanja
+        right middle 5: ráigi
+      7 Elle (Njukča)
+        left tip: hoaŋka
+        right back 2: biehkki
+        right middle 4: ráigi
+        One cut from 6 Biret (Čuonjá)
+
+      """,
   })
 }
 
@@ -922,7 +927,7 @@ test "check and compare don't take --family" with scenarios {
 
 test "book draws only the chosen families, and names them on its cover" with scenarios {
   with_tool(() => {
-    write_file("d.txt", corral)
+    write_file("d.txt", corral.description)
     expect run_command("book d.txt --family Njukča --family Giron -o short.html")
       == CommandResult {}
     drawn = read_file("short.html") else panic("nothing was drawn")
@@ -934,7 +939,7 @@ test "book draws only the chosen families, and names them on its cover" with sce
 
 test "no book is written for a family that has no marks" with scenarios {
   with_tool(() => {
-    write_file("d.txt", corral + "family: Sarvvis\n")
+    write_file("d.txt", corral.description + "family: Sarvvis\n")
     expect run_command("book d.txt --family Sarvvis -o short.html")
       == CommandResult { exit_code: 2, stderr: "earmarks: the family \"Sarvvis\" has no marks\n" }
     expect read_file("short.html") is none
