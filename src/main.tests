@@ -3,7 +3,9 @@ import server/scenarios {
   CommandResult, check_all_or_nothing, check_concurrent, read_file, run_command, write_file,
 }
 import ./commands/cuts
-import ./commands/tool { Herd, expect_listed, expect_run }
+import ./commands/tool {
+  Herd, book_part, drawn_by, expect_drawn, expect_listed, expect_run, rows_in,
+}
 import ./samples
 
 const herd = """
@@ -569,20 +571,8 @@ test "a cut that leaves no trace isn't counted, or worth another look" with scen
   ])
 }
 
-// Expects the drawn pages to have these headings, names and closing lines in bold, and no others.
-fn expect_drawn(description: Str, options: Str, lines: [Text]) {
-  with_tool(() => {
-    write_file("d.txt", description)
-    expect run_command("compare d.txt {options} -o near.html") == CommandResult {}
-    drawn = read_file("near.html") else panic("nothing was drawn")
-    bold = drawn.split('<').filter(tag => tag.contains("font-weight='700'"))
-    texts = bold.filter_map(tag => tag.cut('>').1).filter(text => not text.is_empty())
-    expect texts.join(" ").replace("&quot;", `"`) == "Whose could it be? {lines.join(" ")}"
-  })
-}
-
 test "-o draws the same marks, under the same headings" with scenarios {
-  expect_drawn(six_marks.description, one_look, [
+  expect_drawn(six_marks, one_look, [
     "5 Elle (Njukča)",
     `If "left back 4: biehkki" was misplaced:`,
     "3 Máret (Giron)",
@@ -603,9 +593,9 @@ test "-o draws both closing lines, but only with --near" with scenarios {
     "1 Risten (Giron)", "2 Juhán (Njukča)", "3 Máret (Giron)", "4 Ánte (Giron)", "5 Elle (Njukča)",
     "6 Iŋgá (Njukča)",
   ]
-  expect_drawn(six_marks.description, "--saw 'left: ?'", names)
+  expect_drawn(six_marks, "--saw 'left: ?'", names)
   expect_drawn(
-    six_marks.description,
+    six_marks,
     "--saw 'left: ?' --near",
     names + ["No other mark is near.", "Look again at left back, right tip, left tip."],
   )
@@ -742,7 +732,7 @@ test "--near finds the owner when one of two unnamed cuts is misplaced" with sce
 
 test "-o draws the owner of a counted notch that was misplaced" with scenarios {
   options = "--saw 'left tip: gieška' --saw '2 left back: biehkki' --clear left --near"
-  expect_drawn(five_marks.description, options, [
+  expect_drawn(five_marks, options, [
     "3 Ánte (Giron)",
     `If "2 left back: biehkki" was misplaced:`,
     "1 Biret (Giron)",
@@ -926,15 +916,10 @@ test "check and compare don't take --family" with scenarios {
 }
 
 test "book draws only the chosen families, and names them on its cover" with scenarios {
-  with_tool(() => {
-    write_file("d.txt", corral.description)
-    expect run_command("book d.txt --family Njukča --family Giron -o short.html")
-      == CommandResult {}
-    drawn = read_file("short.html") else panic("nothing was drawn")
-    expect drawn.contains(">5 marks<") and drawn.contains(">Giron, Njukča<")
-    expect drawn.contains(">6 Elle (Njukča)<")
-    expect not drawn.contains("Áslat") and not drawn.contains("Čuonjá")
-  })
+  drawn = drawn_by(corral.description, "book --family Njukča --family Giron")
+  expect drawn.contains(">5 marks<") and drawn.contains(">Giron, Njukča<")
+  expect drawn.contains(">6 Elle (Njukča)<")
+  expect not drawn.contains("Áslat") and not drawn.contains("Čuonjá")
 }
 
 test "no book is written for a family that has no marks" with scenarios {
@@ -964,24 +949,6 @@ const rounded_tips = """
     right back 3: biehkki
 
   """
-
-// The text on the pages of one part of the book, with bars between its lines.
-fn book_part(description: Str, title: Str, options: Str = "") -> Text {
-  var drawn = ""
-  with_tool(() => {
-    write_file("d.txt", description)
-    expect run_command("book d.txt {options} -o book.html") == CommandResult {}
-    drawn = read_file("book.html") else panic("nothing was drawn")
-  })
-
-  drawn.split_text("<svg class='page'")
-    .map(
-      page => page.split('<').filter_map(tag => tag.cut('>').1).filter(text => not text.is_blank())
-    )
-    .filter(texts => texts.first() == title)
-    .flat_map(texts => texts.filter(text => text != "L" and text != "R"))
-    .join(" | ")
-}
 
 test "the knife's path outside the ear doesn't hide a twin" with scenarios {
   description = rounded_tips + "right middle 4: ráigi"
@@ -1108,14 +1075,6 @@ const strangers = """
     left tip: gieška
     right middle 4: ráigi
   """
-
-// The counts and names in a comparison's rows.
-fn rows_in(description: Str, title: Str, options: Str = "") -> Text {
-  book_part(description, title, options)
-    .split_text(" | ")
-    .filter(line => line.bytes.first() is some(byte) and byte.is_digit())
-    .join(", ")
-}
 
 test "a thin book says how many of the marks that it leaves out fit each row" with scenarios {
   (title, expected) = each(

@@ -78,13 +78,18 @@ pub fn with_cuts_at(herd: [List<Spot>]) -> Text {
   text
 }
 
+// The texts in some markup, in order. With `styled`, just those whose tag has that in it.
+pub fn texts_in(drawn: Str, styled: Str = "") -> List<Text> {
+  drawn.split('<').filter_map(element => {
+    (tag, some(text)) = element.cut('>') else return none
+    if tag.contains(styled) and not text.is_blank() { text.replace("&quot;", `"`) } else { none }
+  })
+}
+
 // The text in each row that has any, with a bar between columns. A pair of ears shows as "L | R".
 pub fn lines(pages: [Page]) -> List<Text> {
   pages
     .flat_map(page => page.rows)
-    .map(row => {
-      texts = row.svg.text().split('<').filter_map(tag => tag.cut('>').1)
-      texts.filter(text => not text.is_blank()).join(" | ")
-    })
+    .map(row => texts_in(row.svg.text()).join(" | "))
     .filter(line => not line.is_empty())
 }

@@ -1,6 +1,7 @@
 // Helpers for the tests in this folder, which run the real main on a simulated machine.
-import server/scenarios { CommandResult, run_command, write_file }
+import server/scenarios { CommandResult, read_file, run_command, write_file }
 import ../main { with_tool }
+import ../samples
 
 // Runs the command on a file named d.txt.
 pub fn expect_run(description: Str, command: Str, expected: CommandResult) {
@@ -34,4 +35,41 @@ pub fn expect_listed(herd: Herd, command: Str, lines: [Text]) {
     stdout: lines.map(line => herd.in_full(line)).join(""),
     stderr: herd.warnings,
   })
+}
+
+// The pages that a command writes with `-o`. It has to print nothing, and exit with 0.
+pub fn drawn_by(description: Str, command: Str) -> Text {
+  var drawn = ""
+  with_tool(() => {
+    write_file("d.txt", description)
+    expect run_command("{command} d.txt -o out.html") == CommandResult {}
+    drawn = read_file("out.html") else panic("nothing was drawn")
+  })
+
+  drawn
+}
+
+// Expects `compare` to draw these headings, names and closing lines in bold, and no others.
+pub fn expect_drawn(herd: Herd, options: Str, lines: [Text]) {
+  drawn = drawn_by(herd.description, "compare {options}")
+  bold = samples.texts_in(drawn, styled: "font-weight='700'")
+  expect bold.join(" ") == "Whose could it be? {lines.join(" ")}"
+}
+
+// The text on the pages of one part of the book, with bars between its lines.
+pub fn book_part(description: Str, title: Str, options: Str = "") -> Text {
+  drawn_by(description, "book {options}")
+    .split_text("<svg class='page'")
+    .map(page => samples.texts_in(page))
+    .filter(texts => texts.first() == title)
+    .flat_map(texts => texts.filter(text => text != "L" and text != "R"))
+    .join(" | ")
+}
+
+// The counts and names in a comparison's rows.
+pub fn rows_in(description: Str, title: Str, options: Str = "") -> Text {
+  book_part(description, title, options)
+    .split_text(" | ")
+    .filter(line => line.bytes.first() is some(byte) and byte.is_digit())
+    .join(", ")
 }
