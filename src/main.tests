@@ -1,4 +1,5 @@
-// These tests run the real main on a simulated machine.
+// Exit codes, warnings and files. These tests run the real main on a simulated machine, as do those
+// in commands/, which has a file for each other subject.
 import server/scenarios {
   CommandResult, check_all_or_nothing, check_concurrent, read_file, run_command, write_file,
 }
@@ -156,261 +157,6 @@ test "compare lists or draws the marks that fit" with scenarios {
   })
 }
 
-test "marks that read alike point to each other, however their cuts are drawn" with scenarios {
-  description = """
-    {cuts.gieska}
-    {cuts.raigi}
-    family: Giron
-    {cuts.biehkki}
-    mark: Máret
-      left tip: gieška
-      left back 3: biehkki
-    family: Njukča
-    edge cut: Biehkki
-      outline: -5,0 0,9 5,0
-    mark: Elle
-      left tip: gieška
-      left back 3: Biehkki
-      right middle 4: ráigi
-    """
-  expect_run(description, "list", CommandResult {
-    stdout: """
-      1 Máret (Giron)
-        left tip: gieška
-        left back 3: biehkki
-        Reads like 2 Elle (Njukča)
-      2 Elle (Njukča)
-        left tip: gieška
-        left back 3: Biehkki
-        right middle 4: ráigi
-        Reads like 1 Máret (Giron)
-
-      """,
-  })
-}
-
-test "pointer lines go by their lowest number, whichever way the marks are alike" with scenarios {
-  description = """
-    {cuts.gieska}
-    {cuts.raigi}
-    family: Giron
-    {cuts.biehkki}
-    mark: Máret
-      left tip: gieška
-      left back 2: biehkki
-      right back 2: biehkki
-    family: Njukča
-    {cuts.shallow_biehkki}
-    mark: Elle
-      left tip: gieška
-      left back 2: biehkki
-      right back 2: biehkki
-    mark: Iŋgá
-      like: Elle
-      add right middle 4: ráigi
-    mark: Juhán
-      left tip: gieška
-      left back 4: biehkki
-      right back 4: biehkki
-    """
-  expect_run(description, "list", CommandResult {
-    stdout: """
-      1 Máret (Giron)
-        left tip: gieška
-        left back 2: biehkki
-        right back 2: biehkki
-        Reads like 2 Elle (Njukča), 3 Iŋgá (Njukča)
-      2 Elle (Njukča)
-        left tip: gieška
-        left back 2: biehkki
-        right back 2: biehkki
-        Reads like 1 Máret (Giron)
-        One cut from 3 Iŋgá (Njukča)
-      3 Iŋgá (Njukča)
-        left tip: gieška
-        left back 2: biehkki
-        right back 2: biehkki
-        right middle 4: ráigi
-        Reads like 1 Máret (Giron)
-        One cut from 2 Elle (Njukča)
-      4 Juhán (Njukča)
-        left tip: gieška
-        left back 4: biehkki
-        right back 4: biehkki
-
-      """,
-  })
-}
-
-test "a pair may match one cut by its piece, and another by its term" with scenarios {
-  description = """
-    {cuts.gieska}
-    {cuts.raigi}
-    family: Giron
-    {cuts.biehkki}
-    mark: Máret
-      left tip: gieška
-      left back 3: biehkki
-      right middle 3: ráigi
-    family: Njukča
-    cut: sárgu
-      same as: gieška
-    {cuts.shallow_biehkki}
-    mark: Elle
-      left tip: sárgu
-      left back 3: biehkki
-      right middle 4: ráigi
-    mark: Iŋgá
-      left tip: sárgu
-      left back 3: biehkki
-      right middle 3: ráigi
-    """
-  expect_run(description, "compare --saw 'right middle 3: ráigi'", CommandResult {
-    stdout: """
-      2 marks fit.
-      1 Máret (Giron)
-        left tip: gieška
-        left back 3: biehkki
-        right middle 3: ráigi
-        One cut from 2 Iŋgá (Njukča)
-        Reads like 3 Elle (Njukča)
-      2 Iŋgá (Njukča)
-        left tip: sárgu
-        left back 3: biehkki
-        right middle 3: ráigi
-        One cut from 1 Máret (Giron), 3 Elle (Njukča)
-
-      """,
-  })
-}
-
-const hidden_hole = Herd {
-  description: """
-    {cuts.gieska}
-    {cuts.raigi}
-    {cuts.njuolgu}
-    {cuts.biehkki}
-    family: Njukča
-    mark: Elle
-      left tip: njuolgu
-      left middle 1: ráigi
-      right back 3: biehkki
-    mark: Juhán
-      left tip: njuolgu
-      right tip: gieška
-      right front 4: biehkki
-    """,
-  listing: """
-    1 Juhán (Njukča)
-      left tip: njuolgu
-      right tip: gieška
-      right front 4: biehkki
-    2 Elle (Njukča)
-      left tip: njuolgu
-      left middle 1: ráigi
-      right back 3: biehkki
-    """,
-  warnings: "d.txt:10: Elle (Njukča): njuolgu at left tip overlaps ráigi at left middle 1\n",
-}
-
-test "a hole in the tip that's cut off doesn't rule out its owner" with scenarios {
-  expect_listed(hidden_hole, "compare --saw 'left tip: njuolgu' --clear left", [
-    "2 marks fit.", "1 Juhán (Njukča)", "2 Elle (Njukča)",
-  ])
-}
-
-test "a hole that partly overlaps, or is written twice, is still expected" with scenarios {
-  description = """
-    {cuts.gieska}
-    {cuts.raigi}
-    {cuts.njuolgu}
-    {cuts.biehkki}
-    tip cut: oanehis
-      outline: -30,0 -30,30 30,30 30,0
-    family: Njukča
-    mark: Elle
-      left tip: njuolgu
-      left middle 1: ráigi
-      right back 3: biehkki
-    mark: Biret
-      left tip: oanehis
-      left middle 1: ráigi
-      right front 2: biehkki
-    mark: Áslat
-      left middle 1: ráigi
-      left middle 1: ráigi
-      right front 4: biehkki
-      right back 5: biehkki
-    """
-  expect_run(description, "compare --clear 'left middle'", CommandResult {
-    exit_code: 1,
-    stdout: """
-      1 mark fits.
-      1 Elle (Njukča)
-        left tip: njuolgu
-        left middle 1: ráigi
-        right back 3: biehkki
-
-      """,
-    stderr: """
-      d.txt:12: Elle (Njukča): njuolgu at left tip overlaps ráigi at left middle 1
-      d.txt:16: Biret (Njukča): oanehis at left tip overlaps ráigi at left middle 1
-      d.txt:20: Áslat (Njukča): ráigi at left middle 1 overlaps ráigi at left middle 1
-
-      """,
-  })
-}
-
-test "a cut right across the ear is a mistake" with scenarios {
-  description = """
-    edge cut: sáhpa
-      outline: -1,0 -1,70 1,70 1,0
-    {cuts.gieska}
-    {cuts.raigi}
-    family: Giron
-    mark: Máret
-      left tip: gieška
-      left front 3: sáhpa
-      left middle 2: ráigi
-    """
-  expect_run(description, "list", CommandResult {
-    exit_code: 2,
-    stderr: "d.txt:10: \"sáhpa\" cuts across the ear at left front 3\n",
-  })
-}
-
-test "a hole is only a mistake where the ear is too narrow for it" with scenarios {
-  description = """
-    hole: guhkes ráigi
-      outline: -1,-24 -1,24 1,24 1,-24
-    family: Giron
-    mark: Máret
-      left middle 3: guhkes ráigi
-    mark: Ánte
-      like: Máret
-      add right middle 1: guhkes ráigi
-    """
-  expect_run(description, "check", CommandResult {
-    exit_code: 2,
-    stderr: "d.txt:8: \"guhkes ráigi\" cuts across the ear at right middle 1\n",
-  })
-}
-
-test "a deep slit is fine, and so is taking the whole tip" with scenarios {
-  description = """
-    edge cut: čiekŋalis
-      outline: -1,0 -1,50 1,50 1,0
-    {cuts.njuolgu}
-    family: Giron
-    mark: Máret
-      left front 3: čiekŋalis
-      right tip: njuolgu
-    """
-  expect_run(description, "list", CommandResult {
-    stdout: "1 Máret (Giron)\n  left front 3: čiekŋalis\n  right tip: njuolgu\n",
-  })
-}
-
 const six_marks = Herd {
   description: """
     {cuts.usual}
@@ -558,16 +304,6 @@ test "marks go by number under a heading" with scenarios {
     "3 Máret (Giron)",
     "5 Elle (Njukča)",
     "Look again at left back, right tip, right middle.",
-  ])
-}
-
-test "a cut that leaves no trace isn't counted, or worth another look" with scenarios {
-  expect_listed(hidden_hole, "compare --saw '1 left: ?' --clear left --near", [
-    "2 marks fit.",
-    "1 Juhán (Njukča)",
-    "2 Elle (Njukča)",
-    "No other mark is near.",
-    "Look again at right tip, right front, right back.",
   ])
 }
 
@@ -1092,36 +828,6 @@ test "a thin book says how many of the marks that it leaves out fit each row" wi
 
   expect rows_in(strangers, title, "--family Giron") == expected
   expect not rows_in(strangers, title).contains("more")
-}
-
-test "a stray space doesn't split a family" with scenarios {
-  with_tool(() => {
-    write_file(
-      "a.txt",
-      "{cuts.gieska}\n{cuts.raigi}\n{cuts.njuolgu}\n{cuts.biehkki}\nfamily: Stuora Giron\nmark: Máret\nleft tip: gieška",
-    )
-    write_file(
-      "b.txt",
-      "family: Stuora  Giron\nmark: Ánte\nright back 3: biehkki\nright back 4: biehkki",
-    )
-    write_file(
-      "c.txt",
-      "family: Stuora\u{a0}Giron\nmark: Elle\nleft middle 3: ráigi\nright middle 3: ráigi",
-    )
-    expect run_command("list a.txt b.txt c.txt --family 'Stuora Giron'") == CommandResult {
-      stdout: """
-        1 Máret (Stuora Giron)
-          left tip: gieška
-        2 Ánte (Stuora Giron)
-          right back 3: biehkki
-          right back 4: biehkki
-        3 Elle (Stuora Giron)
-          left middle 3: ráigi
-          right middle 3: ráigi
-
-        """,
-    }
-  })
 }
 
 // Two families draw one notch 1 mm apart, about halfway between places 2 and 3.
