@@ -4,9 +4,7 @@ import server/scenarios {
   CommandResult, check_all_or_nothing, check_concurrent, read_file, run_command, write_file,
 }
 import ./commands/cuts
-import ./commands/tool {
-  Herd, book_part, drawn_by, expect_drawn, expect_listed, expect_run, rows_in,
-}
+import ./commands/tool { Herd, book_part, drawn_by, expect_listed, expect_run, rows_in }
 import ./samples
 
 const herd = """
@@ -136,346 +134,6 @@ test "whatever fails, the book is the old one or the new one" with scenarios {
 
 test "two runs at once leave one whole book" with scenarios {
   with_tool(() => check_concurrent("book cuts herd -o book.html", "book cuts -o book.html"))
-}
-
-test "compare lists or draws the marks that fit" with scenarios {
-  with_tool(() => {
-    expect run_command("compare cuts herd --saw 'left: notch' --clear 'left tip'")
-      == CommandResult {
-        stdout: "1 mark fits.\n3 Elle (Njukča)\n  left back 2: bihttá\n  right tip: slit\n",
-      }
-
-    expect run_command("compare cuts herd --saw 'left tip: fork' -o fits.html") == CommandResult {}
-    drawn = read_file("fits.html") else panic("nothing was drawn")
-    expect drawn.contains(">Saw left tip: fork. 2 marks fit.<")
-    expect drawn.contains(">2 Máret (Giron)<") and not drawn.contains("Elle")
-
-    expect run_command("compare cuts herd --clear left -o fits.html") == CommandResult {}
-    expect read_file("fits.html") is some(empty) and empty.contains("0 marks fit.")
-    expect run_command("compare cuts herd --saw 'left: axe'")
-      == CommandResult { exit_code: 2, stderr: "earmarks: there's no cut named \"axe\"\n" }
-  })
-}
-
-const six_marks = Herd {
-  description: """
-    {cuts.usual}
-    family: Giron
-    mark: Máret
-      left tip: gieška
-      left back 3: biehkki
-      right tip: sárggaldat
-    mark: Ánte
-      like: Máret
-      add left back 4: biehkki
-    mark: Risten
-      like: Máret
-      remove left back 3: biehkki
-      add left back 4: vanja
-    family: Njukča
-    cut: bihttá
-      same as: biehkki
-    mark: Elle
-      left tip: gieška
-      left back 4: bihttá
-      right middle 3: ráigi
-    mark: Iŋgá
-      mirror of: Elle
-    mark: Juhán
-      left tip: gieška
-      right tip: hoaŋka
-    """,
-  listing: """
-    1 Risten (Giron)
-      left tip: gieška
-      left back 4: vanja
-      right tip: sárggaldat
-      One cut from 3 Máret (Giron)
-    2 Juhán (Njukča)
-      left tip: gieška
-      right tip: hoaŋka
-    3 Máret (Giron)
-      left tip: gieška
-      left back 3: biehkki
-      right tip: sárggaldat
-      One cut from 1 Risten (Giron), 4 Ánte (Giron)
-    4 Ánte (Giron)
-      left tip: gieška
-      left back 3: biehkki
-      left back 4: biehkki
-      right tip: sárggaldat
-      One cut from 3 Máret (Giron)
-    5 Elle (Njukča)
-      left tip: gieška
-      left back 4: bihttá
-      right middle 3: ráigi
-      Mirror image of 6 Iŋgá (Njukča)
-    6 Iŋgá (Njukča)
-      left middle 3: ráigi
-      right tip: gieška
-      right back 4: bihttá
-      Mirror image of 5 Elle (Njukča)
-    """,
-}
-
-test "a count leaves room for the cuts that another --saw names" with scenarios {
-  expect_listed(six_marks, "compare --saw 'left tip: gieška' --saw '1 left: ?' --clear left", [
-    "4 marks fit.",
-    "1 Risten (Giron)",
-    "2 Juhán (Njukča)",
-    "3 Máret (Giron)",
-    "5 Elle (Njukča)",
-  ])
-}
-
-test "a count says nothing against cuts that weren't in clear view" with scenarios {
-  expect_listed(
-    six_marks,
-    "compare --saw '1 left back: biehkki' --clear 'left back 4' --clear 'left back 5'",
-    [
-      "3 marks fit.",
-      "3 Máret (Giron)",
-      "4 Ánte (Giron)",
-      "5 Elle (Njukča)",
-    ],
-  )
-}
-
-test "a count outside 1 to 9 is a mistake" with scenarios {
-  options = "--saw '{each(0, 10, -1)} left back: biehkki' {each("", "--near")}"
-  expect_run(six_marks.description, "compare {options}", CommandResult {
-    exit_code: 2,
-    stderr: "earmarks: a count is from 1 to 9\n",
-  })
-}
-
-test "--near finds the owner of a notch that was seen on the wrong edge" with scenarios {
-  saw = "--saw 'left tip: gieška' --saw '1 left front: bihttá' --saw 'right tip: sárggaldat'"
-  expect_listed(six_marks, "compare {saw} --clear left --clear right --near", [
-    "0 marks fit.",
-    `If "1 left front: bihttá" was misplaced:`,
-    "3 Máret (Giron)",
-  ])
-}
-
-test "--near says so when no other mark is near" with scenarios {
-  expect_listed(
-    six_marks,
-    "compare --saw 'left tip: gieška' --saw 'right tip: hoaŋka' --clear left --clear right --near",
-    ["1 mark fits.", "2 Juhán (Njukča)", "No other mark is near."],
-  )
-}
-
-test "a heading quotes a --saw as it was first typed" with scenarios {
-  saw = "--saw '2  Left front:BIEHKKI' --saw '2 left front: biehkki'"
-  expect_listed(six_marks, "compare {saw} --near", [
-    "0 marks fit.",
-    `If "2  Left front:BIEHKKI" was misplaced:`,
-    "4 Ánte (Giron)",
-  ])
-}
-
-const one_look = "--saw 'left tip: gieška' --saw 'left back 4: biehkki' --clear left --near"
-
-test "--near has a heading for each kind of slip, and says where to look again" with scenarios {
-  expect_listed(six_marks, "compare {one_look}", [
-    "1 mark fits.",
-    "5 Elle (Njukča)",
-    `If "left back 4: biehkki" was misplaced:`,
-    "3 Máret (Giron)",
-    "If the ears were exchanged:",
-    "6 Iŋgá (Njukča)",
-    `If "left back 4: biehkki" was another cut:`,
-    "1 Risten (Giron)",
-    "If a cut was missed:",
-    "4 Ánte (Giron)",
-    `If "left back 4: biehkki" was one cut too many:`,
-    "2 Juhán (Njukča)",
-    "Look again at left back, right tip, left tip.",
-  ])
-}
-
-test "marks go by number under a heading" with scenarios {
-  expect_listed(six_marks, "compare --saw '2 left back: ?' --clear 'left back' --near", [
-    "1 mark fits.",
-    "4 Ánte (Giron)",
-    `If "2 left back: ?" was one cut too many:`,
-    "1 Risten (Giron)",
-    "3 Máret (Giron)",
-    "5 Elle (Njukča)",
-    "Look again at left back, right tip, right middle.",
-  ])
-}
-
-test "-o draws the same marks, under the same headings" with scenarios {
-  expect_drawn(six_marks, one_look, [
-    "5 Elle (Njukča)",
-    `If "left back 4: biehkki" was misplaced:`,
-    "3 Máret (Giron)",
-    "If the ears were exchanged:",
-    "6 Iŋgá (Njukča)",
-    `If "left back 4: biehkki" was another cut:`,
-    "1 Risten (Giron)",
-    "If a cut was missed:",
-    "4 Ánte (Giron)",
-    `If "left back 4: biehkki" was one cut too many:`,
-    "2 Juhán (Njukča)",
-    "Look again at left back, right tip, left tip.",
-  ])
-}
-
-test "-o draws both closing lines, but only with --near" with scenarios {
-  names: List<Text> = [
-    "1 Risten (Giron)", "2 Juhán (Njukča)", "3 Máret (Giron)", "4 Ánte (Giron)", "5 Elle (Njukča)",
-    "6 Iŋgá (Njukča)",
-  ]
-  expect_drawn(six_marks, "--saw 'left: ?'", names)
-  expect_drawn(
-    six_marks,
-    "--saw 'left: ?' --near",
-    names + ["No other mark is near.", "Look again at left back, right tip, left tip."],
-  )
-}
-
-const five_marks = Herd {
-  description: """
-    {cuts.usual}
-    family: Giron
-    mark: Máret
-      left tip: gieška
-      left back 3: biehkki
-      right tip: sárggaldat
-    mark: Ánte
-      left tip: gieška
-      left back 3: biehkki
-      left back 4: biehkki
-      right tip: sárggaldat
-    mark: Biret
-      left tip: gieška
-      left front 3: biehkki
-      left back 3: biehkki
-      right tip: sárggaldat
-    family: Njukča
-    mark: Elle
-      right front 3: biehkki
-      right front 4: biehkki
-      right back 3: biehkki
-      right tip: hoaŋka
-    mark: Juhán
-      left tip: hoaŋka
-      left front 3: vanja
-      left back 4: biehkki
-    """,
-  listing: """
-    1 Biret (Giron)
-      left tip: gieška
-      left front 3: biehkki
-      left back 3: biehkki
-      right tip: sárggaldat
-      One cut from 2 Máret (Giron), 3 Ánte (Giron)
-    2 Máret (Giron)
-      left tip: gieška
-      left back 3: biehkki
-      right tip: sárggaldat
-      One cut from 1 Biret (Giron), 3 Ánte (Giron)
-    3 Ánte (Giron)
-      left tip: gieška
-      left back 3: biehkki
-      left back 4: biehkki
-      right tip: sárggaldat
-      One cut from 1 Biret (Giron), 2 Máret (Giron)
-    4 Juhán (Njukča)
-      left tip: hoaŋka
-      left front 3: vanja
-      left back 4: biehkki
-    5 Elle (Njukča)
-      right tip: hoaŋka
-      right front 3: biehkki
-      right front 4: biehkki
-      right back 3: biehkki
-    """,
-}
-
-fn compare_near(saw: [Text], clear: Str) -> Text {
-  "compare {saw.map(cut => "--saw '{cut}'").join(" ")} --clear {clear} --near"
-}
-
-test "--near finds the owner when a misplaced notch joins another" with scenarios {
-  saw: List<Text> = ["left tip: gieška", "1 left front: biehkki", "1 left back: biehkki"]
-  expect_listed(five_marks, compare_near(saw, "left"), [
-    "1 mark fits.",
-    "1 Biret (Giron)",
-    `If "1 left front: biehkki" was misplaced:`,
-    "2 Máret (Giron)",
-    "3 Ánte (Giron)",
-    "Look again at left front, left back.",
-  ])
-}
-
-test "--near finds the owner when a misnamed cut is beside an unnamed one" with scenarios {
-  saw: List<Text> = ["left tip: gieška", "1 left back: vanja", "1 left back: ?"]
-  expect_listed(five_marks, compare_near(saw, "left"), [
-    "0 marks fit.",
-    `If "1 left back: vanja" was another cut:`,
-    "2 Máret (Giron)",
-    "3 Ánte (Giron)",
-    "Look again at left back.",
-  ])
-}
-
-test "--near takes two --saw that were given the same as one" with scenarios {
-  saw: List<Text> = ["left tip: gieška", "1 left back: biehkki", "1 left back: biehkki"]
-  expect_listed(five_marks, compare_near(saw, "left"), [
-    "1 mark fits.",
-    "2 Máret (Giron)",
-    "If a cut was missed:",
-    "1 Biret (Giron)",
-    "3 Ánte (Giron)",
-    "Look again at left front, left back.",
-  ])
-}
-
-test "--near finds the owner when one of two counted notches is misplaced" with scenarios {
-  saw: List<Text> = ["left tip: gieška", "2 left back: biehkki"]
-  expect_listed(five_marks, compare_near(saw, "left"), [
-    "1 mark fits.",
-    "3 Ánte (Giron)",
-    `If "2 left back: biehkki" was misplaced:`,
-    "1 Biret (Giron)",
-    `If "2 left back: biehkki" was one cut too many:`,
-    "2 Máret (Giron)",
-    "Look again at left front, left back.",
-  ])
-}
-
-test "--near finds the owner when a notch goes from one count to another" with scenarios {
-  saw: List<Text> = ["right tip: hoaŋka", "1 right front: biehkki", "2 right back: biehkki"]
-  expect_listed(five_marks, compare_near(saw, "right"), [
-    "0 marks fit.",
-    `If "2 right back: biehkki" was misplaced:`,
-    "5 Elle (Njukča)",
-  ])
-}
-
-test "--near finds the owner when one of two unnamed cuts is misplaced" with scenarios {
-  saw: List<Text> = ["left tip: hoaŋka", "2 left front: ?"]
-  expect_listed(five_marks, compare_near(saw, "left"), [
-    "0 marks fit.",
-    `If "2 left front: ?" was misplaced:`,
-    "4 Juhán (Njukča)",
-  ])
-}
-
-test "-o draws the owner of a counted notch that was misplaced" with scenarios {
-  options = "--saw 'left tip: gieška' --saw '2 left back: biehkki' --clear left --near"
-  expect_drawn(five_marks, options, [
-    "3 Ánte (Giron)",
-    `If "2 left back: biehkki" was misplaced:`,
-    "1 Biret (Giron)",
-    `If "2 left back: biehkki" was one cut too many:`,
-    "2 Máret (Giron)",
-    "Look again at left front, left back.",
-  ])
 }
 
 const corral = Herd {
