@@ -3,6 +3,7 @@
 import server/scenarios {
   CommandResult, check_all_or_nothing, check_concurrent, read_file, run_command, write_file,
 }
+import ./commands/cuts
 import ./samples
 
 const herd = """
@@ -120,6 +121,16 @@ test "a description is never overwritten" with scenarios {
     expect run_command("book cuts herd -o ./herd")
       == CommandResult { exit_code: 2, stderr: "earmarks: --out is one of the descriptions\n" }
     expect read_file("herd") == herd
+  })
+}
+
+test "a description is never overwritten when it's the only one" with scenarios {
+  description = "{cuts.gieska}\nfamily: Giron\nmark: Máret\nleft tip: gieška\n"
+  with_tool(() => {
+    write_file("d.txt", description)
+    expect run_command("book d.txt -o ./d.txt")
+      == CommandResult { exit_code: 2, stderr: "earmarks: --out is one of the descriptions\n" }
+    expect read_file("d.txt") == description
   })
 }
 

@@ -102,3 +102,79 @@ test "a notch may be seen where another family's drawing of it lies" with scenar
       """,
   })
 }
+
+test "--clear doesn't expect a notch that may lie at the next place" with scenarios {
+  description = """
+    {cuts.gieska}
+    {cuts.sarggaldat}
+    {cuts.vanja}
+    family: Giron
+    edge cut: biehkki
+      outline: 0,0 7.5,11 15,0
+    mark: Máret
+      left back 3: biehkki
+      right tip: gieška
+    family: Njukča
+    edge cut: bihttá
+      outline: 1,0 8.5,11 16,0
+    mark: Elle
+      left back 3: bihttá
+      right tip: sárggaldat
+    mark: Juhán
+      left tip: gieška
+      left back 3: vanja
+    """
+  expect_run(description, "compare --clear 'left back 3'", CommandResult {
+    stdout: """
+      2 marks fit.
+      2 Máret (Giron)
+        left back 3: biehkki
+        right tip: gieška
+        One cut from 3 Elle (Njukča)
+      3 Elle (Njukča)
+        left back 3: bihttá
+        right tip: sárggaldat
+        One cut from 2 Máret (Giron)
+
+      """,
+  })
+}
+
+test "a tip cut's name finds the edge cut that takes its corner, and no other" with scenarios {
+  description = """
+    {cuts.biehkki}
+    {cuts.raigi}
+    family: Giron
+    tip cut: vanja
+      outline: 8,0 8,30 30,30 30,0
+    mark: Máret
+      left tip: vanja
+    family: Njukča
+    edge cut: vanjas
+      outline: 0,0 4.9,11.8 33,0
+    mark: Elle
+      left front 1: vanjas
+      right middle 3: ráigi
+    mark: Juhán
+      left back 4: vanjas
+      right front 3: biehkki
+    """
+  expect_run(description, "compare --saw 'left: vanja' --near", CommandResult {
+    stdout: """
+      2 marks fit.
+      1 Máret (Giron)
+        left tip: vanja
+        One cut from 2 Elle (Njukča)
+      2 Elle (Njukča)
+        left front 1: vanjas
+        right middle 3: ráigi
+        One cut from 1 Máret (Giron)
+      If "left: vanja" was another cut:
+      3 Juhán (Njukča)
+        left back 4: vanjas
+        right front 3: biehkki
+      Look again at left tip, left front, left back.
+
+      """,
+  })
+}
