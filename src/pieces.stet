@@ -4,7 +4,7 @@ import ./ear { Placement }
 import ./geometry { Point }
 import ./grouping
 import ./outlines { Outline }
-import ./places { Place }
+import ./places { Place, all_places }
 
 // Cuts that can't be told apart on an ear have the same number.
 pub type Piece = Size
@@ -12,8 +12,6 @@ pub type Piece = Size
 // Where a piece lies. That's one place, unless the cuts that take it disagree, as two do that are
 // drawn on either side of halfway between places.
 pub type Whereabouts = List<Place> where it.size > 0
-
-const place_count = 16
 
 // Has a placement and a number for each outline at each place, in reading order.
 pub type Pieces {
@@ -24,7 +22,7 @@ pub type Pieces {
 
 pub fn Pieces.new(shapes: [Outline]) -> Pieces {
   // Each outline is tried at each place, against every other.
-  claim every i in 0..shapes.size * place_count {
+  claim every i in 0..shapes.size * all_places.size {
     every j in 0..i {
       if ear.take_the_same(placement(shapes, i), placement(shapes, j)) {
         result.numbers[i] == result.numbers[j]
@@ -32,7 +30,7 @@ pub fn Pieces.new(shapes: [Outline]) -> Pieces {
     }
   }
 
-  placements = List.filled_by(shapes.size * place_count, i => placement(shapes, i))
+  placements = List.filled_by(shapes.size * all_places.size, i => placement(shapes, i))
   numbers = grouping.by_likeness(placements, ear.take_the_same)
   whereabouts = locate(placements, numbers)
   Pieces { placements, numbers, whereabouts }
@@ -61,7 +59,7 @@ pub fn Pieces.corners(self, shape: Int, place: Place) -> List<Point>? {
   @placements[index_of(shape, place)]?.corners()
 }
 
-fn index_of(shape: Int, place: Place) -> Int { shape * place_count + place.reading_order() }
+fn index_of(shape: Int, place: Place) -> Int { shape * all_places.size + place.reading_order() }
 
 // It's none for the piece of a cut that misses the ear.
 pub fn Pieces.lies_at(self, piece: Piece) -> Whereabouts? {
@@ -69,16 +67,5 @@ pub fn Pieces.lies_at(self, piece: Piece) -> Whereabouts? {
 }
 
 fn placement(shapes: [Outline], index: Int) -> Placement? {
-  ear.place_on_ear(shapes[index / place_count], place_in_order(index % place_count))
-}
-
-fn place_in_order(index: Int) -> Place {
-  claim result.reading_order() == index
-
-  match index {
-    0 => :tip
-    1..=5 => :front(index)
-    6..=10 => :back(index - 5)
-    else => :middle(index - 10)
-  }
+  ear.place_on_ear(shapes[index / all_places.size], all_places[index % all_places.size])
 }

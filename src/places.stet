@@ -83,21 +83,20 @@ pub Spot is Shown {
   fn text(self) -> Text { "{@side.name} {@place}" }
 }
 
-pub const all_spots = list_spots()
-pub const all_places = all_spots.filter(spot => spot.side is :left).map(spot => spot.place)
+pub const all_places = in_reading_order()
+pub const all_spots = Side.all.flat_map(side => all_places.map(place => Spot { side, place }))
 
-fn list_spots() -> List<Spot> {
-  var spots = List<Spot>()
-  for side in Side.all {
-    spots.push(Spot { side, place: :tip })
-    for station in 1..=5 {
-      for place in [Place.front(station), :back(station), :middle(station)] {
-        spots.push(Spot { side, place })
-      }
-    }
+// So a table can keep each place's entry at that place's `reading_order`.
+claim every i, place in all_places { place.reading_order() == i }
+claim every place: Place { all_places.get(place.reading_order()) == place }
+
+fn in_reading_order() -> List<Place> {
+  var found: List<Place> = [:tip]
+  for station in 1..=5 {
+    found.extend([:front(station), :back(station), :middle(station)])
   }
 
-  spots
+  found.sorted_by(place => place.reading_order())
 }
 
 fn tidy(text: Str) -> Text { unicode.words(text).join(" ").lower_ascii() }
