@@ -69,12 +69,6 @@ fn turned(point: Point, angle: F64) -> Point {
 // Turns a point of an outline so that it follows the slope of the front edge.
 fn along_front(point: Point, station: Station) -> Point { turned(point, front_slope(station)) }
 
-// The ear's border, as an outline at this station of either edge would give it.
-fn border_from(station: Station) -> List<Point> {
-  origin = anchor(:front(station))
-  border.map(point => turned(Point(point.x - origin.x, point.y - origin.y), -front_slope(station)))
-}
-
 // The polygon that a cut takes away at this place. It may reach outside the ear.
 pub fn cut_out(outline: Outline, place: Place) -> List<Point> {
   origin = anchor(place)
@@ -92,10 +86,38 @@ pub fn cut_out(outline: Outline, place: Place) -> List<Point> {
 
 fn front_to_back(point: Point) -> Point { Point(point.x, -point.y) }
 
-// The piece of skin that a cut takes away at this place. It's none if the cut misses the ear.
-fn piece(outline: Outline, place: Place) -> Contour? {
-  if area(outline, place) == 0 { return none }
-  Contour.shared_by(cut_out(outline, place), border)
+// The coordinates that cuts are compared in. An edge cut's corners are rounded when they're turned
+// to follow the edge. That can part a side that two cuts share, or move the end of a stroke that
+// grazes the ear a long way. So each place on an edge has a frame of its own as well as the ear's,
+// where its cuts stay as they were drawn, and the ear is turned instead.
+pub type Frame = ear | front(Station) | back(Station)
+
+fn frames(place: Place) -> List<Frame> {
+  match place {
+    :front(station) => [:ear, :front(station)]
+    :back(station) => [:ear, :back(station)]
+    :tip | :middle(_) => [:ear]
+  }
+}
+
+fn Frame.border(self) -> List<Point> {
+  :front(station) | :back(station) = self else return border
+  origin = anchor(:front(station))
+  border.map(point => turned(Point(point.x - origin.x, point.y - origin.y), -front_slope(station)))
+}
+
+// The frame has to be one of that place's.
+fn Frame.polygon(self, outline: Outline, place: Place) -> List<Point> {
+  if self is :ear { cut_out(outline, place) } else { outline.polygon }
+}
+
+// The skin that a cut takes away at this place, in each frame where it takes any. The ear's comes
+// first.
+pub fn skin_taken(outline: Outline, place: Place) -> List<(Frame, Contour)> {
+  if area(outline, place) == 0 { return [] }
+  frames(place).filter_map(frame => {
+    (frame, try Contour.shared_by(frame.polygon(outline, place), frame.border()))
+  })
 }
 
 // Corners are rounded, so a cut that only bends around the ear may have a sliver of area.
@@ -136,18 +158,20 @@ pub data Cutting { outline: read Outline, place: Place }
 
 // Whether the others, between them, take away all the skin that this cut does.
 pub fn is_covered(cut: Cutting, others: [Cutting]) -> Bool {
-  polygon = cut_out(cut.outline, cut.place)
-  covers = others
-    .map(other => cut_out(other.outline, other.place))
-    .filter(cover => geometry.boxes_meet(cover, polygon))
-  if covers.is_empty() { return false }
-  if geometry.is_covered(polygon, covers, border) { return true }
+  if covers_in(:ear, cut, others).is_empty() { return false }
+  frames(cut.place).any(frame => {
+    polygon = frame.polygon(cut.outline, cut.place)
+    geometry.is_covered(polygon, covers_in(frame, cut, others), frame.border())
+  })
+}
 
-  // Corners are rounded when they're turned to follow an edge, which can part a side that two cuts
-  // share. So the cuts at one place are also compared as they were drawn.
-  :front(station) | :back(station) = cut.place else return false
-  outlines = others.filter(other => other.place == cut.place).map(other => other.outline.polygon)
-  geometry.is_covered(cut.outline.polygon, outlines, border_from(station))
+// The polygons of those others that are in this frame, and may meet the cut there.
+fn covers_in(frame: Frame, cut: Cutting, others: [Cutting]) -> List<List<Point>> {
+  polygon = frame.polygon(cut.outline, cut.place)
+  others
+    .filter(other => frames(other.place).has(frame))
+    .map(other => frame.polygon(other.outline, other.place))
+    .filter(cover => geometry.boxes_meet(cover, polygon))
 }
 
 // An outline, and what a herder would know it by. The ear narrows to a point, so a tip cut is known
@@ -158,7 +182,11 @@ pub fn Figure.new(outline: Outline) -> Figure {
   Figure {
     kind: outline.kind,
     outline: Contour(outline.polygon),
-    known_by: if outline.kind is :tip { piece(outline, :tip) } else { Contour(centered(outline)) },
+    known_by: if outline.kind is :tip {
+      skin_taken(outline, :tip).first()?.1
+    } else {
+      Contour(centered(outline))
+    },
   }
 }
 
@@ -177,42 +205,42 @@ fn centered(outline: Outline) -> List<Point> {
   outline.polygon.map(point => Point(point.x - offset, point.y))
 }
 
-// A cut at one place: its outline, and the piece that it takes there.
-pub type Placement { place: Place, outline: Contour, piece: Contour, unturned_piece: Contour? }
-
-// Rounding an edge cut's corners as they're turned can move the end of a stroke that grazes the ear
-// a long way. So its piece is also worked out as it was drawn, with the ear turned instead.
-fn unturned_piece(outline: Outline, place: Place) -> Contour? {
-  :front(station) | :back(station) = place else return none
-  Contour.shared_by(outline.polygon, border_from(station))
+// A cut at one place: its outline, and the skin that it takes there. `on_ear` repeats the first of
+// `by_frame`, since every pair of placements is compared by it, and a list would slow that down.
+pub type Placement {
+  place: Place,
+  outline: Contour,
+  on_ear: Contour,
+  by_frame: List<(Frame, Contour)>,
 }
 
 // It's none if the cut can't go at that place, or would miss the ear.
 pub fn place_on_ear(outline: Outline, place: Place) -> Placement? {
   if outline.kind != place.kind() { return none }
-  Placement {
-    place,
-    outline: Contour(outline.polygon),
-    piece: try piece(outline, place),
-    unturned_piece: unturned_piece(outline, place),
-  }
+  by_frame = skin_taken(outline, place)
+  [(:ear, on_ear), ..] = by_frame else return none
+  Placement { place, outline: Contour(outline.polygon), on_ear, by_frame }
 }
 
-pub fn Placement.corners(self) -> List<Point> { @piece.corners() }
+pub fn Placement.corners(self) -> List<Point> { @on_ear.corners() }
 
-pub fn Placement.lies_at(self) -> Place { nearest_place(@piece, @place) }
+pub fn Placement.lies_at(self) -> Place { nearest_place(@on_ear, @place) }
 
 // Whether two cuts would leave an ear looking the same.
 pub fn take_the_same(first: Placement?, second: Placement?) -> Bool {
   first is some(one)
     and second is some(other)
-    and ((one.place == other.place and one.is_drawn_like(other))
-      or are_close(one.piece, other.piece))
+    and if one.place == other.place {
+      are_close(one.outline, other.outline) or one.is_close_in_some_frame(other)
+    } else {
+      are_close(one.on_ear, other.on_ear)
+    }
 }
 
-fn Placement.is_drawn_like(self, other: Placement) -> Bool {
-  are_close(@outline, other.outline)
-    or (@unturned_piece is some(own) and other.unturned_piece is some(its) and are_close(own, its))
+fn Placement.is_close_in_some_frame(self, other: Placement) -> Bool {
+  @by_frame.any(((frame, own)) => {
+    other.by_frame.any(((its_frame, its)) => frame == its_frame and are_close(own, its))
+  })
 }
 
 fn are_close(first: Contour, second: Contour) -> Bool { first.is_close_to(second, look_tolerance) }

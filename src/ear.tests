@@ -117,8 +117,8 @@ test "a path overlaps just what its notches do" (notches: Notches, start: Run, l
     probe = cut_at(place, "-0.5,0 0,9 0.5,0")
     expect overlap(cut_at(place, path), probe)
       == strokes.any(stroke => overlap(cut_at(place, stroke), probe))
-    expect piece(Outline.parse(place.kind(), path), place)
-      == piece(Outline.parse(place.kind(), strokes.join(" ")), place)
+    expect skin_taken(Outline.parse(place.kind(), path), place)
+      == skin_taken(Outline.parse(place.kind(), strokes.join(" ")), place)
   }
 }
 
