@@ -4,9 +4,9 @@ import ./ordering
 import ./overlaps
 import ./places { Side }
 import ./problems { Problem }
+import ./sameness { Look }
 import ./spelling
 import ./twins { Likeness }
-import ./vocabulary { Look }
 
 // Methods take and return a mark's position in `order`. Its printed number is one more.
 pub type Catalog {

@@ -2,13 +2,10 @@
 // and y from the front edge to the back. The left and right ears only differ once they're drawn.
 import ./geometry { Contour, Point }
 import ./outlines { Outline }
-import ./places { Extent, Kind, Place, Station }
+import ./places { Extent, Place, Station }
 
 pub const length = 1200
 pub const width = 560
-
-// Cuts that are within 1.5 mm of each other can't be told apart on a living ear.
-const look_tolerance = 15.0
 
 // Half the ear's width, at each step from the head. The ear has to stay convex, for
 // `geometry.area_within`.
@@ -127,7 +124,7 @@ pub fn area(outline: Outline, place: Place) -> Int {
 
 // The place that a piece's center is nearest to, along the ear. That's the place where it was cut,
 // unless its outline is drawn well off to one side.
-fn nearest_place(removed: Contour, place: Place) -> Place {
+pub fn nearest_place(removed: Contour, place: Place) -> Place {
   x = geometry.center(removed.corners()).x
   station: Station = ((station_x(1) - x + spacing / 2) / spacing + 1).clamp(1, 5)
   match place {
@@ -173,74 +170,3 @@ fn covers_in(frame: Frame, cut: Cutting, others: [Cutting]) -> List<List<Point>>
     .map(other => frame.polygon(other.outline, other.place))
     .filter(cover => geometry.boxes_meet(cover, polygon))
 }
-
-// An outline, and what a herder would know it by. The ear narrows to a point, so a tip cut is known
-// by its piece, if it takes one. Any other is known by its shape, wherever that is along the ear.
-pub type Figure { kind: Kind, outline: Contour, known_by: Contour? }
-
-pub fn Figure.new(outline: Outline) -> Figure {
-  Figure {
-    kind: outline.kind,
-    outline: Contour(outline.polygon),
-    known_by: if outline.kind is :tip {
-      skin_taken(outline, :tip).first()?.1
-    } else {
-      Contour(centered(outline))
-    },
-  }
-}
-
-// Whether two outlines have the same shape, so that a herder would look them up as one cut.
-pub fn look_alike(first: Figure, second: Figure) -> Bool {
-  if first.kind != second.kind { return false }
-  are_close(first.outline, second.outline) or match (first.known_by, second.known_by) {
-    (some(one), some(other)) => are_close(one, other)
-    (none, none) => true
-    else => false
-  }
-}
-
-fn centered(outline: Outline) -> List<Point> {
-  offset = outline.offset()
-  outline.polygon.map(point => Point(point.x - offset, point.y))
-}
-
-// A cut at one place: its outline, and the skin that it takes there. `on_ear` repeats the first of
-// `by_frame`, since every pair of placements is compared by it, and a list would slow that down.
-pub type Placement {
-  place: Place,
-  outline: Contour,
-  on_ear: Contour,
-  by_frame: List<(Frame, Contour)>,
-}
-
-// It's none if the cut can't go at that place, or would miss the ear.
-pub fn place_on_ear(outline: Outline, place: Place) -> Placement? {
-  if outline.kind != place.kind() { return none }
-  by_frame = skin_taken(outline, place)
-  [(:ear, on_ear), ..] = by_frame else return none
-  Placement { place, outline: Contour(outline.polygon), on_ear, by_frame }
-}
-
-pub fn Placement.corners(self) -> List<Point> { @on_ear.corners() }
-
-pub fn Placement.lies_at(self) -> Place { nearest_place(@on_ear, @place) }
-
-// Whether two cuts would leave an ear looking the same.
-pub fn take_the_same(first: Placement?, second: Placement?) -> Bool {
-  first is some(one)
-    and second is some(other)
-    and if one.place == other.place {
-      are_close(one.outline, other.outline) or one.is_close_in_some_frame(other)
-    } else {
-      are_close(one.on_ear, other.on_ear)
-    }
-}
-
-fn Placement.is_close_in_some_frame(self, other: Placement) -> Bool {
-  @by_frame.any(((frame, own)) => {
-    other.by_frame.any(((its_frame, its)) => frame == its_frame and are_close(own, its))
-  })
-}
-
-fn are_close(first: Contour, second: Contour) -> Bool { first.is_close_to(second, look_tolerance) }

@@ -24,25 +24,6 @@ test "a notch takes about its own area at every place on an edge" {
   expect 4800 <= area(notch, each(Place.front(station), :back(station))) <= 5100
 }
 
-fn hole_lies_at(station: Station, toward_tip: F64) -> Place {
-  outline = Outline.parse(:hole, "{toward_tip - 2.0},0 {toward_tip},2 {toward_tip + 2.0},0")
-  place_on_ear(outline, :middle(station))?.lies_at() else panic("it misses the ear")
-}
-
-test hole_lies_at {
-  3, 7.5   => :middle(3)
-  3, 7.6   => :middle(2)
-  2, -7.4  => :middle(2)
-  2, -7.5  => :middle(3)
-  1, 20.0  => :middle(1)
-  5, -20.0 => :middle(5)
-  5, 45.0  => :middle(2)
-}
-
-test "a cut that's drawn around its 0,0 lies at its own place" (place: Place) {
-  expect place_on_ear(Outline.parse(place.kind(), "-5,0 0,10 5,0"), place)?.lies_at() == place
-}
-
 test "only what's on the ear counts as visible" {
   narrow = visibility(Outline.parse(:tip, "-20,0 -20,10 20,10 20,0"))
   expect narrow == 95
@@ -77,26 +58,8 @@ test "the largest outline fits everywhere" (place: Place) {
   expect overlap(cut, cut)
 }
 
-fn are_alike(first: Outline, second: Outline) -> Bool { look_alike(Figure(first), Figure(second)) }
-
-test "outlines look alike within 1.5 mm, if they're of one kind" {
-  notch = Outline.parse(:edge, "-4,0 0,8 4,0")
-  expect are_alike(notch, Outline.parse(:edge, "5,0 0,9.5 -5,0"))
-  expect not are_alike(notch, Outline.parse(:edge, "-4,0 0,9.6 4,0"))
-  expect not are_alike(notch, Outline.parse(:edge, "-4,0 -4,8 4,8 4,0"))
-  expect not are_alike(notch, Outline.parse(:tip, "-4,0 0,8 4,0"))
-}
-
-test "tip cuts look alike if they only differ outside the ear" {
-  stump = Outline.parse(:tip, "-20,0 -20,10 20,10 20,0")
-  expect are_alike(stump, Outline.parse(:tip, "-50,0 -40,10 40,10 50,0"))
-  expect not are_alike(stump, Outline.parse(:tip, "-50,0 -40,14 40,14 50,0"))
-}
-
 test "a path that runs along the edge to a notch is only that notch" {
-  led_in = "0,0 10,0 15,11 20,0"
-  expect not overlap(cut_at(:back(3), led_in), cut_at(:back(3), "-5,0 0,11 5,0"))
-  expect are_alike(Outline.parse(:edge, led_in), Outline.parse(:edge, "10,0 15,11 20,0"))
+  expect not overlap(cut_at(:back(3), "0,0 10,0 15,11 20,0"), cut_at(:back(3), "-5,0 0,11 5,0"))
 }
 
 type Run = Int where 0 <= it <= 12

@@ -3,11 +3,11 @@ import ./descriptions { Description, MarkEntry, Source, Step }
 import ./directory { Directory }
 import ./ear
 import ./lineage
-import ./pieces { Piece, Whereabouts }
 import ./places { Place, Side, Spot }
 import ./problems { Location, Problem }
+import ./sameness { Look, Piece, Whereabouts }
 import ./traces
-import ./vocabulary { Look, Term, Vocabulary, Word }
+import ./vocabulary { Term, Vocabulary, Word }
 
 // A cut as it's looked up. Marks are ordered by these.
 pub data Cut { look: Look, spot: Spot }

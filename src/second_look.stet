@@ -1,8 +1,8 @@
 // Chooses the parts of the ears that best tell some marks apart.
 import ./catalog { Catalog }
 import ./marks { Mark }
-import ./pieces { Piece }
 import ./places { Side, Spot }
+import ./sameness { Piece }
 
 const most_parts = 3
 

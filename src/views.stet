@@ -2,8 +2,8 @@
 import ./catalog { Catalog }
 import ./marks { Gap, NamedCut }
 import ./ordering
-import ./pieces { Piece }
 import ./places { Extent, Side }
+import ./sameness { Piece }
 
 // How much of each ear can be read.
 pub data View { left: Extent = :whole, right: Extent = :whole }

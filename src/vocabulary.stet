@@ -1,20 +1,12 @@
-// The families' terms for their cuts, and which of those cuts look the same.
+// The families' terms for their cuts.
 import ./descriptions { CutEntry, Description, Written }
 import ./directory { Directory }
-import ./ear { Figure }
-import ./grouping
+import ./ear
 import ./lineage
 import ./outlines { Outline }
-import ./pieces { Piece, Pieces }
 import ./problems { Problem }
+import ./sameness { Figure, Look, Piece, Pieces, Shape }
 import ./spelling
-
-// How a cut is drawn, whatever it's called. Terms have the same shape if their outlines look alike.
-pub type Shape = Size
-
-// The entry that a cut is looked up under. Terms share one if they have the same shape, or if the
-// book shows them taking the same piece. Looks are numbered from 0, the most visible.
-pub type Look = Int
 
 // What a cut is called, however it's drawn. Terms have the same word if their names match.
 pub type Word = Int
@@ -37,7 +29,7 @@ pub fn Vocabulary.new(description: Description) -> Vocabulary {
   claim if succeeds {
     every i, term in result.terms {
       every j in 0..i {
-        if ear.look_alike(Figure(term.outline), Figure(result.terms[j].outline)) {
+        if sameness.look_alike(Figure(term.outline), Figure(result.terms[j].outline)) {
           term.shape == result.terms[j].shape and term.look == result.terms[j].look
         }
       }
@@ -72,9 +64,8 @@ pub fn Vocabulary.new(description: Description) -> Vocabulary {
   problems.stop_if_any(found)
   drawn = resolve_outlines(entries, names)
   taken = Pieces(drawn)
-  shapes = grouping.by_likeness(drawn.map(outline => Figure(outline)), ear.look_alike)
-  groups = group_looks(shapes, pieces_shown(description, names, drawn, taken))
-  looks = rank_looks(groups, drawn.map(ear.visibility))
+  shapes = sameness.find_shapes(drawn)
+  looks = sameness.find_looks(drawn, shapes, pieces_shown(description, names, drawn, taken))
   keys = entries.map(entry => spelling.key(entry.term.text))
   terms = List.filled_by(entries.size, i => {
     Term {
@@ -155,63 +146,4 @@ fn pieces_shown(
   }
 
   shown
-}
-
-fn group_looks(shapes: [Shape], shown: [Set<Piece>]) -> List<Size> {
-  require shapes.size == shown.size
-  claim result.size == shapes.size
-  claim every i in 0..shapes.size {
-    every j in 0..i {
-      if shapes[i] == shapes[j] or shown[i].has_any(shown[j]) { result[i] == result[j] }
-    }
-  }
-
-  grouping.by_likeness(List.filled_by(shapes.size, i => i), (i, j) => {
-    shapes[i] == shapes[j] or shown[i].has_any(shown[j])
-  })
-}
-
-// Gives each outline its look, by numbering the groups from the most visible.
-fn rank_looks(groups: [Size], visibilities: [Int]) -> List<Look> {
-  require groups.size == visibilities.size
-  claim result.size == groups.size
-  claim every i in 0..groups.size {
-    every j in 0..groups.size { (result[i] == result[j]) == (groups[i] == groups[j]) }
-  }
-
-  claim every i in 0..groups.size {
-    every j in 0..groups.size {
-      result[i] >= result[j] or any best in 0..groups.size {
-        groups[best] == groups[i] and visibilities[best] >= visibilities[j]
-      }
-    }
-  }
-
-  by_visibility = List.filled_by(groups.size, i => i).sorted_by(i => -visibilities[i])
-  var ranks = Map<Size, Look>()
-  spec var leaders = List<Int>()  // the most visible outline of each look so far
-  for done, i in by_visibility {
-    invariant every k in 0..done { ranks.has(groups[by_visibility[k]]) }
-    invariant every group, rank in ranks {
-      0 <= rank < leaders.size and groups[leaders[rank]] == group
-    }
-
-    invariant every leader in leaders { 0 <= leader < groups.size }
-    invariant every leader in leaders {
-      every k in done..by_visibility.size { visibilities[leader] >= visibilities[by_visibility[k]] }
-    }
-
-    invariant every k in 0..done {
-      every rank in 0..ranks[groups[by_visibility[k]]] {
-        visibilities[leaders[rank]] >= visibilities[by_visibility[k]]
-      }
-    }
-
-    invariant leaders.size == ranks.size
-
-    spec leaders = if ranks.has(groups[i]) { leaders } else { leaders + [i] }
-    _ = ranks.get_or_insert(groups[i], ranks.size)
-  }
-
-  groups.map(group => ranks[group])
 }

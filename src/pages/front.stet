@@ -4,9 +4,9 @@ import ../drawing
 import ../ear
 import ../layout { Block, Column, Page, Row }
 import ../marks { Cut, NamedCut, Register }
-import ../pieces { Piece }
 import ../places { Side, Spot }
-import ../vocabulary { Look, Shape, Vocabulary }
+import ../sameness { Look, Piece, Shape }
+import ../vocabulary { Vocabulary }
 
 pub const key_title = "Find a mark"
 

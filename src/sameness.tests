@@ -1,10 +1,50 @@
 import ./drawing
 import ./layout
-import ./places { Kind }
+import ./places { Station }
 import ./samples
 import ./second_look
 import ./sightings
 import ./views
+
+fn are_alike(first: Outline, second: Outline) -> Bool { look_alike(Figure(first), Figure(second)) }
+
+test "outlines look alike within 1.5 mm, if they're of one kind" {
+  notch = Outline.parse(:edge, "-4,0 0,8 4,0")
+  expect are_alike(notch, Outline.parse(:edge, "5,0 0,9.5 -5,0"))
+  expect not are_alike(notch, Outline.parse(:edge, "-4,0 0,9.6 4,0"))
+  expect not are_alike(notch, Outline.parse(:edge, "-4,0 -4,8 4,8 4,0"))
+  expect not are_alike(notch, Outline.parse(:tip, "-4,0 0,8 4,0"))
+}
+
+test "tip cuts look alike if they only differ outside the ear" {
+  stump = Outline.parse(:tip, "-20,0 -20,10 20,10 20,0")
+  expect are_alike(stump, Outline.parse(:tip, "-50,0 -40,10 40,10 50,0"))
+  expect not are_alike(stump, Outline.parse(:tip, "-50,0 -40,14 40,14 50,0"))
+}
+
+test "a path that runs along the edge to a notch has that notch's shape" {
+  led_in = Outline.parse(:edge, "0,0 10,0 15,11 20,0")
+  expect are_alike(led_in, Outline.parse(:edge, "10,0 15,11 20,0"))
+}
+
+fn hole_lies_at(station: Station, toward_tip: F64) -> Place {
+  outline = Outline.parse(:hole, "{toward_tip - 2.0},0 {toward_tip},2 {toward_tip + 2.0},0")
+  place_on_ear(outline, :middle(station))?.lies_at() else panic("it misses the ear")
+}
+
+test hole_lies_at {
+  3, 7.5   => :middle(3)
+  3, 7.6   => :middle(2)
+  2, -7.4  => :middle(2)
+  2, -7.5  => :middle(3)
+  1, 20.0  => :middle(1)
+  5, -20.0 => :middle(5)
+  5, 45.0  => :middle(2)
+}
+
+test "a cut that's drawn around its 0,0 lies at its own place" (place: Place) {
+  expect place_on_ear(Outline.parse(place.kind(), "-5,0 0,10 5,0"), place)?.lies_at() == place
+}
 
 type Depth = Int where 2 <= it <= 12
 type Run = Int where 0 <= it <= 9
