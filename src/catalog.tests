@@ -221,32 +221,33 @@ table Space | text: Str {
 type Spaces = List<Space> where 1 <= it.size <= 3
 
 test "wherever a name is matched, its spaces may be typed in any way" (runs: [Spaces; 12]) {
-  gap = runs.map(run => run.map(space => space.text).join(""))
-  (family, term, owner) = ("Stuora{gap[0]}Giron", "unna{gap[1]}biehkki", "Ánte{gap[2]}Niillas")
+  spaces = runs.map(run => run.map(space => space.text).join(""))
+  (family, term, owner) =
+    ("Stuora{spaces[0]}Giron", "unna{spaces[1]}biehkki", "Ánte{spaces[2]}Niillas")
   catalog = samples.thin_catalog(
     """
       family: {family}
       cut: {term}
       same as: notch
       mark: {owner}
-      left back 3: unna{gap[3]}biehkki
+      left back 3: unna{spaces[3]}biehkki
       left back 5: unna biehkki
 
       family: Njukča
       cut: bihttá
-      same as: unna{gap[4]}biehkki{gap[5]}(Stuora Giron)
-      edge cut: unna{gap[6]}biehkki
+      same as: unna{spaces[4]}biehkki{spaces[5]}(Stuora Giron)
+      edge cut: unna{spaces[6]}biehkki
       outline: -3,0 0,5 3,0
       mark: Elle
       left back 3: unna biehkki
       left back 5: unna biehkki
 
-      family: Stuora{gap[7]}Giron
+      family: Stuora{spaces[7]}Giron
       mark: Máret
-      like: Ánte{gap[8]}Niillas (Stuora{gap[9]}Giron)
+      like: Ánte{spaces[8]}Niillas (Stuora{spaces[9]}Giron)
       remove left back 5: bihttá
       """,
-    ["Stuora{gap[10]}Giron"],
+    ["Stuora{spaces[10]}Giron"],
   )
 
   expect catalog.covered().map(position => catalog.label(position))
@@ -254,7 +255,7 @@ test "wherever a name is matched, its spaces may be typed in any way" (runs: [Sp
   expect catalog.register.describe(catalog.mark(0).cuts[0]) == "{term} at left back 3"
   expect catalog.likeness(1, 2) == :reads_alike
 
-  saw = "left back 3: unna{gap[11]}biehkki"
+  saw = "left back 3: unna{spaces[11]}biehkki"
   expect sightings.Sighting.parse([saw], [], catalog.register.vocabulary).candidates(catalog)
     == [0, 1, 2]
 }

@@ -1,4 +1,4 @@
-// Questions about what's left of a shape when others are taken away. Upright lines through every
+// Questions about what's left of a polygon when others are taken away. Upright lines through every
 // corner and crossing cut the plane into strips, and the borders cut each strip into cells. So a
 // cell is wholly inside or wholly outside each polygon.
 part of geometry

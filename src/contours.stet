@@ -1,4 +1,4 @@
-// The border of a shape that may be in several parts, for comparing it with others.
+// The border of a region that may be in several parts, for comparing it with others.
 part of geometry
 
 // Every pair of cuts is compared, and the limits of x and y tell most of them apart at once.

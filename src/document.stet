@@ -31,7 +31,7 @@ pub fn bind(title: Str, pages: [Page]) -> Html {
     <meta name='viewport' content='width=device-width, initial-scale=1'/>
     <title>{title}</title>
     {style}</head><body>
-    {drawing.shared_shapes()}
+    {drawing.ear_definition()}
     {drawn}</body></html>
 
     """

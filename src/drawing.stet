@@ -9,14 +9,14 @@ import ./places { Extent, Side }
 import ./views { View }
 
 // In the ear's units: the room between each ear and the middle of the picture, and around each ear.
-const gap = 170
+const inset = 170
 const margin = 30
 
-const picture_width = 2 * (gap + ear.length + margin)
+const picture_width = 2 * (inset + ear.length + margin)
 const picture_height = ear.width + 6 * margin
 
-// A document holds the ear's shape once, and every picture refers to it.
-pub fn shared_shapes() -> Html {
+// A document holds the ear's border once, and every picture refers to it.
+pub fn ear_definition() -> Html {
   "<svg class='shapes' width='0' height='0'><defs><polygon id='ear' points='{points(ear.border)}'/></defs></svg>"
 }
 
@@ -35,7 +35,7 @@ table initial(side: Side) -> Str {
 
 // Cuts are painted in the paper's color. The inner svg keeps that paint close to this ear.
 fn one_ear(register: Register, cuts: [NamedCut]) -> Html {
-  shapes: List<Html> = cuts.map(named => {
+  polygons: List<Html> = cuts.map(named => {
     polygon = ear.cut_out(register.term(named).outline, named.cut.spot.place)
     "<polygon points='{points(polygon)}' fill='#fff'/>"
   })
@@ -44,7 +44,7 @@ fn one_ear(register: Register, cuts: [NamedCut]) -> Html {
   (width, height) = (ear.length + 2 * margin, ear.width + 2 * margin)
   """
     <svg x='{x}' y='{y}' width='{width}' height='{height}' viewBox='{x} {y} {width} {height}'>
-    <use href='#ear' fill='#2b2521'/>{shapes}
+    <use href='#ear' fill='#2b2521'/>{polygons}
     <use href='#ear' fill='none' stroke='#2b2521' stroke-width='4' stroke-dasharray='6 20'/></svg>
     """
 }
@@ -64,13 +64,13 @@ fn ring(register: Register, named: NamedCut) -> Html {
 
 // Text that's centered on a point of one ear. Unlike the ear, it's never mirrored.
 fn caption(side: Side, at: Point, text: Str, color: Literal = "#555") -> Html {
-  "<text x='{direction(side) * (gap + at.x)}' y='{at.y + 40}' font-size='110' fill='{color}' text-anchor='middle'>{text}</text>"
+  "<text x='{direction(side) * (inset + at.x)}' y='{at.y + 40}' font-size='110' fill='{color}' text-anchor='middle'>{text}</text>"
 }
 
 // Turns what's drawn in one ear's own units into the left or the right ear.
 fn on_side(side: Side, content: Html) -> Html {
   letter = caption(side, Point(-80, 0), initial(side))
-  "<g transform='translate({direction(side) * gap} 0) scale({direction(side)} 1)'>{content}</g>{letter}"
+  "<g transform='translate({direction(side) * inset} 0) scale({direction(side)} 1)'>{content}</g>{letter}"
 }
 
 pub fn ears(

@@ -8,6 +8,6 @@ test "a cut and its ring are in their own ear, and the left ear points left" (si
 
   expect left.contains("translate(-170 0) scale(-1 1)") and left.contains("<text x='-90'")
   expect right.contains("translate(170 0) scale(1 1)")
-  shape = each("<polygon points='570,0 600,-30 630,0 600,30'", "<circle cx='600' cy='0' r='65'")
-  expect (left.contains(shape), right.contains(shape)) == (side is :left, side is :right)
+  element = each("<polygon points='570,0 600,-30 630,0 600,30'", "<circle cx='600' cy='0' r='65'")
+  expect (left.contains(element), right.contains(element)) == (side is :left, side is :right)
 }

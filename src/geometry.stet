@@ -1,4 +1,4 @@
-// Polygons on a grid. Whether shapes meet is decided in whole numbers, so that rounding can't hide
+// Polygons on a grid. Whether they meet is decided in whole numbers, so that rounding can't hide
 // the thinnest sliver. A polygon is a list of its corners, and includes its border.
 part cells, contours
 

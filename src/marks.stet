@@ -5,15 +5,12 @@ import ./ear
 import ./lineage
 import ./places { Place, Side, Spot }
 import ./problems { Location, Problem }
-import ./sameness { Look, Piece, Whereabouts }
+import ./sameness { Gap, Look, Piece, Whereabouts, Word }
 import ./traces
-import ./vocabulary { Term, Vocabulary, Word }
+import ./vocabulary { Term, Vocabulary }
 
 // A cut as it's looked up. Marks are ordered by these.
 pub data Cut { look: Look, spot: Spot }
-
-// What a cut leaves on the animal, however it was described. Marks are compared by these.
-pub data Gap { side: Side, piece: Piece }
 
 // The two ways that a cut can be taken for another: by its gap, or by its word at its spot.
 pub data Feature { gap: Gap, word: Word, spot: Spot }
@@ -41,8 +38,6 @@ pub data Register { title: Text, families: List<Text>, vocabulary: Vocabulary, m
 pub fn Cut.mirrored(self) -> Cut {
   Cut { look: @look, spot: Spot { side: @spot.side.other(), place: @spot.place } }
 }
-
-pub fn Gap.mirrored(self) -> Gap { Gap { ..self, side: @side.other() } }
 
 pub fn NamedCut.gap(self) -> Gap { Gap { side: @cut.spot.side, piece: @piece } }
 

@@ -73,7 +73,7 @@ test "an outline that bends around the ear, and takes nothing, misses it" {
     == [`f:5: "bent" misses the ear at left middle 3`]
 }
 
-test "of two cuts that look alike, `remove` takes the one that it names" {
+test "of two terms for the same cut, `remove` takes the one that it names" {
   lines = "like: M\nadd right back 3: bihttá\nremove right back 3: bihttá"
   expect child("{lines}\ncut: bihttá\nsame as: notch") == "fork at left tip, notch at right back 3"
 }

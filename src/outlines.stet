@@ -1,4 +1,4 @@
-// The shape of a cut, as a family draws it. Lengths are kept in tenths of a millimeter.
+// The outline of a cut, as a family draws it. Lengths are kept in tenths of a millimeter.
 import unicode
 import ./geometry { Point }
 import ./places { Kind }

@@ -6,25 +6,27 @@ import ./second_look
 import ./sightings
 import ./views
 
-fn are_alike(first: Outline, second: Outline) -> Bool { look_alike(Figure(first), Figure(second)) }
-
-test "outlines look alike within 1.5 mm, if they're of one kind" {
-  notch = Outline.parse(:edge, "-4,0 0,8 4,0")
-  expect are_alike(notch, Outline.parse(:edge, "5,0 0,9.5 -5,0"))
-  expect not are_alike(notch, Outline.parse(:edge, "-4,0 0,9.6 4,0"))
-  expect not are_alike(notch, Outline.parse(:edge, "-4,0 -4,8 4,8 4,0"))
-  expect not are_alike(notch, Outline.parse(:tip, "-4,0 0,8 4,0"))
+fn share_a_shape(first: Outline, second: Outline) -> Bool {
+  have_the_same_shape(Figure(first), Figure(second))
 }
 
-test "tip cuts look alike if they only differ outside the ear" {
+test "outlines have one shape within 1.5 mm, if they're of one kind" {
+  notch = Outline.parse(:edge, "-4,0 0,8 4,0")
+  expect share_a_shape(notch, Outline.parse(:edge, "5,0 0,9.5 -5,0"))
+  expect not share_a_shape(notch, Outline.parse(:edge, "-4,0 0,9.6 4,0"))
+  expect not share_a_shape(notch, Outline.parse(:edge, "-4,0 -4,8 4,8 4,0"))
+  expect not share_a_shape(notch, Outline.parse(:tip, "-4,0 0,8 4,0"))
+}
+
+test "tip cuts have one shape if they only differ outside the ear" {
   stump = Outline.parse(:tip, "-20,0 -20,10 20,10 20,0")
-  expect are_alike(stump, Outline.parse(:tip, "-50,0 -40,10 40,10 50,0"))
-  expect not are_alike(stump, Outline.parse(:tip, "-50,0 -40,14 40,14 50,0"))
+  expect share_a_shape(stump, Outline.parse(:tip, "-50,0 -40,10 40,10 50,0"))
+  expect not share_a_shape(stump, Outline.parse(:tip, "-50,0 -40,14 40,14 50,0"))
 }
 
 test "a path that runs along the edge to a notch has that notch's shape" {
   led_in = Outline.parse(:edge, "0,0 10,0 15,11 20,0")
-  expect are_alike(led_in, Outline.parse(:edge, "10,0 15,11 20,0"))
+  expect share_a_shape(led_in, Outline.parse(:edge, "10,0 15,11 20,0"))
 }
 
 fn hole_lies_at(station: Station, toward_tip: F64) -> Place {

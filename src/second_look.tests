@@ -1,6 +1,6 @@
 import ./samples
 
-const shapes = """
+const definitions = """
   {samples.hole_aside}
   tip cut: stump
   outline: -30,0 -30,36 30,36 30,0
@@ -10,7 +10,7 @@ const shapes = """
 
 // Takes a text for each mark, with commas between its cuts.
 fn parts_for(herd: [Text]) -> Text {
-  var text = "{shapes}\nfamily: F\n"
+  var text = "{definitions}\nfamily: F\n"
   for i, cuts in herd { text += "mark: M{i}\n{cuts.replace(", ", "\n")}\n" }
   sequence = samples.catalog(text)
   parts(sequence, sequence.positions()).join(", ")

@@ -3,9 +3,9 @@ part slips, proofs/slips
 
 import unicode
 import ./catalog { Catalog }
-import ./marks { Gap, Mark, NamedCut }
+import ./marks { Mark, NamedCut }
 import ./places { Place, Spot }
-import ./sameness { Piece }
+import ./sameness { Gap, Piece }
 import ./vocabulary { Vocabulary }
 
 // What a cut's name stands for. `terms` has the positions in the vocabulary of those that go by the

@@ -1,6 +1,6 @@
 import ./samples
 
-const shapes = """
+const definitions = """
   tip cut: stump
   outline: -30,0 -30,36 30,36 30,0
   tip cut: front half
@@ -25,7 +25,7 @@ const shapes = """
 // Takes lines such as "tip: fork, middle 1: hole", which are all in the left ear.
 fn traces_of(lines: Str) -> Text {
   cuts = lines.split(',').map(line => "left {line}").join("\n")
-  register = samples.register("{shapes}\nfamily: A\nmark: M\n{cuts}")
+  register = samples.register("{definitions}\nfamily: A\nmark: M\n{cuts}")
   register.marks[0].traces.map(named => register.term(named).name).join(", ")
 }
 
@@ -44,14 +44,15 @@ test traces_of {
 }
 
 test "a cut only hides those in its own ear" {
-  mark =
-    samples.register("{shapes}\nfamily: A\nmark: M\nleft tip: stump\nright middle 1: hole").marks[0]
+  mark = samples.register(
+    "{definitions}\nfamily: A\nmark: M\nleft tip: stump\nright middle 1: hole"
+  ).marks[0]
   expect mark.traces == mark.cuts
 }
 
 test "a relative's hidden cut shows once the cut around it is removed" {
   register = samples.register("""
-    {shapes}
+    {definitions}
     family: A
     mark: M
     left tip: stump

@@ -1,5 +1,6 @@
 // Finds the marks that are easily confused.
-import ./marks { Feature, Gap }
+import ./marks { Feature }
+import ./sameness { Gap }
 
 // The first of these that's true of a pair is the one that it's known by.
 pub table Likeness | pointer: Str {

@@ -1,19 +1,19 @@
 import ./places { Spot }
 
-// Each look has a word of its own here.
-fn feature(look: Int, spot: Spot) -> Feature {
+// Each term has a word of its own here, and pieces of its own.
+fn feature(term: Int, spot: Spot) -> Feature {
   Feature {
-    gap: Gap { side: spot.side, piece: 16 * look + spot.place.reading_order() },
-    word: look,
+    gap: Gap { side: spot.side, piece: 16 * term + spot.place.reading_order() },
+    word: term,
     spot,
   }
 }
 
-// Reads cuts such as "0 left tip, 1 right back 2", where the first number is the look.
+// Reads cuts such as "0 left tip, 1 right back 2", where the first number is the term.
 fn pattern(text: Str) -> List<Feature> {
   text.split(',').map(part => {
-    (look, some(spot)) = part.trim().cut(' ') else panic("no spot")
-    feature(look.to_int() else panic("bad look"), Spot.parse(spot) else panic("bad spot"))
+    (term, some(spot)) = part.trim().cut(' ') else panic("no spot")
+    feature(term.to_int() else panic("bad term"), Spot.parse(spot) else panic("bad spot"))
   })
 }
 
@@ -41,12 +41,12 @@ test "a cut that's written twice is still a single cut" {
   expect likeness_to_sample("0 left tip, 0 left tip, 1 right back 2") == :same
 }
 
-type FewLooks = Int where 0 <= it <= 2
-type TipCuts = List<(FewLooks, places.Side)> where it.size <= 4
+type FewTerms = Int where 0 <= it <= 2
+type TipCuts = List<(FewTerms, places.Side)> where it.size <= 4
 
 test "twins of every kind point to each other, and never to themselves" (drawn: List<TipCuts>) {
   patterns =
-    drawn.map(cuts => cuts.map(((look, side)) => feature(look, Spot { side, place: :tip })))
+    drawn.map(cuts => cuts.map(((term, side)) => feature(term, Spot { side, place: :tip })))
   found = find(patterns)
   for i, others in found {
     expect others.is_sorted() and others.all(j => j != i and found[j].has(i))

@@ -1,9 +1,9 @@
 // The usual ways to see only part of a mark, and the marks that then can't be told apart.
 import ./catalog { Catalog }
-import ./marks { Gap, NamedCut }
+import ./marks { NamedCut }
 import ./ordering
 import ./places { Extent, Side }
-import ./sameness { Piece }
+import ./sameness { Gap, Piece }
 
 // How much of each ear can be read.
 pub data View { left: Extent = :whole, right: Extent = :whole }

@@ -57,9 +57,9 @@ fn pictures(known: Vocabulary, terms: [Int]) -> List<Picture> {
     _ = pictured.get_or_insert(term.shape, known.pieces.of(i, term.outline.kind.usual_place))
   }
 
-  terms.group_by(i => pictured[known.terms[i].shape]).values().map(alike => Picture {
-    drawn: by_offset.first_where(i => alike.has(i)) else panic("a picture has a term"),
-    terms: alike,
+  terms.group_by(i => pictured[known.terms[i].shape]).values().map(sharing => Picture {
+    drawn: by_offset.first_where(i => sharing.has(i)) else panic("a picture has a term"),
+    terms: sharing,
   })
 }
 

@@ -2,8 +2,8 @@
 part of sameness
 
 // Gives each outline its look. `shown` has the pieces that the book shows each one taking.
-pub fn find_looks(drawn: [Outline], shapes: [Shape], shown: [Set<Piece>]) -> List<Look> {
-  rank_looks(group_looks(shapes, shown), drawn.map(ear.visibility))
+pub fn find_looks(outlines: [Outline], shapes: [Shape], shown: [Set<Piece>]) -> List<Look> {
+  rank_looks(group_looks(shapes, shown), outlines.map(ear.visibility))
 }
 
 fn group_looks(shapes: [Shape], shown: [Set<Piece>]) -> List<Size> {

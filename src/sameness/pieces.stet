@@ -1,66 +1,66 @@
-// Finds the cuts that take the same piece from an ear. Families may describe one piece by different
-// outlines, from different places, or even as different kinds of cut.
+// Finds the cuts that take the same piece from an ear, and where each piece lies.
 part of sameness
 
 // Where a piece lies. That's one place, unless the cuts that take it disagree, as two do that are
 // drawn on either side of halfway between places.
 pub type Whereabouts = List<Place> where it.size > 0
 
-// Has a placement and a number for each outline at each place, in reading order.
+// Has a placement and a piece for each term at each place, in reading order. A term is given by its
+// position in the vocabulary.
 pub type Pieces {
   placements: List<Placement?>,
-  numbers: List<Piece>,
+  pieces: List<Piece>,
   whereabouts: Map<Piece, List<Place>>,
 }
 
-pub fn Pieces.new(shapes: [Outline]) -> Pieces {
+pub fn Pieces.new(outlines: [Outline]) -> Pieces {
   // Each outline is tried at each place, against every other.
-  claim every i in 0..shapes.size * all_places.size {
+  claim every i in 0..outlines.size * all_places.size {
     every j in 0..i {
-      if take_the_same(placement(shapes, i), placement(shapes, j)) {
-        result.numbers[i] == result.numbers[j]
+      if take_the_same_piece(placement(outlines, i), placement(outlines, j)) {
+        result.pieces[i] == result.pieces[j]
       }
     }
   }
 
-  placements = List.filled_by(shapes.size * all_places.size, i => placement(shapes, i))
-  numbers = grouping.by_likeness(placements, take_the_same)
-  whereabouts = locate(placements, numbers)
-  Pieces { placements, numbers, whereabouts }
+  placements = List.filled_by(outlines.size * all_places.size, i => placement(outlines, i))
+  pieces = grouping.by_likeness(placements, take_the_same_piece)
+  whereabouts = locate(placements, pieces)
+  Pieces { placements, pieces, whereabouts }
 }
 
-fn locate(placements: [Placement?], numbers: [Piece]) -> Map<Piece, List<Place>> {
+fn locate(placements: [Placement?], pieces: [Piece]) -> Map<Piece, List<Place>> {
   var found = Map<Piece, List<Place>>()
   for i, each in placements {
     if each is some(placed) {
-      found.get_or_insert(numbers[i], []).push_unique(placed.lies_at())
+      found.get_or_insert(pieces[i], []).push_unique(placed.lies_at())
     }
   }
 
   found
 }
 
-pub spec fn Pieces.gives(self, shape: Int, place: Place, piece: Piece) -> Bool {
+pub spec fn Pieces.gives(self, term: Int, place: Place, piece: Piece) -> Bool {
   opaque
-  @of(shape, place) returns _ and @of(shape, place) == piece
+  @of(term, place) returns _ and @of(term, place) == piece
 }
 
-pub fn Pieces.of(self, shape: Int, place: Place) -> Piece { @numbers[index_of(shape, place)] }
+pub fn Pieces.of(self, term: Int, place: Place) -> Piece { @pieces[index_of(term, place)] }
 
-// The corners of the skin that one outline takes. It's none if that misses the ear.
-pub fn Pieces.corners(self, shape: Int, place: Place) -> List<Point>? {
-  @placements[index_of(shape, place)]?.corners()
+// The corners of the skin that one term takes. It's none if that misses the ear.
+pub fn Pieces.corners(self, term: Int, place: Place) -> List<Point>? {
+  @placements[index_of(term, place)]?.corners()
 }
 
-fn index_of(shape: Int, place: Place) -> Int { shape * all_places.size + place.reading_order() }
+fn index_of(term: Int, place: Place) -> Int { term * all_places.size + place.reading_order() }
 
 // It's none for the piece of a cut that misses the ear.
 pub fn Pieces.lies_at(self, piece: Piece) -> Whereabouts? {
   Whereabouts.of(try @whereabouts.get(piece))
 }
 
-fn placement(shapes: [Outline], index: Int) -> Placement? {
-  place_on_ear(shapes[index / all_places.size], all_places[index % all_places.size])
+fn placement(outlines: [Outline], index: Int) -> Placement? {
+  place_on_ear(outlines[index / all_places.size], all_places[index % all_places.size])
 }
 
 // A cut at one place: its outline, and the skin that it takes there. `on_ear` repeats the first of
@@ -79,8 +79,7 @@ fn Placement.corners(self) -> List<Point> { @on_ear.corners() }
 
 fn Placement.lies_at(self) -> Place { ear.nearest_place(@on_ear, @place) }
 
-// Whether two cuts would leave an ear looking the same.
-fn take_the_same(first: Placement?, second: Placement?) -> Bool {
+fn take_the_same_piece(first: Placement?, second: Placement?) -> Bool {
   first is some(one)
     and second is some(other)
     and if one.place == other.place {

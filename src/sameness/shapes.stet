@@ -2,12 +2,12 @@
 part of sameness
 
 // Gives each outline its shape.
-pub fn find_shapes(drawn: [Outline]) -> List<Shape> {
-  grouping.by_likeness(drawn.map(outline => Figure(outline)), look_alike)
+pub fn find_shapes(outlines: [Outline]) -> List<Shape> {
+  grouping.by_likeness(outlines.map(outline => Figure(outline)), have_the_same_shape)
 }
 
 // An outline, and what a herder would know it by. The ear narrows to a point, so a tip cut is known
-// by its piece, if it takes one. Any other is known by its shape, wherever that is along the ear.
+// by the skin that it takes, if any. Any other is known by its outline, once that's centered.
 pub type Figure { kind: Kind, outline: Contour, known_by: Contour? }
 
 pub fn Figure.new(outline: Outline) -> Figure {
@@ -22,8 +22,7 @@ pub fn Figure.new(outline: Outline) -> Figure {
   }
 }
 
-// Whether two outlines have the same shape, so that a herder would look them up as one cut.
-pub fn look_alike(first: Figure, second: Figure) -> Bool {
+pub fn have_the_same_shape(first: Figure, second: Figure) -> Bool {
   if first.kind != second.kind { return false }
   are_close(first.outline, second.outline) or match (first.known_by, second.known_by) {
     (some(one), some(other)) => are_close(one, other)
