@@ -146,9 +146,9 @@ fn Register.new(description: Description) -> Register {
     every mark in result.marks { traces.stand_for(mark.traces, mark.cuts) }
   }
 
-  terms = Vocabulary(description)
+  vocabulary = Vocabulary(description)
   relatives = find_relatives(description)
-  cuts = work_out_cuts(description.marks, relatives, terms)
+  cuts = work_out_cuts(description.marks, relatives, vocabulary)
   marks = List.filled_by(description.marks.size, i => {
     MarkEntry { owner, family, notes, .. } = description.marks[i]
     Mark {
@@ -157,7 +157,7 @@ fn Register.new(description: Description) -> Register {
       family,
       relative: relatives[i],
       cuts: cuts[i],
-      traces: traces.of(cuts[i], terms),
+      traces: traces.of(cuts[i], vocabulary),
       notes,
     }
   })
@@ -165,17 +165,17 @@ fn Register.new(description: Description) -> Register {
   Register {
     title: description.title else "Reindeer earmarks",
     families: description.families,
-    vocabulary: terms,
+    vocabulary,
     marks,
   }
 }
 
-spec fn match_their_terms(cuts: [NamedCut], terms: Vocabulary) -> Bool {
+spec fn match_their_terms(cuts: [NamedCut], vocabulary: Vocabulary) -> Bool {
   every named in cuts {
-    terms.terms.get(named.term)?.look == named.cut.look
-      and terms.terms.get(named.term)?.word == named.word
-      and terms.pieces.gives(named.term, named.cut.spot.place, named.piece)
-      and terms.pieces.lies_at(named.piece) == named.lies_at
+    vocabulary.terms.get(named.term)?.look == named.cut.look
+      and vocabulary.terms.get(named.term)?.word == named.word
+      and vocabulary.pieces.gives(named.term, named.cut.spot.place, named.piece)
+      and vocabulary.pieces.lies_at(named.piece) == named.lies_at
   }
 }
 
@@ -185,15 +185,15 @@ spec fn lie_alike(cuts: [NamedCut], others: [NamedCut]) -> Bool {
   }
 }
 
-spec fn keep_skin_attached(cuts: [NamedCut], terms: Vocabulary) -> Bool {
+spec fn keep_skin_attached(cuts: [NamedCut], vocabulary: Vocabulary) -> Bool {
   every named in cuts {
-    leaves_nothing_loose(terms, named.term, named.cut.spot.place)
+    leaves_nothing_loose(vocabulary, named.term, named.cut.spot.place)
   }
 }
 
-spec fn leaves_nothing_loose(terms: Vocabulary, index: Int, place: Place) -> Bool {
+spec fn leaves_nothing_loose(vocabulary: Vocabulary, index: Int, place: Place) -> Bool {
   opaque
-  term = terms.terms.get(index) else return false
+  term = vocabulary.terms.get(index) else return false
   ear.cuts_across(term.outline, place) returns _ and not ear.cuts_across(term.outline, place)
 }
 
@@ -251,7 +251,7 @@ fn find_relatives(description: Description) -> List<Relative?> {
 fn work_out_cuts(
   entries: [MarkEntry],
   relatives: [Relative?],
-  terms: Vocabulary,
+  vocabulary: Vocabulary,
 ) -> Map<Int, List<NamedCut>> {
   claim if succeeds {
     every i in 0..entries.size { result.has(i) }
@@ -263,14 +263,14 @@ fn work_out_cuts(
 
   claim if succeeds {
     every _, cuts in result {
-      match_their_terms(cuts, terms) and keep_skin_attached(cuts, terms)
+      match_their_terms(cuts, vocabulary) and keep_skin_attached(cuts, vocabulary)
     }
   }
 
   var done = Map<Int, List<NamedCut>>(), found = List<Problem>()
   for i in lineage.parents_first(relatives.map(relative => relative?.mark)) {
-    invariant every _, cuts in done { match_their_terms(cuts, terms) }
-    invariant every _, cuts in done { keep_skin_attached(cuts, terms) }
+    invariant every _, cuts in done { match_their_terms(cuts, vocabulary) }
+    invariant every _, cuts in done { keep_skin_attached(cuts, vocabulary) }
     invariant every j, _ in done { 0 <= j < entries.size and j < relatives.size }
     invariant not found.is_empty()
       or every j, cuts in done { is_worked_out(cuts, entries[j], relatives[j], done) }
@@ -278,7 +278,7 @@ fn work_out_cuts(
     if done.has(i) { panic("a mark comes once in its family tree") }
     var cuts = List<NamedCut>()
     if relatives[i] is some(relative) { cuts = inherit(done[relative.mark], relative.is_mirrored) }
-    found += take_steps(edit cuts, entries[i], terms)
+    found += take_steps(edit cuts, entries[i], vocabulary)
     done[i] = cuts
   }
 
@@ -311,9 +311,13 @@ spec fn is_worked_out(
 }
 
 // Returns what was wrong with the steps that couldn't be taken.
-fn take_steps(edit cuts: List<NamedCut>, entry: MarkEntry, terms: Vocabulary) -> List<Problem> {
-  claim if match_their_terms(old cuts, terms) { match_their_terms(cuts, terms) }
-  claim if keep_skin_attached(old cuts, terms) { keep_skin_attached(cuts, terms) }
+fn take_steps(
+  edit cuts: List<NamedCut>,
+  entry: MarkEntry,
+  vocabulary: Vocabulary,
+) -> List<Problem> {
+  claim if match_their_terms(old cuts, vocabulary) { match_their_terms(cuts, vocabulary) }
+  claim if keep_skin_attached(old cuts, vocabulary) { keep_skin_attached(cuts, vocabulary) }
   claim if result.is_empty() { has_written_cuts(cuts, entry.steps) }
   claim every named: NamedCut {
     entry.steps.any(step => step.spot == named.cut.spot) or cuts.has(named) == (old cuts).has(named)
@@ -321,7 +325,7 @@ fn take_steps(edit cuts: List<NamedCut>, entry: MarkEntry, terms: Vocabulary) ->
 
   var found = List<Problem>()
   for step in entry.steps {
-    apply(edit cuts, step, name_cut(step, entry.family, terms)) catch problem {
+    apply(edit cuts, step, name_cut(step, entry.family, vocabulary)) catch problem {
       found.push(problem)
     }
   }
@@ -329,30 +333,30 @@ fn take_steps(edit cuts: List<NamedCut>, entry: MarkEntry, terms: Vocabulary) ->
   found
 }
 
-fn name_cut(step: Step, family: Int, terms: Vocabulary) -> NamedCut {
+fn name_cut(step: Step, family: Int, vocabulary: Vocabulary) -> NamedCut {
   claim if succeeds { result.cut.spot == step.spot }
-  claim if succeeds { result.term == terms.find(step.term, family) }
-  claim if succeeds { result.cut.look == terms.terms[result.term].look }
-  claim if succeeds { result.word == terms.terms[result.term].word }
+  claim if succeeds { result.term == vocabulary.find(step.term, family) }
+  claim if succeeds { result.cut.look == vocabulary.terms[result.term].look }
+  claim if succeeds { result.word == vocabulary.terms[result.term].word }
   claim if succeeds {
-    terms.pieces.gives(result.term, step.spot.place, result.piece)
+    vocabulary.pieces.gives(result.term, step.spot.place, result.piece)
   }
 
-  claim if succeeds { terms.pieces.lies_at(result.piece) == result.lies_at }
+  claim if succeeds { vocabulary.pieces.lies_at(result.piece) == result.lies_at }
   claim if succeeds and step.verb is not :remove {
-    leaves_nothing_loose(terms, result.term, step.spot.place)
+    leaves_nothing_loose(vocabulary, result.term, step.spot.place)
   }
 
-  index = terms.find(step.term, family)
-  term = terms.terms[index]
+  index = vocabulary.find(step.term, family)
+  term = vocabulary.terms[index]
   if term.outline.kind != step.spot.place.kind() {
     fail step.term.at.problem(
       "\"{term.name}\" is {term.outline.kind.noun}, so it can't go at {step.spot}"
     )
   }
 
-  piece = terms.pieces.of(index, step.spot.place)
-  lies_at = terms.pieces.lies_at(piece)
+  piece = vocabulary.pieces.of(index, step.spot.place)
+  lies_at = vocabulary.pieces.lies_at(piece)
     else fail step.term.at.problem("\"{term.name}\" misses the ear at {step.spot}")
 
   // `remove` may name a cut by a term that's drawn a little differently, and cuts nothing itself.

@@ -52,26 +52,25 @@ fn without_repeats(all: [Section], shown: [Int]) -> List<Section> {
 }
 
 // `fitting` has the marks of the usual answer.
-pub fn find(sighting: Sighting, sequence: Catalog, fitting: [Int]) -> Near {
+pub fn find(sighting: Sighting, catalog: Catalog, fitting: [Int]) -> Near {
   // No mark is shown twice.
   claim are_apart(result.sections, fitting)
 
   // After one slip the real owner is shown, and no mark is shown that a slip doesn't explain.
-  claim every position in 0..sequence.order.size {
+  claim every position in 0..catalog.order.size {
     lists(result.sections, position)
-      == (not fitting.has(position) and any slip in sighting.slips() {
-        sighting.is_true_but_for(slip, sequence.mark(position))
-      })
+      == (not fitting.has(position)
+        and any slip in sighting.slips() { sighting.is_true_but_for(slip, catalog.mark(position)) })
   }
 
   all = sighting.slips().map(slip => {
-    Section { heading: slip.heading(), positions: sighting.candidates_after(slip, sequence) }
+    Section { heading: slip.heading(), positions: sighting.candidates_after(slip, catalog) }
   })
 
   sections = without_repeats(all, fitting)
   var closing = List<Text>()
   if sections.is_empty() { closing.push("No other mark is near.") }
-  parts = second_look.parts(sequence, fitting + sections.flat_map(section => section.positions))
+  parts = second_look.parts(catalog, fitting + sections.flat_map(section => section.positions))
   if not parts.is_empty() { closing.push("Look again at {parts.join(", ")}.") }
   Near { sections, closing }
 }

@@ -2,10 +2,10 @@ import ./places { Spot }
 import ./samples
 
 // Every position that `--near` prints, in order.
-fn shown(sequence: Catalog, saw: [Text], clear: [Text]) -> List<Int> {
-  sighting = Sighting.parse(saw, clear, sequence.register.vocabulary)
-  fitting = sighting.candidates(sequence)
-  fitting + find(sighting, sequence, fitting).sections.flat_map(section => section.positions)
+fn shown(catalog: Catalog, saw: [Text], clear: [Text]) -> List<Int> {
+  sighting = Sighting.parse(saw, clear, catalog.register.vocabulary)
+  fitting = sighting.candidates(catalog)
+  fitting + find(sighting, catalog, fitting).sections.flat_map(section => section.positions)
 }
 
 type Spots = List<Spot> where 1 <= it.size <= 5
@@ -24,7 +24,7 @@ test "after one slip about a place, the real owner is shown, and no mark twice" 
   stray: Spot,
   is_torn: Bool,
 ) {
-  sequence = samples.catalog(samples.with_cuts_at(herd.map(spots => spots)))
+  catalog = samples.catalog(samples.with_cuts_at(herd.map(spots => spots)))
   var clear = places.all_spots.filter(spot => {
     not is_torn or spot == herd[0][0] or places.Extent.inner.has(spot.place)
   })
@@ -42,15 +42,15 @@ test "after one slip about a place, the real owner is shown, and no mark twice" 
     :imagine => saw.push(sight_of(stray, stray))
   }
 
-  found = shown(sequence, saw, clear.map(spot => "{spot}"))
-  expect found.has(sequence.position_of(0))
+  found = shown(catalog, saw, clear.map(spot => "{spot}"))
+  expect found.has(catalog.position_of(0))
   expect Set.of(found).size == found.size
 }
 
 test "after one slip about the notches in an edge, the real owner is shown" {
   count = each(1..=5)
   (edge, other_edge) = each(("front", "back"), ("back", "front"))
-  sequence = samples.catalog(samples.with_cuts_at([places.region("left {edge}")[..count]]))
+  catalog = samples.catalog(samples.with_cuts_at([places.region("left {edge}")[..count]]))
   saw: List<Text> = match each(Misreading.all) {
     :misplace => ["{count} left {other_edge}: notch"]
     :exchange => ["{count} right {edge}: notch"]
@@ -59,9 +59,9 @@ test "after one slip about the notches in an edge, the real owner is shown" {
     :imagine => ["{count + 1} left {edge}: notch"]
   }
 
-  expect Sighting.parse(saw, ["left", "right"], sequence.register.vocabulary).candidates(sequence)
+  expect Sighting.parse(saw, ["left", "right"], catalog.register.vocabulary).candidates(catalog)
     == []
-  expect shown(sequence, saw, ["left", "right"]) == [0]
+  expect shown(catalog, saw, ["left", "right"]) == [0]
 }
 
 // A cut in an edge of the left ear, and whether the one who sees it gives it a name.
@@ -101,8 +101,8 @@ fn tally(cuts: [EdgeCut], is_counted: Bool) -> List<Text> {
 
 fn expect_owner_once(cuts: [EdgeCut], saw: [Text]) {
   lines = cuts.map(cut => "{cut.spot()}: {cut.term()}")
-  sequence = samples.catalog("family: F\nmark: A\n{lines.join("\n")}")
-  expect shown(sequence, saw, ["left"]) == [0]
+  catalog = samples.catalog("family: F\nmark: A\n{lines.join("\n")}")
+  expect shown(catalog, saw, ["left"]) == [0]
 }
 
 test "the owner is shown if a cut with the wrong edge or name has its own --saw" (drawn: EdgeCuts) {

@@ -120,22 +120,22 @@ test "a stroke that grazes the edge is one cut, however far it goes on" {
 // Expects two lines to be one cut, and nothing that's seen of the left ear to tell them apart. It
 // may be seen at each of `lying_at`, by either name.
 fn expect_treated_alike(definitions: Str, lines: [Text; 2], lying_at: [Text]) {
-  sequence = samples.catalog(
+  catalog = samples.catalog(
     "{definitions}\nfamily: A\nmark: One\nleft {lines[0]}\nmark: Two\nleft {lines[1]}"
   )
 
-  expect sequence.likeness(0, 1) == :same
-  for left in places.Extent.all { expect views.View { left }.groups(sequence) == [[0, 1]] }
-  expect second_look.parts(sequence, [0, 1]) == []
+  expect catalog.likeness(0, 1) == :same
+  for left in places.Extent.all { expect views.View { left }.groups(catalog) == [[0, 1]] }
+  expect second_look.parts(catalog, [0, 1]) == []
 
-  terms = sequence.register.vocabulary
+  vocabulary = catalog.register.vocabulary
   for place in places.all_places {
-    fitting = sightings.Sighting.parse([], ["left {place}"], terms).candidates(sequence)
+    fitting = sightings.Sighting.parse([], ["left {place}"], vocabulary).candidates(catalog)
     expect fitting.size != 1
     for name in ["one", "other", "?"] {
-      seen = sightings.Sighting.parse(["1 left {place}: {name}"], ["left"], terms)
-      expect seen.candidates(sequence).size != 1
-      if lying_at.has("{place}") { expect seen.candidates(sequence) == [0, 1] }
+      seen = sightings.Sighting.parse(["1 left {place}: {name}"], ["left"], vocabulary)
+      expect seen.candidates(catalog).size != 1
+      if lying_at.has("{place}") { expect seen.candidates(catalog) == [0, 1] }
     }
   }
 }

@@ -16,20 +16,20 @@ fn pieces_in(mark: Mark, region: [Spot]) -> List<Piece> {
 }
 
 // The most marks that a look at this part could leave to choose from.
-fn largest_group(sequence: Catalog, positions: [Int], region: [Spot]) -> Int {
+fn largest_group(catalog: Catalog, positions: [Int], region: [Spot]) -> Int {
   var sizes = Map<List<Piece>, Int>()
-  for position in positions { sizes.increment(pieces_in(sequence.mark(position), region)) }
+  for position in positions { sizes.increment(pieces_in(catalog.mark(position), region)) }
   sizes.values().max() else 0
 }
 
 // The names of the parts where these marks differ, such as "left back", with the most telling
 // first.
-pub fn parts(sequence: Catalog, positions: [Int]) -> List<Text> {
+pub fn parts(catalog: Catalog, positions: [Int]) -> List<Text> {
   var telling = List<(Text, Int)>()
   for side in Side.all {
     for line in ["tip", "front", "back", "middle"] {
       name = "{side.name} {line}"
-      largest = largest_group(sequence, positions, places.region(name))
+      largest = largest_group(catalog, positions, places.region(name))
       if largest < positions.size { telling.push((name, largest)) }
     }
   }

@@ -12,8 +12,8 @@ const definitions = """
 fn parts_for(herd: [Text]) -> Text {
   var text = "{definitions}\nfamily: F\n"
   for i, cuts in herd { text += "mark: M{i}\n{cuts.replace(", ", "\n")}\n" }
-  sequence = samples.catalog(text)
-  parts(sequence, sequence.positions()).join(", ")
+  catalog = samples.catalog(text)
+  parts(catalog, catalog.positions()).join(", ")
 }
 
 test parts_for {

@@ -38,22 +38,22 @@ fn parse_region(text: Str) -> List<Spot> {
 // What `?` stands for.
 fn Meaning.any_cut() -> Meaning { Meaning { terms: [], alike: none, pieces: Set() } }
 
-fn parse_meaning(name: Str, terms: Vocabulary) -> Meaning {
+fn parse_meaning(name: Str, vocabulary: Vocabulary) -> Meaning {
   if unicode.trim(name) == "?" { return Meaning.any_cut() }
-  found = terms.find_all(name)
+  found = vocabulary.find_all(name)
   if found.is_empty() {
     fail BadSighting { message: "there's no cut named \"{unicode.trim(name)}\"" }
   }
 
   taken = found.flat_map(term => {
-    places.all_places.map(place => (place, terms.pieces.of(term, place)))
+    places.all_places.map(place => (place, vocabulary.pieces.of(term, place)))
   })
 
-  shapes = found.map(term => terms.terms[term].shape)
+  shapes = found.map(term => vocabulary.terms[term].shape)
   var alike = Set<Piece>()
-  for index, term in terms.terms {
+  for index, term in vocabulary.terms {
     if shapes.has(term.shape) {
-      alike.extend(places.all_places.map(place => terms.pieces.of(index, place)))
+      alike.extend(places.all_places.map(place => vocabulary.pieces.of(index, place)))
     }
   }
 
@@ -77,14 +77,14 @@ fn is_number(word: Str) -> Bool {
     and word.bytes.all(byte => byte is '0'..='9' | '+' | '-' | '.')
 }
 
-fn parse_glimpse(text: Str, terms: Vocabulary) -> Glimpse {
+fn parse_glimpse(text: Str, vocabulary: Vocabulary) -> Glimpse {
   (start, some(name)) = text.cut(':')
     else fail BadSighting { message: "expected \"PLACE: CUT\", but got \"{text}\"" }
   (count, region) = parse_count(start)
   Glimpse {
     typed: text,
     count,
-    meaning: Frozen.of(parse_meaning(name, terms)),
+    meaning: Frozen.of(parse_meaning(name, vocabulary)),
     spots: parse_region(region),
   }
 }
@@ -113,9 +113,9 @@ fn each_once(given: [Glimpse]) -> List<Glimpse> {
 }
 
 // `saw` has texts such as "left back: biehkki" or "2 left: ?", and `clear` such as "right".
-pub fn Sighting.parse(saw: [Text], clear: [Text], terms: Vocabulary) -> Sighting {
+pub fn Sighting.parse(saw: [Text], clear: [Text], vocabulary: Vocabulary) -> Sighting {
   Sighting {
-    glimpses: each_once(saw.map(text => parse_glimpse(text, terms))),
+    glimpses: each_once(saw.map(text => parse_glimpse(text, vocabulary))),
     clear: clear.flat_map(text => parse_region(text)),
   }
 }
@@ -309,13 +309,13 @@ pub proof fn a_right_count_keeps_the_owner(report: Sighting, owner: Mark, in_vie
 }
 
 // The positions of the marks that the animal could have.
-pub fn Sighting.candidates(self, sequence: Catalog) -> List<Int> {
+pub fn Sighting.candidates(self, catalog: Catalog) -> List<Int> {
   // The real owner is never ruled out, and a mark that the sighting contradicts always is.
-  claim every position in 0..sequence.order.size {
-    result.has(position) == @is_true_of(sequence.mark(position), none)
+  claim every position in 0..catalog.order.size {
+    result.has(position) == @is_true_of(catalog.mark(position), none)
   }
 
   claim result.strictly_sorted((a, b) => a < b)
 
-  sequence.positions().filter(position => @fits(sequence.mark(position)))
+  catalog.positions().filter(position => @fits(catalog.mark(position)))
 }

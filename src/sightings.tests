@@ -23,12 +23,12 @@ const herd = """
 fn owners(saw: [Text], clear: [Text]) -> Text { owners_in(herd, saw, clear) }
 
 fn owners_in(text: Str, saw: [Text], clear: [Text]) -> Text {
-  sequence = samples.catalog(text)
-  sighting = Sighting.parse(saw, clear, sequence.register.vocabulary) catch bad {
+  catalog = samples.catalog(text)
+  sighting = Sighting.parse(saw, clear, catalog.register.vocabulary) catch bad {
     return bad.message
   }
 
-  sighting.candidates(sequence).map(position => sequence.mark(position).owner).sorted().join("")
+  sighting.candidates(catalog).map(position => catalog.mark(position).owner).sorted().join("")
 }
 
 test owners {
@@ -153,12 +153,12 @@ test "however much is hidden, the real owner is found" (
 ) {
   spots = others + [first]
   clear = shown + [first]
-  sequence = samples.catalog(samples.with_cuts_at([spots]))
+  catalog = samples.catalog(samples.with_cuts_at([spots]))
   saw = spots
     .filter(spot => clear.has(spot))
     .map(spot => "{spot}: {samples.usual_term(spot.place.kind())}")
-  sighting = Sighting.parse(saw, clear.map(spot => "{spot}"), sequence.register.vocabulary)
-  expect sighting.candidates(sequence) == [0]
+  sighting = Sighting.parse(saw, clear.map(spot => "{spot}"), catalog.register.vocabulary)
+  expect sighting.candidates(catalog) == [0]
 }
 
 // Each part that has cuts in view is counted by itself, or with the whole ear, named or not.
@@ -171,7 +171,7 @@ test "whatever is rightly counted, the real owner is found" (
 ) {
   spots = others.first_items(8) + [first]
   clear = shown + spots.filter(spot => places.Extent.inner.has(spot.place))
-  sequence = samples.catalog(samples.with_cuts_at([spots]))
+  catalog = samples.catalog(samples.with_cuts_at([spots]))
   in_view = Set.of(spots.filter(spot => clear.has(spot))).keys()
   saw = in_view
     .group_by(spot => {
@@ -179,8 +179,8 @@ test "whatever is rightly counted, the real owner is found" (
       "{region}: {if is_named { samples.usual_term(spot.place.kind()) } else { "?" }}"
     })
     .map((words, cuts) => "{cuts.size} {words}")
-  sighting = Sighting.parse(saw, clear.map(spot => "{spot}"), sequence.register.vocabulary)
-  expect sighting.candidates(sequence) == [0]
+  sighting = Sighting.parse(saw, clear.map(spot => "{spot}"), catalog.register.vocabulary)
+  expect sighting.candidates(catalog) == [0]
 }
 
 // Square-cornered cuts, in steps of 2 mm, that are close enough to cover each other in every way.
@@ -198,10 +198,10 @@ fn Slot.outline(self, least: Int) -> Text {
 
 // Whether the first mark is found by someone who saw all that the second has, and is in its group.
 fn is_taken_for_the_second(text: Str, saw: [Text]) -> (Bool, Bool) {
-  sequence = samples.catalog(text)
-  sighting = Sighting.parse(saw, ["left"], sequence.register.vocabulary)
-  groups = views.View { right: :nothing }.groups(sequence)
-  (sighting.candidates(sequence).has(sequence.position_of(0)), groups.size == 1)
+  catalog = samples.catalog(text)
+  sighting = Sighting.parse(saw, ["left"], catalog.register.vocabulary)
+  groups = views.View { right: :nothing }.groups(catalog)
+  (sighting.candidates(catalog).has(catalog.position_of(0)), groups.size == 1)
 }
 
 test "a hole is expected just if it takes skin that the tip cuts leave" (
@@ -255,14 +255,14 @@ test "a cut that leaves no trace may still be named" {
 
 // The owners that fit after each slip whose heading has these words, with a bar between slips.
 fn owners_if(text: Str, words: Str, saw: [Text], clear: [Text]) -> Text {
-  sequence = samples.catalog(text)
-  terms = sequence.register.vocabulary
-  sighting = Sighting.parse(saw, clear, terms)
+  catalog = samples.catalog(text)
+  vocabulary = catalog.register.vocabulary
+  sighting = Sighting.parse(saw, clear, vocabulary)
   sighting.slips()
     .filter(slip => slip.heading().contains(words))
     .map(slip => {
-      found = sighting.candidates_after(slip, sequence)
-      found.map(position => sequence.mark(position).owner).sorted().join("")
+      found = sighting.candidates_after(slip, catalog)
+      found.map(position => catalog.mark(position).owner).sorted().join("")
     })
     .join("|")
 }

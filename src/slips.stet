@@ -100,24 +100,23 @@ pub spec fn Sighting.is_true_but_for(self, slip: Slip, mark: Mark) -> Bool {
 }
 
 // The positions of the marks that the animal could have, if this was the only slip.
-pub fn Sighting.candidates_after(self, slip: Slip, sequence: Catalog) -> List<Int> {
+pub fn Sighting.candidates_after(self, slip: Slip, catalog: Catalog) -> List<Int> {
   claim result.strictly_sorted((a, b) => a < b)
-  claim every position in 0..sequence.order.size {
-    result.has(position) == @is_true_but_for(slip, sequence.mark(position))
+  claim every position in 0..catalog.order.size {
+    result.has(position) == @is_true_but_for(slip, catalog.mark(position))
   }
 
   match slip {
     :misplaced(seen) => {
       moves = seen.moves().map(moved => @replacing(seen, moved))
-      sequence.positions()
-        .filter(position => moves.any(moved => moved.fits(sequence.mark(position))))
+      catalog.positions().filter(position => moves.any(moved => moved.fits(catalog.mark(position))))
     }
-    :exchanged => @exchanged().candidates(sequence)
-    :misnamed(seen, meaning) => @replacing(seen, [Glimpse { ..seen, meaning }]).candidates(sequence)
-    :missed => sequence.positions().filter(position => {
-      mark = sequence.mark(position)
+    :exchanged => @exchanged().candidates(catalog)
+    :misnamed(seen, meaning) => @replacing(seen, [Glimpse { ..seen, meaning }]).candidates(catalog)
+    :missed => catalog.positions().filter(position => {
+      mark = catalog.mark(position)
       mark.cuts.any(named => @fits(mark, missed: named.gap()))
     })
-    :miscounted(seen) => @replacing(seen, seen.less_one()).candidates(sequence)
+    :miscounted(seen) => @replacing(seen, seen.less_one()).candidates(catalog)
   }
 }

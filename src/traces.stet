@@ -9,14 +9,14 @@ fn may_hide(other: NamedCut, named: NamedCut) -> Bool {
     and (other.piece != named.piece or other.area != named.area)
 }
 
-fn cutting(named: NamedCut, terms: Vocabulary) -> Cutting {
-  Cutting { outline: terms.terms[named.term].outline, place: named.cut.spot.place }
+fn cutting(named: NamedCut, vocabulary: Vocabulary) -> Cutting {
+  Cutting { outline: vocabulary.terms[named.term].outline, place: named.cut.spot.place }
 }
 
-fn is_hidden(named: NamedCut, others: [NamedCut], terms: Vocabulary) -> Bool {
+fn is_hidden(named: NamedCut, others: [NamedCut], vocabulary: Vocabulary) -> Bool {
   covers = others.filter(other => may_hide(other, named))
   not covers.is_empty()
-    and ear.is_covered(cutting(named, terms), covers.map(other => cutting(other, terms)))
+    and ear.is_covered(cutting(named, vocabulary), covers.map(other => cutting(other, vocabulary)))
 }
 
 // Nobody is expected to see a cut that the mark doesn't have, and no cut ear passes for uncut.
@@ -26,7 +26,7 @@ pub spec fn stand_for(traces: [NamedCut], cuts: [NamedCut]) -> Bool {
   }
 }
 
-pub fn of(cuts: [NamedCut], terms: Vocabulary) -> List<NamedCut> {
+pub fn of(cuts: [NamedCut], vocabulary: Vocabulary) -> List<NamedCut> {
   claim stand_for(result, cuts)
 
   // Cuts may hide each other, as a whole does its two halves. So the smallest are dropped first,
@@ -35,7 +35,7 @@ pub fn of(cuts: [NamedCut], terms: Vocabulary) -> List<NamedCut> {
   for named in copy kept {
     invariant stand_for(kept, cuts)
 
-    if is_hidden(named, kept, terms) { kept.retain(other => other != named) }
+    if is_hidden(named, kept, vocabulary) { kept.retain(other => other != named) }
   }
 
   cuts.filter(named => kept.has(named))

@@ -96,41 +96,41 @@ proof fn keys_agree_on(
   claim a.has(letter(gap)) == b.has(letter(gap))
 }
 
-fn View.keys(self, sequence: Catalog) -> List<Key> {
-  claim result.size == sequence.order.size
+fn View.keys(self, catalog: Catalog) -> List<Key> {
+  claim result.size == catalog.order.size
   claim every a in 0..result.size {
     every b in 0..result.size {
-      (result[a] == result[b]) == @confuses(sequence.mark(a).traces, sequence.mark(b).traces)
+      (result[a] == result[b]) == @confuses(catalog.mark(a).traces, catalog.mark(b).traces)
     }
   }
 
-  keys = List.filled_by(sequence.order.size, position => @key(sequence.mark(position).traces))
+  keys = List.filled_by(catalog.order.size, position => @key(catalog.mark(position).traces))
   prove every a in 0..keys.size {
     every b in 0..keys.size {
-      (keys[a] == keys[b]) == @confuses(sequence.mark(a).traces, sequence.mark(b).traces)
+      (keys[a] == keys[b]) == @confuses(catalog.mark(a).traces, catalog.mark(b).traces)
     }
   } by {
-    keys_tell_apart(self, keys[a], sequence.mark(a).traces, keys[b], sequence.mark(b).traces)
+    keys_tell_apart(self, keys[a], catalog.mark(a).traces, keys[b], catalog.mark(b).traces)
   }
 
   keys
 }
 
 // For each of these marks, those that aren't covered and look the same as it in this view.
-pub fn View.left_out_like(self, sequence: Catalog, shown: [Int]) -> List<List<Int>> {
-  require every position in shown { 0 <= position < sequence.order.size }
+pub fn View.left_out_like(self, catalog: Catalog, shown: [Int]) -> List<List<Int>> {
+  require every position in shown { 0 <= position < catalog.order.size }
   claim result.size == shown.size
   claim every i, others in result {
     others.strictly_sorted((a, b) => a < b) and every other: Int {
       others.has(other)
-        == (0 <= other < sequence.order.size
-          and not sequence.covers(other)
-          and @confuses(sequence.mark(shown[i]).traces, sequence.mark(other).traces))
+        == (0 <= other < catalog.order.size
+          and not catalog.covers(other)
+          and @confuses(catalog.mark(shown[i]).traces, catalog.mark(other).traces))
     }
   }
 
-  keys = @keys(sequence)
-  left_out = sequence.positions().filter(position => not sequence.covers(position))
+  keys = @keys(catalog)
+  left_out = catalog.positions().filter(position => not catalog.covers(position))
   shown.map(position => with_same_key(keys, position, left_out))
 }
 
@@ -146,27 +146,27 @@ fn with_same_key(keys: [Key], position: Int, others: [Int]) -> List<Int> {
 }
 
 // Groups the covered marks that look the same in this view, in the order of the cuts that it shows.
-pub fn View.groups(self, sequence: Catalog) -> List<List<Int>> {
-  claim every position in 0..sequence.order.size {
-    if sequence.covers(position) { result.any(group => group.has(position)) }
+pub fn View.groups(self, catalog: Catalog) -> List<List<Int>> {
+  claim every position in 0..catalog.order.size {
+    if catalog.covers(position) { result.any(group => group.has(position)) }
   }
 
-  claim every group in result { @is_group(group, sequence) }
+  claim every group in result { @is_group(group, catalog) }
 
-  keys = @keys(sequence)
-  sort_keys = sequence.positions()
-    .map(position => ordering.sort_key(@visible(sequence.mark(position).traces)))
-  group_positions(keys, sequence.covered()).sorted_by(group => sort_keys[group[0]])
+  keys = @keys(catalog)
+  sort_keys =
+    catalog.positions().map(position => ordering.sort_key(@visible(catalog.mark(position).traces)))
+  group_positions(keys, catalog.covered()).sorted_by(group => sort_keys[group[0]])
 }
 
 // A group has just the covered marks that can't be told from its first.
-pub spec fn View.is_group(self, group: [Int], sequence: Catalog) -> Bool {
+pub spec fn View.is_group(self, group: [Int], catalog: Catalog) -> Bool {
   group.size > 0
-    and (every position in group { 0 <= position < sequence.order.size })
-    and every position in 0..sequence.order.size {
+    and (every position in group { 0 <= position < catalog.order.size })
+    and every position in 0..catalog.order.size {
       group.has(position)
-        == (sequence.covers(position)
-          and @confuses(sequence.mark(group[0]).traces, sequence.mark(position).traces))
+        == (catalog.covers(position)
+          and @confuses(catalog.mark(group[0]).traces, catalog.mark(position).traces))
     }
 }
 

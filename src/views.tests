@@ -12,20 +12,20 @@ fn can_read(view: View, spot: Spot) -> Bool {
 }
 
 test "marks share a group just when all that shows is the same" (herd: Herd, view: View) {
-  sequence = samples.catalog(samples.with_cuts_at(herd.map(spots => copy spots[..])))
-  groups = view.groups(sequence)
-  expect groups.flat_map(group => group).sorted() == sequence.positions()
+  catalog = samples.catalog(samples.with_cuts_at(herd.map(spots => copy spots[..])))
+  groups = view.groups(catalog)
+  expect groups.flat_map(group => group).sorted() == catalog.positions()
 
-  shown = sequence.order.map(i => Set.of(herd[i].filter(spot => can_read(view, spot))))
-  for a in sequence.positions() {
-    for b in sequence.positions() {
+  shown = catalog.order.map(i => Set.of(herd[i].filter(spot => can_read(view, spot))))
+  for a in catalog.positions() {
+    for b in catalog.positions() {
       expect groups.any(group => group.has(a) and group.has(b)) == (shown[a] == shown[b])
     }
   }
 }
 
 test "a cut that lies in the torn part is lost, whichever place it was described at" {
-  sequence = samples.catalog("""
+  catalog = samples.catalog("""
     {samples.hole_aside}
     family: A
     mark: Fork
@@ -35,7 +35,7 @@ test "a cut that lies in the torn part is lost, whichever place it was described
     mark: Still there
     left middle 4: aside
     """)
-  groups = View { left: :inner }.groups(sequence)
-  expect groups.map(group => group.map(position => sequence.mark(position).owner))
+  groups = View { left: :inner }.groups(catalog)
+  expect groups.map(group => group.map(position => catalog.mark(position).owner))
     == [["Fork", "Torn off"], ["Still there"]]
 }

@@ -57,7 +57,7 @@ test "a look goes by the shape, wherever it's drawn along the ear" (
 ) {
   kind = each("edge cut", "hole")
   [peak, width, depth] = sizes
-  known = vocabulary_in("""
+  vocabulary = vocabulary_in("""
     {kind}: one
     outline: {triangle(starts[0], peak, width, depth)}
     {kind}: the same
@@ -65,12 +65,13 @@ test "a look goes by the shape, wherever it's drawn along the ear" (
     {kind}: deeper
     outline: {triangle(starts[2], peak, width, depth + 2)}
     """)
-  terms = known.terms
+  terms = vocabulary.terms
   expect terms[0].shape == terms[1].shape and terms[0].shape != terms[2].shape
 
   // The deeper one may only be deeper in the air.
-  [one, same, deeper] = [0, 1, 2].map(i => known.pieces.of(i, terms[i].outline.kind.usual_place))
-    else panic("there are three terms")
+  [one, same, deeper] = [0, 1, 2].map(
+    i => vocabulary.pieces.of(i, terms[i].outline.kind.usual_place)
+  ) else panic("there are three terms")
   expect terms[0].look == terms[1].look
   expect (terms[0].look == terms[2].look) == (deeper == one or deeper == same)
 }

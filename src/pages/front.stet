@@ -48,16 +48,16 @@ pub fn cover(catalog: Catalog, contents: [ContentsLine]) -> List<Page> {
 data Picture { drawn: Int, terms: List<Int> }
 
 // Each shape of one look is drawn, unless that would take the same piece as another's picture.
-fn pictures(known: Vocabulary, terms: [Int]) -> List<Picture> {
+fn pictures(vocabulary: Vocabulary, terms: [Int]) -> List<Picture> {
   // An outline that's drawn off to one side may not show whole at the usual place.
-  by_offset = terms.sorted_by(i => known.terms[i].outline.offset().abs())
+  by_offset = terms.sorted_by(i => vocabulary.terms[i].outline.offset().abs())
   var pictured = Map<Shape, Piece>()
   for i in by_offset {
-    term = known.terms[i]
-    _ = pictured.get_or_insert(term.shape, known.pieces.of(i, term.outline.kind.usual_place))
+    term = vocabulary.terms[i]
+    _ = pictured.get_or_insert(term.shape, vocabulary.pieces.of(i, term.outline.kind.usual_place))
   }
 
-  terms.group_by(i => pictured[known.terms[i].shape]).values().map(sharing => Picture {
+  terms.group_by(i => pictured[vocabulary.terms[i].shape]).values().map(sharing => Picture {
     drawn: by_offset.first_where(i => sharing.has(i)) else panic("a picture has a term"),
     terms: sharing,
   })
