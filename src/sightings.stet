@@ -8,16 +8,21 @@ import ./places { Place, Spot }
 import ./sameness { Gap, Piece }
 import ./vocabulary { Vocabulary }
 
-// What a cut's name stands for. `terms` has the positions in the vocabulary of those that go by the
-// name. The cut takes a piece that's `alike`, as any term of their shape does somewhere, or any
-// piece if it wasn't named. Or its owner describes it in some other way, and it takes the piece
-// that's given for its place.
-data Meaning { terms: List<Int>, alike: Set<Piece>?, pieces: Set<(Place, Piece)> }
+// What a `--saw` says that the cut was: `?`, or a name.
+type Meaning = any_cut | by_name(Frozen<Naming>)
+
+// A cut answers to a name in either of two ways. It's in the part that was seen, and has the right
+// shape. Or it takes the very piece that the name would there, however its owner describes it.
+data Naming {
+  terms: List<Int>,  // those that go by the name, as positions in the vocabulary
+  pieces_of_shape: Set<Piece>,  // all that a term with one of their shapes takes anywhere
+  pieces_by_place: Set<(Place, Piece)>,  // what they take themselves, at each place
+}
 
 type Count = Int where 1 <= it <= 9
 
 // A cut that was seen at one of these spots, or several if they were counted.
-data Glimpse { typed: Text, count: Count?, meaning: Frozen<Meaning>, spots: List<Spot> }
+data Glimpse { typed: Text, count: Count?, meaning: Meaning, spots: List<Spot> }
 
 // A spot is clear if it was seen so well that no cut there was missed.
 pub type Sighting { glimpses: List<Glimpse>, clear: List<Spot> }
@@ -35,29 +40,26 @@ fn parse_region(text: Str) -> List<Spot> {
   spots
 }
 
-// What `?` stands for.
-fn Meaning.any_cut() -> Meaning { Meaning { terms: [], alike: none, pieces: Set() } }
-
 fn parse_meaning(name: Str, vocabulary: Vocabulary) -> Meaning {
-  if unicode.trim(name) == "?" { return Meaning.any_cut() }
+  if unicode.trim(name) == "?" { return :any_cut }
   found = vocabulary.find_all(name)
   if found.is_empty() {
     fail BadSighting { message: "there's no cut named \"{unicode.trim(name)}\"" }
   }
 
-  taken = found.flat_map(term => {
+  by_place = found.flat_map(term => {
     places.all_places.map(place => (place, vocabulary.pieces.of(term, place)))
   })
 
   shapes = found.map(term => vocabulary.terms[term].shape)
-  var alike = Set<Piece>()
+  var pieces_of_shape = Set<Piece>()
   for index, term in vocabulary.terms {
     if shapes.has(term.shape) {
-      alike.extend(places.all_places.map(place => vocabulary.pieces.of(index, place)))
+      pieces_of_shape.extend(places.all_places.map(place => vocabulary.pieces.of(index, place)))
     }
   }
 
-  Meaning { terms: found, alike, pieces: Set.of(taken) }
+  :by_name(Frozen.of(Naming { terms: found, pieces_of_shape, pieces_by_place: Set.of(by_place) }))
 }
 
 // Takes any count from the front of text such as "2 left back", and returns it with the rest.
@@ -84,7 +86,7 @@ fn parse_glimpse(text: Str, vocabulary: Vocabulary) -> Glimpse {
   Glimpse {
     typed: text,
     count,
-    meaning: Frozen.of(parse_meaning(name, vocabulary)),
+    meaning: parse_meaning(name, vocabulary),
     spots: parse_region(region),
   }
 }
@@ -134,46 +136,53 @@ fn is_wholly_in(named: NamedCut, region: [Spot]) -> Bool {
 fn Glimpse.could_be(self, named: NamedCut) -> Bool {
   claim result == @is_true_of(named)
 
-  if is_seen_in(named, @spots) {
-    alike = @meaning.alike else return true
-    if alike.has(named.piece) { return true }
-  }
+  is_there = is_seen_in(named, @spots)
+  :by_name(naming) = @meaning else return is_there
+  if is_there and naming.pieces_of_shape.has(named.piece) { return true }
 
   @spots.any(spot => {
-    spot.side == named.cut.spot.side and @meaning.pieces.has((spot.place, named.piece))
+    spot.side == named.cut.spot.side and naming.pieces_by_place.has((spot.place, named.piece))
   })
 }
 
 spec fn Glimpse.is_true_of(self, named: NamedCut) -> Bool {
   spot = named.cut.spot
-  has_the_look = if @meaning.alike is some(alike) { alike.has(named.piece) } else { true }
   is_there = @spots.has(spot) or any place in named.lies_at { @spots.has(Spot { ..spot, place }) }
-  (has_the_look and is_there) or any other in @spots {
-    other.side == spot.side and @meaning.pieces.has((other.place, named.piece))
+  :by_name(naming) = @meaning else return is_there
+  (is_there and naming.pieces_of_shape.has(named.piece)) or any other in @spots {
+    other.side == spot.side and naming.pieces_by_place.has((other.place, named.piece))
   }
 }
 
 // A cut may be written twice, from two places. `?` at either of them stands for both lines.
 fn Glimpse.accounts_for(self, named: NamedCut, mark: Mark) -> Bool {
   @could_be(named)
-    or (@meaning.alike is none
+    or (@meaning is :any_cut
       and mark.cuts.any(again => again.gap() == named.gap() and @could_be(again)))
 }
 
 spec fn Glimpse.tells_of(self, named: NamedCut, mark: Mark) -> Bool {
   @is_true_of(named)
-    or (@meaning.alike is none
+    or (@meaning is :any_cut
       and any again in mark.cuts { again.gap() == named.gap() and @is_true_of(again) })
 }
 
 fn Glimpse.repeats(self, other: Glimpse) -> Bool {
   claim result == @is_same_as(other)
 
-  @count == other.count and @spots == other.spots and @meaning.terms == other.meaning.terms
+  @count == other.count and @spots == other.spots and match (@meaning, other.meaning) {
+    (:any_cut, :any_cut) => true
+    (:by_name(own), :by_name(its)) => own.terms == its.terms
+    else => false
+  }
 }
 
 spec fn Glimpse.is_same_as(self, other: Glimpse) -> Bool {
-  @count == other.count and @spots == other.spots and @meaning.terms == other.meaning.terms
+  @count == other.count and @spots == other.spots and match (@meaning, other.meaning) {
+    (:any_cut, :any_cut) => true
+    (:by_name(own), :by_name(its)) => own.terms == its.terms
+    else => false
+  }
 }
 
 // A cut that's written twice counts once.

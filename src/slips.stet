@@ -1,18 +1,13 @@
 // The ways to misread an ear at one look, and the marks that fit once a slip is corrected.
 part of sightings
 
-pub type Slip =
-  | misplaced(Glimpse)
-  | exchanged
-  | misnamed(Glimpse, Frozen<Meaning>)  // with what `?` stands for
-  | missed
-  | miscounted(Glimpse)
+pub type Slip = misplaced(Glimpse) | exchanged | misnamed(Glimpse) | missed | miscounted(Glimpse)
 
 pub fn Slip.heading(self) -> Text {
   match self {
     :misplaced(seen) => "If \"{seen.typed}\" was misplaced:"
     :exchanged => "If the ears were exchanged:"
-    :misnamed(seen, _) => "If \"{seen.typed}\" was another cut:"
+    :misnamed(seen) => "If \"{seen.typed}\" was another cut:"
     :missed => "If a cut was missed:"
     :miscounted(seen) => "If \"{seen.typed}\" was one cut too many:"
   }
@@ -24,15 +19,12 @@ pub fn Sighting.slips(self) -> List<Slip> {
   claim every seen in @glimpses {
     (any slip in result { slip is :misplaced(which) and identical(which, seen) })
       and (any slip in result { slip is :miscounted(which) and identical(which, seen) })
-      and any slip in result {
-        slip is :misnamed(which, meaning) and identical(which, seen) and meaning.alike is none
-      }
+      and any slip in result { slip is :misnamed(which) and identical(which, seen) }
   }
 
-  any_cut = Frozen.of(Meaning.any_cut())
   @glimpses.map(seen => Slip.misplaced(seen))
     + [Slip.exchanged]
-    + @glimpses.map(seen => Slip.misnamed(seen, any_cut))
+    + @glimpses.map(seen => Slip.misnamed(seen))
     + [Slip.missed]
     + @glimpses.map(seen => Slip.miscounted(seen))
 }
@@ -92,8 +84,8 @@ pub spec fn Sighting.is_true_but_for(self, slip: Slip, mark: Mark) -> Bool {
   match slip {
     :misplaced(seen) => any moved in seen.moves() { @replacing(seen, moved).is_true_of(mark, none) }
     :exchanged => @exchanged().is_true_of(mark, none)
-    :misnamed(seen, meaning) =>
-      @replacing(seen, [Glimpse { ..seen, meaning }]).is_true_of(mark, none)
+    :misnamed(seen) =>
+      @replacing(seen, [Glimpse { ..seen, meaning: :any_cut }]).is_true_of(mark, none)
     :missed => any named in mark.cuts { @is_true_of(mark, named.gap()) }
     :miscounted(seen) => @replacing(seen, seen.less_one()).is_true_of(mark, none)
   }
@@ -112,7 +104,7 @@ pub fn Sighting.candidates_after(self, slip: Slip, catalog: Catalog) -> List<Int
       catalog.positions().filter(position => moves.any(moved => moved.fits(catalog.mark(position))))
     }
     :exchanged => @exchanged().candidates(catalog)
-    :misnamed(seen, meaning) => @replacing(seen, [Glimpse { ..seen, meaning }]).candidates(catalog)
+    :misnamed(seen) => @replacing(seen, [Glimpse { ..seen, meaning: :any_cut }]).candidates(catalog)
     :missed => catalog.positions().filter(position => {
       mark = catalog.mark(position)
       mark.cuts.any(named => @fits(mark, missed: named.gap()))

@@ -79,21 +79,17 @@ pub proof fn a_misplaced_cut_keeps_the_owner(report: Sighting, mishap: Mishap, s
   }
 }
 
-// `meaning` is that of `?`, which agrees with the stray cut and with the rest of its `--saw`.
-pub proof fn a_misnamed_cut_keeps_the_owner(
-  report: Sighting,
-  mishap: Mishap,
-  meaning: Frozen<Meaning>,
-) {
+// `?` agrees with the stray cut and with the rest of its `--saw`.
+pub proof fn a_misnamed_cut_keeps_the_owner(report: Sighting, mishap: Mishap) {
   require report.comes_of(mishap), report.has_room()
   require every named in mishap.blamed.agreeing(mishap.in_view) + mishap.stray_lines() {
-    Glimpse { ..mishap.blamed, meaning }.is_true_of(named)
+    Glimpse { ..mishap.blamed, meaning: :any_cut }.is_true_of(named)
   }
 
-  claim report.is_true_but_for(:misnamed(mishap.blamed, meaning), mishap.owner)
+  claim report.is_true_but_for(:misnamed(mishap.blamed), mishap.owner)
 
   rest = mishap.blamed.agreeing(mishap.in_view)
-  unnamed = Glimpse { ..mishap.blamed, meaning }
+  unnamed = Glimpse { ..mishap.blamed, meaning: :any_cut }
   one_more_cut(rest, mishap.stray_lines(), mishap.stray)
   correcting_keeps_the_owner(report, mishap, [unnamed], rest + mishap.stray_lines())
 }
