@@ -5,6 +5,7 @@ import ./ear
 import ./geometry { Point }
 import ./layout { Column, Row }
 import ./marks { NamedCut, Register }
+import ./outlines { Outline }
 import ./places { Extent, Side }
 import ./views { View }
 
@@ -34,11 +35,9 @@ table initial(side: Side) -> Str {
 }
 
 // Cuts are painted in the paper's color. The inner svg keeps that paint close to this ear.
-fn one_ear(register: Register, cuts: [NamedCut]) -> Html {
-  polygons: List<Html> = cuts.map(named => {
-    polygon = ear.cut_out(register.term(named).outline, named.cut.spot.place)
-    "<polygon points='{points(polygon)}' fill='#fff'/>"
-  })
+fn one_ear(cut_outs: [List<Point>]) -> Html {
+  polygons: List<Html> =
+    cut_outs.map(polygon => "<polygon points='{points(polygon)}' fill='#fff'/>")
 
   (x, y) = (-margin, -margin - ear.width / 2)
   (width, height) = (ear.length + 2 * margin, ear.width + 2 * margin)
@@ -47,6 +46,10 @@ fn one_ear(register: Register, cuts: [NamedCut]) -> Html {
     <use href='#ear' fill='#2b2521'/>{polygons}
     <use href='#ear' fill='none' stroke='#2b2521' stroke-width='4' stroke-dasharray='6 20'/></svg>
     """
+}
+
+fn cut_outs_in(register: Register, cuts: [NamedCut], side: Side) -> List<List<Point>> {
+  marks.in_ear(cuts, side).map(named => register.cut_out(named))
 }
 
 // A circle that goes round the piece that a cut takes away.
@@ -81,17 +84,23 @@ pub fn ears(
 ) -> List<Row> {
   sides = Side.all.map(side => {
     rings = marks.in_ear(ringed, side).map(named => ring(register, named))
-    on_side(side, "{one_ear(register, marks.in_ear(cuts, side))}{rings}")
+    on_side(side, "{one_ear(cut_outs_in(register, cuts, side))}{rings}")
   })
 
   picture(column, sides)
+}
+
+// One outline in both ears, at the usual place for its kind.
+pub fn sample(outline: Outline, column: Column) -> List<Row> {
+  drawn = one_ear([ear.cut_out(outline, outline.kind.usual_place)])
+  picture(column, Side.all.map(side => on_side(side, drawn)))
 }
 
 // Shows only what can be read in this view, and fades the rest of each ear.
 pub fn as_seen(register: Register, cuts: [NamedCut], view: View, column: Column) -> List<Row> {
   visible = view.visible(cuts)
   sides = Side.all.map(side => {
-    on_side(side, "{one_ear(register, marks.in_ear(visible, side))}{veil(view.of(side))}")
+    on_side(side, "{one_ear(cut_outs_in(register, visible, side))}{veil(view.of(side))}")
   })
 
   picture(column, sides)

@@ -2,6 +2,7 @@
 import ./descriptions { Description, MarkEntry, Source, Step }
 import ./directory { Directory }
 import ./ear
+import ./geometry { Point }
 import ./lineage
 import ./places { Place, Side, Spot }
 import ./problems { Location, Problem }
@@ -99,6 +100,11 @@ pub fn inherit(cuts: [NamedCut], is_mirrored: Bool) -> List<NamedCut> {
 }
 
 pub fn Register.term(self, named: NamedCut) -> read Term { @vocabulary.terms[named.term] }
+
+// The polygon that a cut takes away from its ear.
+pub fn Register.cut_out(self, named: NamedCut) -> List<Point> {
+  ear.cut_out(@term(named).outline, named.cut.spot.place)
+}
 
 // Such as "biehkki at left front 2".
 pub fn Register.describe(self, named: NamedCut) -> Text {

@@ -38,7 +38,7 @@ pub fn find(register: Register, mark: Mark) -> List<(NamedCut, NamedCut)> {
 
   footprints = mark.cuts.map(named => Footprint {
     side: named.cut.spot.side,
-    polygon: ear.cut_out(register.term(named).outline, named.cut.spot.place),
+    polygon: register.cut_out(named),
   })
 
   clashing_pairs(footprints).map(((i, j)) => (mark.cuts[i], mark.cuts[j]))

@@ -1,10 +1,9 @@
 // The opening pages: a cover with the contents, and a key that leads from a cut to its marks.
 import ../catalog { Catalog, Lead }
 import ../drawing
-import ../ear
 import ../layout { Block, Column, Page, Row }
-import ../marks { Cut, NamedCut, Register }
-import ../places { Side, Spot }
+import ../marks { Register }
+import ../places { Side }
 import ../sameness { Look, Piece, Shape }
 import ../vocabulary { Vocabulary }
 
@@ -65,7 +64,6 @@ fn pictures(vocabulary: Vocabulary, terms: [Int]) -> List<Picture> {
 
 // Shows one cut in both ears, between the ranges of its entry.
 fn picture_rows(register: Register, picture: Picture, ranges: List<Row>) -> List<Row> {
-  sample = register.vocabulary.terms[picture.drawn]
   names = picture.terms.map(i => {
     term = register.vocabulary.terms[i]
     if term.family is some(family) {
@@ -75,18 +73,9 @@ fn picture_rows(register: Register, picture: Picture, ranges: List<Row>) -> List
     }
   })
 
-  place = sample.outline.kind.usual_place
-  cuts = Side.all.map(side => NamedCut {
-    cut: Cut { look: sample.look, spot: Spot { side, place } },
-    term: picture.drawn,
-    word: sample.word,
-    lies_at: [place],
-    piece: register.vocabulary.pieces.of(picture.drawn, place),
-    area: ear.area(sample.outline, place),
-  })
-
+  outline = register.vocabulary.terms[picture.drawn].outline
   layout.label(names.join(" / "), :body, Column { anchor: :middle })
-    + layout.beside(ranges, drawing.ears(register, cuts, Column { x: 210, width: 480 }))
+    + layout.beside(ranges, drawing.sample(outline, Column { x: 210, width: 480 }))
 }
 
 // The pictures of one look, and beside each ear the marks where it's the most visible cut.

@@ -1,3 +1,4 @@
+import ../ear
 import ../samples
 
 test "the key has every term, most visible first, and leads to the marks" {
