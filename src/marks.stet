@@ -42,6 +42,22 @@ pub fn Cut.mirrored(self) -> Cut {
 
 pub fn NamedCut.gap(self) -> Gap { Gap { side: @cut.spot.side, piece: @piece } }
 
+fn NamedCut.spot_at(self, place: Place) -> Spot { Spot { side: @cut.spot.side, place } }
+
+pub fn NamedCut.lies_in(self, region: [Spot]) -> Bool {
+  @lies_at.any(place => region.has(@spot_at(place)))
+}
+
+// Someone may give a cut's place as it was described, or as any where it lies.
+pub fn NamedCut.is_seen_in(self, region: [Spot]) -> Bool {
+  region.has(@cut.spot) or @lies_in(region)
+}
+
+// Whether it would be seen in this region, whichever of those places it was taken to be at.
+pub fn NamedCut.is_wholly_in(self, region: [Spot]) -> Bool {
+  region.has(@cut.spot) and @lies_at.all(place => region.has(@spot_at(place)))
+}
+
 pub fn Mark.pattern(self) -> List<Feature> {
   // The claims about twins are stated on patterns, so a slip here would leave them true.
   claim result.size == @cuts.size and every i, named in @cuts {

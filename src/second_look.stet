@@ -8,10 +8,7 @@ const most_parts = 3
 
 // What's gone from this part of the ear, in an order that doesn't depend on how it was written.
 fn pieces_in(mark: Mark, region: [Spot]) -> List<Piece> {
-  there = mark.traces.filter(named => {
-    named.lies_at.any(place => region.has(Spot { ..named.cut.spot, place }))
-  })
-
+  there = mark.traces.filter(named => named.lies_in(region))
   Set.of(there.map(named => named.piece)).keys().sorted()
 }
 

@@ -122,21 +122,10 @@ pub fn Sighting.parse(saw: [Text], clear: [Text], vocabulary: Vocabulary) -> Sig
   }
 }
 
-// Someone may give a cut's place as it was described, or as any where it lies.
-fn is_seen_in(named: NamedCut, region: [Spot]) -> Bool {
-  region.has(named.cut.spot)
-    or named.lies_at.any(place => region.has(Spot { ..named.cut.spot, place }))
-}
-
-fn is_wholly_in(named: NamedCut, region: [Spot]) -> Bool {
-  region.has(named.cut.spot)
-    and named.lies_at.all(place => region.has(Spot { ..named.cut.spot, place }))
-}
-
 fn Glimpse.could_be(self, named: NamedCut) -> Bool {
   claim result == @is_true_of(named)
 
-  is_there = is_seen_in(named, @spots)
+  is_there = named.is_seen_in(@spots)
   :by_name(naming) = @meaning else return is_there
   if is_there and naming.pieces_of_shape.has(named.piece) { return true }
 
@@ -216,7 +205,7 @@ fn Sighting.expected(self, mark: Mark, missed: Gap?) -> List<NamedCut> {
     result.has(named) == (mark.traces.has(named) and @expects(named, missed))
   }
 
-  mark.traces.filter(named => named.gap() != missed and is_wholly_in(named, @clear))
+  mark.traces.filter(named => named.gap() != missed and named.is_wholly_in(@clear))
 }
 
 spec fn Sighting.expects(self, named: NamedCut, missed: Gap?) -> Bool {
