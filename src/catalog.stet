@@ -275,6 +275,26 @@ pub fn Catalog.runs(self) -> Map<Lead, List<Int>> {
   group_runs(leads, @covered())
 }
 
+// The marks that the key gives beside the left and the right ear of one look's entry. That's each
+// ear's run. But if a mark's ears match different pictures, someone may come to the right ear's
+// first, so in an entry with several, a mark with that look in both ears is given for both.
+pub fn Catalog.marks_in_key(
+  self,
+  runs: Map<Lead, List<Int>>,
+  look: Look,
+  has_several_pictures: Bool,
+) -> (List<Int>, List<Int>) {
+  left: List<Int> = runs.get((look, Side.left)) else []
+  right: List<Int> = runs.get((look, Side.right)) else []
+  if not has_several_pictures { return (left, right) }
+
+  in_both_ears = left.filter(position => {
+    marks.in_ear(@mark(position).cuts, :right).any(named => named.cut.look == look)
+  })
+
+  (left, in_both_ears + right)
+}
+
 spec fn is_no_later(first: Lead, second: Lead) -> Bool {
   (first.0, Int(first.1)) <= (second.0, Int(second.1))
 }

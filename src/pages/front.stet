@@ -3,7 +3,6 @@ import ../catalog { Catalog, Lead }
 import ../drawing
 import ../layout { Block, Column, Page, Row }
 import ../marks { Register }
-import ../places { Side }
 import ../sameness { Look, Piece, Shape }
 import ../vocabulary { Vocabulary }
 
@@ -81,18 +80,7 @@ fn picture_rows(register: Register, picture: Picture, ranges: List<Row>) -> List
 // The pictures of one look, and beside each ear the marks where it's the most visible cut.
 fn key_entry(catalog: Catalog, runs: Map<Lead, List<Int>>, look: Look, terms: [Int]) -> Block {
   shown = pictures(catalog.register.vocabulary, terms)
-  left: List<Int> = runs.get((look, Side.left)) else []
-  var right: List<Int> = runs.get((look, Side.right)) else []
-
-  // If each ear has a picture of its own, someone may come to the right ear's first.
-  if shown.size > 1 {
-    in_both_ears = left.filter(position => {
-      marks.in_ear(catalog.mark(position).cuts, :right).any(named => named.cut.look == look)
-    })
-
-    right = in_both_ears + right
-  }
-
+  (left, right) = catalog.marks_in_key(runs, look, has_several_pictures: shown.size > 1)
   ranges = layout.beside(range_beside(left, x: 0), range_beside(right, x: 700))
   shown.flat_map(picture => picture_rows(catalog.register, picture, ranges)) + layout.rule()
 }

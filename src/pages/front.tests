@@ -1,4 +1,5 @@
 import ../ear
+import ../places { Side }
 import ../samples
 
 test "the key has every term, most visible first, and leads to the marks" {
