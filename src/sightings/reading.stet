@@ -97,3 +97,13 @@ fn each_once(given: [Glimpse]) -> List<Glimpse> {
 
   glimpses
 }
+
+fn Glimpse.repeats(self, other: Glimpse) -> Bool {
+  claim result == @is_same_as(other)
+
+  @count == other.count and @spots == other.spots and match (@meaning, other.meaning) {
+    (:any_cut, :any_cut) => true
+    (:by_name(own), :by_name(its)) => own.terms == its.terms
+    else => false
+  }
+}

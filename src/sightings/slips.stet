@@ -78,19 +78,6 @@ fn Glimpse.moves(self) -> List<List<Glimpse>> {
   whole + regions.map(spots => rest + [Glimpse { ..self, count: 1, spots }])
 }
 
-// Whether the report would be true of an animal with this mark, once this slip is corrected.
-pub spec fn Sighting.is_true_but_for(self, slip: Slip, mark: Mark) -> Bool {
-  opaque
-  match slip {
-    :misplaced(seen) => any moved in seen.moves() { @replacing(seen, moved).is_true_of(mark, none) }
-    :exchanged => @exchanged().is_true_of(mark, none)
-    :misnamed(seen) =>
-      @replacing(seen, [Glimpse { ..seen, meaning: :any_cut }]).is_true_of(mark, none)
-    :missed => any named in mark.cuts { @is_true_of(mark, named.gap()) }
-    :miscounted(seen) => @replacing(seen, seen.less_one()).is_true_of(mark, none)
-  }
-}
-
 // The positions of the marks that the animal could have, if this was the only slip.
 pub fn Sighting.candidates_after(self, slip: Slip, catalog: Catalog) -> List<Int> {
   claim result.strictly_sorted((a, b) => a < b)
