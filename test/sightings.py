@@ -7,6 +7,10 @@ import model
 SPOTS = [(side, place) for side in model.SIDES for place in model.PLACES]
 PARTS = [f"{side} {line}" for side in model.SIDES for line in ("tip", "front", "back", "middle")]
 
+# The kinds of mistake that `Judge.misread` can make.
+SLIPS = ["misplaced", "exchanged", "misnamed", "missed", "miscounted"]
+WRONG_CUTS = ["wrong edge", "wrong name"]
+
 
 class Saw(collections.namedtuple("Saw", "count part name")):
     def __str__(self):
@@ -150,7 +154,7 @@ class Judge:
 
     def misread(self, owner, kind):
         """A report with one slip of this kind, or None if the true one left no room for it."""
-        if kind in ("wrong edge", "wrong name"):
+        if kind in WRONG_CUTS:
             return self.mistake_a_cut(owner, kind)
 
         saws, clear = self.true_report(owner)
