@@ -56,7 +56,7 @@ def read_chapter(part, title):
     assert all(page.heading == title for page in part)
     heading, *rest = part[0].elements
     assert heading.text == title
-    rest = itertools.dropwhile(lambda line: (line.get("x"), line.get("y")) == ("0", "25"), rest)
+    rest = itertools.dropwhile(pages.is_introduction, rest)
     return pages.read_entries([part[0]._replace(elements=list(rest))] + part[1:])
 
 
@@ -138,7 +138,7 @@ def check_pocket_pages(district, ear, part, sequence):
 
     done = 0
     for page in part:
-        rules = [element.get("fill") == "#bbb" for element in page.elements]
+        rules = [pages.is_rule(element) for element in page.elements]
         first, done = sequence[done], done + sum(rules)
         last = sequence[done - 1 if rules[-1] else done]
         assert page.corner == number_range(first.number, last.number), page.corner
@@ -294,7 +294,7 @@ def check_thin_book(district, ear):
 def check_compare(district, ear, owner, torn):
     """Reports what's left of the owner's mark once one ear is torn."""
     whole = "left" if torn == "right" else "right"
-    clear = [whole] + [f"{torn} {place}" for place in model.PLACES if place[-1] in "345"]
+    clear = [whole] + [f"{torn} {place}" for place in model.INNER_PLACES]
     seen = [cut for cut in ear.traces(owner) if cut.side == whole or ear.shows(cut, model.TEAR)]
     saw = [f"{cut.side} {cut.place.split()[0]}: {cut.term.name}" for cut in seen]
     options = [f"--clear={part}" for part in clear] + [f"--saw={cut}" for cut in saw]

@@ -10,14 +10,18 @@ import unicodedata
 SIDES = ["left", "right"]
 PLACES = ["tip"] + [f"{line} {n}" for line in ("front", "back", "middle") for n in range(1, 6)]
 KINDS = {"tip": "tip cut", "front": "edge cut", "back": "edge cut", "middle": "hole"}
-TEAR = 675  # halfway between places 2 and 3
+SPACING = 15  # millimeters between places
+TEAR = 675  # tenths of a millimeter from the head, halfway between places 2 and 3
+INNER_PLACES = [place for place in PLACES if place.endswith(("3", "4", "5"))]  # left by a tear
 
-# Terms have one look if they have the same shape, and look 0 is the most visible. Every outline is
-# convex, for `clip`, and some are lopsided, so that a drawing that's turned over is noticed.
-Term = collections.namedtuple("Term", "name look kind outline family", defaults=[None])
-OFF_CENTER = Term("doaresráigi", 4, "hole", "11,0 13,2 15,0 13,-2")  # nearer the next place
-NEXT_PLACE = "12,0 16,3 18,0 15,-2"  # the outline of ráigi, a whole place nearer the tip
-HALFWAY = ["5,0 7,2 9,0 7,-2", "6,0 8,2 10,0 8,-2"]  # one hole, either side of halfway to the next
+# Terms have one look if they share an entry in the key, and look 0 is the most visible. Here a look
+# has just one shape. Every outline is convex, for `clip`, and some are lopsided, so that a drawing
+# that's turned over is noticed.
+#
+# A hole may be drawn off center. `offsets` says how many millimeters toward the tip its center is,
+# in each drawing that counts as that same hole.
+Term = collections.namedtuple("Term", "name look kind outline offsets family", defaults=[(0,), None])
+OFF_CENTER = Term("doaresráigi", 4, "hole", "11,0 13,2 15,0 13,-2", (13,))  # nearer the next place
 WIDE_NOTCH = Term("stuorra  vanja: ČĐŊŠŦŽ ja guhkes namma #2", 1, "edge cut", "-12,0 -7,11 7,11 12,0")
 DEEP_NOTCH = Term("Tjiehkie", 3, "edge cut", "-5,0 2,10 5,0")
 SHARED_TERMS = [
@@ -28,13 +32,15 @@ SHARED_TERMS = [
     WIDE_NOTCH,
     DEEP_NOTCH,
     OFF_CENTER,
-    Term("báldaráigi", 4, "hole", NEXT_PLACE),
-    Term("gaskaráigi", 4, "hole", HALFWAY[0]),
-    Term("gaskkaráigi", 4, "hole", HALFWAY[1]),
+    Term("báldaráigi", 4, "hole", "12,0 16,3 18,0 15,-2", (15,)),  # ráigi, one place over
+    # One hole, drawn on either side of halfway to the next place.
+    Term("gaskaráigi", 4, "hole", "5,0 7,2 9,0 7,-2", (7, 8)),
+    Term("gaskkaráigi", 4, "hole", "6,0 8,2 10,0 8,-2", (7, 8)),
 ]
 
 
 def name_key(name):
+    """Names match if they have the same key."""
     return unicodedata.normalize("NFC", " ".join(name.lower().split()))
 
 
@@ -45,9 +51,17 @@ class Cut(collections.namedtuple("Cut", "side place term")):
 
     def gap(self):
         """What's gone from the ear, from whichever place it was described."""
-        look, side, place = self.seen()
-        toward_tip = {OFF_CENTER.outline: 13, NEXT_PLACE: 15} | dict.fromkeys(HALFWAY, 7)
-        return (look, side, 15 * place - toward_tip.get(self.term.outline, 0))
+        look, side, place = self.seen()  # It's known by where its first drawing is, in millimeters.
+        return (look, side, SPACING * place - min(self.term.offsets))
+
+    @functools.cache
+    def lies_at(self):
+        """The place that's nearest its center, for each of its drawings."""
+        if self.place == "tip":
+            return ["tip"]
+        line, station = self.place.split()
+        nearest = [int(station) - round(offset / SPACING) for offset in self.term.offsets]
+        return [f"{line} {max(each, 1)}" for each in nearest]
 
     @functools.cache
     def words(self):
@@ -262,12 +276,12 @@ class Ear:
         return self.overlap(cut, other) and area(clip(piece, outline)) == area(piece)
 
     def traces(self, mark):
-        """The cuts that can be seen. Two of the same shape don't hide each other."""
-        return [
-            cut
-            for cut in mark.cuts
-            if not any(self.is_inside(cut, other) > self.is_inside(other, cut) for other in mark.cuts)
-        ]
+        """The cuts that can be seen. Two that are inside each other both can."""
+
+        def hides(other, cut):
+            return self.is_inside(cut, other) and not self.is_inside(other, cut)
+
+        return [cut for cut in mark.cuts if not any(hides(other, cut) for other in mark.cuts)]
 
     @functools.cache
     def shows(self, cut, reach):

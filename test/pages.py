@@ -32,6 +32,16 @@ def points(polygon):
     return tuple(tuple(map(int, point.split(","))) for point in polygon.get("points").split())
 
 
+def is_rule(element):
+    """The gray line that ends each entry."""
+    return element.get("fill") == "#bbb"
+
+
+def is_introduction(element):
+    """A chapter's introduction is small type, which is set from the left margin."""
+    return (element.get("x"), element.get("y")) == ("0", "25")
+
+
 def column(x):
     """The text is 900 wide. What's set from its edge or its middle belongs to neither side."""
     return "whole" if x <= 16 or x == 450 else "left" if x < 450 else "right"
@@ -64,7 +74,7 @@ def read_entries(pages):
     for element in (element for page in pages for element in page.elements):
         if element.get("class") == "ears":
             pictures.append(read_picture(element))
-        elif element.get("fill") == "#bbb":
+        elif is_rule(element):
             entries.append(Entry({key: " ".join(lines) for key, lines in texts.items()}, pictures))
             texts, pictures = {}, []
         else:
@@ -94,7 +104,7 @@ def read_answer(html):
     """Returns the pages that `compare` drew, as far as the last rule, and the words after it."""
     pages, ending = read_pages(ElementTree.fromstring(html).find("body")), []
     for page in reversed(pages):
-        while page.elements and page.elements[-1].get("fill") != "#bbb":
+        while page.elements and not is_rule(page.elements[-1]):
             ending.insert(0, page.elements.pop().text)
         if page.elements:
             return pages, " ".join(ending)

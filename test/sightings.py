@@ -16,8 +16,9 @@ class Saw(collections.namedtuple("Saw", "count part name")):
     def __str__(self):
         return f"{self.count or ''} {self.part}: {self.name}".strip()
 
-    def caseless(self):
-        return self._replace(name=self.name.lower())
+    def key(self):
+        """Two that were given are one if they have the same key."""
+        return self._replace(name=model.name_key(self.name))
 
 
 def is_in(part, side, place):
@@ -29,19 +30,12 @@ def other_ear(part):
     return " ".join(["left" if side == "right" else "right", *rest])
 
 
-def lies_at(cut):
-    if cut.term.outline not in (model.OFF_CENTER.outline, model.NEXT_PLACE, *model.HALFWAY):
-        return [cut.place]
-    next_place = f"middle {max(int(cut.place[-1]) - 1, 1)}"
-    return [cut.place, next_place] if cut.term.outline in model.HALFWAY else [next_place]
-
-
 def lies_in(part, cut):
-    return any(is_in(part, cut.side, place) for place in lies_at(cut))
+    return any(is_in(part, cut.side, place) for place in cut.lies_at())
 
 
 def is_expected(cut, clear):
-    places = cut.place, *lies_at(cut)
+    places = cut.place, *cut.lies_at()
     return all(any(is_in(part, cut.side, place) for part in clear) for place in places)
 
 
@@ -62,13 +56,14 @@ class Judge:
     def agrees(self, saw, cut):
         key = saw.part, saw.name, cut
         if key not in self.known:
-            terms = [term for term in self.district.terms if term.name.lower() == saw.name.lower()]
+            name = model.name_key(saw.name)
+            terms = [term for term in self.district.terms if model.name_key(term.name) == name]
             spots = [spot for spot in SPOTS if is_in(saw.part, *spot)]
             cuts = [model.Cut(*spot, term) for spot in spots for term in terms]
             gaps = [c.gap() for c in cuts if c.term.kind == model.KINDS[c.place.split()[0]]]
             is_there = (cut.side, cut.place) in spots or lies_in(saw.part, cut)
-            has_the_look = saw.name == "?" or cut.term.look in [term.look for term in terms]
-            self.known[key] = (is_there and has_the_look) or cut.gap() in gaps
+            has_the_shape = saw.name == "?" or cut.term.look in [term.look for term in terms]
+            self.known[key] = (is_there and has_the_shape) or cut.gap() in gaps
         return self.known[key]
 
     def fits(self, mark, saws, clear, missed=None):
@@ -94,7 +89,7 @@ class Judge:
         found, left = {}, list(self.district.sequence)
         saws = {}  # with each as it was first typed
         for saw in given:
-            saws.setdefault(saw.caseless(), saw)
+            saws.setdefault(saw.key(), saw)
 
         def add(heading, fits):
             marks = [mark for mark in left if fits(mark)]
@@ -140,12 +135,12 @@ class Judge:
 
     def true_report(self, owner):
         """What someone rightly makes out of the owner's mark, of which some may be out of sight."""
-        inner = [f"left {place}" for place in model.PLACES if place[-1] in "345"]
+        inner = [f"left {place}" for place in model.INNER_PLACES]
         clear = random.choice([["left", "right"], ["left"], ["right"], ["right", *inner]])
         seen = [c for c in self.traces[owner] if is_expected(c, clear) or random.random() < 0.5]
         saws = []
         for cut in seen:
-            words = f"{cut.side} {random.choice([cut.place, *lies_at(cut)])}".split()
+            words = f"{cut.side} {random.choice([cut.place, *cut.lies_at()])}".split()
             part = " ".join(words[: random.choice([1, 2, 2, 3, 3])])
             saw = Saw(None, part, random.choice([cut.term.name] * 3 + ["?"]))
             count = len({other.gap() for other in seen if self.agrees(saw, other)})
@@ -158,7 +153,7 @@ class Judge:
             return self.mistake_a_cut(owner, kind)
 
         saws, clear = self.true_report(owner)
-        saws = list({saw.caseless(): saw for saw in saws}.values())
+        saws = list({saw.key(): saw for saw in saws}.values())
         if kind == "exchanged":
             return [s._replace(part=other_ear(s.part)) for s in saws], [*map(other_ear, clear)]
         if not saws:
@@ -173,17 +168,17 @@ class Judge:
             "misnamed": [saw._replace(name=term.name) for term in model.SHARED_TERMS],
             "miscounted": [saw._replace(count=saw.count + 1)] if saw.count else [],
         }
-        taken = [other.caseless() for other in saws + [saw]]  # A repeat would be no `--saw` at all.
-        choices = [slip for slip in slips[kind] if slip.caseless() not in taken]
+        taken = [other.key() for other in saws + [saw]]  # A repeat would be no `--saw` at all.
+        choices = [slip for slip in slips[kind] if slip.key() not in taken]
         return (saws + [random.choice(choices)], clear) if choices else None
 
     def mistake_a_cut(self, owner, kind):
         """Counts the cuts in each part, with one on the wrong edge or under the wrong name."""
         cuts = {cut.gap(): cut for cut in self.traces[owner]}.values()
-        seen = [(f"{cut.side} {cut.place.split()[0]}", cut.term.name.lower()) for cut in cuts]
+        seen = [(f"{c.side} {c.place.split()[0]}", model.name_key(c.term.name)) for c in cuts]
         part, name = seen.pop(random.randrange(len(seen)))
         if kind == "wrong name":
-            name = random.choice(model.SHARED_TERMS).name.lower()
+            name = model.name_key(random.choice(model.SHARED_TERMS).name)
         elif part.endswith(("front", "back")):
             [part] = moves(part)
         else:
