@@ -82,15 +82,13 @@ fn Placement.lies_at(self) -> Place { ear.nearest_place(@on_ear, @place) }
 fn take_the_same_piece(first: Placement?, second: Placement?) -> Bool {
   first is some(one)
     and second is some(other)
-    and if one.place == other.place {
-      are_close(one.outline, other.outline) or one.is_close_in_some_frame(other)
-    } else {
-      are_close(one.on_ear, other.on_ear)
-    }
+    and ((one.place == other.place and one.is_drawn_like(other))
+      or are_close(one.on_ear, other.on_ear))
 }
 
-fn Placement.is_close_in_some_frame(self, other: Placement) -> Bool {
-  @by_frame.any(((frame, own)) => {
+// Two cuts at one place can also be compared by their outlines, and in each of that place's frames.
+fn Placement.is_drawn_like(self, other: Placement) -> Bool {
+  are_close(@outline, other.outline) or @by_frame.any(((frame, own)) => {
     other.by_frame.any(((its_frame, its)) => frame == its_frame and are_close(own, its))
   })
 }
