@@ -155,18 +155,17 @@ pub data Cutting { outline: read Outline, place: Place }
 
 // Whether the others, between them, take away all the skin that this cut does.
 pub fn is_covered(cut: Cutting, others: [Cutting]) -> Bool {
-  if covers_in(:ear, cut, others).is_empty() { return false }
-  frames(cut.place).any(frame => {
+  for frame in frames(cut.place) {
     polygon = frame.polygon(cut.outline, cut.place)
-    geometry.is_covered(polygon, covers_in(frame, cut, others), frame.border())
-  })
-}
+    covers = others
+      .filter(other => frame is :ear or other.place == cut.place)
+      .map(other => frame.polygon(other.outline, other.place))
+      .filter(cover => geometry.boxes_meet(cover, polygon))
 
-// The polygons of those others that are in this frame, and may meet the cut there.
-fn covers_in(frame: Frame, cut: Cutting, others: [Cutting]) -> List<List<Point>> {
-  polygon = frame.polygon(cut.outline, cut.place)
-  others
-    .filter(other => frames(other.place).has(frame))
-    .map(other => frame.polygon(other.outline, other.place))
-    .filter(cover => geometry.boxes_meet(cover, polygon))
+    // Most cuts have no other near them on the ear, and need nothing more.
+    if frame is :ear and covers.is_empty() { return false }
+    if geometry.is_covered(polygon, covers, frame.border()) { return true }
+  }
+
+  false
 }
