@@ -1,5 +1,4 @@
-// The terms that the catalog's claims are stated in, and the steps of their proofs. None of it
-// runs.
+// The specs that the catalog's claims rest on, and the steps of their proofs. None of this runs.
 part of catalog
 
 // Marks with the same cuts stay in the order that they were written in.
